@@ -1,0 +1,123 @@
+// Works out which way the arm went between two readings, or why nobody can tell.
+import ./readings { Angle, Direction, Reading, degree, full_turn, half_turn }
+
+// Two readings of an arm that hasn't moved may differ by this much.
+const sensor_slack = 2 * degree
+
+// A signed turn, which is positive if it's clockwise.
+pub type Travel = Int where -half_turn <= it <= half_turn
+
+pub type TurnSeconds = Int where 1 <= it <= 10_000 * 3600
+
+pub data Limits {
+  fastest_turn: TurnSeconds,  // The time for a whole circle at full speed.
+  gap_seconds: Int,           // A longer silence than this is a gap in the log.
+}
+
+pub table Doubt     | reason: Str {
+  no_angle          | "a reading has no angle"
+  too_fast          | "the angle jumped farther than the arm can move"
+  either_way        | "the arm had time to go round either way"
+  against_direction | "the angle moved against the logged direction"
+  changed_in_gap    | "the arm started, stopped or reversed during a gap"
+}
+
+pub data Sweep { start: Angle, travel: Travel }
+pub type Route = swept(Sweep) | unknown(Doubt)
+
+// Whether an arm could turn this far, in either direction, between two readings.
+pub spec fn is_in_reach(travel: Int, from: Reading, to: Reading, limits: Limits) -> Bool {
+  (max(travel, -travel) - 200) * limits.fastest_turn <= (to.at - from.at) * 36_000
+}
+
+pub fn find(from: Reading, to: Reading, limits: Limits) -> Route {
+  // A sweep leads from the first angle to the second, and the arm had time to make it.
+  claim if result is :swept(sweep) {
+    from.angle == sweep.start
+      and to.angle is some(end)
+      and end == (sweep.start + sweep.travel).floor_mod(36_000)
+      and is_in_reach(sweep.travel, from, to, limits)
+  }
+
+  // Crossing north is a short step, whatever direction was logged.
+  claim if result is :swept(sweep) and to.angle is some(end) {
+    (if sweep.start - end > 18_000 { sweep.travel == end + 36_000 - sweep.start })
+      and (if end - sweep.start > 18_000 { sweep.travel == end - 36_000 - sweep.start })
+  }
+
+  // No water is placed if another way round, with any number of laps, also fits the readings.
+  claim if result is :swept(sweep) {
+    every laps: Int {
+      if laps != 0 {
+        not is_in_reach(sweep.travel + laps * 36_000, from, to, limits)
+      }
+    }
+  }
+
+  // Nor is it if the arm changed what it was doing at some unknown time in a gap.
+  claim if to.at - from.at > limits.gap_seconds and from.direction != to.direction {
+    result is :unknown(_)
+  }
+
+  start = from.angle else return :unknown(:no_angle)
+  end = to.angle else return :unknown(:no_angle)
+  travel = shortest_turn(start, end)
+  seconds = to.at - from.at
+  if not limits.can_cover(travel.abs(), seconds) { return :unknown(:too_fast) }
+  if limits.can_cover(full_turn - travel.abs(), seconds) { return :unknown(:either_way) }
+
+  seen = direction_of(travel)
+  if is_opposite(seen, from.direction) and is_opposite(seen, to.direction) {
+    return :unknown(:against_direction)
+  }
+
+  if seconds > limits.gap_seconds and not is_steady(from, to, seen) {
+    return :unknown(:changed_in_gap)
+  }
+
+  :swept(Sweep { start, travel })
+}
+
+// An ordinary step is always placed, across north too, so `find` can't meet its claims by doubting
+// everything.
+pub proof fn ordinary_steps_are_placed(from: Reading, to: Reading, limits: Limits, travel: Travel) {
+  require from.angle is some(start)
+    and to.angle is some(end)
+    and end == (start + travel).floor_mod(36_000)
+  require from.direction == to.direction
+  require travel == 0 or from.direction == if travel > 0 { :forward } else { :backward }
+  require is_in_reach(travel, from, to, limits)
+  require not is_in_reach(36_000 - max(travel, -travel), from, to, limits)
+  claim find(from, to, limits) is :swept(sweep) and sweep.travel == travel
+}
+
+fn shortest_turn(start: Angle, end: Angle) -> Travel {
+  clockwise = (end - start).floor_mod(full_turn)
+  if clockwise <= half_turn { clockwise } else { clockwise - full_turn }
+}
+
+fn Limits.can_cover(self, distance: Int, seconds: Int) -> Bool {
+  (distance - sensor_slack) * @fastest_turn <= seconds * full_turn
+}
+
+fn direction_of(travel: Travel) -> Direction {
+  if travel > sensor_slack {
+    :forward
+  } else if travel < -sensor_slack {
+    :backward
+  } else {
+    :stopped
+  }
+}
+
+table is_opposite(a: Direction, b: Direction) -> Bool {
+  :forward  | :backward => true
+  :backward | :forward  => true
+  _         | _         => false
+}
+
+// Whether the readings fit an arm that did one thing the whole time. One that's logged as moving
+// may be stuck in a rut, but one that's logged as stopped can't have moved.
+fn is_steady(from: Reading, to: Reading, seen: Direction) -> Bool {
+  from.direction == to.direction and (seen == :stopped or seen == from.direction)
+}
