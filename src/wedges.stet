@@ -1,0 +1,76 @@
+// Divides a circle into equal wedges, and spreads water over those that the arm swept.
+import ./readings { Angle, Gallons, degree, full_turn }
+import ./route { Sweep }
+
+pub type WedgeDegrees = Int where 1 <= it <= 360 and 360 % it == 0, "has to divide 360"
+
+// The gallons on each wedge. Wedge 0 begins at north, and each wedge includes its first edge.
+pub type Wedges { pub readonly width: Int, pub readonly gallons: List<Int> }
+  claim @width > 0 and @width * @gallons.size == 36_000
+  claim every amount in @gallons { amount >= 0 }
+
+pub fn Wedges.new(degrees: WedgeDegrees) -> Wedges {
+  claim result.gallons.sum() == 0
+
+  Wedges { width: degrees * degree, gallons: List.filled(360 / degrees, 0) }
+}
+
+// Whether the arm was over any part of the ground from `first` up to `last`. A sweep that crosses
+// north meets that ground a lap before or after.
+pub spec fn passes_over(sweep: Sweep, first: Int, last: Int) -> Bool {
+  low = min(sweep.start, sweep.start + sweep.travel)
+  high = max(sweep.start, sweep.start + sweep.travel)
+  if low == high { return first <= low < last }
+  (low < last and first < high)
+    or (low < last - 36_000 and first - 36_000 < high)
+    or (low < last + 36_000 and first + 36_000 < high)
+}
+
+// Gives each wedge a share in proportion to how much of the sweep lies in it.
+pub fn Wedges.spread(edit self, sweep: Sweep, pumped: Gallons) {
+  claim @gallons.sum() == (old @gallons).sum() + pumped
+  claim @width == old @width and @gallons.size == old @gallons.size
+
+  // Ground that the arm didn't pass over gets nothing, and nor does any in a dry move.
+  claim every wedge in 0..@gallons.size {
+    if pumped == 0 or not passes_over(sweep, wedge * @width, (wedge + 1) * @width) {
+      @gallons[wedge] == (old @gallons)[wedge]
+    }
+  }
+
+  if sweep.travel == 0 {
+    @gallons[sweep.start / @width] += pumped
+    return
+  }
+
+  // The same ground is covered in either direction, so this always walks it clockwise. It rounds
+  // the running total and not each share, so that the shares add up.
+  length = sweep.travel.abs()
+  low = min(sweep.start, sweep.start + sweep.travel).floor_mod(full_turn)
+  var covered = 0, given = 0
+  while covered < length {
+    invariant 0 <= covered <= length and given == pumped * covered / length
+    invariant @width == old @width and @gallons.size == old @gallons.size
+    invariant @gallons.sum() == (old @gallons).sum() + given
+    invariant every amount in @gallons { amount >= 0 }
+    invariant every other in 0..@gallons.size {
+      if pumped == 0 or not passes_over(sweep, other * @width, (other + 1) * @width) {
+        @gallons[other] == (old @gallons)[other]
+      }
+    }
+
+    here = (low + covered) % full_turn
+    wedge = here / @width
+    reached = min(covered + (wedge + 1) * @width - here, length)
+    due = pumped * reached / length
+    prove reached > covered
+    proof share_grows(pumped, covered, reached, length)
+    @gallons[wedge] += due - given
+    (covered, given) = (reached, due)
+  }
+}
+
+pub proof fn share_grows(amount: Int, less: Int, more: Int, whole: Int) {
+  require amount >= 0 and 0 <= less <= more and whole > 0
+  claim amount * less / whole <= amount * more / whole
+}
