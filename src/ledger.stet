@@ -1,0 +1,126 @@
+// Books every metered gallon to a week, and there either to a wedge or as unplaced.
+import ./calendar { Season }
+import ./readings { Gallons, Instant, Log, Reading, full_turn }
+import ./route { Doubt, Limits, Route, Sweep }
+import ./wedges { WedgeDegrees, Wedges }
+
+pub type Week { pub readonly placed: Wedges, pub readonly unplaced: Int }
+  claim @unplaced >= 0
+
+// A stretch of time whose water couldn't be placed.
+pub data Stretch { from: Instant, to: Instant, gallons: Int, doubt: Doubt }
+
+pub data Ledger { season: Season, weeks: List<Week>, stretches: List<Stretch> }
+
+spec fn on_wedges(weeks: [Week]) -> Int { weeks.sum(week => week.placed.gallons.sum()) }
+spec fn unplaced(weeks: [Week]) -> Int { weeks.sum(week => week.unplaced) }
+
+// All the water that was pumped while the arm's route was unknown.
+spec fn in_doubt(readings: [Reading], limits: Limits) -> Int {
+  if readings.size < 2 { return 0 }
+  from = readings[readings.size - 2]
+  to = readings[readings.size - 1]
+  in_doubt(readings[..readings.size - 1], limits)
+    + if route.find(from, to, limits) is :unknown(_) { to.meter - from.meter } else { 0 }
+}
+
+pub fn tally(log: Log, limits: Limits, degrees: WedgeDegrees) -> Ledger {
+  // Every gallon is counted once.
+  claim on_wedges(result.weeks) + unplaced(result.weeks) == log.last().meter - log.first().meter
+
+  // The unplaced water is exactly that of the unknown routes, and the stretches list all of it.
+  claim unplaced(result.weeks) == in_doubt(log.readings, limits)
+  claim result.stretches.sum(stretch => stretch.gallons) == unplaced(result.weeks)
+
+  season = Season { start: log.first().at, end: log.last().at }
+  var weeks = List.filled(season.week_count(), Week { placed: Wedges.new(degrees), unplaced: 0 })
+  var stretches = List<Stretch>()
+  for index in 1..log.readings.size {
+    invariant on_wedges(weeks) + unplaced(weeks)
+      == log.readings[index - 1].meter - log.first().meter
+    invariant unplaced(weeks) == in_doubt(log.readings[..index], limits)
+    invariant stretches.sum(stretch => stretch.gallons) == unplaced(weeks)
+
+    (from, to) = (log.readings[index - 1], log.readings[index])
+    found = route.find(from, to, limits)
+    book_step(edit weeks, season, from, to, found)
+    if found is :unknown(doubt) and to.meter > from.meter {
+      add_stretch(edit stretches, Stretch {
+        from: from.at,
+        to: to.at,
+        gallons: to.meter - from.meter,
+        doubt,
+      })
+    }
+  }
+
+  Ledger { season, weeks, stretches }
+}
+
+// If a step runs past the end of a week, its water and its travel are both divided by time.
+fn book_step(edit weeks: List<Week>, season: Season, from: Reading, to: Reading, found: Route) {
+  require readings.is_in_order(from, to)
+  claim on_wedges(weeks)
+    == on_wedges(old weeks) + if found is :swept(_) { to.meter - from.meter } else { 0 }
+  claim unplaced(weeks)
+    == unplaced(old weeks) + if found is :swept(_) { 0 } else { to.meter - from.meter }
+
+  pumped = to.meter - from.meter
+  travel: Int = if found is :swept(sweep) { sweep.travel } else { 0 }
+  seconds = to.at - from.at
+  var week = season.week_of(from.at), given = 0, turned = 0
+  while season.week_start(week + 1) < to.at {
+    invariant on_wedges(weeks) == on_wedges(old weeks) + if found is :swept(_) { given } else { 0 }
+    invariant unplaced(weeks) == unplaced(old weeks) + if found is :swept(_) { 0 } else { given }
+
+    passed = season.week_start(week + 1) - from.at
+    due = Int(i128(pumped) * passed / seconds)
+    reached = travel * passed / seconds
+    weeks[week].add(part_of(found, turned, reached), due - given)
+    (week, given, turned) = (week + 1, due, reached)
+  }
+
+  weeks[week].add(part_of(found, turned, travel), pumped - given)
+}
+
+// The piece of a route between two amounts of travel from its start.
+fn part_of(found: Route, from: Int, to: Int) -> Route {
+  :swept(sweep) = found else return found
+  :swept(Sweep { start: (sweep.start + from).floor_mod(full_turn), travel: to - from })
+}
+
+fn Week.add(edit self, found: Route, pumped: Gallons) {
+  claim @placed.gallons.sum()
+    == (old @placed).gallons.sum() + if found is :swept(_) { pumped } else { 0 }
+  claim @unplaced == old @unplaced + if found is :swept(_) { 0 } else { pumped }
+
+  match found {
+    :swept(sweep) => @placed.spread(sweep, pumped)
+    :unknown(_) => @unplaced += pumped
+  }
+}
+
+// Joins a stretch to the last one if it carries on from it, so that one outage is listed once.
+fn add_stretch(edit stretches: List<Stretch>, next: Stretch) {
+  if stretches.last() is some(last) and last.to == next.from and last.doubt == next.doubt {
+    stretches[stretches.size - 1] = Stretch {
+      ..last,
+      to: next.to,
+      gallons: last.gallons + next.gallons,
+    }
+  } else {
+    stretches.push(next)
+  }
+}
+
+pub fn Ledger.placed_gallons(self) -> Int {
+  claim result == on_wedges(@weeks)
+
+  @weeks.sum(week => week.placed.gallons.sum())
+}
+
+pub fn Ledger.unplaced_gallons(self) -> Int {
+  claim result == unplaced(@weeks)
+
+  @weeks.sum(week => week.unplaced)
+}

@@ -1,0 +1,63 @@
+import ./readings { Direction }
+
+const limits = Limits { fastest_turn: 18 * 3600, gap_seconds: 90 * 60 }
+const monday = 1_780_272_000  // 2026-06-01
+
+// Each row has the hour from Monday, the angle in degrees, the direction and the meter.
+fn quarters(rows: [(Int, Int?, Direction, Int)]) -> Ledger {
+  all = rows.map(((hour, angle, direction, meter)) => {
+    Reading { at: monday + hour * 3600, angle: angle.map(it => it * 100), direction, meter }
+  })
+
+  var log = Log.new(all[0])
+  for reading in all[1..] { expect log.add(reading) }
+  tally(log, limits, 90)
+}
+
+test "a run through north, a stall, a reversal and a dry move" {
+  ledger = quarters([
+    (0, 350, :forward, 1000),
+    (1, 10, :stopped, 1200),
+    (2, 10, :backward, 1700),
+    (3, 355, :backward, 2000),
+    (4, 340, :backward, 2000),
+  ])
+
+  expect ledger.weeks.size == 1
+  expect ledger.weeks[0].placed.gallons == [800, 0, 0, 200]
+  expect ledger.stretches.is_empty()
+}
+
+test "a sweep through Sunday midnight is divided between the weeks" {
+  ledger = quarters([(165, 70, :forward, 0), (169, 110, :forward, 4000)])
+  expect ledger.weeks[0].placed.gallons == [2000, 1000, 0, 0]
+  expect ledger.weeks[1].placed.gallons == [0, 1000, 0, 0]
+}
+
+test "a long gap's water is unplaced in each week that it covers" {
+  ledger = quarters([(84, 0, :forward, 0), (420, 10, :forward, 1001)])
+  expect ledger.weeks.map(week => week.unplaced) == [250, 500, 251]
+  expect ledger.placed_gallons() == 0
+}
+
+test "one outage is one stretch, and a dry gap isn't listed" {
+  ledger = quarters([
+    (0, 0, :forward, 0),
+    (1, none, :forward, 10),
+    (2, 9, :stopped, 30),
+    (90, 9, :forward, 30),
+  ])
+
+  expect ledger.stretches
+    == [Stretch { from: monday, to: monday + 7200, gallons: 30, doubt: :no_angle }]
+}
+
+test "two readings at the season's last instant still count" {
+  ledger = quarters([(167, 0, :stopped, 0), (168, 0, :stopped, 5), (168, 0, :stopped, 12)])
+  expect ledger.weeks.map(week => week.placed.gallons[0]) == [12]
+}
+
+test "the fullest meter over the longest gap doesn't overflow" {
+  ledger = quarters([(0, 0, :stopped, 0), (366 * 24, 0, :stopped, 999_999_999_999)])
+  expect ledger.unplaced_gallons() == 999_999_999_999
+}
