@@ -1,0 +1,60 @@
+// Reads the rows of a CSV file by column name, and says which line is wrong and why.
+import csv
+import time
+
+pub data Problem { line: Int?, message: Text }
+
+pub type Row { pub readonly line: Int, names: [Text], cells: [Text] }
+
+// Columns may come in any order and any case, and others are ignored.
+pub fn each_row(text: Str, columns: [Str], handle: fn(Row) fails Problem) {
+  {
+    var reader = csv.named_reader(text, ',')
+    reader.rename_columns(name => name.trim().lower_ascii())
+    for column in columns {
+      if not reader.names.has(column) {
+        fail Problem { line: none, message: "there's no column named {column}" }
+      }
+    }
+
+    while reader.next() {
+      // A spreadsheet saves an empty row as a line of commas.
+      if reader.row.all(cell => cell.is_blank()) { continue }
+      handle(Row { line: reader.line, names: reader.names, cells: reader.row })
+    }
+  } catch csv.ParseError(e) {
+    fail Problem { line: e.line, message: "{e.kind.message()}" }
+  }
+}
+
+pub fn Row.problem(self, message: Str) -> Problem { Problem { line: @line, message } }
+
+pub fn Row.expected(self, column: Str, wanted: Str) -> Problem {
+  @problem("{column} has to be {wanted}, but is \"{@cell(column)}\"")
+}
+
+// This is empty if the file has no such column.
+pub fn Row.cell(self, column: Str) -> Str {
+  index = @names.find_where(name => name == column) else return ""
+  @cells[index].trim()
+}
+
+pub fn Row.name(self, column: Str) -> Str {
+  name = @cell(column)
+  if name.is_empty() { fail @problem("{column} is blank") }
+  name
+}
+
+pub fn Row.number(self, column: Str, low: F64, high: F64) -> F64 {
+  if @cell(column).to_float() is some(number) and low <= number <= high { return number }
+  fail @expected(column, "a number from {low} to {high}")
+}
+
+// Reads a number as a whole count of smaller units, such as hours as seconds.
+pub fn Row.scaled(self, column: Str, low: F64, high: F64, scale: Int) -> Int {
+  (@number(column, low, high) * F64(scale)).round().to_int() else panic("the range fits an Int")
+}
+
+pub fn Row.date(self, column: Str) -> time.Date {
+  time.Date.parse(@cell(column)) else fail @expected(column, "a date such as 2026-06-01")
+}
