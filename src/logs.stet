@@ -1,0 +1,98 @@
+// Reads log.csv, which has every arm's readings, in any order.
+import time
+import ./calendar { day_seconds }
+import ./fields { Fields }
+import ./readings { Angle, Direction, Gallons, Instant, Log, Reading, degree, full_turn }
+import ./sheet { Problem, Row }
+
+// A longer log has more than one season in it, or a logger's clock was reset.
+const max_season_days = 366
+
+// A time as it was written, and how many seconds ahead of UTC it is, if it says.
+data Stamp { clock: Int, offset: Int? }
+
+data Entry { line: Int, stamp: Stamp, angle: Angle?, direction: Direction, meter: Gallons }
+
+// A field that has no readings is left out.
+pub fn read(text: Str, known: Fields) -> Map<Text, Log> {
+  var entries = Map<Text, List<Entry>>()
+  sheet.each_row(text, ["field", "time", "angle", "direction", "meter"], row => {
+    entries.get_or_insert(fields.name_in(row, known), []).push(read_entry(row))
+  })
+
+  var logs = Map<Text, Log>()
+  for name, edit own in entries { logs[name] = to_log(edit own) }
+  logs
+}
+
+fn read_entry(row: Row) -> Entry {
+  stamp = parse_stamp(row.cell("time"))
+    else fail row.expected("time", "a date and time such as 2026-06-01 14:30")
+  angle: Angle? = if row.cell("angle").is_empty() {
+    none
+  } else {
+    row.scaled("angle", 0, 360, degree) % full_turn
+  }
+
+  direction = parse_direction(row.cell("direction").lower_ascii())
+    else fail row.expected("direction", "forward, reverse or stopped")
+  meter = row.number("meter", 0, 999_999_999_999).floor().to_int() else panic("the range fits")
+  Entry { line: row.line, stamp, angle, direction, meter }
+}
+
+table parse_direction(word: Str) -> Direction? {
+  "forward" or "cw"  => :forward
+  "reverse" or "ccw" => :backward
+  "stopped"          => :stopped
+  else               => none
+}
+
+// Reads 2026-06-01 14:30, with optional seconds, a T for the space, and Z or an offset at the end.
+fn parse_stamp(text: [u8]) -> Stamp? {
+  if text.get(10) is not some(' ' | 'T') { return none }
+  date = try time.Date.parse(text[..10])
+  rest = text[11..]
+  zone_at = rest.find_where(byte => byte is 'Z' | '+' | '-') else rest.size
+  clock = date.at(try time.TimeOfDay.parse(rest[..zone_at])).seconds()
+  zone = rest[zone_at..]
+  if zone.is_empty() { return Stamp { clock, offset: none } }
+  if zone == "Z" { return Stamp { clock, offset: 0 } }
+  if zone.size != "+00:00".size or zone[0] == 'Z' { return none }
+  seconds = (try time.TimeOfDay.parse(zone[1..])).ms_since_midnight() / 1000
+  Stamp { clock, offset: if zone[0] == '-' { -seconds } else { seconds } }
+}
+
+fn Stamp.universal(self) -> Int { @clock - (@offset else 0) }
+
+fn to_log(edit entries: List<Entry>) -> Log {
+  entries.sort_by(entry => (entry.stamp.universal(), entry.meter))
+  first = entries[0]
+  var log = Log.new(first.reading(first))
+  for index in 1..entries.size {
+    entry = entries[index]
+    if not log.add(entry.reading(first)) {
+      fail entry.problem("the meter has gone down since line {entries[index - 1].line}")
+    }
+  }
+
+  log
+}
+
+// A field keeps the clock of its first reading all season, so that summer time adds no hour.
+fn Entry.reading(self, first: Entry) -> Reading {
+  if (@stamp.offset is none) != (first.stamp.offset is none) {
+    fail @problem("either this time or the one on line {first.line} lacks its UTC offset")
+  }
+
+  elapsed = @stamp.universal() - first.stamp.universal()
+  if elapsed > max_season_days * day_seconds {
+    fail @problem(
+      "this is over {max_season_days} days after line {first.line}, so it isn't the same season"
+    )
+  }
+
+  at = Instant.of(first.stamp.clock + elapsed) else fail @problem("this is after the year 9999")
+  Reading { at, angle: @angle, direction: @direction, meter: @meter }
+}
+
+fn Entry.problem(self, message: Str) -> Problem { Problem { line: @line, message } }

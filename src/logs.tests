@@ -1,0 +1,75 @@
+const monday = 1_780_272_000  // 2026-06-01
+
+fn read_rows(rows: [Str]) -> Map<Text, Log> {
+  known = fields.read("field,wedge_degrees,fastest_turn_hours\nA,90,18\nB,90,18\n")
+  read("field,time,angle,direction,meter\n{rows.join("\n")}", known)
+}
+
+fn readings_of_a(rows: [Str]) -> List<Reading> {
+  logs = read_rows(rows)
+  (logs.get("A") else panic("A has readings")).readings
+}
+
+test "rows are sorted by time within each field" {
+  found = readings_of_a([
+    "A,2026-06-01T00:10:30,,CCW,20.9",
+    "B,2026-06-01 00:05,1,forward,7",
+    "A,2026-06-01 00:00,12.345678,Forward,10",
+  ])
+
+  expect found == [
+    Reading { at: monday, angle: 1235, direction: :forward, meter: 10 },
+    Reading { at: monday + 630, angle: none, direction: :backward, meter: 20 },
+  ]
+}
+
+test "360 degrees is north" {
+  expect readings_of_a(["A,2026-06-01 00:00,{each("360", "359.999")},stopped,0"])[0].angle == 0
+}
+
+test "readings in the same minute are ordered by their meters" {
+  found = readings_of_a(["A,2026-06-01 00:00,0,stopped,9", "A,2026-06-01 00:00,0,forward,4"])
+  expect found.map(reading => reading.meter) == [4, 9]
+}
+
+test "the end of summer time doesn't turn the clock back" {
+  found = readings_of_a([
+    "A,2026-11-01T01:50:00-05:00,0,forward,0",
+    "A,2026-11-01T01:05:00-06:00,1,forward,5",
+    "A,2026-11-01T07:20:00Z,2,forward,9",
+  ])
+
+  expect found.map(reading => reading.at - found[0].at) == [0, 900, 1800]
+  expect found[0].at % day_seconds == 110 * 60
+}
+
+test "a row that can't be trusted is named" {
+  bad = each(
+    "C,2026-06-02 00:00,0,forward,200",
+    "A,2026-06-31 00:00,0,forward,200",
+    "A,2026-06-02,0,forward,200",
+    "A,2026-06-02 00:00+5,0,forward,200",
+    "A,2026-06-02 00:00Z,0,forward,200",
+    "A,2027-06-02 00:01,0,forward,200",
+    "A,2026-06-02 00:00,360.1,forward,200",
+    "A,2026-06-02 00:00,0,sideways,200",
+    "A,2026-06-02 00:00,0,forward,",
+    "A,2026-06-02 00:00,0,forward,1000000000000",
+  )
+
+  expect read_rows(["A,2026-06-01 00:00,0,forward,100", bad]) fails Problem { line: 3, .. }
+}
+
+test "a meter that goes down is refused" {
+  expect read_rows([
+    "A,2026-06-02 00:00,0,forward,99",
+    "A,2026-06-01 00:00,0,forward,100",
+  ]) fails Problem { line: 2, message: "the meter has gone down since line 3" }
+}
+
+test "an offset can't carry a time past the calendar's end" {
+  expect read_rows([
+    "A,9999-12-31 23:00Z,0,forward,0",
+    "A,9999-12-31 23:00-05:00,0,forward,0",
+  ]) fails Problem { line: 3, message: "this is after the year 9999" }
+}
