@@ -1,0 +1,25 @@
+// Pieces of text that the reports share.
+import printf
+import time
+import unicode
+import ./readings { Instant }
+
+// The first `text_columns` columns are aligned left, and the rest hold numbers.
+pub fn columns(header: [Str], rows: [List<Text>], text_columns: Int) -> Text {
+  alignments = List.filled_by(header.size, index => {
+    if index < text_columns { unicode.Align.left } else { unicode.Align.right }
+  })
+
+  var lines: List<List<Text>> = [header.map(title => copy title)]
+  lines.extend(rows)
+  unicode.format_table(lines, alignments)
+}
+
+// A title may hold a field's name, which mustn't be able to control the terminal.
+pub fn heading(title: Str) -> Text { "== {printf.replace_control_chars(title)} ==\n" }
+
+pub fn clock(at: Instant) -> Text {
+  moment = Moment.from_seconds(at)
+  day = time.time_of_day(moment)
+  "{time.date(moment)} {day.hour.zero_pad(2)}:{day.minute.zero_pad(2)}"
+}
