@@ -2,11 +2,11 @@
 import io
 import ./fields { Field }
 import ./logs
-import ./readings { Log }
+import ./readings { Logbook }
 import ./sheet { Problem }
 
 // All that's known about one field.
-pub data Pivot { field: Field, log: Log }
+pub data Pivot { field: Field, log: Logbook }
 
 // `unlogged` names the fields that have no readings yet.
 pub data Farm { pivots: List<Pivot>, unlogged: List<Text> }

@@ -1,6 +1,6 @@
 // Books every metered gallon to a week, and there either to a wedge or as unplaced.
 import ./calendar { Season }
-import ./readings { Gallons, Instant, Log, Reading, full_turn }
+import ./readings { Gallons, Instant, Logbook, Reading, full_turn }
 import ./route { Doubt, Limits, Route, Sweep }
 import ./wedges { WedgeDegrees, Wedges }
 
@@ -24,7 +24,7 @@ spec fn in_doubt(readings: [Reading], limits: Limits) -> Int {
     + if route.find(from, to, limits) is :unknown(_) { to.meter - from.meter } else { 0 }
 }
 
-pub fn tally(log: Log, limits: Limits, degrees: WedgeDegrees) -> Ledger {
+pub fn tally(log: Logbook, limits: Limits, degrees: WedgeDegrees) -> Ledger {
   // Every gallon is counted once.
   claim on_wedges(result.weeks) + unplaced(result.weeks) == log.last().meter - log.first().meter
 

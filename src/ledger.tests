@@ -9,7 +9,7 @@ fn quarters(rows: [(Int, Int?, Direction, Int)]) -> Ledger {
     Reading { at: monday + hour * 3600, angle: angle.map(it => it * 100), direction, meter }
   })
 
-  var log = Log.new(all[0])
+  var log = Logbook.new(all[0])
   for reading in all[1..] { expect log.add(reading) }
   tally(log, limits, 90)
 }

@@ -2,7 +2,7 @@
 import time
 import ./calendar { day_seconds }
 import ./fields { Fields }
-import ./readings { Angle, Direction, Gallons, Instant, Log, Reading, degree, full_turn }
+import ./readings { Angle, Direction, Gallons, Instant, Logbook, Reading, degree, full_turn }
 import ./sheet { Problem, Row }
 
 // A longer log has more than one season in it, or a logger's clock was reset.
@@ -14,13 +14,13 @@ data Stamp { clock: Int, offset: Int? }
 data Entry { line: Int, stamp: Stamp, angle: Angle?, direction: Direction, meter: Gallons }
 
 // A field that has no readings is left out.
-pub fn read(text: Str, known: Fields) -> Map<Text, Log> {
+pub fn read(text: Str, known: Fields) -> Map<Text, Logbook> {
   var entries = Map<Text, List<Entry>>()
   sheet.each_row(text, ["field", "time", "angle", "direction", "meter"], row => {
     entries.get_or_insert(fields.name_in(row, known), []).push(read_entry(row))
   })
 
-  var logs = Map<Text, Log>()
+  var logs = Map<Text, Logbook>()
   for name, edit own in entries { logs[name] = to_log(edit own) }
   logs
 }
@@ -64,10 +64,10 @@ fn parse_stamp(text: [u8]) -> Stamp? {
 
 fn Stamp.universal(self) -> Int { @clock - (@offset else 0) }
 
-fn to_log(edit entries: List<Entry>) -> Log {
+fn to_log(edit entries: List<Entry>) -> Logbook {
   entries.sort_by(entry => (entry.stamp.universal(), entry.meter))
   first = entries[0]
-  var log = Log.new(first.reading(first))
+  var log = Logbook.new(first.reading(first))
   for index in 1..entries.size {
     entry = entries[index]
     if not log.add(entry.reading(first)) {

@@ -24,7 +24,7 @@ pub data Reading {
 }
 
 // One arm's readings, in which neither the clock nor the meter runs backward.
-pub type Log { pub readonly readings: List<Reading> }
+pub type Logbook { pub readonly readings: List<Reading> }
   claim @readings.size > 0
   claim every i in 1..@readings.size { is_in_order(@readings[i - 1], @readings[i]) }
 
@@ -32,15 +32,15 @@ pub fn is_in_order(earlier: Reading, later: Reading) -> Bool {
   earlier.at <= later.at and earlier.meter <= later.meter
 }
 
-pub fn Log.new(first: Reading) -> Log { Log { readings: [first] } }
+pub fn Logbook.new(first: Reading) -> Logbook { Logbook { readings: [first] } }
 
 // Returns false, and adds nothing, if the reading is behind the last one.
-pub fn Log.add(edit self, reading: Reading) -> Bool {
+pub fn Logbook.add(edit self, reading: Reading) -> Bool {
   if not is_in_order(@last(), reading) { return false }
   @readings.push(reading)
   true
 }
 
-pub fn Log.first(self) -> Reading { @readings[0] }
-pub fn Log.last(self) -> Reading { @readings[@readings.size - 1] }
-pub fn Log.metered(self) -> Int { @last().meter - @first().meter }
+pub fn Logbook.first(self) -> Reading { @readings[0] }
+pub fn Logbook.last(self) -> Reading { @readings[@readings.size - 1] }
+pub fn Logbook.metered(self) -> Int { @last().meter - @first().meter }
