@@ -1,6 +1,7 @@
+import ./samples
+
 fn arm_of(rows: Str) -> Arm {
-  known = fields.read("field,wedge_degrees,fastest_turn_hours\nA,90,18\n")
-  arms = read("field,from_feet,to_feet,gpm\n{rows}", known)
+  arms = read("field,from_feet,to_feet,gpm\n{rows}", samples.fields_named(["A"]))
   arms.get("A") else panic("A has spans")
 }
 

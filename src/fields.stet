@@ -3,18 +3,26 @@ import ./route { TurnSeconds }
 import ./sheet { Row }
 import ./wedges { WedgeDegrees }
 
-pub data Field { name: Text, wedge_degrees: WedgeDegrees, fastest_turn: TurnSeconds }
+pub data Field {
+  name: Text,
+  crop: Text,
+  gauge: Text?,  // With no rain gauge, a field counts no rain.
+  wedge_degrees: WedgeDegrees,
+  fastest_turn: TurnSeconds,
+}
 
 // The fields by name, in the order of the file.
 pub type Fields = Map<Text, Field>
 
 pub fn read(text: Str) -> Fields {
   var fields = Fields()
-  sheet.each_row(text, ["field", "wedge_degrees", "fastest_turn_hours"], row => {
+  sheet.each_row(text, ["field", "crop", "gauge", "wedge_degrees", "fastest_turn_hours"], row => {
     name = row.name("field")
     if fields.has(name) { fail row.problem("{name} is listed twice") }
     fields[name] = Field {
       name,
+      crop: row.name("crop"),
+      gauge: if row.cell("gauge").is_empty() { none } else { row.cell("gauge") },
       wedge_degrees: read_wedge_degrees(row),
       fastest_turn: row.scaled("fastest_turn_hours", 0.01, 10_000, 3600),
     }

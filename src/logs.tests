@@ -1,7 +1,9 @@
+import ./samples
+
 const monday = 1_780_272_000  // 2026-06-01
 
 fn read_rows(rows: [Str]) -> Map<Text, Logbook> {
-  known = fields.read("field,wedge_degrees,fastest_turn_hours\nA,90,18\nB,90,18\n")
+  known = samples.fields_named(["A", "B"])
   read("field,time,angle,direction,meter\n{rows.join("\n")}", known)
 }
 

@@ -2,8 +2,8 @@
 import server/scenarios { CommandResult, run_command, start_command, write_file }
 
 const fields_csv = """
-  field,wedge_degrees,fastest_turn_hours
-  Home,90,18
+  field,crop,gauge,wedge_degrees,fastest_turn_hours
+  Home,cotton,barn,90,18
   """
 
 // In the first week the arm makes one lap from north and stalls in the first wedge. In the second

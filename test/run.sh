@@ -19,7 +19,7 @@ expect_text() {
 }
 
 mkdir farm
-printf 'field,wedge_degrees,fastest_turn_hours\nHome,90,18\n' > farm/fields.csv
+printf 'field,crop,gauge,wedge_degrees,fastest_turn_hours\nHome,cotton,,90,18\n' > farm/fields.csv
 cat > farm/log.csv <<END
 field,time,angle,direction,meter
 Home,2026-06-01 06:00,355,forward,0
