@@ -1,16 +1,88 @@
-// Works out where one field's water went.
+// Works out where one field's water went, and sets each week of it against the crop's need.
+import time
+import ./arm { Arm, Inches, Span }
 import ./farm { Pivot }
 import ./fields { Field }
 import ./ledger { Ledger }
 import ./route { Limits }
+import ./verdict { Tolerance, Verdict }
 
-pub data Account { field: Field, metered: Int, ledger: Ledger }
+pub data Account {
+  field: Field,
+  arm: Arm,
+  metered: Int,
+  ledger: Ledger,
+  weeks: List<Week>,
+  tolerance: Tolerance,
+}
 
-pub fn Account.new(pivot: Pivot, gap: Duration) -> Account {
+// `gallons` has an entry for each wedge.
+pub data Week {
+  dates: List<time.Date>,
+  gallons: List<Int>,
+  unplaced: Int,
+  rain: Inches,
+  need: Inches,
+}
+
+// The ground below one span, within one wedge.
+pub data Patch { wedge: Int, span: Span }
+
+// How a wedge or a patch fared in a week. `water` is irrigation and rain together, and `surplus` is
+// negative if that's less than the need.
+pub data Standing { irrigation: Inches, water: Inches, surplus: Inches, verdict: Verdict }
+
+pub fn Account.new(pivot: Pivot, gap: Duration, tolerance: Tolerance) -> Account {
   limits = Limits { fastest_turn: pivot.field.fastest_turn, gap_seconds: gap.seconds() }
+  tallied = ledger.tally(pivot.log, limits, pivot.field.wedge_degrees)
+  weeks = List.filled_by(tallied.weeks.size, index => {
+    dates = tallied.season.dates(index)
+    Week {
+      dates,
+      gallons: tallied.weeks[index].placed.gallons,
+      unplaced: tallied.weeks[index].unplaced,
+      rain: pivot.rain.over(dates),
+      need: pivot.need.over(dates),
+    }
+  })
+
   Account {
     field: pivot.field,
+    arm: pivot.arm,
     metered: pivot.log.metered(),
-    ledger: ledger.tally(pivot.log, limits, pivot.field.wedge_degrees),
+    ledger: tallied,
+    weeks,
+    tolerance,
   }
 }
+
+// Clockwise from north, and in each wedge from the well outward.
+pub fn Account.patches(self) -> List<Patch> {
+  @field.wedges().flat_map(wedge => @arm.spans.map(span => Patch { wedge, span }))
+}
+
+pub fn Account.wedge_standing(self, week: Week, wedge: Int) -> Standing {
+  @standing(week, wedge, gallons => @arm.depth(gallons, @field.wedge_degrees))
+}
+
+pub fn Account.patch_standing(self, week: Week, patch: Patch) -> Standing {
+  @standing(
+    week,
+    patch.wedge,
+    gallons => @arm.span_depth(patch.span, gallons, @field.wedge_degrees),
+  )
+}
+
+fn Account.standing(self, week: Week, wedge: Int, depth_of: fn(Int) -> Inches) -> Standing {
+  irrigation = depth_of(week.gallons[wedge])
+  water = irrigation + week.rain
+  at_most = depth_of(week.gallons[wedge] + week.unplaced) + week.rain
+  Standing {
+    irrigation,
+    water,
+    surplus: water - week.need,
+    verdict: verdict.judge(water, at_most, week.need, @tolerance),
+  }
+}
+
+pub fn Week.is_whole(self) -> Bool { @dates.size == 7 }

@@ -11,6 +11,13 @@ pub data Field {
   fastest_turn: TurnSeconds,
 }
 
+// The wedges' numbers, clockwise from north.
+pub fn Field.wedges(self) -> List<Int> { List.filled_by(360 / @wedge_degrees, wedge => wedge) }
+
+pub fn Field.wedge_label(self, wedge: Int) -> Text {
+  "{(wedge * @wedge_degrees).zero_pad(3)}-{((wedge + 1) * @wedge_degrees).zero_pad(3)}"
+}
+
 // The fields by name, in the order of the file.
 pub type Fields = Map<Text, Field>
 

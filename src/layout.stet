@@ -2,6 +2,7 @@
 import printf
 import time
 import unicode
+import ./arm { Inches }
 import ./readings { Instant }
 
 // The first `text_columns` columns are aligned left, and the rest hold numbers.
@@ -17,6 +18,10 @@ pub fn columns(header: [Str], rows: [List<Text>], text_columns: Int) -> Text {
 
 // A title may hold a field's name, which mustn't be able to control the terminal.
 pub fn heading(title: Str) -> Text { "== {printf.replace_control_chars(title)} ==\n" }
+
+pub fn signed(depth: Inches) -> Text {
+  if depth > 0 { "+{depth}" } else { "{depth}" }
+}
 
 pub fn clock(at: Instant) -> Text {
   moment = Moment.from_seconds(at)

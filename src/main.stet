@@ -2,32 +2,57 @@
 import cli
 import io
 import system
+import time
 import ./account { Account }
 import ./balance_report
 import ./farm { BadFile, Farm }
+import ./verdict { Tolerance }
+import ./weekly_report
 
 // Totals a season of center pivot irrigation into water depth for each wedge of each field.
-// FARM is a folder that holds fields.csv and log.csv.
+// FARM is a folder that holds fields.csv, spans.csv, log.csv, rain.csv and need.csv.
 data Options {
-  field: Text?,    // report on this field alone
-  gap: Gap = 90m,  // a longer silence than this is a gap in the log
+  field: Text?,               // report on this field alone
+  gap: Gap = 90m,             // a longer silence than this is a gap in the log
+  tolerance: Tolerance = 10,  // water within this percentage of the need is enough
   command: Command,
 }
 
 Options is cli.Cli {
-  field as "--field NAME", gap as "--gap TIME", command as "COMMAND"
+  field as "--field NAME",
+  gap as "--gap TIME",
+  tolerance as "--tolerance PERCENT",
+  command as "COMMAND"
 }
 
 type Gap = Duration where it >= 0s, "can't be negative"
 
 type Command =
+  | weeks(farm: cli.File, WeekOptions)  // compare each wedge with the crop's need, week by week
   | balance(farm: cli.File)  // check the gallons against the meter, and list unplaced water
+
+data WeekOptions {
+  week: time.Date?,  // show only the week that holds this date
+  top: Top = 3,      // how many of the driest and most soaked patches to list
+}
+
+WeekOptions is cli.Cli { week as "--week DATE", top as "--top N" }
+
+type Top = Int where it >= 1, "has to be 1 or more"
 
 // The files are sound, but don't have what was asked for.
 data NothingToReport { message: Text }
 
 fn run(options: Options) -> Text {
   match options.command {
+    :weeks(folder, weeks) => {
+      report = weekly_report.write(load_accounts(folder, options), weeks.week, weeks.top)
+      if report.is_empty() {
+        fail NothingToReport { message: "log.csv doesn't reach that week" }
+      }
+
+      report
+    }
     :balance(folder) => balance_report.write(load_accounts(folder, options))
   }
 }
@@ -37,7 +62,7 @@ fn load_accounts(folder: cli.File, options: Options) -> List<Account> {
   if options.field is some(name) {
     pivot = loaded.pivots.first_where(pivot => pivot.field.name == name)
       else fail NothingToReport { message: "log.csv has no readings for {name}" }
-    return [Account(pivot, options.gap)]
+    return [Account(pivot, options.gap, options.tolerance)]
   }
 
   if loaded.pivots.is_empty() { fail NothingToReport { message: "log.csv has no readings" } }
@@ -45,7 +70,7 @@ fn load_accounts(folder: cli.File, options: Options) -> List<Account> {
     Log.line("wedges: {name} is left out, since log.csv has no readings for it")
   }
 
-  loaded.pivots.map(pivot => Account(pivot, options.gap))
+  loaded.pivots.map(pivot => Account(pivot, options.gap, options.tolerance))
 }
 
 // Prints the message on standard error, with any control characters escaped, and returns the code.

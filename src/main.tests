@@ -6,6 +6,12 @@ const fields_csv = """
   Home,cotton,barn,90,18
   """
 
+// The spans have rings of 1 and 3 parts, and flows of 1 and 2 parts. On a quarter of this circle,
+// 600,000 gallons make a depth of 0.85 inches.
+const spans_csv = "field,from_feet,to_feet,gpm\nHome,0,600,200\nHome,600,1200,400\n"
+const rain_csv = "gauge,date,inches\nbarn,2026-06-03,0.20\nbarn,2026-06-30,2\n"
+const need_csv = "crop,from,inches_per_week\ncotton,2026-05-01,1.00\n"
+
 // In the first week the arm makes one lap from north and stalls in the first wedge. In the second
 // it runs back through north, and then moves dry. In the third, the log has a gap.
 const log_csv = """
@@ -26,7 +32,13 @@ const log_csv = """
   """
 
 fn with_farm(scene: fn()) {
-  files = [("farm/fields.csv", fields_csv), ("farm/log.csv", log_csv)]
+  files = [
+    ("farm/fields.csv", fields_csv),
+    ("farm/spans.csv", spans_csv),
+    ("farm/log.csv", log_csv),
+    ("farm/rain.csv", rain_csv),
+    ("farm/need.csv", need_csv),
+  ]
   scenarios.run(main, autostart: false, files: files.map(x => (x.0, x.1.bytes)), scene)
 }
 
@@ -50,6 +62,48 @@ test "balance adds up the gallons and explains those that are unplaced" with sce
   })
 }
 
+test "a week's table sets each wedge against the need" with scenarios {
+  expected = """
+    == Home, 2026-06-01 to 2026-06-07 ==
+    Need 1.00 in, rain 0.20 in. Gallons: 3,500,000 on wedges, 0 unplaced.
+
+    Wedge      Gallons  Irrigation  With rain  Vs need
+    000-090  1,700,000        2.41       2.61    +1.61  soaked
+    090-180    600,000        0.85       1.05    +0.05
+    180-270    600,000        0.85       1.05    +0.05
+    270-360    600,000        0.85       1.05    +0.05
+
+    Driest   Span         Irrigation  With rain  Vs need
+    090-180  600-1200 ft        0.76       0.96    -0.04
+
+    Most soaked  Span      Irrigation  With rain  Vs need
+    000-090      0-600 ft        3.22       3.42    +2.42  soaked
+
+    """
+  with_farm(() => {
+    expect run_command("weeks farm --week 2026-06-07 --top 1") == CommandResult { stdout: expected }
+    expect run_command("weeks farm").stdout.count("== Home") == 3
+    expect run_command("weeks farm --week 2026-05-31")
+      == refused(1, "log.csv doesn't reach that week")
+  })
+}
+
+test "unplaced water adds no depth, but puts a shortage in doubt" with scenarios {
+  with_farm(() => {
+    report = run_command("weeks farm --week 2026-06-15").stdout
+    expect report.contains("Gallons: 0 on wedges, 1,600,001 unplaced.")
+    expect report.contains("180-270        0        0.00       0.00    -1.00  short?\n")
+  })
+}
+
+test "part of a week has that part of the need" with scenarios {
+  with_farm(() => {
+    write_file("farm/log.csv", "{log_csv}\nHome,2026-06-23 08:00,200,stopped,7000001")
+    expect run_command("weeks farm --week 2026-06-28").stdout
+      .starts_with("== Home, 2026-06-22 to 2026-06-23 (part of a week) ==\nNeed 0.29 in,")
+  })
+}
+
 test "--gap says how long a silence can hide a reversal" with scenarios {
   with_farm(() => {
     write_file(
@@ -66,6 +120,7 @@ test "a field with no readings is left out, with a warning" with scenarios {
   with_farm(() => {
     alone = run_command("balance farm").stdout
     write_file("farm/fields.csv", fields_csv + fields_csv.lines()[1].replace("Home", "\nNew"))
+    write_file("farm/spans.csv", spans_csv + "New,0,100,50\n")
     warning = "wedges: New is left out, since log.csv has no readings for it\n"
     expect run_command("balance farm") == CommandResult { stdout: alone, stderr: warning }
     expect run_command("balance farm --field Home") == CommandResult { stdout: alone }

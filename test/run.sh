@@ -20,6 +20,9 @@ expect_text() {
 
 mkdir farm
 printf 'field,crop,gauge,wedge_degrees,fastest_turn_hours\nHome,cotton,,90,18\n' > farm/fields.csv
+printf 'field,from_feet,to_feet,gpm\nHome,0,1320,800\n' > farm/spans.csv
+printf 'gauge,date,inches\n' > farm/rain.csv
+printf 'crop,from,inches_per_week\ncotton,2026-05-01,1.5\n' > farm/need.csv
 cat > farm/log.csv <<END
 field,time,angle,direction,meter
 Home,2026-06-01 06:00,355,forward,0
