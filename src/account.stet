@@ -61,6 +61,8 @@ pub fn Account.patches(self) -> List<Patch> {
   @field.wedges().flat_map(wedge => @arm.spans.map(span => Patch { wedge, span }))
 }
 
+pub fn Account.season_gallons(self, wedge: Int) -> Int { @weeks.sum(week => week.gallons[wedge]) }
+
 pub fn Account.wedge_standing(self, week: Week, wedge: Int) -> Standing {
   @standing(week, wedge, gallons => @arm.depth(gallons, @field.wedge_degrees))
 }

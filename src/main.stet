@@ -6,6 +6,7 @@ import time
 import ./account { Account }
 import ./balance_report
 import ./farm { BadFile, Farm }
+import ./season_report
 import ./verdict { Tolerance }
 import ./weekly_report
 
@@ -28,8 +29,15 @@ Options is cli.Cli {
 type Gap = Duration where it >= 0s, "can't be negative"
 
 type Command =
+  | season(farm: cli.File, SeasonOptions)  // total the season, and rank the shortchanged patches
   | weeks(farm: cli.File, WeekOptions)  // compare each wedge with the crop's need, week by week
   | balance(farm: cli.File)  // check the gallons against the meter, and list unplaced water
+
+data SeasonOptions {
+  top: Top = 10,  // how many patches to rank
+}
+
+SeasonOptions is cli.Cli { top as "--top N" }
 
 data WeekOptions {
   week: time.Date?,  // show only the week that holds this date
@@ -45,6 +53,7 @@ data NothingToReport { message: Text }
 
 fn run(options: Options) -> Text {
   match options.command {
+    :season(folder, season) => season_report.write(load_accounts(folder, options), season.top)
     :weeks(folder, weeks) => {
       report = weekly_report.write(load_accounts(folder, options), weeks.week, weeks.top)
       if report.is_empty() {
