@@ -11,12 +11,16 @@ const max_season_days = 366
 // A time as it was written, and how many seconds ahead of UTC it is, if it says.
 data Stamp { clock: Int, offset: Int? }
 
-data Entry { line: Int, stamp: Stamp, angle: Angle?, direction: Direction, meter: Gallons }
+// A rate is in thousandths of a gallon a minute.
+const rate_scale = 1000
+type Flow = meter(Gallons) | rate(Int)
+
+data Entry { line: Int, stamp: Stamp, angle: Angle?, direction: Direction, flow: Flow }
 
 // A field that has no readings is left out.
 pub fn read(text: Str, known: Fields) -> Map<Text, Logbook> {
   var entries = Map<Text, List<Entry>>()
-  sheet.each_row(text, ["field", "time", "angle", "direction", "meter"], row => {
+  sheet.each_row(text, ["field", "time", "angle", "direction"], row => {
     entries.get_or_insert(fields.name_in(row, known), []).push(read_entry(row))
   })
 
@@ -36,8 +40,18 @@ fn read_entry(row: Row) -> Entry {
 
   direction = parse_direction(row.cell("direction").lower_ascii())
     else fail row.expected("direction", "forward, reverse or stopped")
-  meter = row.number("meter", 0, 999_999_999_999).floor().to_int() else panic("the range fits")
-  Entry { line: row.line, stamp, angle, direction, meter }
+  Entry { line: row.line, stamp, angle, direction, flow: read_flow(row) }
+}
+
+// A meter also counts what flowed between readings, so it's preferred if the row has both.
+fn read_flow(row: Row) -> Flow {
+  if not row.cell("meter").is_empty() {
+    gallons = row.number("meter", 0, 999_999_999_999).floor()
+    return :meter(gallons.to_int() else panic("the range fits an Int"))
+  }
+
+  if row.cell("gpm").is_empty() { fail row.problem("the row has neither a meter nor a gpm") }
+  :rate(row.scaled("gpm", 0, 1_000_000, rate_scale))
 }
 
 table parse_direction(word: Str) -> Direction? {
@@ -65,21 +79,40 @@ fn parse_stamp(text: [u8]) -> Stamp? {
 fn Stamp.universal(self) -> Int { @clock - (@offset else 0) }
 
 fn to_log(edit entries: List<Entry>) -> Logbook {
-  entries.sort_by(entry => (entry.stamp.universal(), entry.meter))
+  entries.sort_by(entry => (entry.stamp.universal(), entry.meter(0)))
   first = entries[0]
-  var log = Logbook.new(first.reading(first))
+  var log = Logbook.new(first.reading(first.instant(first), 0))
+  var rate_seconds = 0
   for index in 1..entries.size {
-    entry = entries[index]
-    if not log.add(entry.reading(first)) {
-      fail entry.problem("the meter has gone down since line {entries[index - 1].line}")
+    (previous, entry) = (entries[index - 1], entries[index])
+    if (entry.flow is :meter(_)) != (previous.flow is :meter(_)) {
+      fail entry.problem("either this row or line {previous.line} lacks its meter reading")
+    }
+
+    // A rate holds until the next reading. Only the running total is rounded, so that fractions of
+    // a gallon carry forward.
+    at = entry.instant(first)
+    if previous.flow is :rate(rate) { rate_seconds += rate * (at - log.last().at) }
+    if not log.add(entry.reading(at, rate_seconds / (60 * rate_scale))) {
+      fail entry.problem("the meter has gone down since line {previous.line}")
     }
   }
 
   log
 }
 
+// `from_rates` stands in for the meter in a log that has none.
+fn Entry.meter(self, from_rates: Gallons) -> Gallons {
+  if @flow is :meter(gallons) { gallons } else { from_rates }
+}
+
+fn Entry.reading(self, at: Instant, from_rates: Gallons) -> Reading {
+  is_pumping: Bool? = if @flow is :rate(rate) { rate > 0 } else { none }
+  Reading { at, angle: @angle, direction: @direction, meter: @meter(from_rates), is_pumping }
+}
+
 // A field keeps the clock of its first reading all season, so that summer time adds no hour.
-fn Entry.reading(self, first: Entry) -> Reading {
+fn Entry.instant(self, first: Entry) -> Instant {
   if (@stamp.offset is none) != (first.stamp.offset is none) {
     fail @problem("either this time or the one on line {first.line} lacks its UTC offset")
   }
@@ -91,8 +124,7 @@ fn Entry.reading(self, first: Entry) -> Reading {
     )
   }
 
-  at = Instant.of(first.stamp.clock + elapsed) else fail @problem("this is after the year 9999")
-  Reading { at, angle: @angle, direction: @direction, meter: @meter }
+  Instant.of(first.stamp.clock + elapsed) else fail @problem("this is after the year 9999")
 }
 
 fn Entry.problem(self, message: Str) -> Problem { Problem { line: @line, message } }

@@ -75,3 +75,35 @@ test "an offset can't carry a time past the calendar's end" {
     "A,9999-12-31 23:00-05:00,0,forward,0",
   ]) fails Problem { line: 3, message: "this is after the year 9999" }
 }
+
+fn meters(rows: [Str]) -> List<Int> {
+  text = "field,time,angle,direction,meter,gpm\n{rows.join("\n")}"
+  logs = read(text, samples.fields_named(["A"]))
+  (logs.get("A") else panic("A has readings")).readings.map(reading => reading.meter)
+}
+
+test "a rate holds until the next reading, and fractions of a gallon carry forward" {
+  found = meters([
+    "A,2026-06-01 00:00,0,forward,,0.6",
+    "A,2026-06-01 00:01,0,forward,,0.6",
+    "A,2026-06-01 00:02,0,forward,,800",
+    "A,2026-06-01 00:12,0,forward,,0",
+    "A,2026-06-01 00:59,0,forward,,900",
+  ])
+
+  expect found == [0, 0, 1, 8001, 8001]
+}
+
+test "the greatest rate for the longest season fits the meter" {
+  expect meters(["A,2026-06-01 00:00,0,stopped,,1000000", "A,2027-06-02 00:00,0,stopped,,0"])
+    == [0, 527_040_000_000]
+}
+
+test "a meter is preferred to a rate, but a field can't switch between them" {
+  first = "A,2026-06-01 00:00,0,forward,50,800"
+  expect meters([first, "A,2026-06-01 00:01,0,forward,57,800"]) == [50, 57]
+  expect meters([first, "A,2026-06-01 00:01,0,forward,,800"]) fails Problem {
+    line: 3,
+    message: "either this row or line 2 lacks its meter reading",
+  }
+}

@@ -20,7 +20,8 @@ pub data Reading {
   at: Instant,
   angle: Angle?,  // This is none when the arm has lost its position.
   direction: Direction,
-  meter: Gallons,  // The flow meter's running total.
+  meter: Gallons,            // The flow meter's running total.
+  is_pumping: Bool? = none,  // Only a log of flow rates says.
 }
 
 // One arm's readings, in which neither the clock nor the meter runs backward.

@@ -20,6 +20,7 @@ pub table Doubt     | reason: Str {
   either_way        | "the arm had time to go round either way"
   against_direction | "the angle moved against the logged direction"
   changed_in_gap    | "the arm started, stopped or reversed during a gap"
+  pump_in_gap       | "the pump started or stopped during a gap"
 }
 
 pub data Sweep { start: Angle, travel: Travel }
@@ -71,9 +72,10 @@ pub fn find(from: Reading, to: Reading, limits: Limits) -> Route {
     return :unknown(:against_direction)
   }
 
-  if seconds > limits.gap_seconds and not is_steady(from, to, seen) {
-    return :unknown(:changed_in_gap)
-  }
+  is_gap = seconds > limits.gap_seconds
+  if is_gap and not is_steady(from, to, seen) { return :unknown(:changed_in_gap) }
+
+  if is_gap and from.is_pumping != to.is_pumping { return :unknown(:pump_in_gap) }
 
   :swept(Sweep { start, travel })
 }
@@ -84,7 +86,7 @@ pub proof fn ordinary_steps_are_placed(from: Reading, to: Reading, limits: Limit
   require from.angle is some(start)
     and to.angle is some(end)
     and end == (start + travel).floor_mod(36_000)
-  require from.direction == to.direction
+  require from.direction == to.direction and from.is_pumping == to.is_pumping
   require travel == 0 or from.direction == if travel > 0 { :forward } else { :backward }
   require is_in_reach(travel, from, to, limits)
   require not is_in_reach(36_000 - max(travel, -travel), from, to, limits)

@@ -65,3 +65,10 @@ test "a reading with no angle places nothing on either side of it" {
   expect find(Reading { ..lost, at: 0, angle: 0 }, lost, limits) == :unknown(:no_angle)
   expect find(lost, Reading { ..lost, at: 120, angle: 0 }, limits) == :unknown(:no_angle)
 }
+
+test "a gap in which the pump stopped is unplaced, though the arm kept on" {
+  from = Reading { at: 0, angle: 0, direction: :forward, meter: 0, is_pumping: true }
+  to = Reading { ..from, angle: 5 * degree, is_pumping: false }
+  expect find(from, Reading { ..to, at: 90 * 60 }, limits) == swept(0, 5)
+  expect find(from, Reading { ..to, at: 91 * 60 }, limits) == :unknown(:pump_in_gap)
+}
