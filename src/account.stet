@@ -4,6 +4,7 @@ import ./arm { Arm, Inches, Span }
 import ./farm { Pivot }
 import ./fields { Field }
 import ./ledger { Ledger }
+import ./readings { degree }
 import ./route { Limits }
 import ./verdict { Tolerance, Verdict }
 
@@ -16,7 +17,7 @@ pub data Account {
   tolerance: Tolerance,
 }
 
-// `gallons` has an entry for each wedge.
+// `gallons` has an entry for each wedge of the whole circle.
 pub data Week {
   dates: List<time.Date>,
   gallons: List<Int>,
@@ -33,7 +34,12 @@ pub data Patch { wedge: Int, span: Span }
 pub data Standing { irrigation: Inches, water: Inches, surplus: Inches, verdict: Verdict }
 
 pub fn Account.new(pivot: Pivot, gap: Duration, tolerance: Tolerance) -> Account {
-  limits = Limits { fastest_turn: pivot.field.fastest_turn, gap_seconds: gap.seconds() }
+  limits = Limits {
+    fastest_turn: pivot.field.fastest_turn,
+    gap_seconds: gap.seconds(),
+    between_stops: pivot.field.arc.map(arc => arc.degrees * degree),
+  }
+
   tallied = ledger.tally(pivot.log, limits, pivot.field.wedge_degrees)
   weeks = List.filled_by(tallied.weeks.size, index => {
     dates = tallied.season.dates(index)
@@ -56,12 +62,17 @@ pub fn Account.new(pivot: Pivot, gap: Duration, tolerance: Tolerance) -> Account
   }
 }
 
-// Clockwise from north, and in each wedge from the well outward.
+// Clockwise, and in each wedge from the well outward.
 pub fn Account.patches(self) -> List<Patch> {
   @field.wedges().flat_map(wedge => @arm.spans.map(span => Patch { wedge, span }))
 }
 
 pub fn Account.season_gallons(self, wedge: Int) -> Int { @weeks.sum(week => week.gallons[wedge]) }
+
+// The water that an arm put down after it overran a stop.
+pub fn Account.outside_arc(self, week: Week) -> Int {
+  week.gallons.sum() - @field.wedges().sum(wedge => week.gallons[wedge])
+}
 
 pub fn Account.wedge_standing(self, week: Week, wedge: Int) -> Standing {
   @standing(week, wedge, gallons => @arm.depth(gallons, @field.wedge_degrees))

@@ -9,10 +9,19 @@ pub data Field {
   gauge: Text?,  // With no rain gauge, a field counts no rain.
   wedge_degrees: WedgeDegrees,
   fastest_turn: TurnSeconds,
+  arc: Arc? = none,  // This is none for a full circle.
 }
 
-// The wedges' numbers, clockwise from north.
-pub fn Field.wedges(self) -> List<Int> { List.filled_by(360 / @wedge_degrees, wedge => wedge) }
+// The part of a circle that's watered, which runs clockwise from `from` for `degrees`.
+pub data Arc { from: Int, degrees: Int }
+
+// The numbers of the wedges that have a crop, clockwise from the start of the arc or from north.
+pub fn Field.wedges(self) -> List<Int> {
+  arc = @arc else Arc { from: 0, degrees: 360 }
+  List.filled_by(arc.degrees / @wedge_degrees, index => {
+    (arc.from + index * @wedge_degrees) % 360 / @wedge_degrees
+  })
+}
 
 pub fn Field.wedge_label(self, wedge: Int) -> Text {
   "{(wedge * @wedge_degrees).zero_pad(3)}-{((wedge + 1) * @wedge_degrees).zero_pad(3)}"
@@ -26,12 +35,14 @@ pub fn read(text: Str) -> Fields {
   sheet.each_row(text, ["field", "crop", "gauge", "wedge_degrees", "fastest_turn_hours"], row => {
     name = row.name("field")
     if fields.has(name) { fail row.problem("{name} is listed twice") }
+    wedge_degrees = read_wedge_degrees(row)
     fields[name] = Field {
       name,
       crop: row.name("crop"),
       gauge: if row.cell("gauge").is_empty() { none } else { row.cell("gauge") },
-      wedge_degrees: read_wedge_degrees(row),
+      wedge_degrees,
       fastest_turn: row.scaled("fastest_turn_hours", 0.01, 10_000, 3600),
+      arc: read_arc(row, wedge_degrees),
     }
   })
 
@@ -45,6 +56,22 @@ fn read_wedge_degrees(row: Row) -> WedgeDegrees {
   }
 
   fail row.expected("wedge_degrees", "a whole number that divides 360")
+}
+
+fn read_arc(row: Row, wedge_degrees: WedgeDegrees) -> Arc? {
+  if row.cell("arc_from").is_empty() and row.cell("arc_to").is_empty() { return none }
+  from = read_edge(row, "arc_from", wedge_degrees)
+  degrees = (read_edge(row, "arc_to", wedge_degrees) - from).floor_mod(360)
+  if degrees == 0 { none } else { Arc { from, degrees } }
+}
+
+// A wedge that was only partly in the arc would always look dry.
+fn read_edge(row: Row, column: Str, wedge_degrees: WedgeDegrees) -> Int {
+  if row.cell(column).to_int() is some(edge) and 0 <= edge <= 360 and edge % wedge_degrees == 0 {
+    return edge
+  }
+
+  fail row.expected(column, "a multiple of {wedge_degrees} from 0 to 360")
 }
 
 // The name in another file's `field` column. A misspelled one mustn't lose its row.

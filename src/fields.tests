@@ -21,3 +21,19 @@ test "a field can't be listed twice" {
     message: "West is listed twice",
   }
 }
+
+fn wedges_of_arc(from: Str, to: Str) -> List<Int> {
+  read("{header.trim()},arc_from,arc_to\nWest,cotton,,90,18,{from},{to}").values()[0].wedges()
+}
+
+test "a part circle has only the wedges in its arc, which may cross north" {
+  expect wedges_of_arc("270", "180") == [3, 0, 1]
+  expect wedges_of_arc("180", "360") == [2, 3]
+  expect wedges_of_arc("360", "90") == [0]
+  expect wedges_of_arc("0", "360") == [0, 1, 2, 3]
+  expect wedges_of_arc("", "") == [0, 1, 2, 3]
+}
+
+test "an arc needs both ends, on the edges of wedges" {
+  expect wedges_of_arc("90", each("", "100", "450", "-90")) fails Problem { line: 2, .. }
+}

@@ -19,6 +19,11 @@ pub fn columns(header: [Str], rows: [List<Text>], text_columns: Int) -> Text {
 // A title may hold a field's name, which mustn't be able to control the terminal.
 pub fn heading(title: Str) -> Text { "== {printf.replace_control_chars(title)} ==\n" }
 
+// The row, if any, that makes a table of wedges add up to the gallons that were placed.
+pub fn outside_rows(gallons: Int) -> List<List<Text>> {
+  if gallons == 0 { [] } else { [["outside", gallons.with_commas()]] }
+}
+
 pub fn signed(depth: Inches) -> Text {
   if depth > 0 { "+{depth}" } else { "{depth}" }
 }

@@ -157,6 +157,24 @@ test "a log with no whole week ranks nothing, and says why" with scenarios {
   })
 }
 
+test "a part circle isn't judged outside its arc, but water there is still shown" with scenarios {
+  with_farm(() => {
+    lines = fields_csv.lines()
+    write_file("farm/fields.csv", "{lines[0]},arc_from,arc_to\n{lines[1]},270,180")
+    report = run_command(each("season farm", "weeks farm --week 2026-06-01")).stdout
+    expect not report.contains("180-270")
+    expect report.contains("\noutside    600,000\n")
+  })
+}
+
+test "a part circle's spans are averaged over its arc" with scenarios {
+  with_farm(() => {
+    lines = fields_csv.lines()
+    write_file("farm/fields.csv", "{lines[0]},arc_from,arc_to\n{lines[1]},270,180")
+    expect run_command("season farm").stdout.contains("\n0-600 ft           2.40")
+  })
+}
+
 test "--gap says how long a silence can hide a reversal" with scenarios {
   with_farm(() => {
     write_file(

@@ -10,14 +10,16 @@ pub type Travel = Int where -half_turn <= it <= half_turn
 pub type TurnSeconds = Int where 1 <= it <= 10_000 * 3600
 
 pub data Limits {
-  fastest_turn: TurnSeconds,  // The time for a whole circle at full speed.
-  gap_seconds: Int,           // A longer silence than this is a gap in the log.
+  fastest_turn: TurnSeconds,     // The time for a whole circle at full speed.
+  gap_seconds: Int,              // A longer silence than this is a gap in the log.
+  between_stops: Angle? = none,  // For an arm that reverses at two stops, how far apart they are.
 }
 
 pub table Doubt     | reason: Str {
   no_angle          | "a reading has no angle"
   too_fast          | "the angle jumped farther than the arm can move"
   either_way        | "the arm had time to go round either way"
+  stop_to_stop      | "the arm had time to go from stop to stop"
   against_direction | "the angle moved against the logged direction"
   changed_in_gap    | "the arm started, stopped or reversed during a gap"
   pump_in_gap       | "the pump started or stopped during a gap"
@@ -60,12 +62,22 @@ pub fn find(from: Reading, to: Reading, limits: Limits) -> Route {
     result is :unknown(_)
   }
 
+  // Nor if it could have been to both of its stops.
+  claim if limits.between_stops is some(arc) and is_in_reach(arc, from, to, limits) {
+    result is :unknown(_)
+  }
+
   start = from.angle else return :unknown(:no_angle)
   end = to.angle else return :unknown(:no_angle)
   travel = shortest_turn(start, end)
   seconds = to.at - from.at
   if not limits.can_cover(travel.abs(), seconds) { return :unknown(:too_fast) }
   if limits.can_cover(full_turn - travel.abs(), seconds) { return :unknown(:either_way) }
+
+  // An arm that bounced off both stops is going the same way again, so its direction shows nothing.
+  if limits.between_stops is some(arc) and limits.can_cover(arc, seconds) {
+    return :unknown(:stop_to_stop)
+  }
 
   seen = direction_of(travel)
   if is_opposite(seen, from.direction) and is_opposite(seen, to.direction) {
@@ -90,6 +102,7 @@ pub proof fn ordinary_steps_are_placed(from: Reading, to: Reading, limits: Limit
   require travel == 0 or from.direction == if travel > 0 { :forward } else { :backward }
   require is_in_reach(travel, from, to, limits)
   require not is_in_reach(36_000 - max(travel, -travel), from, to, limits)
+  require not (limits.between_stops is some(arc) and is_in_reach(arc, from, to, limits))
   claim find(from, to, limits) is :swept(sweep) and sweep.travel == travel
 }
 

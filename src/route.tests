@@ -72,3 +72,11 @@ test "a gap in which the pump stopped is unplaced, though the arm kept on" {
   expect find(from, Reading { ..to, at: 90 * 60 }, limits) == swept(0, 5)
   expect find(from, Reading { ..to, at: 91 * 60 }, limits) == :unknown(:pump_in_gap)
 }
+
+test "a gap with time to bounce off both stops is unplaced" {
+  wiper = Limits { ..limits, between_stops: 122 * degree }
+  from = Reading { at: 0, angle: 0, direction: :forward, meter: 0 }
+  to = Reading { ..from, angle: 5 * degree }
+  expect find(from, Reading { ..to, at: 359 * 60 }, wiper) == swept(0, 5)
+  expect find(from, Reading { ..to, at: 360 * 60 }, wiper) == :unknown(:stop_to_stop)
+}

@@ -29,6 +29,7 @@ fn field_section(account: Account) -> Text {
       + cells(account.arm.depth(gallons, degrees), rain, need)
   })
 
+  outside = layout.outside_rows(account.weeks.sum(week => account.outside_arc(week)))
   all_gallons = wedges.sum(wedge => account.season_gallons(wedge))
   span_rows = account.arm.spans.map(span => {
     [span.label()]
@@ -37,7 +38,11 @@ fn field_section(account: Account) -> Text {
 
   [
     layout.heading("{account.field.name}, whole season") + "Need {need} in, rain {rain} in.\n",
-    layout.columns(["Wedge", "Gallons", "Irrigation", "With rain", "Vs need"], wedge_rows, 1),
+    layout.columns(
+      ["Wedge", "Gallons", "Irrigation", "With rain", "Vs need"],
+      wedge_rows + outside,
+      1,
+    ),
     layout.columns(["Span", "Irrigation", "With rain", "Vs need"], span_rows, 1),
   ].join("\n")
 }

@@ -44,7 +44,8 @@ fn wedge_table(account: Account, week: Week) -> Text {
       + cells(account.wedge_standing(week, wedge))
   })
 
-  layout.columns(["Wedge", "Gallons", "Irrigation", "With rain", "Vs need"], rows, 1)
+  outside = layout.outside_rows(account.outside_arc(week))
+  layout.columns(["Wedge", "Gallons", "Irrigation", "With rain", "Vs need"], rows + outside, 1)
 }
 
 fn patch_table(account: Account, title: Str, patches: [(Patch, Standing)]) -> Text {
