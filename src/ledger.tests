@@ -61,3 +61,49 @@ test "the fullest meter over the longest gap doesn't overflow" {
   ledger = quarters([(0, 0, :stopped, 0), (366 * 24, 0, :stopped, 999_999_999_999)])
   expect ledger.unplaced_gallons() == 999_999_999_999
 }
+
+type Minutes = Int where 1 <= it <= 170
+type Gpm = Int where 0 <= it <= 3
+type Degrees = Int where 0 <= it < 360
+
+// What a real arm does for a while. If `is_lost`, its logger has no angle for that time.
+data Leg { direction: Direction, minutes: Minutes, gpm: Gpm, is_lost: Bool }
+
+// The model is the arm itself. It moves a degree a minute from Sunday evening, and each minute's
+// water is noted where it falls. The ledger sees only the log.
+test "the ledger matches what a simulated arm really put down" (start: Degrees, legs: List<Leg>) {
+  var minute = 165 * 60, angle: Int = start, meter = 0
+  var log = Logbook.new(Reading {
+    at: monday + minute * 60,
+    angle: angle * 100,
+    direction: :stopped,
+    meter,
+  })
+
+  var fallen = Map<(Int, Int), Int>(), lost = 0
+  for leg in legs {
+    direction = leg.direction
+    logged: Int? = if leg.is_lost { none } else { angle * 100 }
+    expect log.add(Reading { at: monday + minute * 60, angle: logged, direction, meter })
+    for _ in 0..leg.minutes {
+      if direction == :backward { angle = (angle + 359) % 360 }
+      if leg.is_lost {
+        lost += leg.gpm
+      } else {
+        fallen.get_or_insert((minute / (7 * 24 * 60), angle / 10), 0) += leg.gpm
+      }
+
+      if direction == :forward { angle = (angle + 1) % 360 }
+      (minute, meter) = (minute + 1, meter + leg.gpm)
+    }
+
+    expect log.add(Reading { at: monday + minute * 60, angle: angle * 100, direction, meter })
+  }
+
+  ledger = tally(log, Limits { fastest_turn: 360 * 60, gap_seconds: 3600 }, 10)
+  expect ledger.unplaced_gallons() == lost
+  expect ledger.placed_gallons() == meter - lost
+  for index, week in ledger.weeks {
+    expect week.placed.gallons == List.filled_by(36, wedge => fallen.get((index, wedge)) else 0)
+  }
+}

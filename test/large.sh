@@ -1,0 +1,42 @@
+#!/bin/sh
+# Runs each command on a large farm: 10 fields of 360 wedges and 10 spans, each logged every two
+# minutes from April to September, with the rows out of order.
+set -eu
+
+mkdir farm
+awk 'BEGIN {
+  print "field,crop,gauge,wedge_degrees,fastest_turn_hours" > "farm/fields.csv"
+  print "field,from_feet,to_feet,gpm" > "farm/spans.csv"
+  print "gauge,date,inches\nbarn,2026-06-03,0.4" > "farm/rain.csv"
+  print "crop,from,inches_per_week\ncotton,2026-04-01,2.3" > "farm/need.csv"
+  print "field,time,angle,direction,meter" > "farm/log.csv"
+  split("30 31 30 31 31 30", days)
+  for (field = 0; field < 10; field++) {
+    printf "F%d,cotton,barn,1,18\n", field > "farm/fields.csv"
+    for (span = 0; span < 10; span++) {
+      gpm = (field == 7 && span == 4) ? 30 : 8 * (2 * span + 1)
+      printf "F%d,%d,%d,%d\n", field, span * 132, span * 132 + 132, gpm > "farm/spans.csv"
+    }
+
+    step = 183 * 720
+    for (month = 9; month >= 4; month--) for (day = days[month - 3]; day >= 1; day--) {
+      for (minute = 1438; minute >= 0; minute -= 2) {
+        step--
+        printf "F%d,2026-%02d-%02d %02d:%02d,%.4f,forward,%d\n", field, month, day, minute / 60,
+          minute % 60, step % 2520 / 7, step * 1600 > "farm/log.csv"
+      }
+    }
+  }
+}'
+
+"$PROGRAM" balance farm > balance
+test "$(grep -c '210,814,400         0  210,814,400$' balance)" = 10
+
+"$PROGRAM" weeks farm > weeks
+test "$(grep -c '^== F' weeks)" = 270
+
+# The one clogged span is short in all 360 wedges, in every whole week, and nothing else ever is.
+"$PROGRAM" season farm --top 1000 > season
+sed -n '/Most often short/,/^$/p' season | grep ' of 25 ' > short
+test "$(wc -l < short)" = 360
+test "$(grep -c '^F7 .* 528-660 ft  25 of 25 ' short)" = 360
