@@ -79,6 +79,12 @@ fn parse_stamp(text: [u8]) -> Stamp? {
 fn Stamp.universal(self) -> Int { @clock - (@offset else 0) }
 
 fn to_log(edit entries: List<Entry>) -> Logbook {
+  // Rows with the same time and meter keep their order, so a newest-first log is turned round
+  // first.
+  if entries[0].stamp.universal() > entries[entries.size - 1].stamp.universal() {
+    entries.reverse()
+  }
+
   entries.sort_by(entry => (entry.stamp.universal(), entry.meter(0)))
   first = entries[0]
   var log = Logbook.new(first.reading(first.instant(first), 0))

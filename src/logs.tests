@@ -107,3 +107,14 @@ test "a meter is preferred to a rate, but a field can't switch between them" {
     message: "either this row or line 2 lacks its meter reading",
   }
 }
+
+test "of two rates in one minute the later holds, even if the log is newest first" {
+  rows = [
+    "A,2026-06-01 00:00,0,forward,,0",
+    "A,2026-06-01 00:00,0,forward,,800",
+    "A,2026-06-01 00:10,0,forward,,800",
+  ]
+
+  expect meters(rows) == [0, 0, 8000]
+  expect meters(rows.reversed()) == [0, 0, 8000]
+}
