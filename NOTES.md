@@ -21,3 +21,25 @@ SPEC.md is a brief, so these were decided here. Each is the owner's to change.
 4. Water lands only on ground that the arm swept. A stall soaks one wedge, and a dry move wets none.
 5. A patch that got what the crop needs is never called short.
 6. A row that can't be read stops the run and is named. It's never skipped or guessed at.
+
+## Other rules
+- A field's season runs from its first reading to its last. Rain and need on other dates are left
+  out, so a log should have a reading at each end of the season even if the arm is parked.
+- A log that spans over 366 days is refused, as two seasons or a clock that was reset.
+- A meter that goes down is refused. After a rollover or a new meter, add the old total to later rows.
+- A meter's fractions of a gallon are dropped. Where a row has both, `meter` is used and not `gpm`.
+- A field's times all have a UTC offset, or none does. It keeps its first reading's offset all season.
+- Readings at the same time are taken in the order of their meters, and then as they were logged.
+- Angles are kept to a hundredth of a degree, and may be 2 degrees off before they count as a jump or
+  as a move against the logged direction.
+- A step or a gap that runs past Sunday midnight is divided between the weeks by time.
+- An arm that stalls on the edge between two wedges waters the clockwise one.
+- Water that lands beyond a part circle's stops counts as on wedges, in a row named `outside`.
+- Ground with no span above it is left out of a wedge's area. Spans can't overlap.
+- Each day needs a seventh of the weekly need. Before a crop's first row it needs nothing.
+- Two readings of a gauge on one date add up, and a date with none was dry.
+- Depths are rounded to a hundredth of an inch before they're compared.
+- A field, crop or gauge that's named in one file and missing from its counterpart is refused. But a
+  field with no readings yet is left out, with a warning.
+- Numbers beyond any real pivot's are refused: a meter of over 12 digits, 1,000,000 gpm, 100,000
+  feet, 100 inches, a span under a foot long, or a fastest turn outside 0.01 to 10,000 hours.
