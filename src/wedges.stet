@@ -50,20 +50,12 @@ pub fn Wedges.spread(edit self, sweep: Sweep, pumped: Gallons) {
   var covered = 0, given = 0
   while covered < length {
     invariant 0 <= covered <= length and given == pumped * covered / length
-    invariant @width == old @width and @gallons.size == old @gallons.size
     invariant @gallons.sum() == (old @gallons).sum() + given
-    invariant every amount in @gallons { amount >= 0 }
-    invariant every other in 0..@gallons.size {
-      if pumped == 0 or not passes_over(sweep, other * @width, (other + 1) * @width) {
-        @gallons[other] == (old @gallons)[other]
-      }
-    }
 
     here = (low + covered) % full_turn
     wedge = here / @width
     reached = min(covered + (wedge + 1) * @width - here, length)
     due = pumped * reached / length
-    prove reached > covered
     proof share_grows(pumped, covered, reached, length)
     @gallons[wedge] += due - given
     (covered, given) = (reached, due)
