@@ -14,7 +14,7 @@ import ./weekly_report
 // FARM is a folder that holds fields.csv, spans.csv, log.csv, rain.csv and need.csv.
 data Options {
   field: Text?,               // report on this field alone
-  gap: Gap = 90m,             // a longer silence than this is a gap in the log
+  gap: Duration = 90m,        // a longer silence than this is a gap in the log
   tolerance: Tolerance = 10,  // water within this percentage of the need is enough
   command: Command,
 }
@@ -25,8 +25,6 @@ Options is cli.Cli {
   tolerance as "--tolerance PERCENT",
   command as "COMMAND"
 }
-
-type Gap = Duration where it >= 0s, "can't be negative"
 
 type Command =
   | season(farm: cli.File, SeasonOptions)  // total the season, and rank the shortchanged patches

@@ -210,7 +210,7 @@ test "a bad row is named, and nothing is reported" with scenarios {
 test "a missing folder or a wrong option exits with 2" with scenarios {
   with_farm(() => {
     expect run_command("balance x") == refused(2, "\"x/fields.csv\": no such file or folder")
-    expect run_command("balance farm --gap soon").exit_code == 2
+    expect run_command("balance farm --gap {each("soon", "-1h")}").exit_code == 2
     expect run_command("--help").stdout.contains("usage")
   })
 }

@@ -62,7 +62,8 @@ pub fn Wedges.spread(edit self, sweep: Sweep, pumped: Gallons) {
   }
 }
 
-pub proof fn share_grows(amount: Int, less: Int, more: Int, whole: Int) {
+// A running total never falls, so no wedge's share is negative.
+proof fn share_grows(amount: Int, less: Int, more: Int, whole: Int) {
   require amount >= 0 and 0 <= less <= more and whole > 0
   claim amount * less / whole <= amount * more / whole
 }
