@@ -33,7 +33,27 @@ pub data Patch { wedge: Int, span: Span }
 // negative if that's less than the need.
 pub data Standing { irrigation: Inches, water: Inches, surplus: Inches, verdict: Verdict }
 
+// What fields.csv and --gap say that this field's arm can do.
+spec fn own_limits(field: Field, gap: Duration) -> Limits {
+  free = Limits { fastest_turn: field.fastest_turn, gap_seconds: gap.seconds() }
+  if field.arc is some(arc) { Limits { ..free, between_stops: arc.degrees * 100 } } else { free }
+}
+
 pub fn Account.new(pivot: Pivot, gap: Duration, tolerance: Tolerance) -> Account {
+  claim result.field == pivot.field and result.tolerance == tolerance
+  claim identical(result.arm, pivot.arm)
+
+  // Each step is judged by the field's own speed and stops.
+  claim result.weeks.sum(week => week.unplaced)
+    == ledger.in_doubt(pivot.log.readings, own_limits(pivot.field, gap))
+
+  // The weeks that the reports print, and the ledger's totals, both add up to the meter.
+  claim result.metered == pivot.log.last().meter - pivot.log.first().meter
+  claim result.weeks.sum(week => week.gallons.sum()) + result.weeks.sum(week => week.unplaced)
+    == result.metered
+  claim ledger.on_wedges(result.ledger.weeks) + ledger.unplaced(result.ledger.weeks)
+    == result.metered
+
   limits = Limits {
     fastest_turn: pivot.field.fastest_turn,
     gap_seconds: gap.seconds(),

@@ -12,11 +12,11 @@ pub data Stretch { from: Instant, to: Instant, gallons: Int, doubt: Doubt }
 
 pub data Ledger { season: Season, weeks: List<Week>, stretches: List<Stretch> }
 
-spec fn on_wedges(weeks: [Week]) -> Int { weeks.sum(week => week.placed.gallons.sum()) }
-spec fn unplaced(weeks: [Week]) -> Int { weeks.sum(week => week.unplaced) }
+pub spec fn on_wedges(weeks: [Week]) -> Int { weeks.sum(week => week.placed.gallons.sum()) }
+pub spec fn unplaced(weeks: [Week]) -> Int { weeks.sum(week => week.unplaced) }
 
 // All the water that was pumped while the arm's route was unknown.
-spec fn in_doubt(readings: [Reading], limits: Limits) -> Int {
+pub spec fn in_doubt(readings: [Reading], limits: Limits) -> Int {
   if readings.size < 2 { return 0 }
   from = readings[readings.size - 2]
   to = readings[readings.size - 1]

@@ -175,6 +175,22 @@ test "a part circle's spans are averaged over its arc" with scenarios {
   })
 }
 
+test "a part circle's own stops decide whether a gap could hide a bounce" with scenarios {
+  // At 20 degrees an hour, and with 2 for the sensor, the arm crosses 90 degrees in 264 minutes.
+  (stops, too_long, just_short) =
+    each(("0,90", "04:24", "04:23"), ("270,90", "08:54", "08:53"), ("270,180", "13:24", "13:23"))
+
+  with_farm(() => {
+    lines = fields_csv.lines()
+    write_file("farm/fields.csv", "{lines[0]},arc_from,arc_to\n{lines[1]},{stops}")
+    start = "field,time,angle,direction,meter\nHome,2026-06-01 00:00,10,cw,0\n"
+    write_file("farm/log.csv", "{start}Home,2026-06-01 {too_long},20,cw,700")
+    expect run_command("balance farm").stdout.ends_with("from stop to stop      700\n")
+    write_file("farm/log.csv", "{start}Home,2026-06-01 {just_short},20,cw,700")
+    expect run_command("balance farm").stdout.ends_with("None.\n")
+  })
+}
+
 test "--gap says how long a silence can hide a reversal" with scenarios {
   with_farm(() => {
     write_file(

@@ -67,6 +67,17 @@ pub fn find(from: Reading, to: Reading, limits: Limits) -> Route {
     result is :unknown(_)
   }
 
+  // Nor if the pump started or stopped in a gap, or an arm that's logged as stopped moved in one.
+  claim if to.at - from.at > limits.gap_seconds and result is :swept(sweep) {
+    from.is_pumping == to.is_pumping and (from.direction != :stopped or -200 <= sweep.travel <= 200)
+  }
+
+  // Nor if the angle went against the direction in both readings.
+  claim if result is :swept(sweep) and from.direction == to.direction {
+    (from.direction != :forward or sweep.travel >= -200)
+      and (from.direction != :backward or sweep.travel <= 200)
+  }
+
   start = from.angle else return :unknown(:no_angle)
   end = to.angle else return :unknown(:no_angle)
   travel = shortest_turn(start, end)
