@@ -65,6 +65,10 @@ fn run(options: Options) -> Text {
 }
 
 fn load_accounts(folder: cli.File, options: Options) -> List<Account> {
+  claim if succeeds and options.field is some(name) {
+    result.size == 1 and result[0].field.name == name
+  }
+
   loaded = farm.load(folder.path())
   if options.field is some(name) {
     pivot = loaded.pivots.first_where(pivot => pivot.field.name == name)

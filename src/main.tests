@@ -215,6 +215,32 @@ test "a field with no readings is left out, with a warning" with scenarios {
   })
 }
 
+test "--field picks the field of exactly that name" with scenarios {
+  names = ["Home", "Barn", "home", "Home2", "Hom"]
+  with_farm(() => {
+    var fields = fields_csv.lines()[0] + "\n", spans = "field,from_feet,to_feet,gpm\n"
+    var log = "field,time,angle,direction,meter\n"
+    for index, name in names {
+      fields.add("{name},cotton,barn,90,18\n")
+      spans.add("{name},0,600,200\n")
+      log.add("{name},2026-06-01 00:00,0,cw,0\n{name},2026-06-01 01:00,9,cw,{index}\n")
+    }
+
+    write_file("farm/fields.csv", fields)
+    write_file("farm/spans.csv", spans)
+    write_file("farm/log.csv", log)
+    for index, name in names {
+      rows = run_command("balance farm --field {name}").stdout.lines()
+      expect rows[2].words().list().join(" ")
+        == "{name} 2026-06-01 00:00 2026-06-01 01:00 {index} 0 {index}"
+      expect rows[3] == ""
+    }
+
+    expect run_command("balance farm --field Hill")
+      == refused(1, "log.csv has no readings for Hill")
+  })
+}
+
 test "a bad row is named, and nothing is reported" with scenarios {
   with_farm(() => {
     write_file("farm/log.csv", log_csv.replace(",240,", ",420,"))
