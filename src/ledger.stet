@@ -86,7 +86,11 @@ fn book_step(edit weeks: List<Week>, season: Season, from: Reading, to: Reading,
 // The piece of a route between two amounts of travel from its start.
 fn part_of(found: Route, from: Int, to: Int) -> Route {
   :swept(sweep) = found else return found
-  :swept(Sweep { start: (sweep.start + from).floor_mod(full_turn), travel: to - from })
+
+  // A piece too short to measure mustn't become a stall, which on an edge would water the clockwise
+  // wedge even if the arm was leaving it behind.
+  travel = if to == from { sweep.travel.sign() } else { to - from }
+  :swept(Sweep { start: (sweep.start + from).floor_mod(full_turn), travel })
 }
 
 fn Week.add(edit self, found: Route, pumped: Gallons) {

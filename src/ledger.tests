@@ -34,6 +34,20 @@ test "a sweep through Sunday midnight is divided between the weeks" {
   expect ledger.weeks[1].placed.gallons == [0, 1000, 0, 0]
 }
 
+test "a sweep that leaves an edge just before Sunday midnight doesn't wet the wedge behind it" {
+  (start, end, direction, wedge) = each(
+    (9000, 8500, Direction.backward, 0),
+    (0, 35_500, Direction.backward, 3),
+    (9000, 9500, Direction.forward, 1),
+  )
+
+  midnight = monday + 168 * 3600
+  var log = Logbook.new(Reading { at: midnight - 1, angle: start, direction, meter: 0 })
+  expect log.add(Reading { at: midnight + 3599, angle: end, direction, meter: 36_000 })
+  ledger = tally(log, limits, 90)
+  expect ledger.weeks.map(week => week.placed.gallons[wedge]) == [10, 35_990]
+}
+
 test "a long gap's water is unplaced in each week that it covers" {
   ledger = quarters([(84, 0, :forward, 0), (420, 10, :forward, 1001)])
   expect ledger.weeks.map(week => week.unplaced) == [250, 500, 251]
