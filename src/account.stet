@@ -47,6 +47,23 @@ pub fn Account.new(pivot: Pivot, gap: Duration, tolerance: Tolerance) -> Account
   claim result.weeks.sum(week => week.unplaced)
     == ledger.in_doubt(pivot.log.readings, own_limits(pivot.field, gap))
 
+  claim ledger.is_where_it_fell(
+    result.ledger.weeks,
+    result.ledger.season,
+    pivot.log.readings,
+    own_limits(pivot.field, gap),
+  )
+
+  // The reports get the ledger's own weeks, in wedges of the field's width.
+  claim result.ledger.season.start == pivot.log.first().at
+    and result.ledger.season.end == pivot.log.last().at
+  claim result.weeks.size == result.ledger.weeks.size
+  claim every index, week in result.ledger.weeks {
+    week.placed.width == pivot.field.wedge_degrees * 100
+      and result.weeks[index].gallons == week.placed.gallons
+      and result.weeks[index].unplaced == week.unplaced
+  }
+
   // The weeks that the reports print, and the ledger's totals, both add up to the meter.
   claim result.metered == pivot.log.last().meter - pivot.log.first().meter
   claim result.weeks.sum(week => week.gallons.sum()) + result.weeks.sum(week => week.unplaced)

@@ -9,7 +9,12 @@ pub const week_seconds = 7 * day_seconds
 pub data Season { start: Instant, end: Instant } where start <= end
 
 // The start of the Monday on or before the first reading. 1970 began on a Thursday.
-pub fn Season.opening(self) -> Int { @start - (@start + 3 * day_seconds).floor_mod(week_seconds) }
+pub fn Season.opening(self) -> Int {
+  claim result <= @start < result + 604_800
+  claim (result - 1_780_272_000).floor_mod(604_800) == 0  // That's Monday 2026-06-01.
+
+  @start - (@start + 3 * day_seconds).floor_mod(week_seconds)
+}
 
 // A log that ends at midnight doesn't reach into the next day.
 pub fn Season.last_second(self) -> Instant { max(@start, @end - 1) }

@@ -1,5 +1,6 @@
 // Books every metered gallon to a week, and there either to a wedge or as unplaced.
 import ./calendar { Season }
+import ./places
 import ./readings { Gallons, Instant, Logbook, Reading, full_turn }
 import ./route { Doubt, Limits, Route, Sweep }
 import ./wedges { WedgeDegrees, Wedges }
@@ -24,6 +25,23 @@ pub spec fn in_doubt(readings: [Reading], limits: Limits) -> Int {
     + if route.find(from, to, limits) is :unknown(_) { to.meter - from.meter } else { 0 }
 }
 
+// No wedge has more water in a week than was pumped in the steps that passed over it that week, nor
+// less than was pumped in its stalls.
+pub spec fn is_where_it_fell(
+  weeks: [Week],
+  season: Season,
+  readings: [Reading],
+  limits: Limits,
+) -> Bool {
+  every week in 0..weeks.size {
+    every wedge in 0..weeks[week].placed.gallons.size {
+      place = places.place(season, week, wedge, weeks[week].placed.width)
+      places.stalled_over(readings, limits, place) <= weeks[week].placed.gallons[wedge]
+        and weeks[week].placed.gallons[wedge] <= places.pumped_over(readings, limits, place)
+    }
+  }
+}
+
 pub fn tally(log: Logbook, limits: Limits, degrees: WedgeDegrees) -> Ledger {
   // Every gallon is counted once.
   claim on_wedges(result.weeks) + unplaced(result.weeks) == log.last().meter - log.first().meter
@@ -31,6 +49,11 @@ pub fn tally(log: Logbook, limits: Limits, degrees: WedgeDegrees) -> Ledger {
   // The unplaced water is exactly that of the unknown routes, and the stretches list all of it.
   claim unplaced(result.weeks) == in_doubt(log.readings, limits)
   claim result.stretches.sum(stretch => stretch.gallons) == unplaced(result.weeks)
+
+  // Water lands only where and when the arm swept.
+  claim result.season.start == log.first().at and result.season.end == log.last().at
+  claim every week in result.weeks { week.placed.width == degrees * 100 }
+  claim is_where_it_fell(result.weeks, result.season, log.readings, limits)
 
   season = Season { start: log.first().at, end: log.last().at }
   var weeks = List.filled(season.week_count(), Week { placed: Wedges.new(degrees), unplaced: 0 })
@@ -40,6 +63,9 @@ pub fn tally(log: Logbook, limits: Limits, degrees: WedgeDegrees) -> Ledger {
       == log.readings[index - 1].meter - log.first().meter
     invariant unplaced(weeks) == in_doubt(log.readings[..index], limits)
     invariant stretches.sum(stretch => stretch.gallons) == unplaced(weeks)
+    invariant weeks.size == season.week_count()
+    invariant every week in weeks { week.placed.width == degrees * 100 }
+    invariant is_where_it_fell(weeks, season, log.readings[..index], limits)
 
     (from, to) = (log.readings[index - 1], log.readings[index])
     found = route.find(from, to, limits)
@@ -57,9 +83,29 @@ pub fn tally(log: Logbook, limits: Limits, degrees: WedgeDegrees) -> Ledger {
   Ledger { season, weeks, stretches }
 }
 
+spec fn is_same_shape(weeks: [Week], before: [Week]) -> Bool {
+  weeks.size == before.size and every week in 0..weeks.size {
+    weeks[week].placed.width == before[week].placed.width
+      and weeks[week].placed.gallons.size == before[week].placed.gallons.size
+  }
+}
+
 // If a step runs past the end of a week, its water and its travel are both divided by time.
 fn book_step(edit weeks: List<Week>, season: Season, from: Reading, to: Reading, found: Route) {
   require readings.is_in_order(from, to)
+  proved require season.start <= from.at and to.at <= season.end
+  proved require weeks.size == season.week_count()
+  claim is_same_shape(weeks, old weeks)
+  claim every week in 0..weeks.size {
+    every wedge in 0..weeks[week].placed.gallons.size {
+      place = places.place(season, week, wedge, weeks[week].placed.width)
+      gained = weeks[week].placed.gallons[wedge] - (old weeks)[week].placed.gallons[wedge]
+      places.least_from(from, to, found, place)
+        <= gained
+        <= places.most_from(from, to, found, place)
+    }
+  }
+
   claim on_wedges(weeks)
     == on_wedges(old weeks) + if found is :swept(_) { to.meter - from.meter } else { 0 }
   claim unplaced(weeks)
@@ -72,6 +118,24 @@ fn book_step(edit weeks: List<Week>, season: Season, from: Reading, to: Reading,
   while season.week_start(week + 1) < to.at {
     invariant on_wedges(weeks) == on_wedges(old weeks) + if found is :swept(_) { given } else { 0 }
     invariant unplaced(weeks) == unplaced(old weeks) + if found is :swept(_) { 0 } else { given }
+    invariant is_same_shape(weeks, old weeks)
+    invariant week >= season.week_of(from.at) and 0 <= given <= pumped
+    invariant if week == season.week_of(from.at) {
+      given == 0 and turned == 0
+    } else {
+      from.at < season.week_start(week) < to.at
+        and given == pumped * (season.week_start(week) - from.at) / seconds
+        and turned == travel * (season.week_start(week) - from.at) / seconds
+    }
+
+    invariant turned == 0 or 0 < turned < travel or travel < turned < 0
+    invariant every other in 0..weeks.size {
+      every wedge in 0..weeks[other].placed.gallons.size {
+        place = places.place(season, other, wedge, weeks[other].placed.width)
+        gained = weeks[other].placed.gallons[wedge] - (old weeks)[other].placed.gallons[wedge]
+        0 <= gained <= places.most_from(from, to, found, place) and (other < week or gained == 0)
+      }
+    }
 
     passed = season.week_start(week + 1) - from.at
     due = Int(i128(pumped) * passed / seconds)
@@ -80,11 +144,38 @@ fn book_step(edit weeks: List<Week>, season: Season, from: Reading, to: Reading,
     (week, given, turned) = (week + 1, due, reached)
   }
 
+  // A step that's within one week hasn't been divided.
+  prove every other in 0..weeks.size {
+    period = places.period(season, other)
+    if period.monday <= from.at and to.at < period.until {
+      other == week and given == 0 and turned == 0
+    }
+  }
+
   weeks[week].add(part_of(found, turned, travel), pumped - given)
+}
+
+spec fn is_piece(from: Int, to: Int, travel: Int) -> Bool {
+  if travel == 0 { return from == 0 and to == 0 }
+  if travel > 0 {
+    0 <= from <= to <= travel and from < travel
+  } else {
+    travel <= to <= from <= 0 and travel < from
+  }
 }
 
 // The piece of a route between two amounts of travel from its start.
 fn part_of(found: Route, from: Int, to: Int) -> Route {
+  claim if found is :swept(whole) and is_piece(from, to, whole.travel) {
+    result is :swept(piece) and every first: Int {
+      every last: Int {
+        if 0 <= first < last <= 36_000 and wedges.passes_over(piece, first, last) {
+          wedges.passes_over(whole, first, last)
+        }
+      }
+    }
+  }
+
   :swept(sweep) = found else return found
 
   // A piece too short to measure mustn't become a stall, which on an edge would water the clockwise

@@ -28,6 +28,9 @@ pub data Reading {
 pub type Logbook { pub readonly readings: List<Reading> }
   claim @readings.size > 0
   claim every i in 1..@readings.size { is_in_order(@readings[i - 1], @readings[i]) }
+  claim every reading in @readings {
+    @readings[0].at <= reading.at <= @readings[@readings.size - 1].at
+  }
 
 pub fn is_in_order(earlier: Reading, later: Reading) -> Bool {
   earlier.at <= later.at and earlier.meter <= later.meter

@@ -11,6 +11,7 @@ pub type Wedges { pub readonly width: Int, pub readonly gallons: List<Int> }
 
 pub fn Wedges.new(degrees: WedgeDegrees) -> Wedges {
   claim result.gallons.sum() == 0
+  claim result.width == degrees * 100 and every amount in result.gallons { amount == 0 }
 
   Wedges { width: degrees * degree, gallons: List.filled(360 / degrees, 0) }
 }
@@ -35,6 +36,17 @@ pub fn Wedges.spread(edit self, sweep: Sweep, pumped: Gallons) {
   claim every wedge in 0..@gallons.size {
     if pumped == 0 or not passes_over(sweep, wedge * @width, (wedge + 1) * @width) {
       @gallons[wedge] == (old @gallons)[wedge]
+    }
+  }
+
+  // No wedge loses water or gains more than was pumped, and a stall's all goes on one wedge.
+  claim every wedge in 0..@gallons.size {
+    (old @gallons)[wedge] <= @gallons[wedge] <= (old @gallons)[wedge] + pumped
+  }
+
+  claim every wedge in 0..@gallons.size {
+    if sweep.travel == 0 and wedge * @width <= sweep.start < (wedge + 1) * @width {
+      @gallons[wedge] == (old @gallons)[wedge] + pumped
     }
   }
 

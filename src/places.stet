@@ -1,0 +1,57 @@
+// Says, for the ledger's claims, how much water a log can put on one wedge in one week. None of
+// this runs, and it shares nothing with the code that spreads the water.
+import ./calendar { Season }
+import ./readings { Reading }
+import ./route { Limits, Route }
+import ./wedges
+
+// A week's seconds, from `monday` up to `until`.
+pub spec data Period { monday: Int, until: Int }
+
+// A season that ends at Sunday midnight keeps that instant in its last week.
+pub spec fn period(season: Season, week: Int) -> Period {
+  monday = season.opening() + week * 604_800
+  next = monday + 604_800
+  Period { monday, until: if next == season.end { next + 1 } else { next } }
+}
+
+// The ground from one angle up to another, in one week.
+pub spec data Place { period: Period, first: Int, last: Int }
+
+pub spec fn place(season: Season, week: Int, wedge: Int, width: Int) -> Place {
+  Place { period: period(season, week), first: wedge * width, last: (wedge + 1) * width }
+}
+
+// Whether a step began in the week, or ran on into it.
+pub spec fn is_during(from: Reading, to: Reading, week: Period) -> Bool {
+  week.monday <= from.at < week.until or from.at < week.monday < to.at
+}
+
+// A step can only water a place that it passes over, in a week that it runs in.
+pub spec fn most_from(from: Reading, to: Reading, found: Route, here: Place) -> Int {
+  :swept(sweep) = found else return 0
+  is_over = is_during(from, to, here.period) and wedges.passes_over(sweep, here.first, here.last)
+  if is_over { to.meter - from.meter } else { 0 }
+}
+
+// A stall that's within one week gives all of its water to the place where it stands.
+pub spec fn least_from(from: Reading, to: Reading, found: Route, here: Place) -> Int {
+  :swept(sweep) = found else return 0
+  is_within = here.period.monday <= from.at and to.at < here.period.until
+  is_stalled = sweep.travel == 0 and here.first <= sweep.start < here.last
+  if is_within and is_stalled { to.meter - from.meter } else { 0 }
+}
+
+pub spec fn pumped_over(readings: [Reading], limits: Limits, here: Place) -> Int {
+  if readings.size < 2 { return 0 }
+  (from, to) = (readings[readings.size - 2], readings[readings.size - 1])
+  pumped_over(readings[..readings.size - 1], limits, here)
+    + most_from(from, to, route.find(from, to, limits), here)
+}
+
+pub spec fn stalled_over(readings: [Reading], limits: Limits, here: Place) -> Int {
+  if readings.size < 2 { return 0 }
+  (from, to) = (readings[readings.size - 2], readings[readings.size - 1])
+  stalled_over(readings[..readings.size - 1], limits, here)
+    + least_from(from, to, route.find(from, to, limits), here)
+}
