@@ -32,7 +32,8 @@ SPEC.md is a brief, so these were decided here. Each is the owner's to change.
 - Readings at the same time are taken in the order of their meters, and then as they were logged.
 - Angles are kept to a hundredth of a degree, and may be 2 degrees off before they count as a jump or
   as a move against the logged direction.
-- A step or a gap that runs past Sunday midnight is divided between the weeks by time.
+- A step or a gap that runs past Sunday midnight is divided between the weeks by time. But if its
+  water is unplaced, any one of those weeks may have had it all, and all of it counts for `short?`.
 - An arm that stalls on the edge between two wedges waters the clockwise one.
 - Water that lands beyond a part circle's stops counts as on wedges, in a row named `outside`.
 - Ground with no span above it is left out of a wedge's area. Spans can't overlap.

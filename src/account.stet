@@ -17,11 +17,13 @@ pub data Account {
   tolerance: Tolerance,
 }
 
-// `gallons` has an entry for each wedge of the whole circle.
+// `gallons` has an entry for each wedge of the whole circle. `doubtful` is the most unplaced water
+// that could have fallen in this week, as in the ledger.
 pub data Week {
   dates: List<time.Date>,
   gallons: List<Int>,
   unplaced: Int,
+  doubtful: Int,
   rain: Inches,
   need: Inches,
 }
@@ -54,6 +56,13 @@ pub fn Account.new(pivot: Pivot, gap: Duration, tolerance: Tolerance) -> Account
     own_limits(pivot.field, gap),
   )
 
+  claim ledger.has_all_doubts(
+    result.ledger.weeks,
+    result.ledger.season,
+    pivot.log.readings,
+    own_limits(pivot.field, gap),
+  )
+
   // The reports get the ledger's own weeks, in wedges of the field's width.
   claim result.ledger.season.start == pivot.log.first().at
     and result.ledger.season.end == pivot.log.last().at
@@ -62,6 +71,7 @@ pub fn Account.new(pivot: Pivot, gap: Duration, tolerance: Tolerance) -> Account
     week.placed.width == pivot.field.wedge_degrees * 100
       and result.weeks[index].gallons == week.placed.gallons
       and result.weeks[index].unplaced == week.unplaced
+      and result.weeks[index].doubtful == week.doubtful
   }
 
   // The weeks that the reports print, and the ledger's totals, both add up to the meter.
@@ -84,6 +94,7 @@ pub fn Account.new(pivot: Pivot, gap: Duration, tolerance: Tolerance) -> Account
       dates,
       gallons: tallied.weeks[index].placed.gallons,
       unplaced: tallied.weeks[index].unplaced,
+      doubtful: tallied.weeks[index].doubtful,
       rain: pivot.rain.over(dates),
       need: pivot.need.over(dates),
     }
@@ -126,7 +137,7 @@ pub fn Account.patch_standing(self, week: Week, patch: Patch) -> Standing {
 fn Account.standing(self, week: Week, wedge: Int, depth_of: fn(Int) -> Inches) -> Standing {
   irrigation = depth_of(week.gallons[wedge])
   water = irrigation + week.rain
-  at_most = depth_of(week.gallons[wedge] + week.unplaced) + week.rain
+  at_most = depth_of(week.gallons[wedge] + week.doubtful) + week.rain
   Standing {
     irrigation,
     water,

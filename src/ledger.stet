@@ -5,8 +5,14 @@ import ./readings { Gallons, Instant, Logbook, Reading, full_turn }
 import ./route { Doubt, Limits, Route, Sweep }
 import ./wedges { WedgeDegrees, Wedges }
 
-pub type Week { pub readonly placed: Wedges, pub readonly unplaced: Int }
-  claim @unplaced >= 0
+// `unplaced` has only this week's share of a step that runs into another. That share is a guess, so
+// `doubtful` has all of the step's water, which is the most that could have fallen this week.
+pub type Week {
+  pub readonly placed: Wedges,
+  pub readonly unplaced: Int,
+  pub readonly doubtful: Int,
+}
+  claim 0 <= @unplaced <= @doubtful
 
 // A stretch of time whose water couldn't be placed.
 pub data Stretch { from: Instant, to: Instant, gallons: Int, doubt: Doubt }
@@ -42,6 +48,18 @@ pub spec fn is_where_it_fell(
   }
 }
 
+// A week's doubtful water is all that was pumped in the unknown routes that ran in it.
+pub spec fn has_all_doubts(
+  weeks: [Week],
+  season: Season,
+  readings: [Reading],
+  limits: Limits,
+) -> Bool {
+  every week in 0..weeks.size {
+    weeks[week].doubtful == places.doubted_during(readings, limits, places.period(season, week))
+  }
+}
+
 pub fn tally(log: Logbook, limits: Limits, degrees: WedgeDegrees) -> Ledger {
   // Every gallon is counted once.
   claim on_wedges(result.weeks) + unplaced(result.weeks) == log.last().meter - log.first().meter
@@ -54,9 +72,11 @@ pub fn tally(log: Logbook, limits: Limits, degrees: WedgeDegrees) -> Ledger {
   claim result.season.start == log.first().at and result.season.end == log.last().at
   claim every week in result.weeks { week.placed.width == degrees * 100 }
   claim is_where_it_fell(result.weeks, result.season, log.readings, limits)
+  claim has_all_doubts(result.weeks, result.season, log.readings, limits)
 
   season = Season { start: log.first().at, end: log.last().at }
-  var weeks = List.filled(season.week_count(), Week { placed: Wedges.new(degrees), unplaced: 0 })
+  dry_week = Week { placed: Wedges.new(degrees), unplaced: 0, doubtful: 0 }
+  var weeks = List.filled(season.week_count(), dry_week)
   var stretches = List<Stretch>()
   for index in 1..log.readings.size {
     invariant on_wedges(weeks) + unplaced(weeks)
@@ -66,6 +86,7 @@ pub fn tally(log: Logbook, limits: Limits, degrees: WedgeDegrees) -> Ledger {
     invariant weeks.size == season.week_count()
     invariant every week in weeks { week.placed.width == degrees * 100 }
     invariant is_where_it_fell(weeks, season, log.readings[..index], limits)
+    invariant has_all_doubts(weeks, season, log.readings[..index], limits)
 
     (from, to) = (log.readings[index - 1], log.readings[index])
     found = route.find(from, to, limits)
@@ -106,6 +127,11 @@ fn book_step(edit weeks: List<Week>, season: Season, from: Reading, to: Reading,
     }
   }
 
+  claim every week in 0..weeks.size {
+    weeks[week].doubtful - (old weeks)[week].doubtful
+      == places.doubt_from(from, to, found, places.period(season, week))
+  }
+
   claim on_wedges(weeks)
     == on_wedges(old weeks) + if found is :swept(_) { to.meter - from.meter } else { 0 }
   claim unplaced(weeks)
@@ -137,10 +163,19 @@ fn book_step(edit weeks: List<Week>, season: Season, from: Reading, to: Reading,
       }
     }
 
+    invariant every other in 0..weeks.size {
+      weeks[other].doubtful - (old weeks)[other].doubtful
+        == if other < week {
+          places.doubt_from(from, to, found, places.period(season, other))
+        } else {
+          0
+        }
+    }
+
     passed = season.week_start(week + 1) - from.at
     due = Int(i128(pumped) * passed / seconds)
     reached = travel * passed / seconds
-    weeks[week].add(part_of(found, turned, reached), due - given)
+    weeks[week].add(part_of(found, turned, reached), due - given, pumped)
     (week, given, turned) = (week + 1, due, reached)
   }
 
@@ -152,7 +187,7 @@ fn book_step(edit weeks: List<Week>, season: Season, from: Reading, to: Reading,
     }
   }
 
-  weeks[week].add(part_of(found, turned, travel), pumped - given)
+  weeks[week].add(part_of(found, turned, travel), pumped - given, pumped)
 }
 
 spec fn is_piece(from: Int, to: Int, travel: Int) -> Bool {
@@ -184,14 +219,19 @@ fn part_of(found: Route, from: Int, to: Int) -> Route {
   :swept(Sweep { start: (sweep.start + from).floor_mod(full_turn), travel })
 }
 
-fn Week.add(edit self, found: Route, pumped: Gallons) {
+// Books this week's share of a step that pumped `whole` in all.
+fn Week.add(edit self, found: Route, share: Gallons, whole: Gallons) {
+  proved require share <= whole
   claim @placed.gallons.sum()
-    == (old @placed).gallons.sum() + if found is :swept(_) { pumped } else { 0 }
-  claim @unplaced == old @unplaced + if found is :swept(_) { 0 } else { pumped }
+    == (old @placed).gallons.sum() + if found is :swept(_) { share } else { 0 }
+  claim @unplaced == old @unplaced + if found is :swept(_) { 0 } else { share }
 
   match found {
-    :swept(sweep) => @placed.spread(sweep, pumped)
-    :unknown(_) => @unplaced += pumped
+    :swept(sweep) => @placed.spread(sweep, share)
+    :unknown(_) => {
+      @unplaced += share
+      @doubtful += whole
+    }
   }
 }
 

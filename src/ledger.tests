@@ -51,6 +51,7 @@ test "a sweep that leaves an edge just before Sunday midnight doesn't wet the we
 test "a long gap's water is unplaced in each week that it covers" {
   ledger = quarters([(84, 0, :forward, 0), (420, 10, :forward, 1001)])
   expect ledger.weeks.map(week => week.unplaced) == [250, 500, 251]
+  expect ledger.weeks.map(week => week.doubtful) == [1001, 1001, 1001]
   expect ledger.placed_gallons() == 0
 }
 

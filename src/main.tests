@@ -96,6 +96,32 @@ test "unplaced water adds no depth, but puts a shortage in doubt" with scenarios
   })
 }
 
+test "a gap's water may all have fallen in any one of its weeks" with scenarios {
+  with_farm(() => {
+    // The arm may have made one lap on the first weekend, which would put 1.06 inches on each
+    // wedge.
+    write_file(
+      "farm/log.csv",
+      """
+        field,time,angle,direction,meter
+        Home,2026-06-01 00:00,0,stopped,0
+        Home,2026-06-06 00:00,0,forward,0
+        Home,2026-06-20 00:00,0,stopped,3000000
+        Home,2026-06-29 00:00,0,stopped,3000000
+        """,
+    )
+
+    first_week = run_command("weeks farm --week 2026-06-01").stdout
+    expect first_week.contains("Gallons: 0 on wedges, 428,571 unplaced.")
+    expect first_week.contains("180-270        0        0.00       0.20    -0.80  short?\n")
+
+    // Only the fourth week, which the gap doesn't reach, is known to have been short.
+    ranking = run_command("season farm --top 1").stdout
+    expect ranking.contains("Home   000-090  0-600 ft  1 of 4          1.00\n")
+    expect ranking.contains("unplaced water leaves 3 weeks in doubt")
+  })
+}
+
 test "part of a week has that part of the need" with scenarios {
   with_farm(() => {
     write_file("farm/log.csv", "{log_csv}\nHome,2026-06-23 08:00,200,stopped,7000001")

@@ -42,6 +42,11 @@ pub spec fn least_from(from: Reading, to: Reading, found: Route, here: Place) ->
   if is_within and is_stalled { to.meter - from.meter } else { 0 }
 }
 
+// Nobody knows when in an unknown route the water was pumped, so any of its weeks may have it all.
+pub spec fn doubt_from(from: Reading, to: Reading, found: Route, week: Period) -> Int {
+  if found is :unknown(_) and is_during(from, to, week) { to.meter - from.meter } else { 0 }
+}
+
 pub spec fn pumped_over(readings: [Reading], limits: Limits, here: Place) -> Int {
   if readings.size < 2 { return 0 }
   (from, to) = (readings[readings.size - 2], readings[readings.size - 1])
@@ -54,4 +59,11 @@ pub spec fn stalled_over(readings: [Reading], limits: Limits, here: Place) -> In
   (from, to) = (readings[readings.size - 2], readings[readings.size - 1])
   stalled_over(readings[..readings.size - 1], limits, here)
     + least_from(from, to, route.find(from, to, limits), here)
+}
+
+pub spec fn doubted_during(readings: [Reading], limits: Limits, week: Period) -> Int {
+  if readings.size < 2 { return 0 }
+  (from, to) = (readings[readings.size - 2], readings[readings.size - 1])
+  doubted_during(readings[..readings.size - 1], limits, week)
+    + doubt_from(from, to, route.find(from, to, limits), week)
 }

@@ -11,8 +11,8 @@ pub table Verdict | mark: Str {
   soaked          | "soaked"
 }
 
-// `water` is what's known to have landed. `at_most` is what it would be if all of the week's
-// unplaced water had landed on this wedge too.
+// `water` is what's known to have landed. `at_most` is what it would be if all the unplaced water
+// that could be this week's had landed on this wedge too.
 pub fn judge(water: Inches, at_most: Inches, need: Inches, tolerance: Tolerance) -> Verdict {
   require 0 <= water <= at_most and need >= 0
   claim (result == :short) == (at_most.units * 100 < need.units * (100 - tolerance))
