@@ -74,6 +74,13 @@ pub fn Account.new(pivot: Pivot, gap: Duration, tolerance: Tolerance) -> Account
       and result.weeks[index].doubtful == week.doubtful
   }
 
+  // Each week has the rain and the need of its own dates.
+  claim every index, week in result.weeks {
+    week.dates == result.ledger.season.dates(index)
+      and week.rain == pivot.rain.over(week.dates)
+      and week.need == pivot.need.over(week.dates)
+  }
+
   // The weeks that the reports print, and the ledger's totals, both add up to the meter.
   claim result.metered == pivot.log.last().meter - pivot.log.first().meter
   claim result.weeks.sum(week => week.gallons.sum()) + result.weeks.sum(week => week.unplaced)
@@ -122,11 +129,45 @@ pub fn Account.outside_arc(self, week: Week) -> Int {
   week.gallons.sum() - @field.wedges().sum(wedge => week.gallons[wedge])
 }
 
+// Whether a standing is right for a place that has the depth `placed`, and that would have `most`
+// if all of the doubtful water had landed on its wedge too. The week's rain counts with both.
+spec fn is_fair(
+  standing: Standing,
+  placed: Inches,
+  most: Inches,
+  week: Week,
+  tolerance: Int,
+) -> Bool {
+  (water, at_most) = (placed.units + week.rain.units, most.units + week.rain.units)
+  (low, high) = (week.need.units * (100 - tolerance), week.need.units * (100 + tolerance))
+  standing.irrigation == placed
+    and standing.water.units == water
+    and standing.surplus.units == water - week.need.units
+    and (standing.verdict == :short) == (at_most * 100 < low)
+    and (standing.verdict == :maybe_short) == (water * 100 < low <= at_most * 100)
+    and (standing.verdict == :soaked) == (water * 100 > high)
+}
+
 pub fn Account.wedge_standing(self, week: Week, wedge: Int) -> Standing {
+  spec placed = @arm.depth(week.gallons[wedge], @field.wedge_degrees)
+  spec most = @arm.depth(week.gallons[wedge] + week.doubtful, @field.wedge_degrees)
+  claim is_fair(result, placed, most, week, @tolerance)
+
+  // A wedge that may have had its need isn't called short.
+  claim if most + week.rain >= week.need { result.verdict != :short }
+
   @standing(week, wedge, gallons => @arm.depth(gallons, @field.wedge_degrees))
 }
 
 pub fn Account.patch_standing(self, week: Week, patch: Patch) -> Standing {
+  spec on_wedge = week.gallons[patch.wedge]
+  spec placed = @arm.span_depth(patch.span, on_wedge, @field.wedge_degrees)
+  spec most = @arm.span_depth(patch.span, on_wedge + week.doubtful, @field.wedge_degrees)
+  claim is_fair(result, placed, most, week, @tolerance)
+
+  // A patch that may have had its need isn't called short.
+  claim if most + week.rain >= week.need { result.verdict != :short }
+
   @standing(
     week,
     patch.wedge,

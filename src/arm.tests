@@ -1,3 +1,4 @@
+import ./readings { Gallons }
 import ./samples
 
 fn arm_of(rows: Str) -> Arm {
@@ -25,6 +26,16 @@ test "ground with no span above it isn't counted" {
 test "the most water on the least ground has a depth" {
   arm = arm_of("A,0,1,1e-320")
   expect arm.span_depth(arm.spans[0], 999_999_999_999, 1) > 183_000_000_000_000
+}
+
+// The claims about `short` try only the most water that a place could have had, so they rely on
+// this.
+test "more gallons never make less depth" (gallons: Gallons, more: u8, degrees: WedgeDegrees) {
+  arm = arm_of("A,0,1,7\nA,1,660.5,0.3\nA,700,1320,400")
+  expect arm.depth(gallons, degrees) <= arm.depth(gallons + more, degrees)
+  for span in arm.spans {
+    expect arm.span_depth(span, gallons, degrees) <= arm.span_depth(span, gallons + more, degrees)
+  }
 }
 
 test "spans that make no arm are refused" {

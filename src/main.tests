@@ -96,6 +96,26 @@ test "unplaced water adds no depth, but puts a shortage in doubt" with scenarios
   })
 }
 
+test "rain and all of the unplaced water count together toward clearing a place" with scenarios {
+  // With 0.20 of rain, a wedge needs 0.70 more to be within the tolerance, which rounds up from
+  // 489,991 gallons. The outer span needs 551,240.
+  (unplaced, wedge_mark, span_mark) = each(
+    (489_000, "short", "short"),
+    (491_000, "short?", "short"),
+    (550_000, "short?", "short"),
+    (552_000, "short?", "short?"),
+  )
+
+  with_farm(() => {
+    start = "field,time,angle,direction,meter\nHome,2026-06-01 00:00,0,cw,0\n"
+    write_file("farm/log.csv", "{start}Home,2026-06-08 00:00,0,cw,{unplaced}")
+    report = run_command("weeks farm").stdout
+    expect report.contains("000-090        0        0.00       0.20    -0.80  {wedge_mark}\n")
+    expect report.contains("600-1200 ft        0.00       0.20    -0.80  {span_mark}\n")
+    expect run_command("season farm").stdout.contains("1 of 1") == (span_mark == "short")
+  })
+}
+
 test "a gap's water may all have fallen in any one of its weeks" with scenarios {
   with_farm(() => {
     // The arm may have made one lap on the first weekend, which would put 1.06 inches on each
