@@ -1,5 +1,5 @@
 // Ranks the patches that are short, or soaked, week after week.
-import ./account { Account }
+import ./account { Account, Patch, Week }
 import ./arm { Inches }
 import ./verdict { Verdict }
 
@@ -22,23 +22,43 @@ pub fn worst(accounts: [Account], wanted: Verdict, top: Int) -> List<Record> {
 
 fn records(account: Account, wanted: Verdict) -> List<Record> {
   whole_weeks = account.weeks.filter(week => week.is_whole())
-  account.patches().filter_map(patch => {
-    standings = whole_weeks.map(week => account.patch_standing(week, patch))
-    matching = standings.filter(standing => standing.verdict == wanted)
-    if matching.is_empty() { return none }
-    Record {
-      field: account.field.name,
-      wedge: account.field.wedge_label(patch.wedge),
-      span: patch.span.label(),
-      weeks: matching.size,
-      whole_weeks: whole_weeks.size,
-      inches: matching.sum(standing => standing.surplus.abs()),
-    }
-  })
+  account.patches().filter_map(patch => record_of(account, whole_weeks, patch, wanted))
+}
+
+fn record_of(account: Account, weeks: [Week], patch: Patch, wanted: Verdict) -> Record? {
+  // A patch is ranked for just the weeks in which it had the verdict.
+  spec times = weeks.count(week => account.patch_standing(week, patch).verdict == wanted)
+  claim if result is some(record) { record.weeks == times and times > 0 } else { times == 0 }
+
+  standings = weeks.map(week => account.patch_standing(week, patch))
+  matching = standings.filter(standing => standing.verdict == wanted)
+  if matching.is_empty() { return none }
+  Record {
+    field: account.field.name,
+    wedge: account.field.wedge_label(patch.wedge),
+    span: patch.span.label(),
+    weeks: matching.size,
+    whole_weeks: weeks.size,
+    inches: matching.sum(standing => standing.surplus.abs()),
+  }
+}
+
+spec fn is_worse(a: Record, b: Record) -> Bool {
+  a.weeks > b.weeks or (a.weeks == b.weeks and a.inches > b.inches)
 }
 
 // Ties keep their order.
 fn leaders(take all: List<Record>, top: Int) -> List<Record> {
+  require top >= 0
+  claim result.size == min(top, old all.size)
+  claim every record in result { (old all).has(record) }
+
+  // The worst come first, and none that's left out is worse than one that's listed.
+  claim every i in 1..result.size { not is_worse(result[i], result[i - 1]) }
+  claim every record in old all {
+    result.has(record) or every listed in result { not is_worse(record, listed) }
+  }
+
   all.sort_by(record => (-record.weeks, -record.inches))
   all.truncate(top)
   all
