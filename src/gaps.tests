@@ -1,0 +1,171 @@
+// A simulated arm reverses, stalls and laps while its logger is silent. The arm knows what it
+// really did, and the ledger sees only the rows. Angles are in hundredths of a degree.
+import ./ledger
+import ./readings { Direction, Logbook, Reading }
+import ./route { Limits }
+
+const monday = 1_780_272_000  // 2026-06-01
+const week_minutes = 7 * 24 * 60
+const gap_minutes = 60
+
+// A `stuck` arm is in a rut, and still logs the direction that it's trying to go in.
+table Pace | per_minute: Int {
+  full     | 100
+  half     | 50
+  crawl    | 7
+  stuck    | 0
+}
+
+// At full pace, these are a part of a wedge, just under and over a gap, and up to more than a lap.
+table Spell      | minutes: Int {
+  blink          | 1
+  brief          | 12
+  hour           | 60
+  over_an_hour   | 61
+  third_of_a_lap | 120
+  half_a_lap     | 178
+  most_of_a_lap  | 350
+  over_a_lap     | 375
+}
+
+// How far the sensor is off when a row is logged, or that there's no row.
+table Logger   | error: Int? {
+  exact        | 0
+  ahead        | 100
+  behind       | -100
+  silent       | none
+  still_silent | none
+}
+
+table Shape      | arc: Int? {
+  circle         | none
+  quarter        | 9000
+  three_quarters | 27_000
+}
+
+type Gpm = Int where 0 <= it <= 900
+type Degrees = Int where 0 <= it < 360
+
+// The logger's part comes as the leg ends.
+data Leg { direction: Direction, pace: Pace, spell: Spell, gpm: Gpm, logger: Logger }
+type Legs = List<Leg> where it.size <= 12
+
+// What really happened between two rows. Positions don't wrap at north, so they show every lap.
+// `changes` counts starts, stops and reversals, and `seen` is the travel with the sensor's errors.
+data Step { from: Reading, to: Reading, seen: Int, low: Int, high: Int, changes: Int }
+
+fn Step.minutes(self) -> Int { (@to.at - @from.at) / 60 }
+fn Step.gallons(self) -> Int { @to.meter - @from.meter }
+
+fn reading(minute: Int, position: Int, direction: Direction, meter: Int) -> Reading {
+  Reading { at: monday + minute * 60, angle: position.floor_mod(36_000), direction, meter }
+}
+
+// The arm starts on Sunday evening. A part circle's stops are 20 degrees behind it and the rest of
+// the arc ahead, and it reverses when it meets one.
+fn drive(start: Degrees, shape: Shape, legs: [Leg]) -> List<Step> {
+  var minute = week_minutes - 200, position = start * 100, meter = 0
+  var direction = legs.first()?.direction else :stopped
+  var steps = List<Step>(), from = reading(minute, position, direction, meter)
+  var last_seen = position, low = position, high = position, changes = 0
+  first_stop = start * 100 - 2000
+  for leg in legs {
+    if leg.direction != direction { changes += 1 }
+    direction = leg.direction
+    for _ in 0..leg.spell.minutes {
+      if direction == :forward { position += leg.pace.per_minute }
+      if direction == :backward { position -= leg.pace.per_minute }
+      if shape.arc is some(arc) and not (first_stop <= position <= first_stop + arc) {
+        position = position.clamp(first_stop, first_stop + arc)
+        direction = if direction == :forward { :backward } else { :forward }
+        changes += 1
+      }
+
+      (low, high) = (min(low, position), max(high, position))
+      (minute, meter) = (minute + 1, meter + leg.gpm)
+    }
+
+    error = leg.logger.error else continue
+    to = reading(minute, position + error, direction, meter)
+    steps.push(Step { from, to, seen: position + error - last_seen, low, high, changes })
+    (from, last_seen, low, high, changes) = (to, position + error, position, position, 0)
+  }
+
+  steps
+}
+
+fn limits(shape: Shape) -> Limits {
+  Limits { fastest_turn: 360 * 60, gap_seconds: gap_minutes * 60, between_stops: shape.arc }
+}
+
+test "a step is placed along the way that the arm really went, or not at all" (
+  start: Degrees,
+  shape: Shape,
+  legs: Legs,
+) {
+  for step in drive(start, shape, legs) {
+    found = route.find(step.from, step.to, limits(shape))
+    if found is :swept(sweep) { expect sweep.travel == step.seen }
+
+    // A hidden lap, or a hidden run from stop to stop.
+    room = shape.arc else 36_000
+    if step.high - step.low >= room { expect found is :unknown(_) }
+
+    // A start, a stop or a reversal that's hidden in a gap.
+    if step.minutes() > gap_minutes and step.changes == 1 { expect found is :unknown(_) }
+
+    // An arm that kept on, at any pace, with no time for another path, even with the sensor's
+    // error.
+    reach = step.minutes() * 100 + 200
+    if step.changes == 0 and reach < min(room, 36_000 - step.seen.abs()) {
+      expect found is :swept(_)
+    }
+  }
+}
+
+// Whether the arm came within the sensor's error of a wedge of 10 degrees.
+fn Step.came_near(self, wedge: Int) -> Bool {
+  for tenth in (@low - 100).floor_div(1000)..=(@high + 100).floor_div(1000) {
+    if tenth.floor_mod(36) == wedge { return true }
+  }
+
+  false
+}
+
+fn Step.is_in_week(self, week: Int) -> Bool {
+  @from.at < monday + (week + 1) * week_minutes * 60 and @to.at > monday + week * week_minutes * 60
+}
+
+test "whatever the log hides, no wedge gets water that wasn't pumped while the arm was near it" (
+  start: Degrees,
+  shape: Shape,
+  legs: Legs,
+) {
+  steps = drive(start, shape, legs)
+  first = steps.first() else return
+  var log = Logbook.new(first.from)
+  for step in steps { expect log.add(step.to) }
+
+  tallied = ledger.tally(log, limits(shape), 10)
+  expect tallied.placed_gallons() + tallied.unplaced_gallons() == steps.sum(step => step.gallons())
+  for index, week in tallied.weeks {
+    for wedge, gallons in week.placed.gallons {
+      nearby = steps.filter(step => step.is_in_week(index) and step.came_near(wedge))
+      expect gallons <= nearby.sum(step => step.gallons())
+    }
+  }
+}
+
+// The log can't tell these from an arm that kept on. See the open questions in NOTES.md.
+test "a stall or two reversals in a gap whose ends agree are taken for an even pace" {
+  onward = Leg { direction: :forward, pace: :half, spell: :hour, gpm: 5, logger: :silent }
+  (hidden, degrees) = each(
+    (Leg { ..onward, direction: :stopped, spell: :brief }, 60),
+    (Leg { ..onward, direction: :backward, spell: :brief }, 54),
+  )
+
+  [step] = drive(340, :circle, [onward, hidden, Leg { ..onward, logger: :exact }])
+    else panic("there are two rows")
+  expect route.find(step.from, step.to, limits(:circle))
+    == :swept(route.Sweep { start: 34_000, travel: degrees * 100 })
+}
