@@ -1,5 +1,6 @@
 // These tests run the real main on a simulated machine.
 import server/scenarios { CommandResult, run_command, start_command, write_file }
+import ./drawn_farm
 
 const fields_csv = """
   field,crop,gauge,wedge_degrees,fastest_turn_hours
@@ -308,5 +309,59 @@ test "a reader that goes away ends the tool with 141" with scenarios {
     process = start_command("balance farm")
     process.close_output()
     expect process.wait_for_exit(1m) == 141
+  })
+}
+
+fn write_lines(name: Str, lines: [Text]) { write_file("farm/{name}", lines.join("\n") + "\n") }
+
+fn with_drawn(drawn: drawn_farm.Farm, scene: fn()) {
+  with_farm(() => {
+    for (name, lines) in drawn.files() { write_lines(name, lines) }
+    scene()
+  })
+}
+
+// What a command prints, with no blank lines and with single spaces between the columns.
+fn printed(command: Str) -> List<Text> {
+  outcome = run_command(command)
+  expect (outcome.exit_code, outcome.stderr) == (0, "")
+  outcome.stdout.lines()
+    .filter(line => not line.is_blank())
+    .map(line => line.words().list().join(" "))
+}
+
+fn number_in(line: Str, word: Int) -> Int {
+  line.words().list()[word].replace(",", "").to_int() else panic("that's a number")
+}
+
+// The gallons in the rows of a report's tables of wedges. A row for a patch has "ft" in it.
+fn gallons_in_tables(lines: [Text]) -> Int {
+  rows = lines.filter(line => line.get(3) == '-' or line.starts_with("outside"))
+  rows.filter(row => not row.contains(" ft ")).sum(row => number_in(row, 1))
+}
+
+test "the gallons that each command prints add up to what was pumped" (drawn: drawn_farm.Farm)
+    with scenarios {
+  with_drawn(drawn, () => {
+    for index, pivot in drawn.pivots {
+      name = drawn_farm.names[index]
+      ticks = pivot.history().ticks
+      pumped = ticks.sum(tick => tick.gallons)
+      lost = ticks.filter(tick => tick.blackout is not none).sum(tick => tick.gallons)
+
+      balance = printed("balance farm --field {name}")
+      expect [5, 6, 7].map(word => number_in(balance[2], word)) == [pumped - lost, lost, pumped]
+      stretches = balance[3..].filter(line => line.starts_with(name))
+      expect stretches.sum(line => number_in(line, line.words().count() - 1)) == lost
+
+      season = printed("season farm --field {name}")
+      expect gallons_in_tables(season) == pumped - lost and season.has(balance[2])
+
+      weeks = printed("weeks farm --field {name}")
+      summaries = weeks.filter(line => line.starts_with("Need"))
+      expect gallons_in_tables(weeks) == pumped - lost
+      expect summaries.sum(line => number_in(line, 7)) == pumped - lost
+      expect summaries.sum(line => number_in(line, 10)) == lost
+    }
   })
 }

@@ -1,0 +1,197 @@
+// A farm for tests to draw, its five files, and what its arms really did. This uses none of the
+// program's own code. Hours and days count from Monday 2026-06-01.
+import time
+
+pub const week_hours = 7 * 24
+
+// `from` and `degrees` are the planted arc.
+pub table Shape | width: Int | from: Int | degrees: Int {
+  quarters      | 90         | 0         | 360
+  twelfths      | 30         | 0         | 360
+  one_wedge     | 360        | 0         | 360
+  over_north    | 30         | 270       | 150
+  two_thirds    | 120        | 120       | 240
+}
+
+// Each span has its feet from, its feet to and its gpm.
+pub type Spans = single | even | clogged
+
+pub table spans_of(spans: Spans) -> List<(Int, Int, Int)> {
+  :single  => [(0, 1200, 800)]
+  :even    => [(0, 600, 200), (600, 1200, 600)]
+  :clogged => [(100, 500, 150), (500, 900, 40), (950, 1100, 300)]
+}
+
+pub type Crop = cotton | milo
+pub type Gauge = barn | road
+
+// The arm turns 10 degrees an hour, which is its full speed.
+pub table Motion | per_hour: Int {
+  forward        | 10
+  reverse        | -10
+  stopped        | 0
+}
+
+// A lap at the usual rate puts down about an inch.
+pub table Pump | gpm: Int {
+  usual        | 1300
+  off          | 0
+  trickle      | 7
+  low          | 433
+  flood        | 2900
+}
+
+pub table Spell | hours: Int {
+  lap           | 36
+  hour          | 1
+  morning       | 5
+  two_days      | 47
+  four_days     | 101
+  nine_days     | 216
+}
+
+// In a blackout the logger is silent for the leg and for two days of parking after or before it.
+pub type Logging = logged | also_logged | blackout_then_park | park_then_blackout
+
+pub data Leg { motion: Motion, pump: Pump, spell: Spell, logging: Logging }
+
+type Hour = Int where 0 <= it < week_hours
+type Tens = Int where 0 <= it < 36
+type Legs = List<Leg> where 1 <= it.size <= 8
+
+pub data Pivot {
+  shape: Shape,
+  spans: Spans,
+  crop: Crop,
+  gauge: Gauge?,
+  has_meter: Bool,
+  first_hour: Hour,
+  first_angle: Tens,
+  legs: Legs,
+}
+
+type Day = Int where -2 <= it <= 30
+type Hundredths = Int where 0 <= it <= 150
+pub data Shower { gauge: Gauge, day: Day, hundredths: Hundredths }
+pub data Stage { crop: Crop, day: Day, hundredths: Hundredths }
+
+pub type Order = by_field | by_time | newest_first
+type Pivots = List<Pivot> where 1 <= it.size <= 3
+type Showers = List<Shower> where it.size <= 6
+type Stages = List<Stage> where it.size <= 4
+
+pub data Farm { pivots: Pivots, showers: Showers, changes: Stages, order: Order }
+
+pub const names: List<Text> = ["West", "East", "Home"]
+
+// Every crop has a need from May. Of two changes on one day, only the first is kept.
+pub fn Farm.stages(self, crop: Crop) -> List<(Int, Int)> {
+  var stages: List<(Int, Int)> = [(-20, if crop == :cotton { 100 } else { 45 })]
+  for change in @changes {
+    if change.crop == crop and not stages.any(stage => stage.0 == change.day) {
+      stages.push((change.day, change.hundredths))
+    }
+  }
+
+  stages
+}
+
+// One hour of an arm's season. `blackout` numbers the leg whose silence it's in.
+pub data Tick { hour: Int, angle: Int, gallons: Int, blackout: Int? }
+pub data History { ticks: List<Tick>, rows: List<(Int, Text)> }
+
+// The logger writes a row at both ends of each leg, and every eight hours unless it's blacked out.
+pub fn Pivot.history(self) -> History {
+  var hour: Int = @first_hour, angle = @first_angle * 10, meter = 5_000_000
+  var ticks = List<Tick>(), rows = List<(Int, Text)>()
+  for number, leg in @legs {
+    is_silent = leg.logging is :blackout_then_park | :park_then_blackout
+    hours = leg.spell.hours + if is_silent { 48 } else { 0 }
+    sets_off = if leg.logging == :park_then_blackout { 48 } else { 0 }
+    for passed in 0..=hours {
+      if passed == 0 or passed == hours or (passed % 8 == 0 and not is_silent) {
+        flow = if @has_meter { "{meter}," } else { ",{leg.pump.gpm}" }
+        rows.push((hour, "{clock(hour)},{angle},{leg.motion.name},{flow}"))
+      }
+
+      if passed == hours { break }
+
+      // With no meter, a rate is all that's known, so the pump runs on while the arm is parked.
+      is_running = sets_off <= passed < sets_off + leg.spell.hours
+      gallons = if is_running or not @has_meter { leg.pump.gpm * 60 } else { 0 }
+      travel = if is_running { leg.motion.per_hour } else { 0 }
+      blackout: Int? = if is_silent { number } else { none }
+      ticks.push(Tick { hour, angle: (angle + travel / 2).floor_mod(360), gallons, blackout })
+      (hour, angle, meter) = (hour + 1, (angle + travel).floor_mod(360), meter + gallons)
+    }
+  }
+
+  History { ticks, rows }
+}
+
+pub fn date(day: Int) -> Text {
+  "{time.Date { year: 2026, month: 6, day: 1 }.plus_days(day) else panic("that's a date")}"
+}
+
+pub fn clock(hour: Int) -> Text { "{date(hour / 24)} {(hour % 24).zero_pad(2)}:00" }
+
+pub fn inches(hundredths: Int) -> Text { "{hundredths / 100}.{(hundredths % 100).zero_pad(2)}" }
+
+// Each file's name and its lines, of which the first is the header.
+pub fn Farm.files(self) -> List<(Text, List<Text>)> {
+  var fields: List<Text> = ["field,crop,gauge,wedge_degrees,fastest_turn_hours,arc_from,arc_to"]
+  var spans: List<Text> = ["field,from_feet,to_feet,gpm"], rows = List<(Int, Text)>()
+  for index, pivot in @pivots {
+    (name, shape) = (names[index], pivot.shape)
+    arc = if shape.degrees == 360 {
+      ","
+    } else {
+      "{shape.from},{(shape.from + shape.degrees) % 360}"
+    }
+
+    fields.push("{name},{pivot.crop.name},{pivot.gauge?.name else ""},{shape.width},36,{arc}")
+    for (from, to, gpm) in spans_of(pivot.spans).reversed() {
+      spans.push("{name},{from},{to},{gpm}")
+    }
+
+    for (hour, row) in pivot.history().rows { rows.push((hour, "{name},{row}")) }
+  }
+
+  if @order != :by_field { rows.sort_by(row => row.0) }
+  if @order == :newest_first { rows.reverse() }
+  var log: List<Text> = ["field,time,angle,direction,meter,gpm"]
+  for (_, row) in rows { log.push(row) }
+
+  [
+    ("fields.csv", fields),
+    ("spans.csv", spans),
+    ("rain.csv", @rain_lines()),
+    ("need.csv", @need_lines()),
+    ("log.csv", log),
+  ]
+}
+
+fn Farm.rain_lines(self) -> List<Text> {
+  var lines: List<Text> = ["gauge,date,inches"]
+  for gauge in Gauge.all {
+    if not @pivots.any(pivot => pivot.gauge == gauge) { continue }
+    lines.push("{gauge.name},2026-05-01,3")
+    for shower in @showers {
+      if shower.gauge == gauge {
+        lines.push("{gauge.name},{date(shower.day)},{inches(shower.hundredths)}")
+      }
+    }
+  }
+
+  lines
+}
+
+fn Farm.need_lines(self) -> List<Text> {
+  var lines: List<Text> = ["crop,from,inches_per_week"]
+  for crop in Crop.all {
+    if not @pivots.any(pivot => pivot.crop == crop) { continue }
+    for (day, weekly) in @stages(crop) { lines.push("{crop.name},{date(day)},{inches(weekly)}") }
+  }
+
+  lines
+}
