@@ -1,6 +1,7 @@
 // These tests run the real main on a simulated machine.
 import server/scenarios { CommandResult, run_command, start_command, write_file }
 import ./drawn_farm
+import ./farm_model
 
 const fields_csv = """
   field,crop,gauge,wedge_degrees,fastest_turn_hours
@@ -362,6 +363,57 @@ test "the gallons that each command prints add up to what was pumped" (drawn: dr
       expect gallons_in_tables(weeks) == pumped - lost
       expect summaries.sum(line => number_in(line, 7)) == pumped - lost
       expect summaries.sum(line => number_in(line, 10)) == lost
+    }
+  })
+}
+
+type Listed = Int where 1 <= it <= 40
+type WeekDay = Int where 0 <= it < 7
+
+test "every line of the weekly tables agrees with a plain model" (
+  drawn: drawn_farm.Farm,
+  tolerance: Tolerance,
+  top: Listed,
+  day: WeekDay,
+) with scenarios {
+  fields = farm_model.fields(drawn, tolerance)
+  with_drawn(drawn, () => {
+    command = "weeks farm --tolerance {tolerance} --top {top}"
+    expect printed(command)
+      == fields.flat_map(field => field.weeks().flat_map(week => field.week_lines(week, top)))
+
+    // Every log begins in the first week.
+    expect printed("{command} --week {drawn_farm.date(day)}")
+      == fields.flat_map(field => field.week_lines(field.weeks()[0], top))
+  })
+}
+
+test "every line of the season's totals and rankings agrees with a plain model" (
+  drawn: drawn_farm.Farm,
+  tolerance: Tolerance,
+  top: Listed,
+) with scenarios {
+  with_drawn(drawn, () => {
+    expect printed("season farm --tolerance {tolerance} --top {top}")
+      == farm_model.season_lines(farm_model.fields(drawn, tolerance), top)
+  })
+}
+
+// This doesn't use the rule for `short`. It asks what really fell, in the blackouts too.
+test "a patch that really got its need is never called short" (drawn: drawn_farm.Farm)
+    with scenarios {
+  with_drawn(drawn, () => {
+    for field in farm_model.fields(drawn, 0) {
+      for week in field.weeks() {
+        date = drawn_farm.date(week.days[0])
+        lines = printed("weeks farm --field {field.name} --week {date} --tolerance 0 --top 99")
+        for patch in field.patches() {
+          row = lines.first_where(line => line.starts_with(field.patch_label(patch)))
+            else panic("every patch is listed")
+          fallen = field.depth(patch.spans, week.fallen[patch.wedge], field.pivot.shape.width)
+          if row.ends_with("short") { expect fallen + field.rain(week) < field.need(week) }
+        }
+      }
     }
   })
 }

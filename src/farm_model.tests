@@ -1,0 +1,234 @@
+// A slow, plain model of the weeks and season reports. It works from what a drawn farm's arms
+// really did, hour by hour, and uses none of the program's own code. Depths are in hundredths of an
+// inch.
+import math { pi }
+import ./drawn_farm { Farm, Pivot, Tick, clock, date, inches, week_hours }
+
+// A wedge, by its first degree, below some or all of the spans.
+pub data Ground { wedge: Int, spans: List<(Int, Int, Int)> }
+
+pub data Field { name: Text, farm: Farm, pivot: Pivot, ticks: List<Tick>, tolerance: Int }
+
+pub fn fields(farm: Farm, tolerance: Int) -> List<Field> {
+  List.filled_by(farm.pivots.size, index => {
+    pivot = farm.pivots[index]
+    Field { name: drawn_farm.names[index], farm, pivot, ticks: pivot.history().ticks, tolerance }
+  })
+}
+
+// `placed` has the logged gallons by each wedge's first degree, and `fallen` has all that really
+// fell.
+pub data Week {
+  days: List<Int> = [],
+  placed: List<Int>,
+  fallen: List<Int>,
+  unplaced: Int = 0,
+  blackouts: Map<Int, Int>,
+}
+
+pub fn Field.weeks(self) -> List<Week> {
+  var weeks = Map<Int, Week>()
+  for run in @ticks.chunks_by(tick => tick.blackout else -1) {
+    pumped = run.sum(tick => tick.gallons)
+    for passed, tick in run {
+      edit week = weeks.get_or_insert_by(tick.hour / week_hours, () => {
+        Week { placed: List.filled(360, 0), fallen: List.filled(360, 0), blackouts: Map() }
+      })
+
+      week.days.push_unique(tick.hour / 24)
+      wedge = tick.angle - tick.angle % @pivot.shape.width
+      week.fallen[wedge] += tick.gallons
+      if tick.blackout is some(number) {
+        week.unplaced += pumped * (passed + 1) / run.size - pumped * passed / run.size
+        week.blackouts[number] = pumped
+      } else {
+        week.placed[wedge] += tick.gallons
+      }
+    }
+  }
+
+  weeks.values()
+}
+
+pub fn Field.rain(self, week: Week) -> Int {
+  @farm.showers
+    .filter(shower => @pivot.gauge == shower.gauge and week.days.has(shower.day))
+    .sum(shower => shower.hundredths)
+}
+
+pub fn Field.need(self, week: Week) -> Int {
+  stages = @farm.stages(@pivot.crop).sorted()
+  sevenths = week.days.sum(day => stages.last_where(stage => stage.0 <= day)?.1 else 0)
+  (sevenths + 3) / 7
+}
+
+fn Field.spans(self) -> List<(Int, Int, Int)> { drawn_farm.spans_of(@pivot.spans) }
+
+fn Field.wedges(self) -> List<Ground> {
+  shape = @pivot.shape
+  List.filled_by(shape.degrees / shape.width, index => {
+    Ground { wedge: (shape.from + index * shape.width) % 360, spans: @spans() }
+  })
+}
+
+pub fn Field.patches(self) -> List<Ground> {
+  @wedges().flat_map(whole => whole.spans.map(span => Ground { ..whole, spans: [span] }))
+}
+
+// Cubic inches of water over square inches of ground.
+pub fn Field.depth(self, spans: [(Int, Int, Int)], gallons: Int, degrees: Int) -> Int {
+  volume = F64(gallons * 231 * spans.sum(span => span.2)) / F64(@spans().sum(span => span.2))
+  area = pi * F64(spans.sum(((from, to, _)) => (to * to - from * from) * 144) * degrees) / 360
+  (volume / area * 100).round().to_int() else panic("that's a number")
+}
+
+fn Field.irrigation(self, week: Week, ground: Ground, extra: Int = 0) -> Int {
+  @depth(ground.spans, week.placed[ground.wedge] + extra, @pivot.shape.width)
+}
+
+fn Field.surplus(self, week: Week, ground: Ground, extra: Int = 0) -> Int {
+  @irrigation(week, ground, extra) + @rain(week) - @need(week)
+}
+
+fn Field.mark(self, week: Week, ground: Ground) -> Text {
+  allowed = @need(week) * @tolerance
+  if @surplus(week, ground) * 100 > allowed { return "soaked" }
+  if @surplus(week, ground) * 100 >= -allowed { return "" }
+  if @surplus(week, ground, week.blackouts.values().sum()) * 100 >= -allowed {
+    "short?"
+  } else {
+    "short"
+  }
+}
+
+fn Field.wedge_label(self, ground: Ground) -> Text {
+  "{ground.wedge.zero_pad(3)}-{(ground.wedge + @pivot.shape.width).zero_pad(3)}"
+}
+
+pub fn Field.patch_label(self, patch: Ground) -> Text {
+  "{@wedge_label(patch)} {patch.spans[0].0}-{patch.spans[0].1} ft"
+}
+
+fn depths(irrigation: Int, rain: Int, need: Int) -> Text {
+  surplus = irrigation + rain - need
+  sign = if surplus > 0 { "+" } else if surplus < 0 { "-" } else { "" }
+  "{inches(irrigation)} {inches(irrigation + rain)} {sign}{inches(surplus.abs())}"
+}
+
+fn Field.cells(self, week: Week, ground: Ground) -> Text {
+  text = "{depths(@irrigation(week, ground), @rain(week), @need(week))} {@mark(week, ground)}"
+  text.trim()
+}
+
+fn Field.outside(self, weeks: [Week]) -> List<Text> {
+  planted = @wedges().map(ground => ground.wedge)
+  var gallons = 0
+  for wedge in 0..360 {
+    if not planted.has(wedge) { gallons += weeks.sum(week => week.placed[wedge]) }
+  }
+
+  if gallons > 0 { ["outside {gallons.with_commas()}"] } else { [] }
+}
+
+pub fn Field.week_lines(self, week: Week, top: Int) -> List<Text> {
+  note = if week.days.size < 7 { " (part of a week)" } else { "" }
+  var lines: List<Text> = [
+    "== {@name}, {date(week.days[0])} to {date(week.days[week.days.size - 1])}{note} ==",
+    "Need {inches(@need(week))} in, rain {inches(@rain(week))} in. "
+      + "Gallons: {week.placed.sum().with_commas()} on wedges, {week.unplaced.with_commas()} unplaced.",
+    "Wedge Gallons Irrigation With rain Vs need",
+  ]
+
+  for ground in @wedges() {
+    gallons = week.placed[ground.wedge].with_commas()
+    lines.push("{@wedge_label(ground)} {gallons} {@cells(week, ground)}")
+  }
+
+  lines += @outside([week])
+  for (title, sign) in [("Driest", 1), ("Most soaked", -1)] {
+    lines.push("{title} Span Irrigation With rain Vs need")
+    patches = @patches().sorted_by(patch => sign * @irrigation(week, patch))
+    for patch in patches.first_items(top) {
+      lines.push("{@patch_label(patch)} {@cells(week, patch)}")
+    }
+  }
+
+  lines
+}
+
+fn Field.season_lines(self) -> List<Text> {
+  weeks = @weeks()
+  (rain, need) = (weeks.sum(week => @rain(week)), weeks.sum(week => @need(week)))
+  var planted = 0
+  var lines: List<Text> = [
+    "== {@name}, whole season ==",
+    "Need {inches(need)} in, rain {inches(rain)} in.",
+    "Wedge Gallons Irrigation With rain Vs need",
+  ]
+
+  for ground in @wedges() {
+    gallons = weeks.sum(week => week.placed[ground.wedge])
+    cells = depths(@depth(ground.spans, gallons, @pivot.shape.width), rain, need)
+    lines.push("{@wedge_label(ground)} {gallons.with_commas()} {cells}")
+    planted += gallons
+  }
+
+  lines += @outside(weeks)
+  lines.push("Span Irrigation With rain Vs need")
+  for span in @spans() {
+    cells = depths(@depth([span], planted, @pivot.shape.degrees), rain, need)
+    lines.push("{span.0}-{span.1} ft {cells}")
+  }
+
+  lines
+}
+
+fn Field.totals_line(self) -> Text {
+  pumped = @ticks.sum(tick => tick.gallons)
+  lost = @ticks.filter(tick => tick.blackout is not none).sum(tick => tick.gallons)
+  gallons = [pumped - lost, lost, pumped].map(amount => amount.with_commas()).join(" ")
+  "{@name} {clock(@pivot.first_hour)} {clock(@pivot.first_hour + @ticks.size)} {gallons}"
+}
+
+fn Field.whole_weeks(self) -> List<Week> { @weeks().filter(week => week.days.size == 7) }
+
+fn ranking(all: [Field], mark: Str, title: Str, top: Int) -> List<Text> {
+  var rows = List<(Int, Int, Text)>()
+  for field in all {
+    weeks = field.whole_weeks()
+    for patch in field.patches() {
+      marked = weeks.filter(week => field.mark(week, patch) == mark)
+      off = marked.sum(week => field.surplus(week, patch).abs())
+      line = "{field.name} {field.patch_label(patch)} {marked.size} of {weeks.size} {inches(off)}"
+      if marked.size > 0 { rows.push((marked.size, off, line)) }
+    }
+  }
+
+  rows.sort_by(row => (-row.0, -row.1))
+  header = if rows.is_empty() { "None." } else { "Field Wedge Span Weeks Inches {title}" }
+  var lines: List<Text> = ["== Most often {mark} ==", header]
+  lines + rows.first_items(top).map(row => row.2)
+}
+
+fn Field.caveats(self) -> List<Text> {
+  weeks = @whole_weeks()
+  if weeks.is_empty() {
+    return ["{@name} isn't ranked, since its log has no whole week from Monday to Sunday."]
+  }
+
+  doubted = weeks.count(week => @patches().any(patch => @mark(week, patch) == "short?"))
+  if doubted == 0 { return [] }
+  count = doubted.with_noun("week", "weeks")
+  ["{@name} may have been short in more places: unplaced water leaves {count} in doubt."]
+}
+
+pub fn season_lines(all: [Field], top: Int) -> List<Text> {
+  var lines = all.flat_map(field => field.season_lines())
+  lines.push("== Gallons ==")
+  lines.push("Field From To On wedges Unplaced Metered")
+  lines
+    + all.map(field => field.totals_line())
+    + ranking(all, "short", "short", top)
+    + all.flat_map(field => field.caveats())
+    + ranking(all, "soaked", "over", top)
+}
