@@ -52,6 +52,6 @@ pub fn load(folder: Path) -> Farm {
 }
 
 fn read_file<T: Owned>(folder: Path, name: Str, parse: fn(Str) -> T fails Problem) -> T {
-  text = io.read_text("{folder}/{name}")
-  parse(text) catch problem { fail BadFile { name, problem } }
+  bytes = io.read("{folder}/{name}")
+  parse(sheet.text_of(bytes)) catch problem { fail BadFile { name, problem } }
 }

@@ -297,6 +297,14 @@ test "a bad row is named, and nothing is reported" with scenarios {
   })
 }
 
+test "a row that isn't UTF-8 is named" with scenarios {
+  with_farm(() => {
+    (before, some(after)) = log_csv.cut_text(",240,") else panic("the log has that angle")
+    write_file("farm/log.csv", concat([before, ",240", [0xb0], ",", after]))
+    expect run_command("balance farm") == refused(1, "log.csv line 4: this isn't UTF-8 text")
+  })
+}
+
 test "a missing folder or a wrong option exits with 2" with scenarios {
   with_farm(() => {
     expect run_command("balance x") == refused(2, "\"x/fields.csv\": no such file or folder")

@@ -6,6 +6,17 @@ pub data Problem { line: Int?, message: Text }
 
 pub type Row { pub readonly line: Int, names: [Text], cells: [Text] }
 
+pub fn text_of(bytes: [u8]) -> Str {
+  if bytes.utf8() is some(text) { return text }
+  var line = 1
+  for piece in bytes.split('\n') {
+    if piece.utf8() is none { break }
+    line += 1
+  }
+
+  fail Problem { line, message: "this isn't UTF-8 text" }
+}
+
 // Columns may come in any order and any case, and others are ignored.
 pub fn each_row(text: Str, columns: [Str], handle: fn(Row) fails Problem) {
   {
