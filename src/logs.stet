@@ -79,6 +79,9 @@ fn parse_stamp(text: [u8]) -> Stamp? {
 fn Stamp.universal(self) -> Int { @clock - (@offset else 0) }
 
 fn to_log(edit entries: List<Entry>) -> Logbook {
+  // No row is dropped, even one that repeats another.
+  claim if succeeds { result.readings.size == old entries.size }
+
   // Rows with the same time and meter keep their order, so a newest-first log is turned round
   // first.
   if entries[0].stamp.universal() > entries[entries.size - 1].stamp.universal() {

@@ -118,3 +118,61 @@ test "of two rates in one minute the later holds, even if the log is newest firs
   expect meters(rows) == [0, 0, 8000]
   expect meters(rows.reversed()) == [0, 0, 8000]
 }
+
+type Minute = Int where 0 <= it <= 300
+
+// How far a row's clock is ahead of UTC, in steps of 90 minutes.
+type Offset = Int where -2 <= it <= 2
+
+data Logged {
+  is_b: Bool,
+  minute: Minute,
+  angle: Angle?,
+  direction: Direction,
+  offset: Offset,
+  follows_blank: Bool,
+}
+
+// The meter follows the clock, so these rows are sound in any order, with any ties and repeats.
+test "every row becomes one reading of its own field" (rows: List<Logged>) {
+  noon = monday + 12 * 3600
+  var lines = List<Text>()
+  for row in rows {
+    if row.follows_blank {
+      lines.push(if row.is_b { "" } else { ",,,," })
+    }
+
+    local = 12 * 60 + row.minute + row.offset * 90
+    ahead = (row.offset * 90).abs()
+    zone = "{if row.offset < 0 { "-" } else { "+" }}{hours_and_minutes(ahead)}"
+    angle = if row.angle is some(it) { "{it / 100}.{(it % 100).zero_pad(2)}" } else { "" }
+    direction = if row.direction == :backward { "reverse" } else { row.direction.name }
+    name = if row.is_b { "B" } else { "A" }
+    lines.push(
+      "{name},2026-06-01 {hours_and_minutes(local)}{zone},{angle},{direction},{row.minute * 7}"
+    )
+  }
+
+  logs = read_rows(lines.map(line => line[..]))
+  for (name, is_b) in [("A", false), ("B", true)] {
+    own = rows.filter(row => row.is_b == is_b)
+    found = logs.get(name)?.readings else []
+    expect found.size == own.size
+    if own.is_empty() { continue }
+
+    // The field keeps the clock of one of its earliest rows.
+    earliest = own.filter(row => own.all(other => row.minute <= other.minute))
+    shift = found[0].at - (noon + earliest[0].minute * 60)
+    expect earliest.any(row => shift == row.offset * 90 * 60)
+    wanted = own.map(row => {
+      at = noon + row.minute * 60 + shift
+      Reading { at, angle: row.angle, direction: row.direction, meter: row.minute * 7 }
+    })
+
+    expect wanted.all(one => found.count(it => it == one) == wanted.count(it => it == one))
+  }
+}
+
+fn hours_and_minutes(minutes: Int) -> Text {
+  "{(minutes / 60).zero_pad(2)}:{(minutes % 60).zero_pad(2)}"
+}

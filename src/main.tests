@@ -297,6 +297,15 @@ test "a bad row is named, and nothing is reported" with scenarios {
   })
 }
 
+test "a mistake that's on no one line names its file" with scenarios {
+  with_farm(() => {
+    write_file("farm/log.csv", log_csv.lines()[0])
+    expect run_command("season farm") == refused(1, "log.csv has no readings")
+    write_file("farm/need.csv", need_csv.lines()[0])
+    expect run_command("season farm") == refused(1, "need.csv: cotton has no stated need")
+  })
+}
+
 test "a row that isn't UTF-8 is named" with scenarios {
   with_farm(() => {
     (before, some(after)) = log_csv.cut_text(",240,") else panic("the log has that angle")
@@ -423,5 +432,56 @@ test "a patch that really got its need is never called short" (drawn: drawn_farm
         }
       }
     }
+  })
+}
+
+type Damage = junk | negative | too_large | lost_cell | extra_cell | open_quote | blank
+
+// The row with one cell damaged, or none if that leaves a row that could be meant.
+fn damaged(header: Str, row: Str, pick: Int, damage: Damage) -> Text? {
+  var cells: List<Text> = row.split(',').map(cell => copy cell)
+  at = pick % cells.size
+  column = header.split(',').list()[at]
+
+  // A new name in fields.csv is refused in the file that lacks it, and a gpm beside a meter is
+  // unused.
+  is_new_name =
+    header.starts_with("field,crop") and at < 3 and damage is :junk | :negative | :too_large
+  if is_new_name or (column == "gpm" and cells[at].is_empty()) { return none }
+  may_be_blank = cells[at].is_empty() or column == "angle" or (column == "gauge" and at == 2)
+  match damage {
+    :junk => cells[at] = "{cells[at]}x"
+    :negative => cells[at] = "-1"
+    :too_large => cells[at] = "1000000000000"
+    :lost_cell => _ = cells.remove(at)
+    :extra_cell => cells.insert(at, "1")
+    :open_quote => cells[at] = "\"{cells[at]}"
+    :blank if may_be_blank => return none
+    :blank => cells[at] = ""
+  }
+
+  cells.join(",")
+}
+
+type FileNumber = Int where 0 <= it < 5
+
+test "a damaged row anywhere in a farm stops the run and is named" (
+  drawn: drawn_farm.Farm,
+  file: FileNumber,
+  row: u16,
+  cell: u8,
+  damage: Damage,
+) with scenarios {
+  (name, lines) = drawn.files()[file]
+  if lines.size == 1 { return }
+  at = 1 + row % (lines.size - 1)
+  bad = damaged(lines[0], lines[at], cell, damage) else return
+  with_drawn(drawn, () => {
+    write_lines(name, lines[..at].map(line => line) + [bad] + lines[at + 1..].map(line => line))
+
+    // That's so even if the row is another field's.
+    outcome = run_command("balance farm --field West")
+    expect (outcome.exit_code, outcome.stdout) == (1, "")
+    expect outcome.stderr.starts_with("wedges: {name} line {at + 1}: ")
   })
 }

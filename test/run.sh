@@ -31,6 +31,11 @@ END
 expect_exit 0 "$PROGRAM" balance farm
 expect_text out '48,000         0   48,000'
 
+if [ -w /dev/full ]; then
+  expect_exit 3 sh -c '"$PROGRAM" balance farm > /dev/full'
+  expect_text err 'the output is incomplete'
+fi
+
 expect_exit 2 "$PROGRAM" balance missing
 expect_text err 'no such file or folder'
 
