@@ -1,4 +1,4 @@
-// A slow, plain model of the weeks and season reports. It works from what a drawn farm's arms
+// A slow, plain model of the three reports. It works from what a drawn farm's arms
 // really did, hour by hour, and uses none of the program's own code. Depths are in hundredths of an
 // inch.
 import math { pi }
@@ -222,13 +222,36 @@ fn Field.caveats(self) -> List<Text> {
   ["{@name} may have been short in more places: unplaced water leaves {count} in doubt."]
 }
 
+fn totals(all: [Field]) -> List<Text> {
+  header: List<Text> = ["== Gallons ==", "Field From To On wedges Unplaced Metered"]
+  header + all.map(field => field.totals_line())
+}
+
 pub fn season_lines(all: [Field], top: Int) -> List<Text> {
-  var lines = all.flat_map(field => field.season_lines())
-  lines.push("== Gallons ==")
-  lines.push("Field From To On wedges Unplaced Metered")
-  lines
-    + all.map(field => field.totals_line())
+  all.flat_map(field => field.season_lines())
+    + totals(all)
     + ranking(all, "short", "short", top)
     + all.flat_map(field => field.caveats())
     + ranking(all, "soaked", "over", top)
+}
+
+// Blackouts with water in them are listed, and those that follow one another are listed as one.
+fn Field.outages(self) -> List<Text> {
+  wet = Set.of(@ticks.filter(tick => tick.gallons > 0).filter_map(tick => tick.blackout))
+  var lines = List<Text>()
+  for run in @ticks.chunks_by(tick => wet.has(tick.blackout else -1)) {
+    if not wet.has(run[0].blackout else -1) { continue }
+    times = "{clock(run[0].hour)} {clock(run[0].hour + run.size)}"
+    gallons = run.sum(tick => tick.gallons).with_commas()
+    lines.push("{@name} {times} the arm had time to go round either way {gallons}")
+  }
+
+  lines
+}
+
+pub fn balance_lines(all: [Field]) -> List<Text> {
+  outages = all.flat_map(field => field.outages())
+  header = if outages.is_empty() { "None." } else { "Field From To Why Gallons" }
+  heading: List<Text> = ["== Unplaced water ==", header]
+  totals(all) + heading + outages
 }

@@ -67,6 +67,21 @@ test "one outage is one stretch, and a dry gap isn't listed" {
     == [Stretch { from: monday, to: monday + 7200, gallons: 30, doubt: :no_angle }]
 }
 
+test "outages are listed apart if there's a good step between them, or their reasons differ" {
+  ledger = quarters([
+    (0, none, :forward, 0),
+    (1, 0, :forward, 1),
+    (2, 5, :forward, 3),
+    (3, none, :forward, 7),
+    (4, 15, :forward, 15),
+    (5, 90, :forward, 31),
+  ])
+
+  expect ledger.stretches.map(
+    stretch => ((stretch.from - monday) / 3600, stretch.gallons, stretch.doubt)
+  ) == [(0, 1, :no_angle), (2, 12, :no_angle), (4, 16, :too_fast)]
+}
+
 test "two readings at the season's last instant still count" {
   ledger = quarters([(167, 0, :stopped, 0), (168, 0, :stopped, 5), (168, 0, :stopped, 12)])
   expect ledger.weeks.map(week => week.placed.gallons[0]) == [12]

@@ -251,6 +251,19 @@ test "--gap says how long a silence can hide a reversal" with scenarios {
   })
 }
 
+test "a silence of over 90 minutes is a gap, in which a pump that stops leaves water unplaced"
+    with scenarios {
+  with_farm(() => {
+    start = "field,time,angle,direction,gpm\nHome,2026-06-01 00:00,0,cw,0.1\n"
+    write_file("farm/log.csv", "{start}Home,2026-06-01 01:30:01,9,cw,0")
+    expect run_command("balance farm").stdout
+      .ends_with("the pump started or stopped during a gap        9\n")
+    expect run_command("balance farm --field Home --gap 91m").stdout.ends_with("None.\n")
+    write_file("farm/log.csv", "{start}Home,2026-06-01 01:30:00,9,cw,0")
+    expect run_command("balance farm").stdout.ends_with("None.\n")
+  })
+}
+
 test "a field with no readings is left out, with a warning" with scenarios {
   with_farm(() => {
     alone = run_command("balance farm").stdout
@@ -413,6 +426,14 @@ test "every line of the season's totals and rankings agrees with a plain model" 
   with_drawn(drawn, () => {
     expect printed("season farm --tolerance {tolerance} --top {top}")
       == farm_model.season_lines(farm_model.fields(drawn, tolerance), top)
+    expect printed("season farm --field West --tolerance {tolerance} --top {top}")
+      == farm_model.season_lines(farm_model.fields(drawn, tolerance)[..1], top)
+  })
+}
+
+test "every line of the balance agrees with a plain model" (drawn: drawn_farm.Farm) with scenarios {
+  with_drawn(drawn, () => {
+    expect printed("balance farm") == farm_model.balance_lines(farm_model.fields(drawn, 0))
   })
 }
 

@@ -117,6 +117,26 @@ pub proof fn ordinary_steps_are_placed(from: Reading, to: Reading, limits: Limit
   claim find(from, to, limits) is :swept(sweep) and sweep.travel == travel
 }
 
+// Between ordinary readings the arm or the pump may start, stop or reverse, and the step is still
+// placed, unless its angle went against both of the logged directions.
+pub proof fn changes_outside_gaps_are_placed(
+  from: Reading,
+  to: Reading,
+  limits: Limits,
+  travel: Travel,
+) {
+  require from.angle is some(start)
+    and to.angle is some(end)
+    and end == (start + travel).floor_mod(36_000)
+  require to.at - from.at <= limits.gap_seconds
+  require travel <= 200 or from.direction != :backward or to.direction != :backward
+  require travel >= -200 or from.direction != :forward or to.direction != :forward
+  require is_in_reach(travel, from, to, limits)
+  require not is_in_reach(36_000 - max(travel, -travel), from, to, limits)
+  require not (limits.between_stops is some(arc) and is_in_reach(arc, from, to, limits))
+  claim find(from, to, limits) is :swept(sweep) and sweep.travel == travel
+}
+
 fn shortest_turn(start: Angle, end: Angle) -> Travel {
   clockwise = (end - start).floor_mod(full_turn)
   if clockwise <= half_turn { clockwise } else { clockwise - full_turn }
