@@ -6,11 +6,14 @@ SPEC.md is a brief, so these were decided here. Each is the owner's to change.
   rate holds until the next reading, even across a gap, so there the metered total is an estimate.
 - **When is a gap ambiguous?** When the arm had time to go round the other way, or the two ends of
   the gap show that it started, stopped or reversed. If both ends agree, it's taken to have kept on
-  at an even pace, though a stall or two reversals could hide there.
+  at an even pace, though a stall or two reversals could hide there. Rules 3 to 5 hold only
+  on that reading. Leaving every gap unplaced would be safer, but would rank fewer patches.
 - **Where did the arm turn?** If it reversed between two ordinary readings, the water goes on the
   ground between their angles. How far it went past them isn't guessed.
 - **What is "keeps getting shortchanged"?** A patch is one nozzle span within one wedge. Patches are
   ranked by the number of weeks in which they were short, and then by the inches that they missed.
+- **When is a week whole?** When the log touches all seven of its dates. A log that ends early on a
+  Sunday is set against that whole day's need, though later water that day isn't in it.
 - **Does water carry over?** No. Each week stands alone, and all rain counts, with no runoff.
 
 ## Rules that must always hold
@@ -36,6 +39,8 @@ SPEC.md is a brief, so these were decided here. Each is the owner's to change.
   water is unplaced, any one of those weeks may have had it all, and all of it counts for `short?`.
 - An arm that stalls on the edge between two wedges waters the clockwise one.
 - Water that lands beyond a part circle's stops counts as on wedges, in a row named `outside`.
+- An arc whose two stops are at the same angle is a whole circle.
+- A row whose cells are all blank is passed over. A row that isn't UTF-8 is refused.
 - Ground with no span above it is left out of a wedge's area. Spans can't overlap.
 - Each day needs a seventh of the weekly need. Before a crop's first row it needs nothing.
 - Two readings of a gauge on one date add up, and a date with none was dry.
