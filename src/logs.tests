@@ -119,6 +119,19 @@ test "of two rates in one minute the later holds, even if the log is newest firs
   expect meters(rows.reversed()) == [0, 0, 8000]
 }
 
+test "a row that's added out of order doesn't restart a pump that was shut off" {
+  found = meters([
+    "A,2026-06-01 01:00,0,forward,,800",
+    "A,2026-06-01 01:30,2,forward,,800",
+    "A,2026-06-01 02:00,5,forward,,800",
+    "A,2026-06-01 02:00,5,stopped,,0",
+    "A,2026-06-06 00:00,5,stopped,,0",
+    "A,2026-06-01 00:00,0,stopped,,0",
+  ])
+
+  expect found == [0, 0, 24_000, 48_000, 48_000, 48_000]
+}
+
 type Minute = Int where 0 <= it <= 300
 
 // How far a row's clock is ahead of UTC, in steps of 90 minutes.
