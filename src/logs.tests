@@ -189,3 +189,38 @@ test "every row becomes one reading of its own field" (rows: List<Logged>) {
 fn hours_and_minutes(minutes: Int) -> Text {
   "{(minutes / 60).zero_pad(2)}:{(minutes % 60).zero_pad(2)}"
 }
+
+type Gpm = Int where 0 <= it <= 900
+
+// Three hours from a logger, which logs two rates on each hour. Downloads are pasted into the file
+// in the order of `place`.
+data Download { hours: [(Gpm, Gpm); 3], place: u8 }
+type Downloads = List<Download> where 1 <= it.size <= 4
+
+test "the same water is pumped however a log's downloads are pasted together" (
+  downloads: Downloads,
+  is_newest_first: Bool,
+  first_row_place: u8,
+) {
+  // A row for the start of the season is added by hand.
+  var pieces: List<(u8, List<Text>)> = [(first_row_place, ["A,2026-06-01 00:00,0,stopped,,0"])]
+  var pumped: List<Int> = [0], hour = 0, total = 0, running = 0
+  for download in downloads {
+    var rows = List<Text>()
+    for (before, after) in download.hours {
+      (hour, total) = (hour + 1, total + running * 60)
+      for rate in [before, after] {
+        rows.push("A,2026-06-01 {hours_and_minutes(hour * 60)},0,stopped,,{rate}")
+        pumped.push(total)
+        running = rate
+      }
+    }
+
+    if is_newest_first { rows.reverse() }
+    pieces.push((download.place, rows))
+  }
+
+  pieces.sort_by(piece => piece.0)
+  lines = pieces.flat_map(piece => piece.1)
+  expect meters(lines.map(line => line[..])) == pumped
+}
