@@ -32,7 +32,8 @@ SPEC.md is a brief, so these were decided here. Each is the owner's to change.
 - A meter that goes down is refused. After a rollover or a new meter, add the old total to later rows.
 - A meter's fractions of a gallon are dropped. Where a row has both, `meter` is used and not `gpm`.
 - A field's times all have a UTC offset, or none does. It keeps its first reading's offset all season.
-- Readings at the same time are taken in the order of their meters, and then as they were logged.
+- Readings at the same time are taken in the order of their meters, and then of the file: from the
+  bottom up if most of the field's rows go back in time, and otherwise from the top down.
 - Angles are kept to a hundredth of a degree, and may be 2 degrees off before they count as a jump or
   as a move against the logged direction.
 - A step or a gap that runs past Sunday midnight is divided between the weeks by time. But if its

@@ -78,16 +78,24 @@ fn parse_stamp(text: [u8]) -> Stamp? {
 
 fn Stamp.universal(self) -> Int { @clock - (@offset else 0) }
 
+// Whether more rows go back in time than on. The first and last rows alone don't show it, since
+// downloads may be pasted together in any order, and a row may be added by hand.
+fn is_newest_first(entries: [Entry]) -> Bool {
+  var onward = 0
+  for index in 1..entries.size {
+    onward += (entries[index].stamp.universal() - entries[index - 1].stamp.universal()).sign()
+  }
+
+  onward < 0
+}
+
 fn to_log(edit entries: List<Entry>) -> Logbook {
   // No row is dropped, even one that repeats another.
   claim if succeeds { result.readings.size == old entries.size }
 
   // Rows with the same time and meter keep their order, so a newest-first log is turned round
   // first.
-  if entries[0].stamp.universal() > entries[entries.size - 1].stamp.universal() {
-    entries.reverse()
-  }
-
+  if is_newest_first(entries) { entries.reverse() }
   entries.sort_by(entry => (entry.stamp.universal(), entry.meter(0)))
   first = entries[0]
   var log = Logbook.new(first.reading(first.instant(first), 0))

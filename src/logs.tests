@@ -199,7 +199,7 @@ type Downloads = List<Download> where 1 <= it.size <= 4
 
 test "the same water is pumped however a log's downloads are pasted together" (
   downloads: Downloads,
-  is_newest_first: Bool,
+  is_reversed: Bool,
   first_row_place: u8,
 ) {
   // A row for the start of the season is added by hand.
@@ -216,7 +216,7 @@ test "the same water is pumped however a log's downloads are pasted together" (
       }
     }
 
-    if is_newest_first { rows.reverse() }
+    if is_reversed { rows.reverse() }
     pieces.push((download.place, rows))
   }
 
