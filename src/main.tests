@@ -264,6 +264,16 @@ test "a silence of over 90 minutes is a gap, in which a pump that stops leaves w
   })
 }
 
+test "a pump that stops in a gap leaves water unplaced, even if the log has a meter too"
+    with scenarios {
+  with_farm(() => {
+    start = "field,time,angle,direction,meter,gpm\nHome,2026-06-01 00:00,0,cw,0,800\n"
+    write_file("farm/log.csv", "{start}Home,2026-06-01 08:00,120,cw,48000,0")
+    expect run_command("balance farm").stdout
+      .ends_with("the pump started or stopped during a gap   48,000\n")
+  })
+}
+
 test "a field with no readings is left out, with a warning" with scenarios {
   with_farm(() => {
     alone = run_command("balance farm").stdout
