@@ -274,6 +274,47 @@ test "a pump that stops in a gap leaves water unplaced, even if the log has a me
   })
 }
 
+type Pumping = List<Bool> where 2 <= it.size <= 8
+
+// Which of the two rows have a meter, and which a rate.
+table Columns    | has_meter: Bool | has_first_rate: Bool | has_last_rate: Bool {
+  meter          | true            | false                | false
+  rates          | false           | true                 | true
+  both           | true            | true                 | true
+  first_rate_too | true            | true                 | false
+  last_rate_too  | true            | false                | true
+}
+
+// The arm keeps on through a gap, and the pump is on or off in each of its hours.
+test "no water is spread over a gap in which the log shows a dry move" (
+  hours: Pumping,
+  columns: Columns,
+) with scenarios {
+  (starts_on, ends_on) = (hours[0], hours[hours.size - 1])
+  pumped = 6000 * hours.count(is_on => is_on)
+  first = flow_cells(columns.has_meter, 0, columns.has_first_rate, starts_on)
+  last = flow_cells(columns.has_meter, pumped, columns.has_last_rate, ends_on)
+  with_farm(() => {
+    write_lines("log.csv", [
+      "field,time,angle,direction,meter,gpm",
+      "Home,2026-06-01 00:00,0,cw,{first}",
+      "Home,{drawn_farm.clock(hours.size)},{hours.size * 10},cw,{last}",
+    ])
+
+    placed = number_in(printed("balance farm")[2], 5)
+    if (columns.has_first_rate and not starts_on) or (columns.has_last_rate and not ends_on) {
+      expect placed == 0
+    }
+
+    if hours.all(is_on => is_on) { expect placed == pumped }
+  })
+}
+
+fn flow_cells(has_meter: Bool, meter: Int, has_rate: Bool, is_on: Bool) -> Text {
+  rate = if not has_rate { "" } else if is_on { "100" } else { "0" }
+  if has_meter { "{meter},{rate}" } else { ",{rate}" }
+}
+
 test "a field with no readings is left out, with a warning" with scenarios {
   with_farm(() => {
     alone = run_command("balance farm").stdout
@@ -474,11 +515,10 @@ fn damaged(header: Str, row: Str, pick: Int, damage: Damage) -> Text? {
   at = pick % cells.size
   column = header.split(',').list()[at]
 
-  // A new name in fields.csv is refused in the file that lacks it, and a gpm beside a meter is
-  // unused.
+  // A new name in fields.csv is refused in the file that lacks it.
   is_new_name =
     header.starts_with("field,crop") and at < 3 and damage is :junk | :negative | :too_large
-  if is_new_name or (column == "gpm" and cells[at].is_empty()) { return none }
+  if is_new_name { return none }
   may_be_blank = cells[at].is_empty() or column == "angle" or (column == "gauge" and at == 2)
   match damage {
     :junk => cells[at] = "{cells[at]}x"

@@ -72,6 +72,11 @@ pub fn find(from: Reading, to: Reading, limits: Limits) -> Route {
     from.is_pumping == to.is_pumping and (from.direction != :stopped or -200 <= sweep.travel <= 200)
   }
 
+  // A dry move wets nothing, so no water is spread over a gap that began or ended with the pump off.
+  claim if to.at - from.at > limits.gap_seconds and to.meter > from.meter and result is :swept(_) {
+    from.is_pumping != false and to.is_pumping != false
+  }
+
   // Nor if the angle went against the direction in both readings.
   claim if result is :swept(sweep) and from.direction == to.direction {
     (from.direction != :forward or sweep.travel >= -200)
