@@ -30,7 +30,8 @@ SPEC.md is a brief, so these were decided here. Each is the owner's to change.
   out, so a log should have a reading at each end of the season even if the arm is parked.
 - A log that spans over 366 days is refused, as two seasons or a clock that was reset.
 - A meter that goes down is refused. After a rollover or a new meter, add the old total to later rows.
-- A meter's fractions of a gallon are dropped. Where a row has both, `meter` is used and not `gpm`.
+- A meter's fractions of a gallon are dropped. Where a row has both, `meter` gives the gallons, and
+  `gpm` only says whether the pump was on.
 - A field's times all have a UTC offset, or none does. It keeps its first reading's offset all season.
 - Readings at the same time are taken in the order of their meters, and then of the file: from the
   bottom up if most of the field's rows go back in time, and otherwise from the top down.

@@ -15,7 +15,14 @@ data Stamp { clock: Int, offset: Int? }
 const rate_scale = 1000
 type Flow = meter(Gallons) | rate(Int)
 
-data Entry { line: Int, stamp: Stamp, angle: Angle?, direction: Direction, flow: Flow }
+data Entry {
+  line: Int,
+  stamp: Stamp,
+  angle: Angle?,
+  direction: Direction,
+  flow: Flow,
+  is_pumping: Bool?,
+}
 
 // A field that has no readings is left out.
 pub fn read(text: Str, known: Fields) -> Map<Text, Logbook> {
@@ -40,18 +47,24 @@ fn read_entry(row: Row) -> Entry {
 
   direction = parse_direction(row.cell("direction").lower_ascii())
     else fail row.expected("direction", "forward, reverse or stopped")
-  Entry { line: row.line, stamp, angle, direction, flow: read_flow(row) }
+  rate: Int? = if row.cell("gpm").is_empty() {
+    none
+  } else {
+    row.scaled("gpm", 0, 1_000_000, rate_scale)
+  }
+
+  is_pumping = rate.map(it => it > 0)
+  Entry { line: row.line, stamp, angle, direction, flow: read_flow(row, rate), is_pumping }
 }
 
 // A meter also counts what flowed between readings, so it's preferred if the row has both.
-fn read_flow(row: Row) -> Flow {
+fn read_flow(row: Row, rate: Int?) -> Flow {
   if not row.cell("meter").is_empty() {
     gallons = row.number("meter", 0, 999_999_999_999).floor()
     return :meter(gallons.to_int() else panic("the range fits an Int"))
   }
 
-  if row.cell("gpm").is_empty() { fail row.problem("the row has neither a meter nor a gpm") }
-  :rate(row.scaled("gpm", 0, 1_000_000, rate_scale))
+  :rate(rate else fail row.problem("the row has neither a meter nor a gpm"))
 }
 
 table parse_direction(word: Str) -> Direction? {
@@ -124,8 +137,13 @@ fn Entry.meter(self, from_rates: Gallons) -> Gallons {
 }
 
 fn Entry.reading(self, at: Instant, from_rates: Gallons) -> Reading {
-  is_pumping: Bool? = if @flow is :rate(rate) { rate > 0 } else { none }
-  Reading { at, angle: @angle, direction: @direction, meter: @meter(from_rates), is_pumping }
+  Reading {
+    at,
+    angle: @angle,
+    direction: @direction,
+    meter: @meter(from_rates),
+    is_pumping: @is_pumping,
+  }
 }
 
 // A field keeps the clock of its first reading all season, so that summer time adds no hour.

@@ -108,6 +108,13 @@ test "a meter is preferred to a rate, but a field can't switch between them" {
   }
 }
 
+test "a rate beside a meter has to be readable, since it says whether the pump was on" {
+  expect meters(["A,2026-06-01 00:00,0,forward,50,{each("off", "-1")}"]) fails Problem {
+    line: 2,
+    ..,
+  }
+}
+
 test "of two rates in one minute the later holds, even if the log is newest first" {
   rows = [
     "A,2026-06-01 00:00,0,forward,,0",

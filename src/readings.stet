@@ -21,7 +21,7 @@ pub data Reading {
   angle: Angle?,  // This is none when the arm has lost its position.
   direction: Direction,
   meter: Gallons,            // The flow meter's running total.
-  is_pumping: Bool? = none,  // Only a log of flow rates says.
+  is_pumping: Bool? = none,  // Only a row with a flow rate says.
 }
 
 // One arm's readings, in which neither the clock nor the meter runs backward.

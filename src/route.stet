@@ -69,10 +69,12 @@ pub fn find(from: Reading, to: Reading, limits: Limits) -> Route {
 
   // Nor if the pump started or stopped in a gap, or an arm that's logged as stopped moved in one.
   claim if to.at - from.at > limits.gap_seconds and result is :swept(sweep) {
-    from.is_pumping == to.is_pumping and (from.direction != :stopped or -200 <= sweep.travel <= 200)
+    (from.is_pumping == to.is_pumping or from.is_pumping is none or to.is_pumping is none)
+      and (from.direction != :stopped or -200 <= sweep.travel <= 200)
   }
 
-  // A dry move wets nothing, so no water is spread over a gap that began or ended with the pump off.
+  // A dry move wets nothing, so no water is spread over a gap that began or ended with the pump
+  // off.
   claim if to.at - from.at > limits.gap_seconds and to.meter > from.meter and result is :swept(_) {
     from.is_pumping != false and to.is_pumping != false
   }
@@ -103,7 +105,7 @@ pub fn find(from: Reading, to: Reading, limits: Limits) -> Route {
   is_gap = seconds > limits.gap_seconds
   if is_gap and not is_steady(from, to, seen) { return :unknown(:changed_in_gap) }
 
-  if is_gap and from.is_pumping != to.is_pumping { return :unknown(:pump_in_gap) }
+  if is_gap and has_pump_switched(from, to) { return :unknown(:pump_in_gap) }
 
   :swept(Sweep { start, travel })
 }
@@ -114,7 +116,9 @@ pub proof fn ordinary_steps_are_placed(from: Reading, to: Reading, limits: Limit
   require from.angle is some(start)
     and to.angle is some(end)
     and end == (start + travel).floor_mod(36_000)
-  require from.direction == to.direction and from.is_pumping == to.is_pumping
+  require from.direction == to.direction
+  require (from.is_pumping != false and to.is_pumping != false)
+    or (from.is_pumping == to.is_pumping and from.meter == to.meter)
   require travel == 0 or from.direction == if travel > 0 { :forward } else { :backward }
   require is_in_reach(travel, from, to, limits)
   require not is_in_reach(36_000 - max(travel, -travel), from, to, limits)
@@ -171,4 +175,11 @@ table is_opposite(a: Direction, b: Direction) -> Bool {
 // may be stuck in a rut, but one that's logged as stopped can't have moved.
 fn is_steady(from: Reading, to: Reading, seen: Direction) -> Bool {
   from.direction == to.direction and (seen == :stopped or seen == from.direction)
+}
+
+// Whether the readings show the pump both off and on. A meter that rose shows that it ran.
+fn has_pump_switched(from: Reading, to: Reading) -> Bool {
+  was_off = from.is_pumping == false or to.is_pumping == false
+  was_on = from.is_pumping == true or to.is_pumping == true or to.meter > from.meter
+  was_off and was_on
 }
