@@ -223,6 +223,17 @@ test "a part circle's spans are averaged over its arc" with scenarios {
   })
 }
 
+test "an arm that stalls at either of its stops soaks the wedge inside it" with scenarios {
+  (stop, wedge) = each((270, "270-360"), (180, "090-180"))
+  with_farm(() => {
+    lines = fields_csv.lines()
+    write_file("farm/fields.csv", "{lines[0]},arc_from,arc_to\n{lines[1]},270,180")
+    start = "field,time,angle,direction,meter\nHome,2026-06-01 00:00,{stop},stopped,0\n"
+    write_file("farm/log.csv", "{start}Home,2026-06-01 10:00,{stop},stopped,600000")
+    expect printed("weeks farm").has("{wedge} 600,000 0.85 0.85 +0.71 soaked")
+  })
+}
+
 test "a part circle's own stops decide whether a gap could hide a bounce" with scenarios {
   // At 20 degrees an hour, and with 2 for the sensor, the arm crosses 90 degrees in 264 minutes.
   (stops, too_long, just_short) =
