@@ -1,6 +1,6 @@
 // These tests run the real main on a simulated machine.
 import server/scenarios { CommandResult, run_command, start_command, write_file }
-import ./drawn_farm
+import ./drawn_farm { Motion }
 import ./farm_model
 
 const fields_csv = """
@@ -231,6 +231,42 @@ test "an arm that stalls at either of its stops soaks the wedge inside it" with 
     start = "field,time,angle,direction,meter\nHome,2026-06-01 00:00,{stop},stopped,0\n"
     write_file("farm/log.csv", "{start}Home,2026-06-01 10:00,{stop},stopped,600000")
     expect printed("weeks farm").has("{wedge} 600,000 0.85 0.85 +0.71 soaked")
+  })
+}
+
+// The arm starts on an edge, and in each half hour it crosses one wedge of 10 degrees or stands
+// still. A full circle's arm keeps to the same three wedges as a part circle's, or beside them.
+test "an hour's water lands only on planted ground that the arm was over" with scenarios {
+  (first, has_stops) = (each(330, 340, 0), each(true, false))
+  (start, early, late) = (each(0..=3), each(Motion.all), each(Motion.all))
+  var edge = start, touched = Set<Int>()
+  for motion in [early, late] {
+    next = edge + motion.per_hour.sign()
+    if not (0 <= next <= 3) { return }
+
+    // An arm that stands on an edge is over the wedges on both sides of it.
+    for wedge in if next == edge { [edge - 1, edge] } else { [min(edge, next); 2] } {
+      if not has_stops or 0 <= wedge < 3 { touched.add((first + wedge * 10).floor_mod(360)) }
+    }
+
+    edge = next
+  }
+
+  with_farm(() => {
+    arc = if has_stops { "{first},{(first + 30) % 360}" } else { "," }
+    write_lines("fields.csv", [
+      "{fields_csv.lines()[0]},arc_from,arc_to",
+      "Home,cotton,barn,10,18,{arc}",
+    ])
+    write_lines("log.csv", [
+      "field,time,angle,direction,meter",
+      "Home,2026-06-01 00:00,{(first + start * 10) % 360},{early.name},0",
+      "Home,2026-06-01 01:00,{(first + edge * 10) % 360},{late.name},900",
+    ])
+
+    rows =
+      printed("weeks farm").filter(line => touched.any(it => line.starts_with("{it.zero_pad(3)}-")))
+    expect gallons_in_tables(rows) == 900
   })
 }
 
