@@ -39,7 +39,8 @@ SPEC.md is a brief, so these were decided here. Each is the owner's to change.
   as a move against the logged direction.
 - A step or a gap that runs past Sunday midnight is divided between the weeks by time. But if its
   water is unplaced, any one of those weeks may have had it all, and all of it counts for `short?`.
-- An arm that stalls on the edge between two wedges waters the clockwise one.
+- An arm that stalls on the edge between two wedges waters the clockwise one, unless it's at its
+  clockwise stop, or its readings show that it backed away from that edge and returned.
 - Water that lands beyond a part circle's stops counts as on wedges, in a row named `outside`.
 - An arc whose two stops are at the same angle is a whole circle.
 - A row whose cells are all blank is passed over. A row that isn't UTF-8 is refused.

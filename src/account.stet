@@ -5,7 +5,7 @@ import ./farm { Pivot }
 import ./fields { Field }
 import ./ledger { Ledger }
 import ./readings { degree }
-import ./route { Limits }
+import ./route { Limits, Stops }
 import ./verdict { Tolerance, Verdict }
 
 pub data Account {
@@ -38,7 +38,8 @@ pub data Standing { irrigation: Inches, water: Inches, surplus: Inches, verdict:
 // What fields.csv and --gap say that this field's arm can do.
 spec fn own_limits(field: Field, gap: Duration) -> Limits {
   free = Limits { fastest_turn: field.fastest_turn, gap_seconds: gap.seconds() }
-  if field.arc is some(arc) { Limits { ..free, between_stops: arc.degrees * 100 } } else { free }
+  arc = field.arc else return free
+  Limits { ..free, stops: Stops { first: arc.from % 360 * 100, apart: arc.degrees * 100 } }
 }
 
 pub fn Account.new(pivot: Pivot, gap: Duration, tolerance: Tolerance) -> Account {
@@ -91,7 +92,10 @@ pub fn Account.new(pivot: Pivot, gap: Duration, tolerance: Tolerance) -> Account
   limits = Limits {
     fastest_turn: pivot.field.fastest_turn,
     gap_seconds: gap.seconds(),
-    between_stops: pivot.field.arc.map(arc => arc.degrees * degree),
+    stops: pivot.field.arc.map(arc => Stops {
+      first: arc.from % 360 * degree,
+      apart: arc.degrees * degree,
+    }),
   }
 
   tallied = ledger.tally(pivot.log, limits, pivot.field.wedge_degrees)

@@ -100,6 +100,12 @@ pub fn Farm.stages(self, crop: Crop) -> List<(Int, Int)> {
 pub data Tick { hour: Int, angle: Int, gallons: Int, blackout: Int? }
 pub data History { ticks: List<Tick>, rows: List<(Int, Text)> }
 
+// A degree that the arm waters in an hour. At the end of its arc, it stands over the crop.
+fn Shape.ground_below(self, angle: Int, travel: Int) -> Int {
+  is_at_end = travel == 0 and @degrees < 360 and angle == (@from + @degrees) % 360
+  (if is_at_end { angle - 1 } else { angle + travel / 2 }).floor_mod(360)
+}
+
 // The logger writes a row at both ends of each leg, and every eight hours unless it's blacked out.
 pub fn Pivot.history(self) -> History {
   var hour: Int = @first_hour, angle = @first_angle * 10, meter = 5_000_000
@@ -121,7 +127,7 @@ pub fn Pivot.history(self) -> History {
       gallons = if is_running or not @has_meter { leg.pump.gpm * 60 } else { 0 }
       travel = if is_running { leg.motion.per_hour } else { 0 }
       blackout: Int? = if is_silent { number } else { none }
-      ticks.push(Tick { hour, angle: (angle + travel / 2).floor_mod(360), gallons, blackout })
+      ticks.push(Tick { hour, angle: @shape.ground_below(angle, travel), gallons, blackout })
       (hour, angle, meter) = (hour + 1, (angle + travel).floor_mod(360), meter + gallons)
     }
   }

@@ -2,7 +2,7 @@
 // really did, and the ledger sees only the rows. Angles are in hundredths of a degree.
 import ./ledger
 import ./readings { Direction, Logbook, Reading }
-import ./route { Limits }
+import ./route { Limits, Stops }
 
 const monday = 1_780_272_000  // 2026-06-01
 const week_minutes = 7 * 24 * 60
@@ -94,8 +94,9 @@ fn drive(start: Degrees, shape: Shape, legs: [Leg]) -> List<Step> {
   steps
 }
 
-fn limits(shape: Shape) -> Limits {
-  Limits { fastest_turn: 360 * 60, gap_seconds: gap_minutes * 60, between_stops: shape.arc }
+fn limits(start: Degrees, shape: Shape) -> Limits {
+  stops = shape.arc.map(apart => Stops { first: (start * 100 - 2000).floor_mod(36_000), apart })
+  Limits { fastest_turn: 360 * 60, gap_seconds: gap_minutes * 60, stops }
 }
 
 test "a step is placed along the way that the arm really went, or not at all" (
@@ -104,7 +105,7 @@ test "a step is placed along the way that the arm really went, or not at all" (
   legs: Legs,
 ) {
   for step in drive(start, shape, legs) {
-    found = route.find(step.from, step.to, limits(shape))
+    found = route.find(step.from, step.to, limits(start, shape))
     if found is :swept(sweep) { expect sweep.travel == step.seen }
 
     // A hidden lap, or a hidden run from stop to stop.
@@ -146,7 +147,7 @@ test "whatever the log hides, no wedge gets water that wasn't pumped while the a
   var log = Logbook.new(first.from)
   for step in steps { expect log.add(step.to) }
 
-  tallied = ledger.tally(log, limits(shape), 10)
+  tallied = ledger.tally(log, limits(start, shape), 10)
   expect tallied.placed_gallons() + tallied.unplaced_gallons() == steps.sum(step => step.gallons())
   for index, week in tallied.weeks {
     for wedge, gallons in week.placed.gallons {
@@ -166,6 +167,6 @@ test "a stall or two reversals in a gap whose ends agree are taken for an even p
 
   [step] = drive(340, :circle, [onward, hidden, Leg { ..onward, logger: :exact }])
     else panic("there are two rows")
-  expect route.find(step.from, step.to, limits(:circle))
+  expect route.find(step.from, step.to, limits(340, :circle))
     == :swept(route.Sweep { start: 34_000, travel: degrees * 100 })
 }

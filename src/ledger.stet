@@ -216,7 +216,7 @@ fn part_of(found: Route, from: Int, to: Int) -> Route {
   // A piece too short to measure mustn't become a stall, which on an edge would water the clockwise
   // wedge even if the arm was leaving it behind.
   travel = if to == from { sweep.travel.sign() } else { to - from }
-  :swept(Sweep { start: (sweep.start + from).floor_mod(full_turn), travel })
+  :swept(Sweep { ..sweep, start: (sweep.start + from).floor_mod(full_turn), travel })
 }
 
 // Books this week's share of a step that pumped `whole` in all.

@@ -38,7 +38,7 @@ pub spec fn most_from(from: Reading, to: Reading, found: Route, here: Place) -> 
 pub spec fn least_from(from: Reading, to: Reading, found: Route, here: Place) -> Int {
   :swept(sweep) = found else return 0
   is_within = here.period.monday <= from.at and to.at < here.period.until
-  is_stalled = sweep.travel == 0 and here.first <= sweep.start < here.last
+  is_stalled = sweep.travel == 0 and wedges.stands_on(sweep, here.first, here.last)
   if is_within and is_stalled { to.meter - from.meter } else { 0 }
 }
 

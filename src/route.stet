@@ -9,10 +9,13 @@ pub type Travel = Int where -half_turn <= it <= half_turn
 
 pub type TurnSeconds = Int where 1 <= it <= 10_000 * 3600
 
+// A part circle's stops. The second is `apart` clockwise from the first.
+pub data Stops { first: Angle, apart: Angle }
+
 pub data Limits {
-  fastest_turn: TurnSeconds,     // The time for a whole circle at full speed.
-  gap_seconds: Int,              // A longer silence than this is a gap in the log.
-  between_stops: Angle? = none,  // For an arm that reverses at two stops, how far apart they are.
+  fastest_turn: TurnSeconds,  // The time for a whole circle at full speed.
+  gap_seconds: Int,           // A longer silence than this is a gap in the log.
+  stops: Stops? = none,       // This is none for a full circle.
 }
 
 pub table Doubt     | reason: Str {
@@ -25,7 +28,10 @@ pub table Doubt     | reason: Str {
   pump_in_gap       | "the pump started or stopped during a gap"
 }
 
-pub data Sweep { start: Angle, travel: Travel }
+// A sweep with no travel waters the ground just clockwise of `start`, unless it `leans_back`. That
+// only matters on the edge between two wedges.
+pub data Sweep { start: Angle, travel: Travel, leans_back: Bool = false }
+
 pub type Route = swept(Sweep) | unknown(Doubt)
 
 // Whether an arm could turn this far, in either direction, between two readings.
@@ -63,7 +69,7 @@ pub fn find(from: Reading, to: Reading, limits: Limits) -> Route {
   }
 
   // Nor if it could have been to both of its stops.
-  claim if limits.between_stops is some(arc) and is_in_reach(arc, from, to, limits) {
+  claim if limits.stops is some(stops) and is_in_reach(stops.apart, from, to, limits) {
     result is :unknown(_)
   }
 
@@ -85,6 +91,16 @@ pub fn find(from: Reading, to: Reading, limits: Limits) -> Route {
       and (from.direction != :backward or sweep.travel <= 200)
   }
 
+  // An arm that's at a stop waters its own side of it.
+  claim if result is :swept(sweep) and sweep.travel == 0 and limits.stops is some(stops) {
+    past_first = (sweep.start - stops.first).floor_mod(36_000)
+    if past_first == 0 {
+      not sweep.leans_back
+    } else {
+      past_first != stops.apart or sweep.leans_back
+    }
+  }
+
   start = from.angle else return :unknown(:no_angle)
   end = to.angle else return :unknown(:no_angle)
   travel = shortest_turn(start, end)
@@ -93,7 +109,7 @@ pub fn find(from: Reading, to: Reading, limits: Limits) -> Route {
   if limits.can_cover(full_turn - travel.abs(), seconds) { return :unknown(:either_way) }
 
   // An arm that bounced off both stops is going the same way again, so its direction shows nothing.
-  if limits.between_stops is some(arc) and limits.can_cover(arc, seconds) {
+  if limits.stops is some(stops) and limits.can_cover(stops.apart, seconds) {
     return :unknown(:stop_to_stop)
   }
 
@@ -107,7 +123,18 @@ pub fn find(from: Reading, to: Reading, limits: Limits) -> Route {
 
   if is_gap and has_pump_switched(from, to) { return :unknown(:pump_in_gap) }
 
-  :swept(Sweep { start, travel })
+  :swept(Sweep { start, travel, leans_back: travel == 0 and was_behind(start, from, to, limits) })
+}
+
+// Whether an arm that's at the same angle in both readings was on the counterclockwise side of it,
+// because that's its last stop, or because it backed away and returned.
+fn was_behind(angle: Angle, from: Reading, to: Reading, limits: Limits) -> Bool {
+  if limits.stops is some(stops) {
+    if angle == stops.first { return false }
+    if angle == (stops.first + stops.apart) % full_turn { return true }
+  }
+
+  from.direction == :backward and to.direction == :forward
 }
 
 // An ordinary step is always placed, across north too, so `find` can't meet its claims by doubting
@@ -122,7 +149,7 @@ pub proof fn ordinary_steps_are_placed(from: Reading, to: Reading, limits: Limit
   require travel == 0 or from.direction == if travel > 0 { :forward } else { :backward }
   require is_in_reach(travel, from, to, limits)
   require not is_in_reach(36_000 - max(travel, -travel), from, to, limits)
-  require not (limits.between_stops is some(arc) and is_in_reach(arc, from, to, limits))
+  require not (limits.stops is some(stops) and is_in_reach(stops.apart, from, to, limits))
   claim find(from, to, limits) is :swept(sweep) and sweep.travel == travel
 }
 
@@ -142,7 +169,7 @@ pub proof fn changes_outside_gaps_are_placed(
   require travel >= -200 or from.direction != :forward or to.direction != :forward
   require is_in_reach(travel, from, to, limits)
   require not is_in_reach(36_000 - max(travel, -travel), from, to, limits)
-  require not (limits.between_stops is some(arc) and is_in_reach(arc, from, to, limits))
+  require not (limits.stops is some(stops) and is_in_reach(stops.apart, from, to, limits))
   claim find(from, to, limits) is :swept(sweep) and sweep.travel == travel
 }
 

@@ -74,7 +74,7 @@ test "a gap in which the pump stopped is unplaced, though the arm kept on" {
 }
 
 test "a gap with time to bounce off both stops is unplaced" {
-  wiper = Limits { ..limits, between_stops: 122 * degree }
+  wiper = Limits { ..limits, stops: Stops { first: 0, apart: 122 * degree } }
   from = Reading { at: 0, angle: 0, direction: :forward, meter: 0 }
   to = Reading { ..from, angle: 5 * degree }
   expect find(from, Reading { ..to, at: 359 * 60 }, wiper) == swept(0, 5)

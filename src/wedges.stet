@@ -16,12 +16,18 @@ pub fn Wedges.new(degrees: WedgeDegrees) -> Wedges {
   Wedges { width: degrees * degree, gallons: List.filled(360 / degrees, 0) }
 }
 
+// Whether a sweep with no travel is on the ground from `first` up to `last`.
+pub spec fn stands_on(sweep: Sweep, first: Int, last: Int) -> Bool {
+  if not sweep.leans_back { return first <= sweep.start < last }
+  first < (if sweep.start == 0 { 36_000 } else { sweep.start }) <= last
+}
+
 // Whether the arm was over any part of the ground from `first` up to `last`. A sweep that crosses
 // north meets that ground a lap before or after.
 pub spec fn passes_over(sweep: Sweep, first: Int, last: Int) -> Bool {
   low = min(sweep.start, sweep.start + sweep.travel)
   high = max(sweep.start, sweep.start + sweep.travel)
-  if low == high { return first <= low < last }
+  if low == high { return stands_on(sweep, first, last) }
   (low < last and first < high)
     or (low < last - 36_000 and first - 36_000 < high)
     or (low < last + 36_000 and first + 36_000 < high)
@@ -45,13 +51,14 @@ pub fn Wedges.spread(edit self, sweep: Sweep, pumped: Gallons) {
   }
 
   claim every wedge in 0..@gallons.size {
-    if sweep.travel == 0 and wedge * @width <= sweep.start < (wedge + 1) * @width {
+    if sweep.travel == 0 and stands_on(sweep, wedge * @width, (wedge + 1) * @width) {
       @gallons[wedge] == (old @gallons)[wedge] + pumped
     }
   }
 
   if sweep.travel == 0 {
-    @gallons[sweep.start / @width] += pumped
+    spot = if sweep.leans_back { (sweep.start - 1).floor_mod(full_turn) } else { sweep.start }
+    @gallons[spot / @width] += pumped
     return
   }
 
