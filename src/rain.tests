@@ -20,3 +20,7 @@ test "a misspelled gauge or negative rain is refused" {
   expect barn("") fails Problem { line: none, message: "the gauge barn has no readings" }
   expect barn("barn,2026-06-07,-1") fails Problem { line: 2, .. }
 }
+
+test "a gauge that logs every tenth of a millimeter loses no rain" {
+  expect barn("barn,2026-06-03,0.003937\n".repeat(254)).over(june(1, 7)) == 1.00
+}
