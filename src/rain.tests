@@ -24,3 +24,19 @@ test "a misspelled gauge or negative rain is refused" {
 test "a gauge that logs every tenth of a millimeter loses no rain" {
   expect barn("barn,2026-06-03,0.003937\n".repeat(254)).over(june(1, 7)) == 1.00
 }
+
+type Day = Int where 1 <= it <= 7
+type Millionths = Int where 0 <= it < 1_000_000
+
+// A gauge logs the same small depth many times in a day.
+data Shower { day: Day, depth: Millionths, times: u8 }
+
+test "a week's rain is the hundredth nearest to all that fell" (showers: List<Shower>) {
+  rows = showers.map(shower => {
+    "barn,2026-06-0{shower.day},0.{shower.depth.zero_pad(6)}\n".repeat(shower.times)
+  })
+
+  fallen = showers.sum(shower => shower.depth * shower.times)
+  counted = barn("barn,2026-05-31,1\n{rows.join("")}").over(june(1, 7))
+  expect (counted.units * 10_000 - fallen).abs() <= 5000
+}
