@@ -47,7 +47,8 @@ SPEC.md is a brief, so these were decided here. Each is the owner's to change.
 - Ground with no span above it is left out of a wedge's area. Spans can't overlap.
 - Each day needs a seventh of the weekly need. Before a crop's first row it needs nothing.
 - Two readings of a gauge on one date add up, and a date with none was dry.
-- Depths are rounded to a hundredth of an inch before they're compared.
+- Depths are rounded to a hundredth of an inch before they're compared. A week's rain is added up
+  first, from readings that are kept to a millionth.
 - A field, crop or gauge that's named in one file and missing from its counterpart is refused. But a
   field with no readings yet is left out, with a warning.
 - Numbers beyond any real pivot's are refused: a meter of over 12 digits, 1,000,000 gpm, 100,000

@@ -6,10 +6,6 @@ import ./wedges { WedgeDegrees }
 
 pub type Inches = Decimal(2)
 
-pub fn read_inches(row: Row, column: Str) -> Inches {
-  Inches.units(row.scaled(column, 0, 100, 100))
-}
-
 // A gallon is 231 cubic inches, and a square foot is 144 square inches.
 const gallon_depth_on_square_foot = 231.0 / 144.0
 

@@ -32,7 +32,8 @@ pub fn read(text: Str, known: Fields) -> Map<Text, Need> {
       fail row.problem("{name} already has a need from {from}")
     }
 
-    need.stages.push(Stage { from, weekly: arm.read_inches(row, "inches_per_week") })
+    weekly = Inches.units(row.scaled("inches_per_week", 0, 100, 100))
+    need.stages.push(Stage { from, weekly })
   })
 
   for _, field in known {
