@@ -53,6 +53,11 @@ fn leaders(take all: List<Record>, top: Int) -> List<Record> {
   claim result.size == min(top, old all.size)
   claim every record in result { (old all).has(record) }
 
+  // No patch is listed twice in place of another.
+  claim every record in result {
+    result.count(it => it == record) <= (old all).count(it => it == record)
+  }
+
   // The worst come first, and none that's left out is worse than one that's listed.
   claim every i in 1..result.size { not is_worse(result[i], result[i - 1]) }
   claim every record in old all {
