@@ -1,19 +1,30 @@
 # Notes
 
 ## Open questions
-SPEC.md is a brief, so these were decided here. Each is the owner's to change.
+SPEC.md is a brief, so these were decided here. Each is the owner's to change. The first four are
+things that a log doesn't show, and rules 3 to 5 below can fail in each.
+- **When is a gap ambiguous?** When the arm had time to go round the other way, or the two ends of
+  the gap show that it or its pump started, stopped or reversed. If both ends agree, it's taken to
+  have kept on at an even pace, though a stall, two reversals or, with no `gpm`, a dry move could
+  hide there. An arm that goes from 100 degrees to 160, to 50 and to 110 in a gap has five wedges'
+  water put on one. Leaving every gap unplaced would be safe, but then one missed row of an hourly
+  log could turn a week's `short` into `short?`.
+- **Where did the arm turn?** If it reversed between two ordinary readings, the water goes on the
+  ground between their angles. So if wedges are narrower than the arm's travel between rows, those
+  at a part circle's stops look dry all season. An even arm that's logged hourly at 17 degrees an
+  hour has its 10-degree end wedges ranked worst. Taking it to have turned at the stop would mend
+  that, but would wet unswept ground whenever it was reversed by hand near one.
 - **What is "flow"?** A log may give a running meter in gallons, or a rate in gallons a minute. A
   rate holds until the next reading, even across a gap, so there the metered total is an estimate.
-- **When is a gap ambiguous?** When the arm had time to go round the other way, or the two ends of
-  the gap show that it started, stopped or reversed. If both ends agree, it's taken to have kept on
-  at an even pace, though a stall or two reversals could hide there. Rules 3 to 5 hold only
-  on that reading. Leaving every gap unplaced would be safer, but would rank fewer patches.
-- **Where did the arm turn?** If it reversed between two ordinary readings, the water goes on the
-  ground between their angles. How far it went past them isn't guessed.
+  A gap that begins at 0 gpm counts no water, even if the pump is on at its end, and its week may be
+  ranked short with no warning. Doubting such a week would also doubt every week of a logger that
+  sleeps while it's parked.
+- **When is a week whole?** When the log touches all seven of its dates. A log that begins late on a
+  Monday or ends early on a Sunday is set against the whole week's need, so ground that was watered
+  in the missing hours is ranked short. Asking for every hour would drop most logs' first and last
+  weeks, as it would two of the sample's three.
 - **What is "keeps getting shortchanged"?** A patch is one nozzle span within one wedge. Patches are
   ranked by the number of weeks in which they were short, and then by the inches that they missed.
-- **When is a week whole?** When the log touches all seven of its dates. A log that ends early on a
-  Sunday is set against that whole day's need, though later water that day isn't in it.
 - **Does water carry over?** No. Each week stands alone, and all rain counts, with no runoff.
 
 ## Rules that must always hold
@@ -43,6 +54,7 @@ SPEC.md is a brief, so these were decided here. Each is the owner's to change.
   clockwise stop, or its readings show that it backed away from that edge and returned.
 - Water that lands beyond a part circle's stops counts as on wedges, in a row named `outside`.
 - An arc whose two stops are at the same angle is a whole circle.
+- A file that's a link to somewhere outside the farm's folder can't be read.
 - A row whose cells are all blank is passed over. A row that isn't UTF-8 is refused.
 - Ground with no span above it is left out of a wedge's area. Spans can't overlap.
 - Each day needs a seventh of the weekly need. Before a crop's first row it needs nothing.
