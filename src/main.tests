@@ -362,6 +362,153 @@ fn flow_cells(has_meter: Bool, meter: Int, has_rate: Bool, is_on: Bool) -> Text 
   if has_meter { "{meter},{rate}" } else { ",{rate}" }
 }
 
+// Each field in the log is a full circle of cotton with one span, and has no rain gauge.
+fn with_log(log: Str, wedge_degrees: Int, scene: fn()) {
+  var names = List<Str>()
+  for row in log.lines()[1..] { names.push_unique(row.cut(',').0) }
+  fields = names.map(name => "{name},cotton,,{wedge_degrees},18\n").join("")
+  spans = names.map(name => "{name},0,1320,800\n").join("")
+  with_farm(() => {
+    write_file("farm/fields.csv", "{fields_csv.lines()[0]}\n{fields}")
+    write_file("farm/spans.csv", "{spans_csv.lines()[0]}\n{spans}")
+    write_file("farm/rain.csv", "gauge,date,inches\n")
+    write_file("farm/need.csv", "crop,from,inches_per_week\ncotton,2026-06-01,1.40\n")
+    write_file("farm/log.csv", log)
+    scene()
+  })
+}
+
+test "a gap that hides two reversals is unplaced, though its ends agree" with scenarios {
+  // In the gap, the arm went from 100 degrees to 160, to 50 and to 110.
+  log = """
+    field,time,angle,direction,meter
+    Home,2026-07-06 06:00,60,forward,0
+    Home,2026-07-06 07:00,80,forward,30000
+    Home,2026-07-06 08:00,100,forward,60000
+    Home,2026-07-06 19:30,110,forward,405000
+    Home,2026-07-06 20:30,130,forward,435000
+    """
+  expected = """
+    == Gallons ==
+    Field  From              To                On wedges  Unplaced  Metered
+    Home   2026-07-06 06:00  2026-07-06 20:30     90,000   345,000  435,000
+
+    == Unplaced water ==
+    Field  From              To                Why                                         Gallons
+    Home   2026-07-06 08:00  2026-07-06 19:30  the gap's water doesn't fit the arm's pace  345,000
+
+    """
+  with_log(log, 30, () => {
+    expect run_command("balance farm") == CommandResult { stdout: expected }
+  })
+}
+
+test "a gap's travel may be off its pace by a tenth plus 2 degrees" with scenarios {
+  // Each gap's water is enough for 40 degrees, so 34 to 46 fit.
+  log = """
+    field,time,angle,direction,meter
+    A,2026-07-06 06:00,340,forward,0
+    A,2026-07-06 07:00,345,forward,48000
+    A,2026-07-06 15:00,19,forward,432000
+    A,2026-07-06 16:00,24,forward,480000
+    B,2026-07-06 06:00,340,forward,0
+    B,2026-07-06 07:00,345,forward,48000
+    B,2026-07-06 15:00,18.99,forward,432000
+    B,2026-07-06 16:00,23.99,forward,480000
+    C,2026-07-06 06:00,20,reverse,0
+    C,2026-07-06 07:00,15,reverse,48000
+    C,2026-07-06 15:00,329,reverse,432000
+    C,2026-07-06 16:00,324,reverse,480000
+    D,2026-07-06 06:00,20,reverse,0
+    D,2026-07-06 07:00,15,reverse,48000
+    D,2026-07-06 15:00,328.99,reverse,432000
+    D,2026-07-06 16:00,323.99,reverse,480000
+    """
+  expected = """
+    == Gallons ==
+    Field  From              To                On wedges  Unplaced  Metered
+    A      2026-07-06 06:00  2026-07-06 16:00    480,000         0  480,000
+    B      2026-07-06 06:00  2026-07-06 16:00     96,000   384,000  480,000
+    C      2026-07-06 06:00  2026-07-06 16:00    480,000         0  480,000
+    D      2026-07-06 06:00  2026-07-06 16:00     96,000   384,000  480,000
+
+    == Unplaced water ==
+    Field  From              To                Why                                         Gallons
+    B      2026-07-06 07:00  2026-07-06 15:00  the gap's water doesn't fit the arm's pace  384,000
+    D      2026-07-06 07:00  2026-07-06 15:00  the gap's water doesn't fit the arm's pace  384,000
+
+    """
+  with_log(log, 30, () => {
+    expect run_command("balance farm") == CommandResult { stdout: expected }
+  })
+}
+
+test "a power cut in a gap is placed, but a dry move or a stall isn't" with scenarios {
+  log = """
+    field,time,angle,direction,meter
+    Cut,2026-07-06 06:00,100,forward,0
+    Cut,2026-07-06 07:00,105,forward,48000
+    Cut,2026-07-06 15:00,125,forward,240000
+    Cut,2026-07-06 16:00,130,forward,288000
+    Dry,2026-07-06 06:00,100,forward,0
+    Dry,2026-07-06 07:00,105,forward,48000
+    Dry,2026-07-06 15:00,145,forward,240000
+    Dry,2026-07-06 16:00,150,forward,288000
+    Stuck,2026-07-06 06:00,100,forward,0
+    Stuck,2026-07-06 07:00,105,forward,48000
+    Stuck,2026-07-06 15:00,105,forward,432000
+    Stuck,2026-07-06 16:00,110,forward,480000
+    """
+  expected = """
+    == Gallons ==
+    Field  From              To                On wedges  Unplaced  Metered
+    Cut    2026-07-06 06:00  2026-07-06 16:00    288,000         0  288,000
+    Dry    2026-07-06 06:00  2026-07-06 16:00     96,000   192,000  288,000
+    Stuck  2026-07-06 06:00  2026-07-06 16:00     96,000   384,000  480,000
+
+    == Unplaced water ==
+    Field  From              To                Why                                         Gallons
+    Dry    2026-07-06 07:00  2026-07-06 15:00  the gap's water doesn't fit the arm's pace  192,000
+    Stuck  2026-07-06 07:00  2026-07-06 15:00  the gap's water doesn't fit the arm's pace  384,000
+
+    """
+  with_log(log, 30, () => {
+    expect run_command("balance farm") == CommandResult { stdout: expected }
+  })
+}
+
+test "a slow logger's water is unplaced until --gap says that it's slow" with scenarios {
+  log = """
+    field,time,angle,direction,meter
+    Home,2026-07-06 06:00,0,forward,0
+    Home,2026-07-06 18:00,60,forward,576000
+    Home,2026-07-07 06:00,120,forward,1152000
+    """
+  expected = """
+    == Gallons ==
+    Field  From              To                On wedges   Unplaced    Metered
+    Home   2026-07-06 06:00  2026-07-07 06:00          0  1,152,000  1,152,000
+
+    == Unplaced water ==
+    Field  From              To                Why                                             Gallons
+    Home   2026-07-06 06:00  2026-07-07 06:00  no readings near the gap show the arm's pace  1,152,000
+
+    """
+  with_option = """
+    == Gallons ==
+    Field  From              To                On wedges  Unplaced    Metered
+    Home   2026-07-06 06:00  2026-07-07 06:00  1,152,000         0  1,152,000
+
+    == Unplaced water ==
+    None.
+
+    """
+  with_log(log, 30, () => {
+    expect run_command("balance farm") == CommandResult { stdout: expected }
+    expect run_command("balance farm --gap 13h") == CommandResult { stdout: with_option }
+  })
+}
+
 test "a field with no readings is left out, with a warning" with scenarios {
   with_farm(() => {
     alone = run_command("balance farm").stdout
