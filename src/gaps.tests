@@ -157,16 +157,55 @@ test "whatever the log hides, no wedge gets water that wasn't pumped while the a
   }
 }
 
-// The log can't tell these from an arm that kept on. See the open questions in NOTES.md.
-test "a stall or two reversals in a gap whose ends agree are taken for an even pace" {
-  onward = Leg { direction: :forward, pace: :half, spell: :hour, gpm: 5, logger: :silent }
-  (hidden, degrees) = each(
-    (Leg { ..onward, direction: :stopped, spell: :brief }, 60),
-    (Leg { ..onward, direction: :backward, spell: :brief }, 54),
-  )
+// What an arm that's watering its way forward may do for a while in a gap.
+table Mishap | travel: Int | is_pumping: Bool {
+  stall      | 0           | true
+  reversal   | -1          | true
+  dry_move   | 1           | false
+  power_cut  | 0           | false
+}
 
-  [step] = drive(340, :circle, [onward, hidden, Leg { ..onward, logger: :exact }])
-    else panic("there are two rows")
-  expect route.find(step.from, step.to, limits(340, :circle))
-    == :swept(route.Sweep { start: 34_000, travel: degrees * 100 })
+// It does that for so many minutes, and then waters forward again for so many.
+type Minutes = Int where 0 <= it <= 40
+data Lapse { minutes: Minutes, onward: Minutes }
+type Lapses = List<Lapse> where it.size <= 2
+
+// The arm does a degree a minute, and logs the minute before the gap. Every row says forward. This
+// doesn't use the rule for a gap's pace, but asks where the water really fell.
+test "little of a gap's water is booked on ground that didn't get it" (
+  start: Degrees,
+  gpm: Gpm,
+  mishap: Mishap,
+  lapses: Lapses,
+) {
+  var minutes: List<(Int, Bool)> = [(1, true), (1, true)]
+  for lapse in lapses {
+    minutes.grow_by(lapse.minutes, (mishap.travel, mishap.is_pumping))
+    minutes.grow_by(lapse.onward, (1, true))
+  }
+
+  var log = Logbook.new(reading(0, start * 100, :forward, 0))
+  var angle: Int = start, fallen = List.filled(36, 0)
+  for minute, (travel, is_pumping) in minutes {
+    if is_pumping {
+      fallen[min(angle, angle + travel).floor_mod(360) / 10] += gpm
+    }
+
+    angle += travel
+    if minute == 0 or minute == minutes.size - 1 {
+      expect log.add(reading(minute + 1, angle * 100, :forward, fallen.sum()))
+    }
+  }
+
+  tallied = ledger.tally(log, Limits { fastest_turn: 360 * 60, gap_seconds: 60 }, 10)
+  var misplaced = 0
+  for wedge, gallons in tallied.weeks[0].placed.gallons {
+    // Each wedge's share is rounded to a gallon.
+    misplaced += max(gallons - fallen[wedge] - 1, 0)
+  }
+
+  expect misplaced <= (fallen.sum() - gpm) / 10 + 2 * gpm
+  if mishap == :power_cut or lapses.all(lapse => lapse.minutes == 0) {
+    expect tallied.placed_gallons() == fallen.sum() and misplaced == 0
+  }
 }
