@@ -50,8 +50,22 @@ pub table Spell | hours: Int {
   nine_days     | 216
 }
 
-// In a blackout the logger is silent for the leg and for two days of parking after or before it.
-pub type Logging = logged | also_logged | blackout_then_park | park_then_blackout
+// The usual time between rows, which the commands have to be given as --gap.
+pub const gap_hours = 8
+
+// A `sparse` logger leaves 12 hours between all of its rows, and a `patchy` one between some. In a
+// blackout the logger is silent for the leg and for two days of parking after or before it.
+pub type Logging = logged | also_logged | patchy | sparse | blackout_then_park | park_then_blackout
+
+// Whether there's a row so many hours into a leg.
+fn Logging.is_due(self, passed: Int) -> Bool {
+  match self {
+    :logged | :also_logged => passed % gap_hours == 0
+    :patchy => passed % (gap_hours + 12) is 0 | 12
+    :sparse => passed % 12 == 0
+    :blackout_then_park | :park_then_blackout => false
+  }
+}
 
 pub data Leg { motion: Motion, pump: Pump, spell: Spell, logging: Logging }
 
@@ -96,8 +110,8 @@ pub fn Farm.stages(self, crop: Crop) -> List<(Int, Int)> {
   stages
 }
 
-// One hour of an arm's season. `blackout` numbers the leg whose silence it's in.
-pub data Tick { hour: Int, angle: Int, gallons: Int, blackout: Int? }
+// One hour of an arm's season. `step` numbers the silence between two rows that it's in.
+pub data Tick { hour: Int, angle: Int, travel: Int, gallons: Int, step: Int, is_blackout: Bool }
 pub data History { ticks: List<Tick>, rows: List<(Int, Text)> }
 
 // A degree that the arm waters in an hour. At the end of its arc, it stands over the crop.
@@ -106,16 +120,16 @@ fn Shape.ground_below(self, angle: Int, travel: Int) -> Int {
   (if is_at_end { angle - 1 } else { angle + travel / 2 }).floor_mod(360)
 }
 
-// The logger writes a row at both ends of each leg, and every eight hours unless it's blacked out.
+// The logger writes a row at both ends of each leg, and whenever one is due.
 pub fn Pivot.history(self) -> History {
   var hour: Int = @first_hour, angle = @first_angle * 10, meter = 5_000_000
   var ticks = List<Tick>(), rows = List<(Int, Text)>()
-  for number, leg in @legs {
+  for leg in @legs {
     is_silent = leg.logging is :blackout_then_park | :park_then_blackout
     hours = leg.spell.hours + if is_silent { 48 } else { 0 }
     sets_off = if leg.logging == :park_then_blackout { 48 } else { 0 }
     for passed in 0..=hours {
-      if passed == 0 or passed == hours or (passed % 8 == 0 and not is_silent) {
+      if passed == 0 or passed == hours or leg.logging.is_due(passed) {
         flow = if @has_meter { "{meter}," } else { ",{leg.pump.gpm}" }
         rows.push((hour, "{clock(hour)},{angle},{leg.motion.name},{flow}"))
       }
@@ -126,8 +140,15 @@ pub fn Pivot.history(self) -> History {
       is_running = sets_off <= passed < sets_off + leg.spell.hours
       gallons = if is_running or not @has_meter { leg.pump.gpm * 60 } else { 0 }
       travel = if is_running { leg.motion.per_hour } else { 0 }
-      blackout: Int? = if is_silent { number } else { none }
-      ticks.push(Tick { hour, angle: @shape.ground_below(angle, travel), gallons, blackout })
+      ticks.push(Tick {
+        hour,
+        angle: @shape.ground_below(angle, travel),
+        travel,
+        gallons,
+        step: rows.size,
+        is_blackout: is_silent,
+      })
+
       (hour, angle, meter) = (hour + 1, (angle + travel).floor_mod(360), meter + gallons)
     }
   }

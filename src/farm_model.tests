@@ -2,45 +2,83 @@
 // really did, hour by hour, and uses none of the program's own code. Depths are in hundredths of an
 // inch.
 import math { pi }
-import ./drawn_farm { Farm, Pivot, Tick, clock, date, inches, week_hours }
+import ./drawn_farm { Farm, Pivot, Tick, clock, date, gap_hours, inches, week_hours }
 
 // A wedge, by its first degree, below some or all of the spans.
 pub data Ground { wedge: Int, spans: List<(Int, Int, Int)> }
 
-pub data Field { name: Text, farm: Farm, pivot: Pivot, ticks: List<Tick>, tolerance: Int }
+// The hours between two rows, and why their water is unplaced, if it is.
+pub data Step { ticks: List<Tick>, doubt: Text? = none }
+
+fn Step.from(self) -> Int { @ticks[0].hour }
+fn Step.to(self) -> Int { @from() + @ticks.size }
+fn Step.gallons(self) -> Int { @ticks.sum(tick => tick.gallons) }
+fn Step.degrees(self) -> Int { @ticks.sum(tick => tick.travel).abs() }
+fn Step.is_gap(self) -> Bool { @ticks.size > gap_hours }
+
+fn doubt_of(step: Step, all: [Step]) -> Text? {
+  if step.gallons() == 0 or not step.is_gap() { return none }
+  if step.ticks[0].is_blackout { return "the arm had time to go round either way" }
+  near = all.filter(other => {
+    is_close = 0 <= step.from() - other.to() < 12 or 0 <= other.from() - step.to() < 12
+    is_close and other.gallons() > 0 and not other.is_gap()
+  })
+
+  if near.is_empty() { return "no readings near the gap show the arm's pace" }
+
+  // These are degrees times the nearby gallons, so that nothing is rounded.
+  gallons = near.sum(other => other.gallons())
+  expected = step.gallons() * near.sum(other => other.degrees())
+  is_off = (step.degrees() * gallons - expected).abs() * 10 > expected + 20 * gallons
+  if is_off { "the gap's water doesn't fit the arm's pace" } else { none }
+}
+
+fn steps_of(pivot: Pivot) -> List<Step> {
+  var steps = List<Step>()
+  for run in pivot.history().ticks.chunks_by(tick => tick.step) { steps.push(Step { ticks: run }) }
+  steps.map(step => Step { ..step, doubt: doubt_of(step, steps) })
+}
+
+pub data Field { name: Text, farm: Farm, pivot: Pivot, steps: List<Step>, tolerance: Int }
 
 pub fn fields(farm: Farm, tolerance: Int) -> List<Field> {
   List.filled_by(farm.pivots.size, index => {
     pivot = farm.pivots[index]
-    Field { name: drawn_farm.names[index], farm, pivot, ticks: pivot.history().ticks, tolerance }
+    Field { name: drawn_farm.names[index], farm, pivot, steps: steps_of(pivot), tolerance }
   })
 }
 
+pub fn Field.pumped(self) -> Int { @steps.sum(step => step.gallons()) }
+
+pub fn Field.lost(self) -> Int {
+  @steps.filter(step => step.doubt is not none).sum(step => step.gallons())
+}
+
 // `placed` has the logged gallons by each wedge's first degree, and `fallen` has all that really
-// fell.
+// fell. `doubted` has the gallons of each unplaced step.
 pub data Week {
   days: List<Int> = [],
   placed: List<Int>,
   fallen: List<Int>,
   unplaced: Int = 0,
-  blackouts: Map<Int, Int>,
+  doubted: Map<Int, Int>,
 }
 
 pub fn Field.weeks(self) -> List<Week> {
   var weeks = Map<Int, Week>()
-  for run in @ticks.chunks_by(tick => tick.blackout else -1) {
-    pumped = run.sum(tick => tick.gallons)
+  for step in @steps {
+    (run, pumped) = (step.ticks, step.gallons())
     for passed, tick in run {
       edit week = weeks.get_or_insert_by(tick.hour / week_hours, () => {
-        Week { placed: List.filled(360, 0), fallen: List.filled(360, 0), blackouts: Map() }
+        Week { placed: List.filled(360, 0), fallen: List.filled(360, 0), doubted: Map() }
       })
 
       week.days.push_unique(tick.hour / 24)
       wedge = tick.angle - tick.angle % @pivot.shape.width
       week.fallen[wedge] += tick.gallons
-      if tick.blackout is some(number) {
+      if step.doubt is not none {
         week.unplaced += pumped * (passed + 1) / run.size - pumped * passed / run.size
-        week.blackouts[number] = pumped
+        week.doubted[tick.step] = pumped
       } else {
         week.placed[wedge] += tick.gallons
       }
@@ -94,7 +132,7 @@ fn Field.mark(self, week: Week, ground: Ground) -> Text {
   allowed = @need(week) * @tolerance
   if @surplus(week, ground) * 100 > allowed { return "soaked" }
   if @surplus(week, ground) * 100 >= -allowed { return "" }
-  if @surplus(week, ground, week.blackouts.values().sum()) * 100 >= -allowed {
+  if @surplus(week, ground, week.doubted.values().sum()) * 100 >= -allowed {
     "short?"
   } else {
     "short"
@@ -184,10 +222,9 @@ fn Field.season_lines(self) -> List<Text> {
 }
 
 fn Field.totals_line(self) -> Text {
-  pumped = @ticks.sum(tick => tick.gallons)
-  lost = @ticks.filter(tick => tick.blackout is not none).sum(tick => tick.gallons)
+  (pumped, lost) = (@pumped(), @lost())
   gallons = [pumped - lost, lost, pumped].map(amount => amount.with_commas()).join(" ")
-  "{@name} {clock(@pivot.first_hour)} {clock(@pivot.first_hour + @ticks.size)} {gallons}"
+  "{@name} {clock(@pivot.first_hour)} {clock(@steps[@steps.size - 1].to())} {gallons}"
 }
 
 fn Field.whole_weeks(self) -> List<Week> { @weeks().filter(week => week.days.size == 7) }
@@ -235,15 +272,14 @@ pub fn season_lines(all: [Field], top: Int) -> List<Text> {
     + ranking(all, "soaked", "over", top)
 }
 
-// Blackouts with water in them are listed, and those that follow one another are listed as one.
+// Unplaced steps that follow one another for the same reason are listed as one.
 fn Field.outages(self) -> List<Text> {
-  wet = Set.of(@ticks.filter(tick => tick.gallons > 0).filter_map(tick => tick.blackout))
   var lines = List<Text>()
-  for run in @ticks.chunks_by(tick => wet.has(tick.blackout else -1)) {
-    if not wet.has(run[0].blackout else -1) { continue }
-    times = "{clock(run[0].hour)} {clock(run[0].hour + run.size)}"
-    gallons = run.sum(tick => tick.gallons).with_commas()
-    lines.push("{@name} {times} the arm had time to go round either way {gallons}")
+  for run in @steps.chunks_by(step => step.doubt else "") {
+    doubt = run[0].doubt else continue
+    times = "{clock(run[0].from())} {clock(run[run.size - 1].to())}"
+    gallons = run.sum(step => step.gallons()).with_commas()
+    lines.push("{@name} {times} {doubt} {gallons}")
   }
 
   lines

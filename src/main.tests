@@ -606,6 +606,8 @@ fn printed(command: Str) -> List<Text> {
     .map(line => line.words().list().join(" "))
 }
 
+fn drawn_report(command: Str) -> List<Text> { printed("{command} --gap {drawn_farm.gap_hours}h") }
+
 fn number_in(line: Str, word: Int) -> Int {
   line.words().list()[word].replace(",", "").to_int() else panic("that's a number")
 }
@@ -619,21 +621,18 @@ fn gallons_in_tables(lines: [Text]) -> Int {
 test "the gallons that each command prints add up to what was pumped" (drawn: drawn_farm.Farm)
     with scenarios {
   with_drawn(drawn, () => {
-    for index, pivot in drawn.pivots {
-      name = drawn_farm.names[index]
-      ticks = pivot.history().ticks
-      pumped = ticks.sum(tick => tick.gallons)
-      lost = ticks.filter(tick => tick.blackout is not none).sum(tick => tick.gallons)
+    for field in farm_model.fields(drawn, 0) {
+      (name, pumped, lost) = (field.name, field.pumped(), field.lost())
 
-      balance = printed("balance farm --field {name}")
+      balance = drawn_report("balance farm --field {name}")
       expect [5, 6, 7].map(word => number_in(balance[2], word)) == [pumped - lost, lost, pumped]
       stretches = balance[3..].filter(line => line.starts_with(name))
       expect stretches.sum(line => number_in(line, line.words().count() - 1)) == lost
 
-      season = printed("season farm --field {name}")
+      season = drawn_report("season farm --field {name}")
       expect gallons_in_tables(season) == pumped - lost and season.has(balance[2])
 
-      weeks = printed("weeks farm --field {name}")
+      weeks = drawn_report("weeks farm --field {name}")
       summaries = weeks.filter(line => line.starts_with("Need"))
       expect gallons_in_tables(weeks) == pumped - lost
       expect summaries.sum(line => number_in(line, 7)) == pumped - lost
@@ -654,11 +653,11 @@ test "every line of the weekly tables agrees with a plain model" (
   fields = farm_model.fields(drawn, tolerance)
   with_drawn(drawn, () => {
     command = "weeks farm --tolerance {tolerance} --top {top}"
-    expect printed(command)
+    expect drawn_report(command)
       == fields.flat_map(field => field.weeks().flat_map(week => field.week_lines(week, top)))
 
     // Every log begins in the first week.
-    expect printed("{command} --week {drawn_farm.date(day)}")
+    expect drawn_report("{command} --week {drawn_farm.date(day)}")
       == fields.flat_map(field => field.week_lines(field.weeks()[0], top))
   })
 }
@@ -669,27 +668,27 @@ test "every line of the season's totals and rankings agrees with a plain model" 
   top: Listed,
 ) with scenarios {
   with_drawn(drawn, () => {
-    expect printed("season farm --tolerance {tolerance} --top {top}")
+    expect drawn_report("season farm --tolerance {tolerance} --top {top}")
       == farm_model.season_lines(farm_model.fields(drawn, tolerance), top)
-    expect printed("season farm --field West --tolerance {tolerance} --top {top}")
+    expect drawn_report("season farm --field West --tolerance {tolerance} --top {top}")
       == farm_model.season_lines(farm_model.fields(drawn, tolerance)[..1], top)
   })
 }
 
 test "every line of the balance agrees with a plain model" (drawn: drawn_farm.Farm) with scenarios {
   with_drawn(drawn, () => {
-    expect printed("balance farm") == farm_model.balance_lines(farm_model.fields(drawn, 0))
+    expect drawn_report("balance farm") == farm_model.balance_lines(farm_model.fields(drawn, 0))
   })
 }
 
-// This doesn't use the rule for `short`. It asks what really fell, in the blackouts too.
+// This doesn't use the rule for `short`. It asks what really fell, in the gaps too.
 test "a patch that really got its need is never called short" (drawn: drawn_farm.Farm)
     with scenarios {
   with_drawn(drawn, () => {
     for field in farm_model.fields(drawn, 0) {
       for week in field.weeks() {
         date = drawn_farm.date(week.days[0])
-        lines = printed("weeks farm --field {field.name} --week {date} --tolerance 0 --top 99")
+        lines = drawn_report("weeks farm --field {field.name} --week {date} --tolerance 0 --top 99")
         for patch in field.patches() {
           row = lines.first_where(line => line.starts_with(field.patch_label(patch)))
             else panic("every patch is listed")
