@@ -1,14 +1,8 @@
 # Notes
 
 ## Open questions
-SPEC.md is a brief, so these were decided here. Each is the owner's to change. The first four are
+SPEC.md is a brief, so these were decided here. Each is the owner's to change. The first three are
 things that a log doesn't show, and rules 3 to 5 below can fail in each.
-- **When is a gap ambiguous?** When the arm had time to go round the other way, or the two ends of
-  the gap show that it or its pump started, stopped or reversed. If both ends agree, it's taken to
-  have kept on at an even pace, though a stall, two reversals or, with no `gpm`, a dry move could
-  hide there. An arm that goes from 100 degrees to 160, to 50 and to 110 in a gap has five wedges'
-  water put on one. Leaving every gap unplaced would be safe, but then one missed row of an hourly
-  log could turn a week's `short` into `short?`.
 - **Where did the arm turn?** If it reversed between two ordinary readings, the water goes on the
   ground between their angles. So if wedges are narrower than the arm's travel between rows, those
   at a part circle's stops look dry all season. An even arm that's logged hourly at 17 degrees an
@@ -31,7 +25,8 @@ things that a log doesn't show, and rules 3 to 5 below can fail in each.
 1. Every gallon is counted once: water on wedges plus unplaced water equals the metered total, in
    whole gallons, and no wedge ever gets less than nothing.
 2. Crossing north never counts as a full turn backward.
-3. When a gap in the log leaves the arm's path ambiguous, its water stays unplaced.
+3. When a gap in the log leaves the arm's path ambiguous, its water stays unplaced. A gap's water is
+   placed only if it fits the pace of the readings around it.
 4. Water lands only on ground that the arm swept. A stall soaks one wedge, and a dry move wets none.
 5. A patch that got what the crop needs is never called short.
 6. A row that can't be read stops the run and is named. It's never skipped or guessed at.
@@ -48,6 +43,9 @@ things that a log doesn't show, and rules 3 to 5 below can fail in each.
   bottom up if most of the field's rows go back in time, and otherwise from the top down.
 - Angles are kept to a hundredth of a degree, and may be 2 degrees off before they count as a jump or
   as a move against the logged direction.
+- A gap's pace is checked last, so any other reason for leaving it unplaced is the one that's listed.
+  The pace is compared exactly, with no rounding. A stall that's logged as a gap has to fit it too,
+  even if both rows say `stopped`.
 - A step or a gap that runs past Sunday midnight is divided between the weeks by time. But if its
   water is unplaced, any one of those weeks may have had it all, and all of it counts for `short?`.
 - An arm that stalls on the edge between two wedges waters the clockwise one, unless it's at its

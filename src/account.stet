@@ -48,12 +48,13 @@ pub fn Account.new(pivot: Pivot, gap: Duration, tolerance: Tolerance) -> Account
 
   // Each step is judged by the field's own speed and stops.
   claim result.weeks.sum(week => week.unplaced)
-    == ledger.in_doubt(pivot.log.readings, own_limits(pivot.field, gap))
+    == ledger.in_doubt(pivot.log.readings, pivot.log.readings.size, own_limits(pivot.field, gap))
 
   claim ledger.is_where_it_fell(
     result.ledger.weeks,
     result.ledger.season,
     pivot.log.readings,
+    pivot.log.readings.size,
     own_limits(pivot.field, gap),
   )
 
@@ -61,6 +62,7 @@ pub fn Account.new(pivot: Pivot, gap: Duration, tolerance: Tolerance) -> Account
     result.ledger.weeks,
     result.ledger.season,
     pivot.log.readings,
+    pivot.log.readings.size,
     own_limits(pivot.field, gap),
   )
 

@@ -1,5 +1,6 @@
 // Books every metered gallon to a week, and there either to a wedge or as unplaced.
 import ./calendar { Season }
+import ./pace
 import ./places
 import ./readings { Gallons, Instant, Logbook, Reading, full_turn }
 import ./route { Doubt, Limits, Route, Sweep }
@@ -22,13 +23,13 @@ pub data Ledger { season: Season, weeks: List<Week>, stretches: List<Stretch> }
 pub spec fn on_wedges(weeks: [Week]) -> Int { weeks.sum(week => week.placed.gallons.sum()) }
 pub spec fn unplaced(weeks: [Week]) -> Int { weeks.sum(week => week.unplaced) }
 
-// All the water that was pumped while the arm's route was unknown.
-pub spec fn in_doubt(readings: [Reading], limits: Limits) -> Int {
-  if readings.size < 2 { return 0 }
-  from = readings[readings.size - 2]
-  to = readings[readings.size - 1]
-  in_doubt(readings[..readings.size - 1], limits)
-    + if route.find(from, to, limits) is :unknown(_) { to.meter - from.meter } else { 0 }
+// All the water that was pumped while the arm's route was unknown. Here and below, that's among the
+// first `count` readings.
+pub spec fn in_doubt(readings: [Reading], count: Int, limits: Limits) -> Int {
+  if not (2 <= count <= readings.size) { return 0 }
+  pumped = readings[count - 1].meter - readings[count - 2].meter
+  in_doubt(readings, count - 1, limits)
+    + if pace.route_to(readings, count - 1, limits) is :unknown(_) { pumped } else { 0 }
 }
 
 // No wedge has more water in a week than was pumped in the steps that passed over it that week, nor
@@ -37,13 +38,14 @@ pub spec fn is_where_it_fell(
   weeks: [Week],
   season: Season,
   readings: [Reading],
+  count: Int,
   limits: Limits,
 ) -> Bool {
   every week in 0..weeks.size {
     every wedge in 0..weeks[week].placed.gallons.size {
       place = places.place(season, week, wedge, weeks[week].placed.width)
-      places.stalled_over(readings, limits, place) <= weeks[week].placed.gallons[wedge]
-        and weeks[week].placed.gallons[wedge] <= places.pumped_over(readings, limits, place)
+      places.stalled_over(readings, count, limits, place) <= weeks[week].placed.gallons[wedge]
+        and weeks[week].placed.gallons[wedge] <= places.pumped_over(readings, count, limits, place)
     }
   }
 }
@@ -53,10 +55,12 @@ pub spec fn has_all_doubts(
   weeks: [Week],
   season: Season,
   readings: [Reading],
+  count: Int,
   limits: Limits,
 ) -> Bool {
   every week in 0..weeks.size {
-    weeks[week].doubtful == places.doubted_during(readings, limits, places.period(season, week))
+    weeks[week].doubtful
+      == places.doubted_during(readings, count, limits, places.period(season, week))
   }
 }
 
@@ -65,31 +69,32 @@ pub fn tally(log: Logbook, limits: Limits, degrees: WedgeDegrees) -> Ledger {
   claim on_wedges(result.weeks) + unplaced(result.weeks) == log.last().meter - log.first().meter
 
   // The unplaced water is exactly that of the unknown routes, and the stretches list all of it.
-  claim unplaced(result.weeks) == in_doubt(log.readings, limits)
+  claim unplaced(result.weeks) == in_doubt(log.readings, log.readings.size, limits)
   claim result.stretches.sum(stretch => stretch.gallons) == unplaced(result.weeks)
 
   // Water lands only where and when the arm swept.
   claim result.season.start == log.first().at and result.season.end == log.last().at
   claim every week in result.weeks { week.placed.width == degrees * 100 }
-  claim is_where_it_fell(result.weeks, result.season, log.readings, limits)
-  claim has_all_doubts(result.weeks, result.season, log.readings, limits)
+  claim is_where_it_fell(result.weeks, result.season, log.readings, log.readings.size, limits)
+  claim has_all_doubts(result.weeks, result.season, log.readings, log.readings.size, limits)
 
   season = Season { start: log.first().at, end: log.last().at }
   dry_week = Week { placed: Wedges.new(degrees), unplaced: 0, doubtful: 0 }
   var weeks = List.filled(season.week_count(), dry_week)
   var stretches = List<Stretch>()
+  routes = pace.routes(log, limits)
   for index in 1..log.readings.size {
     invariant on_wedges(weeks) + unplaced(weeks)
       == log.readings[index - 1].meter - log.first().meter
-    invariant unplaced(weeks) == in_doubt(log.readings[..index], limits)
+    invariant unplaced(weeks) == in_doubt(log.readings, index, limits)
     invariant stretches.sum(stretch => stretch.gallons) == unplaced(weeks)
     invariant weeks.size == season.week_count()
     invariant every week in weeks { week.placed.width == degrees * 100 }
-    invariant is_where_it_fell(weeks, season, log.readings[..index], limits)
-    invariant has_all_doubts(weeks, season, log.readings[..index], limits)
+    invariant is_where_it_fell(weeks, season, log.readings, index, limits)
+    invariant has_all_doubts(weeks, season, log.readings, index, limits)
 
     (from, to) = (log.readings[index - 1], log.readings[index])
-    found = route.find(from, to, limits)
+    found = routes[index - 1]
     book_step(edit weeks, season, from, to, found)
     if found is :unknown(doubt) and to.meter > from.meter {
       add_stretch(edit stretches, Stretch {

@@ -29,8 +29,8 @@ test "a run through north, a stall, a reversal and a dry move" {
 }
 
 test "a sweep through Sunday midnight is divided between the weeks" {
-  ledger = quarters([(165, 70, :forward, 0), (169, 110, :forward, 4000)])
-  expect ledger.weeks[0].placed.gallons == [2000, 1000, 0, 0]
+  ledger = quarters([(164, 60, :forward, 0), (165, 70, :forward, 1000), (169, 110, :forward, 5000)])
+  expect ledger.weeks[0].placed.gallons == [3000, 1000, 0, 0]
   expect ledger.weeks[1].placed.gallons == [0, 1000, 0, 0]
 }
 
@@ -100,7 +100,7 @@ type Degrees = Int where 0 <= it < 360
 data Leg { direction: Direction, minutes: Minutes, gpm: Gpm, is_lost: Bool }
 
 // The model is the arm itself. It moves a degree a minute from Sunday evening, and each minute's
-// water is noted where it falls. The ledger sees only the log.
+// water is noted where it falls. The ledger sees only the log, in which no leg is a gap.
 test "the ledger matches what a simulated arm really put down" (start: Degrees, legs: List<Leg>) {
   var minute = 165 * 60, angle: Int = start, meter = 0
   var log = Logbook.new(Reading {
@@ -130,7 +130,7 @@ test "the ledger matches what a simulated arm really put down" (start: Degrees, 
     expect log.add(Reading { at: monday + minute * 60, angle: angle * 100, direction, meter })
   }
 
-  ledger = tally(log, Limits { fastest_turn: 360 * 60, gap_seconds: 3600 }, 10)
+  ledger = tally(log, Limits { fastest_turn: 360 * 60, gap_seconds: 170 * 60 }, 10)
   expect ledger.unplaced_gallons() == lost
   expect ledger.placed_gallons() == meter - lost
   for index, week in ledger.weeks {

@@ -15,7 +15,8 @@ const rain_csv = "gauge,date,inches\nbarn,2026-06-03,0.20\nbarn,2026-06-30,2\n"
 const need_csv = "crop,from,inches_per_week\ncotton,2026-05-01,1.00\n"
 
 // In the first week the arm makes one lap from north and stalls in the first wedge. In the second
-// it runs back through north, and then moves dry. In the third, the log has a gap.
+// it runs back through north, and then moves dry. In the third, the log has a gap. Its rows are up
+// to 10 hours apart as the arm waters, so that water is only placed with --gap 10h.
 const log_csv = """
   field,time,angle,direction,meter
   Home,2026-06-01 00:00,0,forward,1000000
@@ -60,7 +61,7 @@ test "balance adds up the gallons and explains those that are unplaced" with sce
 
     """
   with_farm(() => {
-    expect run_command("balance farm") == CommandResult { stdout: expected }
+    expect run_command("balance farm --gap 10h") == CommandResult { stdout: expected }
   })
 }
 
@@ -83,7 +84,8 @@ test "a week's table sets each wedge against the need" with scenarios {
 
     """
   with_farm(() => {
-    expect run_command("weeks farm --week 2026-06-07 --top 1") == CommandResult { stdout: expected }
+    expect run_command("weeks farm --week 2026-06-07 --top 1 --gap 10h")
+      == CommandResult { stdout: expected }
     expect run_command("weeks farm").stdout.count("== Home") == 3
     expect run_command("weeks farm --week 2026-05-31")
       == refused(1, "log.csv doesn't reach that week")
@@ -184,7 +186,7 @@ test "season totals each wedge and span, and ranks the patches" with scenarios {
 
     """
   with_farm(() => {
-    expect run_command("season farm --top 2") == CommandResult { stdout: expected }
+    expect run_command("season farm --top 2 --gap 10h") == CommandResult { stdout: expected }
     expect run_command("season farm --top 9223372036854775807").exit_code == 0
     expect run_command("season farm --top 0").exit_code == 2
   })
@@ -192,9 +194,10 @@ test "season totals each wedge and span, and ranks the patches" with scenarios {
 
 test "--tolerance says how near the need is enough" with scenarios {
   with_farm(() => {
-    expect run_command("season farm --tolerance 0").stdout
+    expect run_command("season farm --tolerance 0 --gap 10h").stdout
       .contains("600-1200 ft  2 of 3          1.04")
-    expect run_command("season farm --tolerance 100").stdout.contains("short ==\nNone.\n\n")
+    expect run_command("season farm --tolerance 100 --gap 10h").stdout
+      .contains("short ==\nNone.\n\n")
   })
 }
 
@@ -209,7 +212,7 @@ test "a part circle isn't judged outside its arc, but water there is still shown
   with_farm(() => {
     lines = fields_csv.lines()
     write_file("farm/fields.csv", "{lines[0]},arc_from,arc_to\n{lines[1]},270,180")
-    report = run_command(each("season farm", "weeks farm --week 2026-06-01")).stdout
+    report = run_command("{each("season farm", "weeks farm --week 2026-06-01")} --gap 10h").stdout
     expect not report.contains("180-270")
     expect report.contains("\noutside    600,000\n")
   })
@@ -219,7 +222,7 @@ test "a part circle's spans are averaged over its arc" with scenarios {
   with_farm(() => {
     lines = fields_csv.lines()
     write_file("farm/fields.csv", "{lines[0]},arc_from,arc_to\n{lines[1]},270,180")
-    expect run_command("season farm").stdout.contains("\n0-600 ft           2.40")
+    expect run_command("season farm --gap 10h").stdout.contains("\n0-600 ft           2.40")
   })
 }
 
@@ -230,7 +233,7 @@ test "an arm that stalls at either of its stops soaks the wedge inside it" with 
     write_file("farm/fields.csv", "{lines[0]},arc_from,arc_to\n{lines[1]},270,180")
     start = "field,time,angle,direction,meter\nHome,2026-06-01 00:00,{stop},stopped,0\n"
     write_file("farm/log.csv", "{start}Home,2026-06-01 10:00,{stop},stopped,600000")
-    expect printed("weeks farm").has("{wedge} 600,000 0.85 0.85 +0.71 soaked")
+    expect printed("weeks farm --gap 10h").has("{wedge} 600,000 0.85 0.85 +0.71 soaked")
   })
 }
 
@@ -282,7 +285,8 @@ test "a part circle's own stops decide whether a gap could hide a bounce" with s
     write_file("farm/log.csv", "{start}Home,2026-06-01 {too_long},20,cw,700")
     expect run_command("balance farm").stdout.ends_with("from stop to stop      700\n")
     write_file("farm/log.csv", "{start}Home,2026-06-01 {just_short},20,cw,700")
-    expect run_command("balance farm").stdout.ends_with("None.\n")
+    expect run_command("balance farm").stdout.ends_with("show the arm's pace      700\n")
+    expect run_command("balance farm --gap 14h").stdout.ends_with("None.\n")
   })
 }
 
@@ -332,25 +336,29 @@ table Columns    | has_meter: Bool | has_first_rate: Bool | has_last_rate: Bool 
   last_rate_too  | true            | false                | true
 }
 
-// The arm keeps on through a gap, and the pump is on or off in each of its hours.
+// The arm keeps on through a gap, and the pump is on or off in each of its hours. An hour of
+// watering that's logged before the gap shows the arm's pace.
 test "no water is spread over a gap in which the log shows a dry move" (
   hours: Pumping,
   columns: Columns,
 ) with scenarios {
   (starts_on, ends_on) = (hours[0], hours[hours.size - 1])
   pumped = 6000 * hours.count(is_on => is_on)
-  first = flow_cells(columns.has_meter, 0, columns.has_first_rate, starts_on)
-  last = flow_cells(columns.has_meter, pumped, columns.has_last_rate, ends_on)
+  earlier = flow_cells(columns.has_meter, 0, columns.has_first_rate, true)
+  first = flow_cells(columns.has_meter, 6000, columns.has_first_rate, starts_on)
+  last = flow_cells(columns.has_meter, 6000 + pumped, columns.has_last_rate, ends_on)
   with_farm(() => {
     write_lines("log.csv", [
       "field,time,angle,direction,meter,gpm",
+      "Home,2026-05-31 23:00,350,cw,{earlier}",
       "Home,2026-06-01 00:00,0,cw,{first}",
       "Home,{drawn_farm.clock(hours.size)},{hours.size * 10},cw,{last}",
     ])
 
-    placed = number_in(printed("balance farm")[2], 5)
+    balance = printed("balance farm")
+    placed = number_in(balance[2], 5) - 6000
     if (columns.has_first_rate and not starts_on) or (columns.has_last_rate and not ends_on) {
-      expect placed == 0
+      expect placed == 0 and not balance.any(line => line.contains("pace"))
     }
 
     if hours.all(is_on => is_on) { expect placed == pumped }

@@ -1,6 +1,7 @@
 // Says, for the ledger's claims, how much water a log can put on one wedge in one week. None of
 // this runs, and it shares nothing with the code that spreads the water.
 import ./calendar { Season }
+import ./pace
 import ./readings { Reading }
 import ./route { Limits, Route }
 import ./wedges
@@ -47,23 +48,25 @@ pub spec fn doubt_from(from: Reading, to: Reading, found: Route, week: Period) -
   if found is :unknown(_) and is_during(from, to, week) { to.meter - from.meter } else { 0 }
 }
 
-pub spec fn pumped_over(readings: [Reading], limits: Limits, here: Place) -> Int {
-  if readings.size < 2 { return 0 }
-  (from, to) = (readings[readings.size - 2], readings[readings.size - 1])
-  pumped_over(readings[..readings.size - 1], limits, here)
-    + most_from(from, to, route.find(from, to, limits), here)
+// These add up the steps among the first `count` readings. A later reading can bear on their
+// routes.
+pub spec fn pumped_over(readings: [Reading], count: Int, limits: Limits, here: Place) -> Int {
+  if not (2 <= count <= readings.size) { return 0 }
+  (from, to) = (readings[count - 2], readings[count - 1])
+  pumped_over(readings, count - 1, limits, here)
+    + most_from(from, to, pace.route_to(readings, count - 1, limits), here)
 }
 
-pub spec fn stalled_over(readings: [Reading], limits: Limits, here: Place) -> Int {
-  if readings.size < 2 { return 0 }
-  (from, to) = (readings[readings.size - 2], readings[readings.size - 1])
-  stalled_over(readings[..readings.size - 1], limits, here)
-    + least_from(from, to, route.find(from, to, limits), here)
+pub spec fn stalled_over(readings: [Reading], count: Int, limits: Limits, here: Place) -> Int {
+  if not (2 <= count <= readings.size) { return 0 }
+  (from, to) = (readings[count - 2], readings[count - 1])
+  stalled_over(readings, count - 1, limits, here)
+    + least_from(from, to, pace.route_to(readings, count - 1, limits), here)
 }
 
-pub spec fn doubted_during(readings: [Reading], limits: Limits, week: Period) -> Int {
-  if readings.size < 2 { return 0 }
-  (from, to) = (readings[readings.size - 2], readings[readings.size - 1])
-  doubted_during(readings[..readings.size - 1], limits, week)
-    + doubt_from(from, to, route.find(from, to, limits), week)
+pub spec fn doubted_during(readings: [Reading], count: Int, limits: Limits, week: Period) -> Int {
+  if not (2 <= count <= readings.size) { return 0 }
+  (from, to) = (readings[count - 2], readings[count - 1])
+  doubted_during(readings, count - 1, limits, week)
+    + doubt_from(from, to, pace.route_to(readings, count - 1, limits), week)
 }

@@ -28,8 +28,8 @@ pub data Reading {
 pub type Logbook { pub readonly readings: List<Reading> }
   claim @readings.size > 0
   claim every i in 1..@readings.size { is_in_order(@readings[i - 1], @readings[i]) }
-  claim every reading in @readings {
-    @readings[0].at <= reading.at <= @readings[@readings.size - 1].at
+  claim every later in 0..@readings.size {
+    every earlier in 0..later { @readings[earlier].at <= @readings[later].at }
   }
 
 pub fn is_in_order(earlier: Reading, later: Reading) -> Bool {

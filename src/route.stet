@@ -26,6 +26,8 @@ pub table Doubt     | reason: Str {
   against_direction | "the angle moved against the logged direction"
   changed_in_gap    | "the arm started, stopped or reversed during a gap"
   pump_in_gap       | "the pump started or stopped during a gap"
+  off_pace          | "the gap's water doesn't fit the arm's pace"
+  no_pace           | "no readings near the gap show the arm's pace"
 }
 
 // A sweep with no travel waters the ground just clockwise of `start`, unless it `leans_back`. That
@@ -39,6 +41,7 @@ pub spec fn is_in_reach(travel: Int, from: Reading, to: Reading, limits: Limits)
   (max(travel, -travel) - 200) * limits.fastest_turn <= (to.at - from.at) * 36_000
 }
 
+// This sees only the two readings. A gap that it places still has to fit the pace, in pace.stet.
 pub fn find(from: Reading, to: Reading, limits: Limits) -> Route {
   // A sweep leads from the first angle to the second, and the arm had time to make it.
   claim if result is :swept(sweep) {
@@ -118,7 +121,7 @@ pub fn find(from: Reading, to: Reading, limits: Limits) -> Route {
     return :unknown(:against_direction)
   }
 
-  is_gap = seconds > limits.gap_seconds
+  is_gap = limits.is_gap(from, to)
   if is_gap and not is_steady(from, to, seen) { return :unknown(:changed_in_gap) }
 
   if is_gap and has_pump_switched(from, to) { return :unknown(:pump_in_gap) }
@@ -177,6 +180,8 @@ fn shortest_turn(start: Angle, end: Angle) -> Travel {
   clockwise = (end - start).floor_mod(full_turn)
   if clockwise <= half_turn { clockwise } else { clockwise - full_turn }
 }
+
+pub fn Limits.is_gap(self, from: Reading, to: Reading) -> Bool { to.at - from.at > @gap_seconds }
 
 fn Limits.can_cover(self, distance: Int, seconds: Int) -> Bool {
   (distance - sensor_slack) * @fastest_turn <= seconds * full_turn

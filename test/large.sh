@@ -40,3 +40,15 @@ test "$(grep -c '^== F' weeks)" = 270
 sed -n '/Most often short/,/^$/p' season | grep ' of 25 ' > short
 test "$(wc -l < short)" = 360
 test "$(grep -c '^F7 .* 528-660 ft  25 of 25 ' short)" = 360
+
+# Every other step of this log is a gap, and each gap has some 29,000 steps near it to set its pace.
+awk 'BEGIN {
+  print "field,time,angle,direction,meter"
+  for (second = 0; second < 20 * 86400; second++) if (second % 3 != 2) {
+    printf "F0,2026-06-%02d %02d:%02d:%02d,%.3f,forward,%d\n", second / 86400 + 1,
+      second % 86400 / 3600, second % 3600 / 60, second % 60, second % 72000 / 200, second * 10
+  }
+}' > farm/log.csv
+
+"$PROGRAM" balance farm --field F0 --gap 1s > balance
+grep -q '17,279,980         0  17,279,980$' balance
