@@ -517,6 +517,58 @@ test "a slow logger's water is unplaced until --gap says that it's slow" with sc
   })
 }
 
+test "a gap in which the arm moved with no flow logged is listed, with unknown gallons"
+    with scenarios {
+  log = """
+    field,time,angle,direction,gpm
+    Moved,2026-07-06 00:00,0,stopped,0
+    Moved,2026-07-08 06:00,170,forward,800
+    Moved,2026-07-08 07:00,175,stopped,0
+    Moved,2026-07-13 00:00,175,stopped,0
+    Parked,2026-07-06 00:00,359,stopped,0
+    Parked,2026-07-08 06:00,1,forward,800
+    Parked,2026-07-08 07:00,6,stopped,0
+    Parked,2026-07-13 00:00,6,stopped,0
+    """
+  expected = """
+    == Gallons ==
+    Field   From              To                On wedges  Unplaced  Metered
+    Moved   2026-07-06 00:00  2026-07-13 00:00     48,000         0   48,000
+    Parked  2026-07-06 00:00  2026-07-13 00:00     48,000         0   48,000
+
+    == Unplaced water ==
+    Field  From              To                Why                                             Gallons
+    Moved  2026-07-06 00:00  2026-07-08 06:00  the arm moved during a gap with no flow logged  unknown
+
+    """
+  with_log(log, 180, () => {
+    expect run_command("balance farm") == CommandResult { stdout: expected }
+  })
+}
+
+test "ground that a log of rates missed being watered isn't ranked short" with scenarios {
+  log = """
+    field,time,angle,direction,gpm
+    Moved,2026-07-06 00:00,0,stopped,0
+    Moved,2026-07-08 06:00,170,forward,800
+    Moved,2026-07-08 07:00,175,stopped,0
+    Moved,2026-07-13 00:00,175,stopped,0
+    Parked,2026-07-06 00:00,359,stopped,0
+    Parked,2026-07-08 06:00,1,forward,800
+    Parked,2026-07-08 07:00,6,stopped,0
+    Parked,2026-07-13 00:00,6,stopped,0
+    """
+  with_log(log, 180, () => {
+    season = printed("season farm")
+    expect not season.any(line => line.starts_with("Moved") and line.contains("1 of 1"))
+    expect season.has(
+      "Moved may have been short in more places: unplaced water leaves 1 week in doubt."
+    )
+    expect printed("weeks farm --field Moved").has("180-360 0 0.00 0.00 -1.40 short?")
+    expect printed("weeks farm --field Parked").has("180-360 0 0.00 0.00 -1.40 short")
+  })
+}
+
 test "a field with no readings is left out, with a warning" with scenarios {
   with_farm(() => {
     alone = run_command("balance farm").stdout
