@@ -54,8 +54,16 @@ pub table Spell | hours: Int {
 pub const gap_hours = 8
 
 // A `sparse` logger leaves 12 hours between all of its rows, and a `patchy` one between some. In a
-// blackout the logger is silent for the leg and for two days of parking after or before it.
-pub type Logging = logged | also_logged | patchy | sparse | blackout_then_park | park_then_blackout
+// blackout the logger is silent for the leg and for two days of parking after or before it. One
+// that `oversleeps` logs the pump as off while it's parked, and wakes as the leg ends.
+pub type Logging =
+  | logged
+  | also_logged
+  | patchy
+  | sparse
+  | blackout_then_park
+  | park_then_blackout
+  | oversleeps
 
 // Whether there's a row so many hours into a leg.
 fn Logging.is_due(self, passed: Int) -> Bool {
@@ -63,7 +71,7 @@ fn Logging.is_due(self, passed: Int) -> Bool {
     :logged | :also_logged => passed % gap_hours == 0
     :patchy => passed % (gap_hours + 12) is 0 | 12
     :sparse => passed % 12 == 0
-    :blackout_then_park | :park_then_blackout => false
+    :blackout_then_park | :park_then_blackout | :oversleeps => false
   }
 }
 
@@ -110,8 +118,18 @@ pub fn Farm.stages(self, crop: Crop) -> List<(Int, Int)> {
   stages
 }
 
-// One hour of an arm's season. `step` numbers the silence between two rows that it's in.
-pub data Tick { hour: Int, angle: Int, travel: Int, gallons: Int, step: Int, is_blackout: Bool }
+// One hour of an arm's season. `step` numbers the silence between two rows that it's in. The log
+// counts `gallons`, and `fallen` is what was really pumped.
+pub data Tick {
+  hour: Int,
+  angle: Int,
+  travel: Int,
+  gallons: Int,
+  fallen: Int,
+  step: Int,
+  is_blackout: Bool,
+}
+
 pub data History { ticks: List<Tick>, rows: List<(Int, Text)> }
 
 // A degree that the arm waters in an hour. At the end of its arc, it stands over the crop.
@@ -125,12 +143,18 @@ pub fn Pivot.history(self) -> History {
   var hour: Int = @first_hour, angle = @first_angle * 10, meter = 5_000_000
   var ticks = List<Tick>(), rows = List<(Int, Text)>()
   for leg in @legs {
-    is_silent = leg.logging is :blackout_then_park | :park_then_blackout
+    is_silent = leg.logging is :blackout_then_park | :park_then_blackout | :oversleeps
     hours = leg.spell.hours + if is_silent { 48 } else { 0 }
-    sets_off = if leg.logging == :park_then_blackout { 48 } else { 0 }
+    sets_off = if leg.logging is :park_then_blackout | :oversleeps { 48 } else { 0 }
+
+    // No log of rates could show a leg that's slept through if it ends where it began.
+    is_missed = leg.logging == :oversleeps
+      and not @has_meter
+      and leg.spell.hours * leg.motion.per_hour % 360 != 0
     for passed in 0..=hours {
       if passed == 0 or passed == hours or leg.logging.is_due(passed) {
-        flow = if @has_meter { "{meter}," } else { ",{leg.pump.gpm}" }
+        gpm = if is_missed and passed == 0 { 0 } else { leg.pump.gpm }
+        flow = if @has_meter { "{meter}," } else { ",{gpm}" }
         rows.push((hour, "{clock(hour)},{angle},{leg.motion.name},{flow}"))
       }
 
@@ -138,13 +162,15 @@ pub fn Pivot.history(self) -> History {
 
       // With no meter, a rate is all that's known, so the pump runs on while the arm is parked.
       is_running = sets_off <= passed < sets_off + leg.spell.hours
-      gallons = if is_running or not @has_meter { leg.pump.gpm * 60 } else { 0 }
+      fallen = if is_running or not (@has_meter or is_missed) { leg.pump.gpm * 60 } else { 0 }
+      gallons = if is_missed { 0 } else { fallen }
       travel = if is_running { leg.motion.per_hour } else { 0 }
       ticks.push(Tick {
         hour,
         angle: @shape.ground_below(angle, travel),
         travel,
         gallons,
+        fallen,
         step: rows.size,
         is_blackout: is_silent,
       })

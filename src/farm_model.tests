@@ -16,7 +16,11 @@ fn Step.gallons(self) -> Int { @ticks.sum(tick => tick.gallons) }
 fn Step.degrees(self) -> Int { @ticks.sum(tick => tick.travel).abs() }
 fn Step.is_gap(self) -> Bool { @ticks.size > gap_hours }
 
-fn doubt_of(step: Step, all: [Step]) -> Text? {
+const no_flow = "the arm moved during a gap with no flow logged"
+
+fn doubt_of(step: Step, all: [Step], has_meter: Bool) -> Text? {
+  has_moved = 2 < step.degrees() % 360 < 358
+  if not has_meter and step.is_gap() and step.gallons() == 0 and has_moved { return no_flow }
   if step.gallons() == 0 or not step.is_gap() { return none }
   if step.ticks[0].is_blackout { return "the arm had time to go round either way" }
   near = all.filter(other => {
@@ -36,7 +40,7 @@ fn doubt_of(step: Step, all: [Step]) -> Text? {
 fn steps_of(pivot: Pivot) -> List<Step> {
   var steps = List<Step>()
   for run in pivot.history().ticks.chunks_by(tick => tick.step) { steps.push(Step { ticks: run }) }
-  steps.map(step => Step { ..step, doubt: doubt_of(step, steps) })
+  steps.map(step => Step { ..step, doubt: doubt_of(step, steps, pivot.has_meter) })
 }
 
 pub data Field { name: Text, farm: Farm, pivot: Pivot, steps: List<Step>, tolerance: Int }
@@ -62,6 +66,7 @@ pub data Week {
   fallen: List<Int>,
   unplaced: Int = 0,
   doubted: Map<Int, Int>,
+  has_missed_flow: Bool = false,
 }
 
 pub fn Field.weeks(self) -> List<Week> {
@@ -75,7 +80,8 @@ pub fn Field.weeks(self) -> List<Week> {
 
       week.days.push_unique(tick.hour / 24)
       wedge = tick.angle - tick.angle % @pivot.shape.width
-      week.fallen[wedge] += tick.gallons
+      week.fallen[wedge] += tick.fallen
+      if step.doubt == no_flow { week.has_missed_flow = true }
       if step.doubt is not none {
         week.unplaced += pumped * (passed + 1) / run.size - pumped * passed / run.size
         week.doubted[tick.step] = pumped
@@ -132,6 +138,7 @@ fn Field.mark(self, week: Week, ground: Ground) -> Text {
   allowed = @need(week) * @tolerance
   if @surplus(week, ground) * 100 > allowed { return "soaked" }
   if @surplus(week, ground) * 100 >= -allowed { return "" }
+  if week.has_missed_flow { return "short?" }
   if @surplus(week, ground, week.doubted.values().sum()) * 100 >= -allowed {
     "short?"
   } else {
@@ -278,7 +285,12 @@ fn Field.outages(self) -> List<Text> {
   for run in @steps.chunks_by(step => step.doubt else "") {
     doubt = run[0].doubt else continue
     times = "{clock(run[0].from())} {clock(run[run.size - 1].to())}"
-    gallons = run.sum(step => step.gallons()).with_commas()
+    gallons = if doubt == no_flow {
+      "unknown"
+    } else {
+      run.sum(step => step.gallons()).with_commas()
+    }
+
     lines.push("{@name} {times} {doubt} {gallons}")
   }
 

@@ -686,7 +686,8 @@ test "the gallons that each command prints add up to what was pumped" (drawn: dr
 
       balance = drawn_report("balance farm --field {name}")
       expect [5, 6, 7].map(word => number_in(balance[2], word)) == [pumped - lost, lost, pumped]
-      stretches = balance[3..].filter(line => line.starts_with(name))
+      stretches =
+        balance[3..].filter(line => line.starts_with(name) and not line.ends_with("unknown"))
       expect stretches.sum(line => number_in(line, line.words().count() - 1)) == lost
 
       season = drawn_report("season farm --field {name}")
