@@ -1,18 +1,13 @@
 # Notes
 
 ## Open questions
-SPEC.md is a brief, so these were decided here. Each is the owner's to change. The first three are
+SPEC.md is a brief, so these were decided here. Each is the owner's to change. The first two are
 things that a log doesn't show, and rules 3 to 5 below can fail in each.
 - **Where did the arm turn?** If it reversed between two ordinary readings, the water goes on the
   ground between their angles. So if wedges are narrower than the arm's travel between rows, those
   at a part circle's stops look dry all season. An even arm that's logged hourly at 17 degrees an
   hour has its 10-degree end wedges ranked worst. Taking it to have turned at the stop would mend
   that, but would wet unswept ground whenever it was reversed by hand near one.
-- **What is "flow"?** A log may give a running meter in gallons, or a rate in gallons a minute. A
-  rate holds until the next reading, even across a gap, so there the metered total is an estimate.
-  A gap that begins at 0 gpm counts no water, even if the pump is on at its end, and its week may be
-  ranked short with no warning. Doubting such a week would also doubt every week of a logger that
-  sleeps while it's parked.
 - **When is a week whole?** When the log touches all seven of its dates. A log that begins late on a
   Monday or ends early on a Sunday is set against the whole week's need, so ground that was watered
   in the missing hours is ranked short. Asking for every hour would drop most logs' first and last
@@ -28,7 +23,8 @@ things that a log doesn't show, and rules 3 to 5 below can fail in each.
 3. When a gap in the log leaves the arm's path ambiguous, its water stays unplaced. A gap's water is
    placed only if it fits the pace of the readings around it.
 4. Water lands only on ground that the arm swept. A stall soaks one wedge, and a dry move wets none.
-5. A patch that got what the crop needs is never called short.
+5. A patch that got what the crop needs is never called short. No week counts against a patch if
+   water that the log shows it missed could have made up the difference.
 6. A row that can't be read stops the run and is named. It's never skipped or guessed at.
 
 ## Other rules
@@ -36,6 +32,9 @@ things that a log doesn't show, and rules 3 to 5 below can fail in each.
   out, so a log should have a reading at each end of the season even if the arm is parked.
 - A log that spans over 366 days is refused, as two seasons or a clock that was reset.
 - A meter that goes down is refused. After a rollover or a new meter, add the old total to later rows.
+- A rate holds until the next row, even across a gap, so with no meter the total is an estimate.
+- Missed flow is listed as that, whatever else is wrong with its gap. It adds no gallons to any total,
+  and leaves `soaked` as it is.
 - A meter's fractions of a gallon are dropped. Where a row has both, `meter` gives the gallons, and
   `gpm` only says whether the pump was on.
 - A field's times all have a UTC offset, or none does. It keeps its first reading's offset all season.

@@ -18,12 +18,13 @@ pub data Account {
 }
 
 // `gallons` has an entry for each wedge of the whole circle. `doubtful` is the most unplaced water
-// that could have fallen in this week, as in the ledger.
+// that could have fallen in this week, unless it `has_missed_flow`, as in the ledger.
 pub data Week {
   dates: List<time.Date>,
   gallons: List<Int>,
   unplaced: Int,
   doubtful: Int,
+  has_missed_flow: Bool,
   rain: Inches,
   need: Inches,
 }
@@ -75,6 +76,7 @@ pub fn Account.new(pivot: Pivot, gap: Duration, tolerance: Tolerance) -> Account
       and result.weeks[index].gallons == week.placed.gallons
       and result.weeks[index].unplaced == week.unplaced
       and result.weeks[index].doubtful == week.doubtful
+      and result.weeks[index].has_missed_flow == week.has_missed_flow
   }
 
   // Each week has the rain and the need of its own dates.
@@ -108,6 +110,7 @@ pub fn Account.new(pivot: Pivot, gap: Duration, tolerance: Tolerance) -> Account
       gallons: tallied.weeks[index].placed.gallons,
       unplaced: tallied.weeks[index].unplaced,
       doubtful: tallied.weeks[index].doubtful,
+      has_missed_flow: tallied.weeks[index].has_missed_flow,
       rain: pivot.rain.over(dates),
       need: pivot.need.over(dates),
     }
@@ -146,11 +149,12 @@ spec fn is_fair(
 ) -> Bool {
   (water, at_most) = (placed.units + week.rain.units, most.units + week.rain.units)
   (low, high) = (week.need.units * (100 - tolerance), week.need.units * (100 + tolerance))
+  is_sure = at_most * 100 < low and not week.has_missed_flow
   standing.irrigation == placed
     and standing.water.units == water
     and standing.surplus.units == water - week.need.units
-    and (standing.verdict == :short) == (at_most * 100 < low)
-    and (standing.verdict == :maybe_short) == (water * 100 < low <= at_most * 100)
+    and (standing.verdict == :short) == is_sure
+    and (standing.verdict == :maybe_short) == (water * 100 < low and not is_sure)
     and (standing.verdict == :soaked) == (water * 100 > high)
 }
 
@@ -160,7 +164,7 @@ pub fn Account.wedge_standing(self, week: Week, wedge: Int) -> Standing {
   claim is_fair(result, placed, most, week, @tolerance)
 
   // A wedge that may have had its need isn't called short.
-  claim if most + week.rain >= week.need { result.verdict != :short }
+  claim if most + week.rain >= week.need or week.has_missed_flow { result.verdict != :short }
 
   @standing(week, wedge, gallons => @arm.depth(gallons, @field.wedge_degrees))
 }
@@ -172,7 +176,7 @@ pub fn Account.patch_standing(self, week: Week, patch: Patch) -> Standing {
   claim is_fair(result, placed, most, week, @tolerance)
 
   // A patch that may have had its need isn't called short.
-  claim if most + week.rain >= week.need { result.verdict != :short }
+  claim if most + week.rain >= week.need or week.has_missed_flow { result.verdict != :short }
 
   @standing(
     week,
@@ -184,7 +188,8 @@ pub fn Account.patch_standing(self, week: Week, patch: Patch) -> Standing {
 fn Account.standing(self, week: Week, wedge: Int, depth_of: fn(Int) -> Inches) -> Standing {
   irrigation = depth_of(week.gallons[wedge])
   water = irrigation + week.rain
-  at_most = depth_of(week.gallons[wedge] + week.doubtful) + week.rain
+  with_unplaced = depth_of(week.gallons[wedge] + week.doubtful) + week.rain
+  at_most: Inches? = if week.has_missed_flow { none } else { with_unplaced }
   Standing {
     irrigation,
     water,

@@ -7,15 +7,18 @@ import ./route { Doubt, Limits, Route, Sweep }
 import ./wedges { WedgeDegrees, Wedges }
 
 // `unplaced` has only this week's share of a step that runs into another. That share is a guess, so
-// `doubtful` has all of the step's water, which is the most that could have fallen this week.
+// `doubtful` has all of the step's water, which is the most that could have fallen this week. If
+// the week `has_missed_flow`, any amount more may have fallen, which is in no total.
 pub type Week {
   pub readonly placed: Wedges,
   pub readonly unplaced: Int,
   pub readonly doubtful: Int,
+  pub readonly has_missed_flow: Bool = false,
 }
   claim 0 <= @unplaced <= @doubtful
 
-// A stretch of time whose water couldn't be placed.
+// A stretch of time whose water couldn't be placed. `gallons` is what the log counted, which is
+// none for missed flow.
 pub data Stretch { from: Instant, to: Instant, gallons: Int, doubt: Doubt }
 
 pub data Ledger { season: Season, weeks: List<Week>, stretches: List<Stretch> }
@@ -50,7 +53,8 @@ pub spec fn is_where_it_fell(
   }
 }
 
-// A week's doubtful water is all that was pumped in the unknown routes that ran in it.
+// A week's doubtful water is all that was pumped in the unknown routes that ran in it, and it
+// has missed flow just if some of that ran in it.
 pub spec fn has_all_doubts(
   weeks: [Week],
   season: Season,
@@ -59,8 +63,9 @@ pub spec fn has_all_doubts(
   limits: Limits,
 ) -> Bool {
   every week in 0..weeks.size {
-    weeks[week].doubtful
-      == places.doubted_during(readings, count, limits, places.period(season, week))
+    period = places.period(season, week)
+    weeks[week].doubtful == places.doubted_during(readings, count, limits, period)
+      and weeks[week].has_missed_flow == places.missed_during(readings, count, limits, period)
   }
 }
 
@@ -96,7 +101,7 @@ pub fn tally(log: Logbook, limits: Limits, degrees: WedgeDegrees) -> Ledger {
     (from, to) = (log.readings[index - 1], log.readings[index])
     found = routes[index - 1]
     book_step(edit weeks, season, from, to, found)
-    if found is :unknown(doubt) and to.meter > from.meter {
+    if found is :unknown(doubt) and (to.meter > from.meter or doubt == :missed_flow) {
       add_stretch(edit stretches, Stretch {
         from: from.at,
         to: to.at,
@@ -137,6 +142,12 @@ fn book_step(edit weeks: List<Week>, season: Season, from: Reading, to: Reading,
       == places.doubt_from(from, to, found, places.period(season, week))
   }
 
+  claim every week in 0..weeks.size {
+    is_missed =
+      found == :unknown(:missed_flow) and places.is_during(from, to, places.period(season, week))
+    weeks[week].has_missed_flow == ((old weeks)[week].has_missed_flow or is_missed)
+  }
+
   claim on_wedges(weeks)
     == on_wedges(old weeks) + if found is :swept(_) { to.meter - from.meter } else { 0 }
   claim unplaced(weeks)
@@ -175,6 +186,11 @@ fn book_step(edit weeks: List<Week>, season: Season, from: Reading, to: Reading,
         } else {
           0
         }
+    }
+
+    invariant every other in 0..weeks.size {
+      is_missed = found == :unknown(:missed_flow) and season.week_of(from.at) <= other < week
+      weeks[other].has_missed_flow == ((old weeks)[other].has_missed_flow or is_missed)
     }
 
     passed = season.week_start(week + 1) - from.at
@@ -233,9 +249,10 @@ fn Week.add(edit self, found: Route, share: Gallons, whole: Gallons) {
 
   match found {
     :swept(sweep) => @placed.spread(sweep, share)
-    :unknown(_) => {
+    :unknown(doubt) => {
       @unplaced += share
       @doubtful += whole
+      if doubt == :missed_flow { @has_missed_flow = true }
     }
   }
 }

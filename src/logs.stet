@@ -142,6 +142,7 @@ fn Entry.reading(self, at: Instant, from_rates: Gallons) -> Reading {
     angle: @angle,
     direction: @direction,
     meter: @meter(from_rates),
+    has_meter: @flow is :meter(_),
     is_pumping: @is_pumping,
   }
 }

@@ -569,6 +569,52 @@ test "ground that a log of rates missed being watered isn't ranked short" with s
   })
 }
 
+test "flow is only missed in a gap from 0 gpm, with no meter, and over 2 degrees" with scenarios {
+  (first, last, is_missed) = each(
+    ("359,stopped,,0", "01:31,1.01,stopped,,0", true),
+    ("359,stopped,,0", "01:31,1,stopped,,0", false),
+    ("1,ccw,,0", "01:31,358.99,ccw,,800", true),
+    ("0,cw,,0", "01:31,170,cw,,0", true),
+    ("0,cw,,0", "01:30,20,cw,,800", false),
+    ("0,cw,,0.001", "01:31,20,cw,,0", false),
+    ("0,cw,5,0", "01:31,20,cw,5,800", false),
+    (",cw,,0", "01:31,20,cw,,800", false),
+    ("0,cw,,0", "01:31,,cw,,800", false),
+  )
+
+  header = "field,time,angle,direction,meter,gpm"
+  with_log("{header}\nHome,2026-07-06 00:00,{first}\nHome,2026-07-06 {last}", 180, () => {
+    listed = "Home 2026-07-06 00:00 2026-07-06 01:31 the arm moved during a gap with no flow logged unknown"
+    expect printed("balance farm").last() == if is_missed { listed } else { "None." }
+    expect printed("weeks farm").has("180-360 0 0.00 0.00 -0.20 short?") == is_missed
+  })
+}
+
+test "gaps with missed flow are joined, listed in time, and doubt only their own weeks"
+    with scenarios {
+  log = """
+    field,time,angle,direction,gpm
+    Home,2026-07-06 00:00,,stopped,10
+    Home,2026-07-06 01:00,0,stopped,0
+    Home,2026-07-13 00:00,0,stopped,0
+    Home,2026-07-15 00:00,90,stopped,0
+    Home,2026-07-27 00:00,20,stopped,10
+    Home,2026-07-27 01:00,,stopped,0
+    Home,2026-08-03 00:00,20,stopped,0
+    """
+  with_log(log, 360, () => {
+    expect printed("balance farm")[5..] == [
+      "Home 2026-07-06 00:00 2026-07-06 01:00 a reading has no angle 600",
+      "Home 2026-07-13 00:00 2026-07-27 00:00 the arm moved during a gap with no flow logged unknown",
+      "Home 2026-07-27 00:00 2026-07-27 01:00 a reading has no angle 600",
+    ]
+
+    rows = printed("weeks farm").filter(line => line.starts_with("000-360 0 "))
+    expect rows.map(row => row.ends_with("short?")) == [false, true, true, false]
+    expect run_command("season farm").stdout.contains("leaves 2 weeks in doubt")
+  })
+}
+
 test "a field with no readings is left out, with a warning" with scenarios {
   with_farm(() => {
     alone = run_command("balance farm").stdout

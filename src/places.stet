@@ -70,3 +70,11 @@ pub spec fn doubted_during(readings: [Reading], count: Int, limits: Limits, week
   doubted_during(readings, count - 1, limits, week)
     + doubt_from(from, to, pace.route_to(readings, count - 1, limits), week)
 }
+
+// Whether any of those steps ran in the week with flow that the log missed.
+pub spec fn missed_during(readings: [Reading], count: Int, limits: Limits, week: Period) -> Bool {
+  if not (2 <= count <= readings.size) { return false }
+  (from, to) = (readings[count - 2], readings[count - 1])
+  missed_during(readings, count - 1, limits, week)
+    or (route.is_flow_missed(from, to, limits) and is_during(from, to, week))
+}

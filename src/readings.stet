@@ -21,6 +21,7 @@ pub data Reading {
   angle: Angle?,  // This is none when the arm has lost its position.
   direction: Direction,
   meter: Gallons,            // The flow meter's running total.
+  has_meter: Bool = true,    // Without one, `meter` is worked out from the flow rates.
   is_pumping: Bool? = none,  // Only a row with a flow rate says.
 }
 

@@ -20,6 +20,7 @@ pub data Limits {
 
 pub table Doubt     | reason: Str {
   no_angle          | "a reading has no angle"
+  missed_flow       | "the arm moved during a gap with no flow logged"
   too_fast          | "the angle jumped farther than the arm can move"
   either_way        | "the arm had time to go round either way"
   stop_to_stop      | "the arm had time to go from stop to stop"
@@ -39,6 +40,16 @@ pub type Route = swept(Sweep) | unknown(Doubt)
 // Whether an arm could turn this far, in either direction, between two readings.
 pub spec fn is_in_reach(travel: Int, from: Reading, to: Reading, limits: Limits) -> Bool {
   (max(travel, -travel) - 200) * limits.fastest_turn <= (to.at - from.at) * 36_000
+}
+
+// Whether a log of rates shows the arm moving in a gap for which it counts no water.
+pub spec fn is_flow_missed(from: Reading, to: Reading, limits: Limits) -> Bool {
+  start = from.angle else return false
+  end = to.angle else return false
+  not from.has_meter
+    and from.is_pumping == false
+    and to.at - from.at > limits.gap_seconds
+    and 200 < max(end - start, start - end) < 35_800
 }
 
 // This sees only the two readings. A gap that it places still has to fit the pace, in pace.stet.
@@ -94,6 +105,9 @@ pub fn find(from: Reading, to: Reading, limits: Limits) -> Route {
       and (from.direction != :backward or sweep.travel <= 200)
   }
 
+  // Missed flow is the reason whenever it holds, whatever else is wrong with the step.
+  claim (result == :unknown(:missed_flow)) == is_flow_missed(from, to, limits)
+
   // An arm that's at a stop waters its own side of it.
   claim if result is :swept(sweep) and sweep.travel == 0 and limits.stops is some(stops) {
     past_first = (sweep.start - stops.first).floor_mod(36_000)
@@ -107,6 +121,14 @@ pub fn find(from: Reading, to: Reading, limits: Limits) -> Route {
   start = from.angle else return :unknown(:no_angle)
   end = to.angle else return :unknown(:no_angle)
   travel = shortest_turn(start, end)
+  seen = direction_of(travel)
+  is_gap = limits.is_gap(from, to)
+
+  // A rate of 0 holds through the gap, so only a meter would have counted any water in it.
+  if is_gap and seen != :stopped and not from.has_meter and from.is_pumping == false {
+    return :unknown(:missed_flow)
+  }
+
   seconds = to.at - from.at
   if not limits.can_cover(travel.abs(), seconds) { return :unknown(:too_fast) }
   if limits.can_cover(full_turn - travel.abs(), seconds) { return :unknown(:either_way) }
@@ -116,12 +138,10 @@ pub fn find(from: Reading, to: Reading, limits: Limits) -> Route {
     return :unknown(:stop_to_stop)
   }
 
-  seen = direction_of(travel)
   if is_opposite(seen, from.direction) and is_opposite(seen, to.direction) {
     return :unknown(:against_direction)
   }
 
-  is_gap = limits.is_gap(from, to)
   if is_gap and not is_steady(from, to, seen) { return :unknown(:changed_in_gap) }
 
   if is_gap and has_pump_switched(from, to) { return :unknown(:pump_in_gap) }
@@ -149,6 +169,7 @@ pub proof fn ordinary_steps_are_placed(from: Reading, to: Reading, limits: Limit
   require from.direction == to.direction
   require (from.is_pumping != false and to.is_pumping != false)
     or (from.is_pumping == to.is_pumping and from.meter == to.meter)
+  require not is_flow_missed(from, to, limits)
   require travel == 0 or from.direction == if travel > 0 { :forward } else { :backward }
   require is_in_reach(travel, from, to, limits)
   require not is_in_reach(36_000 - max(travel, -travel), from, to, limits)
