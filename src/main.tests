@@ -615,6 +615,105 @@ test "gaps with missed flow are joined, listed in time, and doubt only their own
   })
 }
 
+test "a week isn't ranked if the log ends before its Sunday does" with scenarios {
+  log = """
+    field,time,angle,direction,gpm
+    Moved,2026-07-06 00:00,0,stopped,0
+    Moved,2026-07-08 06:00,170,forward,800
+    Moved,2026-07-08 07:00,175,stopped,0
+    Moved,2026-07-13 00:00,175,stopped,0
+    Parked,2026-07-06 00:00,359,stopped,0
+    Parked,2026-07-08 06:00,1,forward,800
+    Parked,2026-07-08 07:00,6,stopped,0
+    Parked,2026-07-13 00:00,6,stopped,0
+    Early,2026-07-06 00:00,359,stopped,0
+    Early,2026-07-08 06:00,1,forward,800
+    Early,2026-07-08 07:00,6,stopped,0
+    Early,2026-07-12 23:00,6,stopped,0
+    """
+  expected = """
+    == Moved, whole season ==
+    Need 1.40 in, rain 0.00 in.
+
+    Wedge    Gallons  Irrigation  With rain  Vs need
+    000-180   48,000        0.03       0.03    -1.37
+    180-360        0        0.00       0.00    -1.40
+
+    Span       Irrigation  With rain  Vs need
+    0-1320 ft        0.01       0.01    -1.39
+
+    == Parked, whole season ==
+    Need 1.40 in, rain 0.00 in.
+
+    Wedge    Gallons  Irrigation  With rain  Vs need
+    000-180   48,000        0.03       0.03    -1.37
+    180-360        0        0.00       0.00    -1.40
+
+    Span       Irrigation  With rain  Vs need
+    0-1320 ft        0.01       0.01    -1.39
+
+    == Early, whole season ==
+    Need 1.40 in, rain 0.00 in.
+
+    Wedge    Gallons  Irrigation  With rain  Vs need
+    000-180   48,000        0.03       0.03    -1.37
+    180-360        0        0.00       0.00    -1.40
+
+    Span       Irrigation  With rain  Vs need
+    0-1320 ft        0.01       0.01    -1.39
+
+    == Gallons ==
+    Field   From              To                On wedges  Unplaced  Metered
+    Moved   2026-07-06 00:00  2026-07-13 00:00     48,000         0   48,000
+    Parked  2026-07-06 00:00  2026-07-13 00:00     48,000         0   48,000
+    Early   2026-07-06 00:00  2026-07-12 23:00     48,000         0   48,000
+
+    == Most often short ==
+    Field   Wedge    Span        Weeks  Inches short
+    Parked  180-360  0-1320 ft  1 of 1          1.40
+    Parked  000-180  0-1320 ft  1 of 1          1.37
+    Moved may have been short in more places: unplaced water leaves 1 week in doubt.
+    Early isn't ranked, since its log has no whole week from Monday to Sunday.
+
+    == Most often soaked ==
+    None.
+
+    """
+  with_log(log, 180, () => {
+    expect run_command("season farm") == CommandResult { stdout: expected }
+  })
+}
+
+test "a week whose log begins late on Monday is part of a week, with the same need and marks"
+    with scenarios {
+  log = """
+    field,time,angle,direction,meter
+    Late,2026-07-06 06:00,0,forward,0
+    Late,2026-07-06 07:00,5,stopped,48000
+    Late,2026-07-13 00:00,5,stopped,48000
+    """
+  expected = """
+    == Late, 2026-07-06 to 2026-07-12 (part of a week) ==
+    Need 1.40 in, rain 0.00 in. Gallons: 48,000 on wedges, 0 unplaced.
+
+    Wedge    Gallons  Irrigation  With rain  Vs need
+    000-180   48,000        0.03       0.03    -1.37  short
+    180-360        0        0.00       0.00    -1.40  short
+
+    Driest   Span       Irrigation  With rain  Vs need
+    180-360  0-1320 ft        0.00       0.00    -1.40  short
+    000-180  0-1320 ft        0.03       0.03    -1.37  short
+
+    Most soaked  Span       Irrigation  With rain  Vs need
+    000-180      0-1320 ft        0.03       0.03    -1.37  short
+    180-360      0-1320 ft        0.00       0.00    -1.40  short
+
+    """
+  with_log(log, 180, () => {
+    expect run_command("weeks farm") == CommandResult { stdout: expected }
+  })
+}
+
 test "a field with no readings is left out, with a warning" with scenarios {
   with_farm(() => {
     alone = run_command("balance farm").stdout
