@@ -86,6 +86,12 @@ pub fn Account.new(pivot: Pivot, gap: Duration, tolerance: Tolerance) -> Account
       and week.need == pivot.need.over(week.dates)
   }
 
+  // A week is whole just if the log covers every second of it.
+  claim every index, week in result.weeks {
+    monday = result.ledger.season.opening() + index * 604_800
+    week.is_whole() == (pivot.log.first().at <= monday and monday + 604_800 <= pivot.log.last().at)
+  }
+
   // The weeks that the reports print, and the ledger's totals, both add up to the meter.
   claim result.metered == pivot.log.last().meter - pivot.log.first().meter
   claim result.weeks.sum(week => week.gallons.sum()) + result.weeks.sum(week => week.unplaced)

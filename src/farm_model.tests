@@ -62,6 +62,7 @@ pub fn Field.lost(self) -> Int {
 // fell. `doubted` has the gallons of each unplaced step.
 pub data Week {
   days: List<Int> = [],
+  hours: Int = 0,
   placed: List<Int>,
   fallen: List<Int>,
   unplaced: Int = 0,
@@ -78,6 +79,7 @@ pub fn Field.weeks(self) -> List<Week> {
         Week { placed: List.filled(360, 0), fallen: List.filled(360, 0), doubted: Map() }
       })
 
+      week.hours += 1
       week.days.push_unique(tick.hour / 24)
       wedge = tick.angle - tick.angle % @pivot.shape.width
       week.fallen[wedge] += tick.fallen
@@ -176,7 +178,7 @@ fn Field.outside(self, weeks: [Week]) -> List<Text> {
 }
 
 pub fn Field.week_lines(self, week: Week, top: Int) -> List<Text> {
-  note = if week.days.size < 7 { " (part of a week)" } else { "" }
+  note = if week.hours < week_hours { " (part of a week)" } else { "" }
   var lines: List<Text> = [
     "== {@name}, {date(week.days[0])} to {date(week.days[week.days.size - 1])}{note} ==",
     "Need {inches(@need(week))} in, rain {inches(@rain(week))} in. "
@@ -234,7 +236,7 @@ fn Field.totals_line(self) -> Text {
   "{@name} {clock(@pivot.first_hour)} {clock(@steps[@steps.size - 1].to())} {gallons}"
 }
 
-fn Field.whole_weeks(self) -> List<Week> { @weeks().filter(week => week.days.size == 7) }
+fn Field.whole_weeks(self) -> List<Week> { @weeks().filter(week => week.hours == week_hours) }
 
 fn ranking(all: [Field], mark: Str, title: Str, top: Int) -> List<Text> {
   var rows = List<(Int, Int, Text)>()
