@@ -1,20 +1,7 @@
 # Notes
 
 ## Open questions
-SPEC.md is a brief, so these were decided here. Each is the owner's to change. The first two are
-things that a log doesn't show, and rules 3 to 5 below can fail in each.
-- **Where did the arm turn?** If it reversed between two ordinary readings, the water goes on the
-  ground between their angles. So if wedges are narrower than the arm's travel between rows, those
-  at a part circle's stops look dry all season. An even arm that's logged hourly at 17 degrees an
-  hour has its 10-degree end wedges ranked worst. Taking it to have turned at the stop would mend
-  that, but would wet unswept ground whenever it was reversed by hand near one.
-- **When is a week whole?** When the log touches all seven of its dates. A log that begins late on a
-  Monday or ends early on a Sunday is set against the whole week's need, so ground that was watered
-  in the missing hours is ranked short. Asking for every hour would drop most logs' first and last
-  weeks, as it would two of the sample's three.
-- **What is "keeps getting shortchanged"?** A patch is one nozzle span within one wedge. Patches are
-  ranked by the number of weeks in which they were short, and then by the inches that they missed.
-- **Does water carry over?** No. Each week stands alone, and all rain counts, with no runoff.
+None.
 
 ## Rules that must always hold
 1. Every gallon is counted once: water on wedges plus unplaced water equals the metered total, in
@@ -24,7 +11,8 @@ things that a log doesn't show, and rules 3 to 5 below can fail in each.
    placed only if it fits the pace of the readings around it.
 4. Water lands only on ground that the arm swept. A stall soaks one wedge, and a dry move wets none.
 5. A patch that got what the crop needs is never called short. No week counts against a patch if
-   water that the log shows it missed could have made up the difference.
+   the log doesn't cover it, or if water that the log shows it missed could have made up the
+   difference.
 6. A row that can't be read stops the run and is named. It's never skipped or guessed at.
 
 ## Other rules
@@ -54,6 +42,11 @@ things that a log doesn't show, and rules 3 to 5 below can fail in each.
 - A file that's a link to somewhere outside the farm's folder can't be read.
 - A row whose cells are all blank is passed over. A row that isn't UTF-8 is refused.
 - Ground with no span above it is left out of a wedge's area. Spans can't overlap.
+- Patches are ranked by the number of weeks in which they were short, and then by the inches that they
+  missed.
+- No water carries over between weeks, and all rain counts, with no runoff.
+- Part of a week has the whole need and rain of each date that the log touches, and is still marked
+  `short` or `soaked` in its own table.
 - Each day needs a seventh of the weekly need. Before a crop's first row it needs nothing.
 - Two readings of a gauge on one date add up, and a date with none was dry.
 - Depths are rounded to a hundredth of an inch before they're compared. A week's rain is added up

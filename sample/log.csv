@@ -1,4 +1,5 @@
 field,time,angle,direction,meter
+Home,2026-07-06 00:00,0,stopped,18204000
 Home,2026-07-06 06:00,0,forward,18204000
 Home,2026-07-06 07:00,5,forward,18252000
 Home,2026-07-06 08:00,10,forward,18300000
@@ -218,6 +219,8 @@ Home,2026-07-23 02:00,350,forward,28428000
 Home,2026-07-23 03:00,355,forward,28476000
 Home,2026-07-23 04:00,0,stopped,28524000
 Home,2026-07-26 18:00,0,stopped,28524000
+Home,2026-07-27 00:00,0,stopped,28524000
+Creek,2026-07-06 00:00,270,stopped,950000
 Creek,2026-07-06 07:00,270,forward,950000
 Creek,2026-07-06 08:00,276,forward,975200
 Creek,2026-07-06 09:00,282,forward,1000400
@@ -305,3 +308,4 @@ Creek,2026-07-21 11:00,78,forward,3167600
 Creek,2026-07-21 12:00,84,forward,3192800
 Creek,2026-07-21 13:00,90,stopped,3218000
 Creek,2026-07-26 18:00,90,stopped,3218000
+Creek,2026-07-27 00:00,90,stopped,3218000

@@ -21,6 +21,7 @@ pub data Account {
 // that could have fallen in this week, unless it `has_missed_flow`, as in the ledger.
 pub data Week {
   dates: List<time.Date>,
+  is_whole: Bool,
   gallons: List<Int>,
   unplaced: Int,
   doubtful: Int,
@@ -89,7 +90,7 @@ pub fn Account.new(pivot: Pivot, gap: Duration, tolerance: Tolerance) -> Account
   // A week is whole just if the log covers every second of it.
   claim every index, week in result.weeks {
     monday = result.ledger.season.opening() + index * 604_800
-    week.is_whole() == (pivot.log.first().at <= monday and monday + 604_800 <= pivot.log.last().at)
+    week.is_whole == (pivot.log.first().at <= monday and monday + 604_800 <= pivot.log.last().at)
   }
 
   // The weeks that the reports print, and the ledger's totals, both add up to the meter.
@@ -113,6 +114,7 @@ pub fn Account.new(pivot: Pivot, gap: Duration, tolerance: Tolerance) -> Account
     dates = tallied.season.dates(index)
     Week {
       dates,
+      is_whole: tallied.season.covers(index),
       gallons: tallied.weeks[index].placed.gallons,
       unplaced: tallied.weeks[index].unplaced,
       doubtful: tallied.weeks[index].doubtful,
@@ -203,5 +205,3 @@ fn Account.standing(self, week: Week, wedge: Int, depth_of: fn(Int) -> Inches) -
     verdict: verdict.judge(water, at_most, week.need, @tolerance),
   }
 }
-
-pub fn Week.is_whole(self) -> Bool { @dates.size == 7 }

@@ -28,6 +28,11 @@ pub fn Season.week_of(self, at: Instant) -> Int {
 
 pub fn Season.week_start(self, week: Int) -> Int { @opening() + week * week_seconds }
 
+// Whether the season has all of a week, from its Monday's midnight to the next's.
+pub fn Season.covers(self, week: Int) -> Bool {
+  @start <= @week_start(week) and @week_start(week + 1) <= @end
+}
+
 // The dates of a week that are in the season. Only the first and last weeks can have under seven.
 pub fn Season.dates(self, week: Int) -> List<time.Date> {
   first = date_of(max(@week_start(week), @start))

@@ -20,6 +20,13 @@ test "a log that ends as Monday begins doesn't open another week" {
   expect weeks(season("2026-06-01T00:00", "2026-06-08T00:00")) == ["2026-06-01+7"]
 }
 
+test "a week isn't covered if a minute of it is missing" {
+  expect season("2026-06-01T00:00", "2026-06-08T00:00").covers(0)
+  expect not season("2026-06-01T00:01", "2026-06-08T00:01").covers(each(0, 1))
+  expect not season("2026-06-01T00:00", "2026-06-07T23:59").covers(0)
+  expect season("2026-05-31T23:59", "2026-06-08T00:01").covers(1)
+}
+
 test "a single reading makes a season of one day" {
   expect weeks(season("2026-06-01T00:00", "2026-06-01T00:00")) == ["2026-06-01+1"]
 }

@@ -714,6 +714,17 @@ test "a week whose log begins late on Monday is part of a week, with the same ne
   })
 }
 
+const sample = embed "../sample/"
+
+test "the sample's three weeks are ranked, as README.md shows" with scenarios {
+  with_farm(() => {
+    for (name, contents) in sample { write_file("farm/{name}", contents) }
+    season = printed("season farm")
+    expect season.has("Home 210-240 0-330 ft 3 of 3 0.96")
+    expect season.has("Creek 270-300 300-600 ft 2 of 3 0.36")
+  })
+}
+
 test "a field with no readings is left out, with a warning" with scenarios {
   with_farm(() => {
     alone = run_command("balance farm").stdout

@@ -21,7 +21,16 @@ pub fn worst(accounts: [Account], wanted: Verdict, top: Int) -> List<Record> {
 }
 
 fn records(account: Account, wanted: Verdict) -> List<Record> {
-  whole_weeks = account.weeks.filter(week => week.is_whole())
+  // Only whole weeks count against a patch.
+  claim every record in result {
+    any patch in account.patches() {
+      record.weeks == account.weeks
+        .filter(week => week.is_whole)
+        .count(week => account.patch_standing(week, patch).verdict == wanted)
+    }
+  }
+
+  whole_weeks = account.weeks.filter(week => week.is_whole)
   account.patches().filter_map(patch => record_of(account, whole_weeks, patch, wanted))
 }
 
@@ -73,7 +82,7 @@ fn leaders(take all: List<Record>, top: Int) -> List<Record> {
 pub fn weeks_in_doubt(account: Account) -> Int {
   patches = account.patches()
   account.weeks.count(week => {
-    week.is_whole()
+    week.is_whole
       and patches.any(patch => account.patch_standing(week, patch).verdict == :maybe_short)
   })
 }

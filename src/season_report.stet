@@ -69,7 +69,7 @@ fn caveats(accounts: [Account]) -> Text {
   var text = ""
   for account in accounts {
     name = printf.replace_control_chars(account.field.name)
-    if not account.weeks.any(week => week.is_whole()) {
+    if not account.weeks.any(week => week.is_whole) {
       text.add("{name} isn't ranked, since its log has no whole week from Monday to Sunday.\n")
     }
 

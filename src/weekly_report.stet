@@ -31,7 +31,7 @@ fn section(account: Account, week: Week, top: Int) -> Text {
 }
 
 fn summary(account: Account, week: Week) -> Text {
-  part = if week.is_whole() { "" } else { " (part of a week)" }
+  part = if week.is_whole { "" } else { " (part of a week)" }
   placed = week.gallons.sum()
   layout.heading("{account.field.name}, {week.dates[0]} to {week.dates[week.dates.size - 1]}{part}")
     + "Need {week.need} in, rain {week.rain} in. "
