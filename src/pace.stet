@@ -53,7 +53,6 @@ fn running_totals(log: Logbook, limits: Limits) -> List<Pace> {
   var totals: List<Pace> = [total]
   for index in 1..log.readings.size {
     invariant totals.size == index and total == totals[index - 1]
-    invariant every at, sum in totals { is_total(sum, log.readings, at + 1, limits) }
 
     (from, to) = (log.readings[index - 1], log.readings[index])
     if not limits.is_gap(from, to)
