@@ -1,7 +1,10 @@
 # Notes
 
 ## Open questions
-None.
+- **Should a stall that's logged as a gap be held to the pace?** It is now, even if both of its rows
+  say `stopped` at one angle. So if the arm was moving in the hours around it, its water is unplaced,
+  and the wedge isn't marked `soaked`. Letting it off would restore that mark, but would trust that
+  the arm didn't leave and return.
 
 ## Rules that must always hold
 1. Every gallon is counted once: water on wedges plus unplaced water equals the metered total, in
@@ -9,7 +12,8 @@ None.
 2. Crossing north never counts as a full turn backward.
 3. When a gap in the log leaves the arm's path ambiguous, its water stays unplaced. A gap's water is
    placed only if it fits the pace of the readings around it.
-4. Water lands only on ground that the arm swept. A stall soaks one wedge, and a dry move wets none.
+4. Water lands only on ground that the arm swept. A stall that's placed soaks one wedge, and a dry
+   move wets none.
 5. A patch that got what the crop needs is never called short. No week counts against a patch if
    the log doesn't cover it, or if water that the log shows it missed could have made up the
    difference.
@@ -31,8 +35,7 @@ None.
 - Angles are kept to a hundredth of a degree, and may be 2 degrees off before they count as a jump or
   as a move against the logged direction.
 - A gap's pace is checked last, so any other reason for leaving it unplaced is the one that's listed.
-  The pace is compared exactly, with no rounding. A stall that's logged as a gap has to fit it too,
-  even if both rows say `stopped`.
+  The pace is compared exactly, with no rounding.
 - A step or a gap that runs past Sunday midnight is divided between the weeks by time. But if its
   water is unplaced, any one of those weeks may have had it all, and all of it counts for `short?`.
 - An arm that stalls on the edge between two wedges waters the clockwise one, unless it's at its
