@@ -1,10 +1,7 @@
 # Notes
 
 ## Open questions
-- **Should a stall that's logged as a gap be held to the pace?** It is now, even if both of its rows
-  say `stopped` at one angle. So if the arm was moving in the hours around it, its water is unplaced,
-  and the wedge isn't marked `soaked`. Letting it off would restore that mark, but would trust that
-  the arm didn't leave and return.
+None.
 
 ## Rules that must always hold
 1. Every gallon is counted once: water on wedges plus unplaced water equals the metered total, in
@@ -18,6 +15,9 @@
    the log doesn't cover it, or if water that the log shows it missed could have made up the
    difference.
 6. A row that can't be read stops the run and is named. It's never skipped or guessed at.
+7. Every patch's checkbook balances exactly: start + irrigation + rain + unmet = need + drained +
+   left. The soil never holds less than nothing or more than it can.
+8. No patch is ranked as dry if unplaced water or missed flow could have kept it from running dry.
 
 ## Other rules
 - A field's season runs from its first reading to its last. Rain and need on other dates are left
@@ -36,6 +36,7 @@
   as a move against the logged direction.
 - A gap's pace is checked last, so any other reason for leaving it unplaced is the one that's listed.
   The pace is compared exactly, with no rounding.
+- A stall that's logged as a gap must fit the pace, even if both of its rows say `stopped`.
 - A step or a gap that runs past Sunday midnight is divided between the weeks by time. But if its
   water is unplaced, any one of those weeks may have had it all, and all of it counts for `short?`.
 - An arm that stalls on the edge between two wedges waters the clockwise one, unless it's at its
@@ -47,7 +48,8 @@
 - Ground with no span above it is left out of a wedge's area. Spans can't overlap.
 - Patches are ranked by the number of weeks in which they were short, and then by the inches that they
   missed.
-- No water carries over between weeks, and all rain counts, with no runoff.
+- Only `soil` carries water over, from day to day. `season` and `weeks` carry none between weeks,
+  and count all rain, with no runoff.
 - Part of a week has the whole need and rain of each date that the log touches, and is still marked
   `short` or `soaked` in its own table.
 - Each day needs a seventh of the weekly need. Before a crop's first row it needs nothing.
@@ -58,3 +60,13 @@
   field with no readings yet is left out, with a warning.
 - Numbers beyond any real pivot's are refused: a meter of over 12 digits, 1,000,000 gpm, 100,000
   feet, 100 inches, a span under a foot long, or a fastest turn outside 0.01 to 10,000 hours.
+- `soil_inches` and `start_inches` are rounded before they're compared. A soil of 0 is a soil that
+  holds nothing, and only a blank leaves the field out of `soil`.
+- A day's water and need are set against each other before anything drains or goes unmet, so the
+  hour at which the water fell doesn't matter.
+- `soil` divides a step at each midnight, to a gallon and a hundredth of a degree. So a wedge's days
+  can add up to slightly more or less than its weeks, though the field's total is the same.
+- Patches that tie in `Ran dry` go by the order of fields.csv, then clockwise, then outward.
+- With `--field`, `soil` warns of no other field. With `--at`, a field that has no patch there is
+  left out with no warning, and `--top` has no effect.
+- `--at` takes only digits and one comma, with no sign or space.
