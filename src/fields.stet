@@ -1,4 +1,5 @@
 // Reads fields.csv, which has a row for each pivot.
+import ./arm { Inches }
 import ./route { TurnSeconds }
 import ./sheet { Row }
 import ./wedges { WedgeDegrees }
@@ -10,7 +11,11 @@ pub data Field {
   wedge_degrees: WedgeDegrees,
   fastest_turn: TurnSeconds,
   arc: Arc? = none,  // This is none for a full circle.
+  soil: Soil? = none,
 }
+
+// The most water that the soil `holds` for the crop, and what it had at the `start` of the season.
+pub data Soil { holds: Inches, start: Inches } where 0 <= start <= holds
 
 // The part of a circle that's watered, which runs clockwise from `from` for `degrees`.
 pub data Arc { from: Int, degrees: Int }
@@ -43,6 +48,7 @@ pub fn read(text: Str) -> Fields {
       wedge_degrees,
       fastest_turn: row.scaled("fastest_turn_hours", 0.01, 10_000, 3600),
       arc: read_arc(row, wedge_degrees),
+      soil: read_soil(row),
     }
   })
 
@@ -72,6 +78,28 @@ fn read_edge(row: Row, column: Str, wedge_degrees: WedgeDegrees) -> Int {
   }
 
   fail row.expected(column, "a multiple of {wedge_degrees} from 0 to 360")
+}
+
+fn read_soil(row: Row) -> Soil? {
+  holds = read_depth(row, "soil_inches")
+  start = read_depth(row, "start_inches")
+  full = holds else {
+    if start is not none {
+      fail row.problem("start_inches is given without soil_inches")
+    }
+
+    return none
+  }
+
+  if (start else full) > full {
+    fail row.expected("start_inches", "no more than soil_inches")
+  }
+
+  Soil { holds: full, start: start else full }
+}
+
+fn read_depth(row: Row, column: Str) -> Inches? {
+  if row.cell(column).is_empty() { none } else { Inches.units(row.scaled(column, 0, 100, 100)) }
 }
 
 // The name in another file's `field` column. A misspelled one mustn't lose its row.

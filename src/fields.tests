@@ -37,3 +37,33 @@ test "a part circle has only the wedges in its arc, which may cross north" {
 test "an arc needs both ends, on the edges of wedges" {
   expect wedges_of_arc("90", each("", "100", "450", "-90")) fails Problem { line: 2, .. }
 }
+
+fn soil_of(holds: Str, start: Str) -> Soil? {
+  text = "{header.trim()},soil_inches,start_inches\nWest,cotton,,90,18,{holds},{start}"
+  read(text).values()[0].soil
+}
+
+test "a soil begins full unless its start is given" {
+  expect soil_of("1.25", "") == Soil { holds: 1.25, start: 1.25 }
+  expect soil_of("100", "0") == Soil { holds: 100, start: 0 }
+  expect soil_of("0", each("", "0")) == Soil { holds: 0, start: 0 }
+  expect soil_of("", "") is none
+}
+
+test "a soil and its start are rounded to hundredths before they're compared" {
+  expect soil_of("0.596", "0.604") == Soil { holds: 0.60, start: 0.60 }
+  expect soil_of("0.604", "0.606") fails Problem { line: 2, .. }
+}
+
+test "a soil or a start that isn't from 0 to 100 is refused" {
+  bad = each("-0.001", "100.001", "deep", "nan", "inf")
+  expect soil_of(bad, "") fails Problem { line: 2, .. }
+  expect soil_of("100", bad) fails Problem { line: 2, .. }
+}
+
+test "a start needs a soil" {
+  expect soil_of("", each("0", "1")) fails Problem {
+    line: 2,
+    message: "start_inches is given without soil_inches",
+  }
+}

@@ -771,6 +771,15 @@ test "a bad row is named, and nothing is reported" with scenarios {
   })
 }
 
+test "every command refuses a start that's above the soil" with scenarios {
+  with_farm(() => {
+    lines = fields_csv.lines()
+    write_file("farm/fields.csv", "{lines[0]},soil_inches,start_inches\n{lines[1]},0.60,0.61")
+    message = "fields.csv line 2: start_inches has to be no more than soil_inches, but is \"0.61\""
+    expect run_command("{each("season", "weeks", "balance")} farm") == refused(1, message)
+  })
+}
+
 test "a mistake that's on no one line names its file" with scenarios {
   with_farm(() => {
     write_file("farm/log.csv", log_csv.lines()[0])
