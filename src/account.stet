@@ -53,7 +53,7 @@ pub fn Account.new(pivot: Pivot, gap: Duration, tolerance: Tolerance) -> Account
     == ledger.in_doubt(pivot.log.readings, pivot.log.readings.size, own_limits(pivot.field, gap))
 
   claim ledger.is_where_it_fell(
-    result.ledger.weeks,
+    result.ledger.pages,
     result.ledger.season,
     pivot.log.readings,
     pivot.log.readings.size,
@@ -61,7 +61,7 @@ pub fn Account.new(pivot: Pivot, gap: Duration, tolerance: Tolerance) -> Account
   )
 
   claim ledger.has_all_doubts(
-    result.ledger.weeks,
+    result.ledger.pages,
     result.ledger.season,
     pivot.log.readings,
     pivot.log.readings.size,
@@ -71,8 +71,9 @@ pub fn Account.new(pivot: Pivot, gap: Duration, tolerance: Tolerance) -> Account
   // The reports get the ledger's own weeks, in wedges of the field's width.
   claim result.ledger.season.start == pivot.log.first().at
     and result.ledger.season.end == pivot.log.last().at
-  claim result.weeks.size == result.ledger.weeks.size
-  claim every index, week in result.ledger.weeks {
+  claim result.ledger.season.unit == :week
+  claim result.weeks.size == result.ledger.pages.size
+  claim every index, week in result.ledger.pages {
     week.placed.width == pivot.field.wedge_degrees * 100
       and result.weeks[index].gallons == week.placed.gallons
       and result.weeks[index].unplaced == week.unplaced
@@ -97,7 +98,7 @@ pub fn Account.new(pivot: Pivot, gap: Duration, tolerance: Tolerance) -> Account
   claim result.metered == pivot.log.last().meter - pivot.log.first().meter
   claim result.weeks.sum(week => week.gallons.sum()) + result.weeks.sum(week => week.unplaced)
     == result.metered
-  claim ledger.on_wedges(result.ledger.weeks) + ledger.unplaced(result.ledger.weeks)
+  claim ledger.on_wedges(result.ledger.pages) + ledger.unplaced(result.ledger.pages)
     == result.metered
 
   limits = Limits {
@@ -109,16 +110,16 @@ pub fn Account.new(pivot: Pivot, gap: Duration, tolerance: Tolerance) -> Account
     }),
   }
 
-  tallied = ledger.tally(pivot.log, limits, pivot.field.wedge_degrees)
-  weeks = List.filled_by(tallied.weeks.size, index => {
+  tallied = ledger.tally(pivot.log, limits, pivot.field.wedge_degrees, :week)
+  weeks = List.filled_by(tallied.pages.size, index => {
     dates = tallied.season.dates(index)
     Week {
       dates,
       is_whole: tallied.season.covers(index),
-      gallons: tallied.weeks[index].placed.gallons,
-      unplaced: tallied.weeks[index].unplaced,
-      doubtful: tallied.weeks[index].doubtful,
-      has_missed_flow: tallied.weeks[index].has_missed_flow,
+      gallons: tallied.pages[index].placed.gallons,
+      unplaced: tallied.pages[index].unplaced,
+      doubtful: tallied.pages[index].doubtful,
+      has_missed_flow: tallied.pages[index].has_missed_flow,
       rain: pivot.rain.over(dates),
       need: pivot.need.over(dates),
     }

@@ -147,9 +147,9 @@ test "whatever the log hides, no wedge gets water that wasn't pumped while the a
   var log = Logbook.new(first.from)
   for step in steps { expect log.add(step.to) }
 
-  tallied = ledger.tally(log, limits(start, shape), 10)
+  tallied = ledger.tally(log, limits(start, shape), 10, :week)
   expect tallied.placed_gallons() + tallied.unplaced_gallons() == steps.sum(step => step.gallons())
-  for index, week in tallied.weeks {
+  for index, week in tallied.pages {
     for wedge, gallons in week.placed.gallons {
       nearby = steps.filter(step => step.is_in_week(index) and step.came_near(wedge))
       expect gallons <= nearby.sum(step => step.gallons())
@@ -197,9 +197,9 @@ test "little of a gap's water is booked on ground that didn't get it" (
     }
   }
 
-  tallied = ledger.tally(log, Limits { fastest_turn: 360 * 60, gap_seconds: 60 }, 10)
+  tallied = ledger.tally(log, Limits { fastest_turn: 360 * 60, gap_seconds: 60 }, 10, :week)
   var misplaced = 0
-  for wedge, gallons in tallied.weeks[0].placed.gallons {
+  for wedge, gallons in tallied.pages[0].placed.gallons {
     // Each wedge's share is rounded to a gallon.
     misplaced += max(gallons - fallen[wedge] - 1, 0)
   }

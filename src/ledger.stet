@@ -1,15 +1,16 @@
-// Books every metered gallon to a week, and there either to a wedge or as unplaced.
-import ./calendar { Season }
+// Books every metered gallon to the page of its week or its day, and there either to a wedge or as
+// unplaced.
+import ./calendar { Season, Unit }
 import ./pace
 import ./places
 import ./readings { Gallons, Instant, Logbook, Reading, full_turn }
 import ./route { Doubt, Limits, Route, Sweep }
 import ./wedges { WedgeDegrees, Wedges }
 
-// `unplaced` has only this week's share of a step that runs into another. That share is a guess, so
-// `doubtful` has all of the step's water, which is the most that could have fallen this week. If
-// the week `has_missed_flow`, any amount more may have fallen, which is in no total.
-pub type Week {
+// `unplaced` has only this page's share of a step that runs into another. That share is a guess, so
+// `doubtful` has all of the step's water, which is the most that could have fallen in this period.
+// If the page `has_missed_flow`, any amount more may have fallen, which is in no total.
+pub type Page {
   pub readonly placed: Wedges,
   pub readonly unplaced: Int,
   pub readonly doubtful: Int,
@@ -21,10 +22,10 @@ pub type Week {
 // none for missed flow.
 pub data Stretch { from: Instant, to: Instant, gallons: Int, doubt: Doubt }
 
-pub data Ledger { season: Season, weeks: List<Week>, stretches: List<Stretch> }
+pub data Ledger { season: Season, pages: List<Page>, stretches: List<Stretch> }
 
-pub spec fn on_wedges(weeks: [Week]) -> Int { weeks.sum(week => week.placed.gallons.sum()) }
-pub spec fn unplaced(weeks: [Week]) -> Int { weeks.sum(week => week.unplaced) }
+pub spec fn on_wedges(pages: [Page]) -> Int { pages.sum(page => page.placed.gallons.sum()) }
+pub spec fn unplaced(pages: [Page]) -> Int { pages.sum(page => page.unplaced) }
 
 // All the water that was pumped while the arm's route was unknown. Here and below, that's among the
 // first `count` readings.
@@ -35,72 +36,73 @@ pub spec fn in_doubt(readings: [Reading], count: Int, limits: Limits) -> Int {
     + if pace.route_to(readings, count - 1, limits) is :unknown(_) { pumped } else { 0 }
 }
 
-// No wedge has more water in a week than was pumped in the steps that passed over it that week, nor
-// less than was pumped in its stalls.
+// No wedge has more water on a page than was pumped in the steps that passed over it in that
+// period, nor less than was pumped in its stalls.
 pub spec fn is_where_it_fell(
-  weeks: [Week],
+  pages: [Page],
   season: Season,
   readings: [Reading],
   count: Int,
   limits: Limits,
 ) -> Bool {
-  every week in 0..weeks.size {
-    every wedge in 0..weeks[week].placed.gallons.size {
-      place = places.place(season, week, wedge, weeks[week].placed.width)
-      places.stalled_over(readings, count, limits, place) <= weeks[week].placed.gallons[wedge]
-        and weeks[week].placed.gallons[wedge] <= places.pumped_over(readings, count, limits, place)
+  every page in 0..pages.size {
+    every wedge in 0..pages[page].placed.gallons.size {
+      place = places.place(season, page, wedge, pages[page].placed.width)
+      places.stalled_over(readings, count, limits, place) <= pages[page].placed.gallons[wedge]
+        and pages[page].placed.gallons[wedge] <= places.pumped_over(readings, count, limits, place)
     }
   }
 }
 
-// A week's doubtful water is all that was pumped in the unknown routes that ran in it, and it
-// has missed flow just if some of that ran in it.
+// A page's doubtful water is all that was pumped in the unknown routes that ran in its period, and
+// it has missed flow just if some of that ran in it.
 pub spec fn has_all_doubts(
-  weeks: [Week],
+  pages: [Page],
   season: Season,
   readings: [Reading],
   count: Int,
   limits: Limits,
 ) -> Bool {
-  every week in 0..weeks.size {
-    period = places.period(season, week)
-    weeks[week].doubtful == places.doubted_during(readings, count, limits, period)
-      and weeks[week].has_missed_flow == places.missed_during(readings, count, limits, period)
+  every page in 0..pages.size {
+    period = places.period(season, page)
+    pages[page].doubtful == places.doubted_during(readings, count, limits, period)
+      and pages[page].has_missed_flow == places.missed_during(readings, count, limits, period)
   }
 }
 
-pub fn tally(log: Logbook, limits: Limits, degrees: WedgeDegrees) -> Ledger {
+pub fn tally(log: Logbook, limits: Limits, degrees: WedgeDegrees, unit: Unit) -> Ledger {
   // Every gallon is counted once.
-  claim on_wedges(result.weeks) + unplaced(result.weeks) == log.last().meter - log.first().meter
+  claim on_wedges(result.pages) + unplaced(result.pages) == log.last().meter - log.first().meter
 
   // The unplaced water is exactly that of the unknown routes, and the stretches list all of it.
-  claim unplaced(result.weeks) == in_doubt(log.readings, log.readings.size, limits)
-  claim result.stretches.sum(stretch => stretch.gallons) == unplaced(result.weeks)
+  claim unplaced(result.pages) == in_doubt(log.readings, log.readings.size, limits)
+  claim result.stretches.sum(stretch => stretch.gallons) == unplaced(result.pages)
 
   // Water lands only where and when the arm swept.
   claim result.season.start == log.first().at and result.season.end == log.last().at
-  claim every week in result.weeks { week.placed.width == degrees * 100 }
-  claim is_where_it_fell(result.weeks, result.season, log.readings, log.readings.size, limits)
-  claim has_all_doubts(result.weeks, result.season, log.readings, log.readings.size, limits)
+  claim result.season.unit == unit and result.pages.size == result.season.period_count()
+  claim every page in result.pages { page.placed.width == degrees * 100 }
+  claim is_where_it_fell(result.pages, result.season, log.readings, log.readings.size, limits)
+  claim has_all_doubts(result.pages, result.season, log.readings, log.readings.size, limits)
 
-  season = Season { start: log.first().at, end: log.last().at }
-  dry_week = Week { placed: Wedges.new(degrees), unplaced: 0, doubtful: 0 }
-  var weeks = List.filled(season.week_count(), dry_week)
+  season = Season { start: log.first().at, end: log.last().at, unit }
+  dry_page = Page { placed: Wedges.new(degrees), unplaced: 0, doubtful: 0 }
+  var pages = List.filled(season.period_count(), dry_page)
   var stretches = List<Stretch>()
   routes = pace.routes(log, limits)
   for index in 1..log.readings.size {
-    invariant on_wedges(weeks) + unplaced(weeks)
+    invariant on_wedges(pages) + unplaced(pages)
       == log.readings[index - 1].meter - log.first().meter
-    invariant unplaced(weeks) == in_doubt(log.readings, index, limits)
-    invariant stretches.sum(stretch => stretch.gallons) == unplaced(weeks)
-    invariant weeks.size == season.week_count()
-    invariant every week in weeks { week.placed.width == degrees * 100 }
-    invariant is_where_it_fell(weeks, season, log.readings, index, limits)
-    invariant has_all_doubts(weeks, season, log.readings, index, limits)
+    invariant unplaced(pages) == in_doubt(log.readings, index, limits)
+    invariant stretches.sum(stretch => stretch.gallons) == unplaced(pages)
+    invariant pages.size == season.period_count()
+    invariant every page in pages { page.placed.width == degrees * 100 }
+    invariant is_where_it_fell(pages, season, log.readings, index, limits)
+    invariant has_all_doubts(pages, season, log.readings, index, limits)
 
     (from, to) = (log.readings[index - 1], log.readings[index])
     found = routes[index - 1]
-    book_step(edit weeks, season, from, to, found)
+    book_step(edit pages, season, from, to, found)
     if found is :unknown(doubt) and (to.meter > from.meter or doubt == :missed_flow) {
       add_stretch(edit stretches, Stretch {
         from: from.at,
@@ -111,104 +113,104 @@ pub fn tally(log: Logbook, limits: Limits, degrees: WedgeDegrees) -> Ledger {
     }
   }
 
-  Ledger { season, weeks, stretches }
+  Ledger { season, pages, stretches }
 }
 
-spec fn is_same_shape(weeks: [Week], before: [Week]) -> Bool {
-  weeks.size == before.size and every week in 0..weeks.size {
-    weeks[week].placed.width == before[week].placed.width
-      and weeks[week].placed.gallons.size == before[week].placed.gallons.size
+spec fn is_same_shape(pages: [Page], before: [Page]) -> Bool {
+  pages.size == before.size and every page in 0..pages.size {
+    pages[page].placed.width == before[page].placed.width
+      and pages[page].placed.gallons.size == before[page].placed.gallons.size
   }
 }
 
-// If a step runs past the end of a week, its water and its travel are both divided by time.
-fn book_step(edit weeks: List<Week>, season: Season, from: Reading, to: Reading, found: Route) {
+// If a step runs past the end of a period, its water and its travel are both divided by time.
+fn book_step(edit pages: List<Page>, season: Season, from: Reading, to: Reading, found: Route) {
   require readings.is_in_order(from, to)
   proved require season.start <= from.at and to.at <= season.end
-  proved require weeks.size == season.week_count()
-  claim is_same_shape(weeks, old weeks)
-  claim every week in 0..weeks.size {
-    every wedge in 0..weeks[week].placed.gallons.size {
-      place = places.place(season, week, wedge, weeks[week].placed.width)
-      gained = weeks[week].placed.gallons[wedge] - (old weeks)[week].placed.gallons[wedge]
+  proved require pages.size == season.period_count()
+  claim is_same_shape(pages, old pages)
+  claim every page in 0..pages.size {
+    every wedge in 0..pages[page].placed.gallons.size {
+      place = places.place(season, page, wedge, pages[page].placed.width)
+      gained = pages[page].placed.gallons[wedge] - (old pages)[page].placed.gallons[wedge]
       places.least_from(from, to, found, place)
         <= gained
         <= places.most_from(from, to, found, place)
     }
   }
 
-  claim every week in 0..weeks.size {
-    weeks[week].doubtful - (old weeks)[week].doubtful
-      == places.doubt_from(from, to, found, places.period(season, week))
+  claim every page in 0..pages.size {
+    pages[page].doubtful - (old pages)[page].doubtful
+      == places.doubt_from(from, to, found, places.period(season, page))
   }
 
-  claim every week in 0..weeks.size {
+  claim every page in 0..pages.size {
     is_missed =
-      found == :unknown(:missed_flow) and places.is_during(from, to, places.period(season, week))
-    weeks[week].has_missed_flow == ((old weeks)[week].has_missed_flow or is_missed)
+      found == :unknown(:missed_flow) and places.is_during(from, to, places.period(season, page))
+    pages[page].has_missed_flow == ((old pages)[page].has_missed_flow or is_missed)
   }
 
-  claim on_wedges(weeks)
-    == on_wedges(old weeks) + if found is :swept(_) { to.meter - from.meter } else { 0 }
-  claim unplaced(weeks)
-    == unplaced(old weeks) + if found is :swept(_) { 0 } else { to.meter - from.meter }
+  claim on_wedges(pages)
+    == on_wedges(old pages) + if found is :swept(_) { to.meter - from.meter } else { 0 }
+  claim unplaced(pages)
+    == unplaced(old pages) + if found is :swept(_) { 0 } else { to.meter - from.meter }
 
   pumped = to.meter - from.meter
   travel: Int = if found is :swept(sweep) { sweep.travel } else { 0 }
   seconds = to.at - from.at
-  var week = season.week_of(from.at), given = 0, turned = 0
-  while season.week_start(week + 1) < to.at {
-    invariant on_wedges(weeks) == on_wedges(old weeks) + if found is :swept(_) { given } else { 0 }
-    invariant unplaced(weeks) == unplaced(old weeks) + if found is :swept(_) { 0 } else { given }
-    invariant is_same_shape(weeks, old weeks)
-    invariant week >= season.week_of(from.at) and 0 <= given <= pumped
-    invariant if week == season.week_of(from.at) {
+  var page = season.period_of(from.at), given = 0, turned = 0
+  while season.period_start(page + 1) < to.at {
+    invariant on_wedges(pages) == on_wedges(old pages) + if found is :swept(_) { given } else { 0 }
+    invariant unplaced(pages) == unplaced(old pages) + if found is :swept(_) { 0 } else { given }
+    invariant is_same_shape(pages, old pages)
+    invariant page >= season.period_of(from.at) and 0 <= given <= pumped
+    invariant if page == season.period_of(from.at) {
       given == 0 and turned == 0
     } else {
-      from.at < season.week_start(week) < to.at
-        and given == pumped * (season.week_start(week) - from.at) / seconds
-        and turned == travel * (season.week_start(week) - from.at) / seconds
+      from.at < season.period_start(page) < to.at
+        and given == pumped * (season.period_start(page) - from.at) / seconds
+        and turned == travel * (season.period_start(page) - from.at) / seconds
     }
 
     invariant turned == 0 or 0 < turned < travel or travel < turned < 0
-    invariant every other in 0..weeks.size {
-      every wedge in 0..weeks[other].placed.gallons.size {
-        place = places.place(season, other, wedge, weeks[other].placed.width)
-        gained = weeks[other].placed.gallons[wedge] - (old weeks)[other].placed.gallons[wedge]
-        0 <= gained <= places.most_from(from, to, found, place) and (other < week or gained == 0)
+    invariant every other in 0..pages.size {
+      every wedge in 0..pages[other].placed.gallons.size {
+        place = places.place(season, other, wedge, pages[other].placed.width)
+        gained = pages[other].placed.gallons[wedge] - (old pages)[other].placed.gallons[wedge]
+        0 <= gained <= places.most_from(from, to, found, place) and (other < page or gained == 0)
       }
     }
 
-    invariant every other in 0..weeks.size {
-      weeks[other].doubtful - (old weeks)[other].doubtful
-        == if other < week {
+    invariant every other in 0..pages.size {
+      pages[other].doubtful - (old pages)[other].doubtful
+        == if other < page {
           places.doubt_from(from, to, found, places.period(season, other))
         } else {
           0
         }
     }
 
-    invariant every other in 0..weeks.size {
-      is_missed = found == :unknown(:missed_flow) and season.week_of(from.at) <= other < week
-      weeks[other].has_missed_flow == ((old weeks)[other].has_missed_flow or is_missed)
+    invariant every other in 0..pages.size {
+      is_missed = found == :unknown(:missed_flow) and season.period_of(from.at) <= other < page
+      pages[other].has_missed_flow == ((old pages)[other].has_missed_flow or is_missed)
     }
 
-    passed = season.week_start(week + 1) - from.at
+    passed = season.period_start(page + 1) - from.at
     due = Int(i128(pumped) * passed / seconds)
     reached = travel * passed / seconds
-    weeks[week].add(part_of(found, turned, reached), due - given, pumped)
-    (week, given, turned) = (week + 1, due, reached)
+    pages[page].add(part_of(found, turned, reached), due - given, pumped)
+    (page, given, turned) = (page + 1, due, reached)
   }
 
-  // A step that's within one week hasn't been divided.
-  prove every other in 0..weeks.size {
+  // A step that's within one period hasn't been divided.
+  prove every other in 0..pages.size {
     period = places.period(season, other)
-    if period.monday <= from.at and to.at < period.until {
-      other == week and given == 0 and turned == 0
+    if period.start <= from.at and to.at < period.until {
+      other == page and given == 0 and turned == 0
     }
   }
 
-  weeks[week].add(part_of(found, turned, travel), pumped - given, pumped)
+  pages[page].add(part_of(found, turned, travel), pumped - given, pumped)
 }
 
 spec fn is_piece(from: Int, to: Int, travel: Int) -> Bool {
@@ -240,8 +242,8 @@ fn part_of(found: Route, from: Int, to: Int) -> Route {
   :swept(Sweep { ..sweep, start: (sweep.start + from).floor_mod(full_turn), travel })
 }
 
-// Books this week's share of a step that pumped `whole` in all.
-fn Week.add(edit self, found: Route, share: Gallons, whole: Gallons) {
+// Books this page's share of a step that pumped `whole` in all.
+fn Page.add(edit self, found: Route, share: Gallons, whole: Gallons) {
   proved require share <= whole
   claim @placed.gallons.sum()
     == (old @placed).gallons.sum() + if found is :swept(_) { share } else { 0 }
@@ -271,13 +273,13 @@ fn add_stretch(edit stretches: List<Stretch>, next: Stretch) {
 }
 
 pub fn Ledger.placed_gallons(self) -> Int {
-  claim result == on_wedges(@weeks)
+  claim result == on_wedges(@pages)
 
-  @weeks.sum(week => week.placed.gallons.sum())
+  @pages.sum(page => page.placed.gallons.sum())
 }
 
 pub fn Ledger.unplaced_gallons(self) -> Int {
-  claim result == unplaced(@weeks)
+  claim result == unplaced(@pages)
 
-  @weeks.sum(week => week.unplaced)
+  @pages.sum(page => page.unplaced)
 }

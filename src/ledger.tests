@@ -4,14 +4,14 @@ const limits = Limits { fastest_turn: 18 * 3600, gap_seconds: 90 * 60 }
 const monday = 1_780_272_000  // 2026-06-01
 
 // Each row has the hour from Monday, the angle in degrees, the direction and the meter.
-fn quarters(rows: [(Int, Int?, Direction, Int)]) -> Ledger {
+fn quarters(rows: [(Int, Int?, Direction, Int)], unit: Unit = :week) -> Ledger {
   all = rows.map(((hour, angle, direction, meter)) => {
     Reading { at: monday + hour * 3600, angle: angle.map(it => it * 100), direction, meter }
   })
 
   var log = Logbook.new(all[0])
   for reading in all[1..] { expect log.add(reading) }
-  tally(log, limits, 90)
+  tally(log, limits, 90, unit)
 }
 
 test "a run through north, a stall, a reversal and a dry move" {
@@ -23,15 +23,15 @@ test "a run through north, a stall, a reversal and a dry move" {
     (4, 340, :backward, 2000),
   ])
 
-  expect ledger.weeks.size == 1
-  expect ledger.weeks[0].placed.gallons == [800, 0, 0, 200]
+  expect ledger.pages.size == 1
+  expect ledger.pages[0].placed.gallons == [800, 0, 0, 200]
   expect ledger.stretches.is_empty()
 }
 
 test "a sweep through Sunday midnight is divided between the weeks" {
   ledger = quarters([(164, 60, :forward, 0), (165, 70, :forward, 1000), (169, 110, :forward, 5000)])
-  expect ledger.weeks[0].placed.gallons == [3000, 1000, 0, 0]
-  expect ledger.weeks[1].placed.gallons == [0, 1000, 0, 0]
+  expect ledger.pages[0].placed.gallons == [3000, 1000, 0, 0]
+  expect ledger.pages[1].placed.gallons == [0, 1000, 0, 0]
 }
 
 test "a sweep that leaves an edge just before Sunday midnight doesn't wet the wedge behind it" {
@@ -44,15 +44,29 @@ test "a sweep that leaves an edge just before Sunday midnight doesn't wet the we
   midnight = monday + 168 * 3600
   var log = Logbook.new(Reading { at: midnight - 1, angle: start, direction, meter: 0 })
   expect log.add(Reading { at: midnight + 3599, angle: end, direction, meter: 36_000 })
-  ledger = tally(log, limits, 90)
-  expect ledger.weeks.map(week => week.placed.gallons[wedge]) == [10, 35_990]
+  ledger = tally(log, limits, 90, :week)
+  expect ledger.pages.map(week => week.placed.gallons[wedge]) == [10, 35_990]
 }
 
 test "a long gap's water is unplaced in each week that it covers" {
   ledger = quarters([(84, 0, :forward, 0), (420, 10, :forward, 1001)])
-  expect ledger.weeks.map(week => week.unplaced) == [250, 500, 251]
-  expect ledger.weeks.map(week => week.doubtful) == [1001, 1001, 1001]
+  expect ledger.pages.map(week => week.unplaced) == [250, 500, 251]
+  expect ledger.pages.map(week => week.doubtful) == [1001, 1001, 1001]
   expect ledger.placed_gallons() == 0
+}
+
+test "a step past midnight is divided between days as it is between weeks" {
+  ledger =
+    quarters([(46, 60, :forward, 0), (47, 70, :forward, 1000), (51, 110, :forward, 5000)], :day)
+  expect ledger.pages.map(day => day.placed.gallons) == [[2000, 0, 0, 0], [1000, 2000, 0, 0]]
+}
+
+test "each day that an unplaced step is even partly in may have had all of its water" {
+  ledger = quarters(
+    [(0, 0, :stopped, 0), (47, 0, :forward, 0), (96, 9, :forward, 490), (97, 9, :stopped, 490)],
+    :day,
+  )
+  expect ledger.pages.map(day => day.doubtful) == [0, 490, 490, 490, 0]
 }
 
 test "one outage is one stretch, and a dry gap isn't listed" {
@@ -84,7 +98,7 @@ test "outages are listed apart if there's a good step between them, or their rea
 
 test "two readings at the season's last instant still count" {
   ledger = quarters([(167, 0, :stopped, 0), (168, 0, :stopped, 5), (168, 0, :stopped, 12)])
-  expect ledger.weeks.map(week => week.placed.gallons[0]) == [12]
+  expect ledger.pages.map(week => week.placed.gallons[0]) == [12]
 }
 
 test "the fullest meter over the longest gap doesn't overflow" {
@@ -101,7 +115,12 @@ data Leg { direction: Direction, minutes: Minutes, gpm: Gpm, is_lost: Bool }
 
 // The model is the arm itself. It moves a degree a minute from Sunday evening, and each minute's
 // water is noted where it falls. The ledger sees only the log, in which no leg is a gap.
-test "the ledger matches what a simulated arm really put down" (start: Degrees, legs: List<Leg>) {
+test "the ledger matches what a simulated arm really put down" (
+  start: Degrees,
+  legs: List<Leg>,
+  unit: Unit,
+) {
+  period_minutes = if unit == :week { 7 * 24 * 60 } else { 24 * 60 }
   var minute = 165 * 60, angle: Int = start, meter = 0
   var log = Logbook.new(Reading {
     at: monday + minute * 60,
@@ -120,7 +139,10 @@ test "the ledger matches what a simulated arm really put down" (start: Degrees, 
       if leg.is_lost {
         lost += leg.gpm
       } else {
-        fallen.get_or_insert((minute / (7 * 24 * 60), angle / 10), 0) += leg.gpm
+        fallen.get_or_insert(
+          (minute / period_minutes - 165 * 60 / period_minutes, angle / 10),
+          0,
+        ) += leg.gpm
       }
 
       if direction == :forward { angle = (angle + 1) % 360 }
@@ -130,10 +152,10 @@ test "the ledger matches what a simulated arm really put down" (start: Degrees, 
     expect log.add(Reading { at: monday + minute * 60, angle: angle * 100, direction, meter })
   }
 
-  ledger = tally(log, Limits { fastest_turn: 360 * 60, gap_seconds: 170 * 60 }, 10)
+  ledger = tally(log, Limits { fastest_turn: 360 * 60, gap_seconds: 170 * 60 }, 10, unit)
   expect ledger.unplaced_gallons() == lost
   expect ledger.placed_gallons() == meter - lost
-  for index, week in ledger.weeks {
-    expect week.placed.gallons == List.filled_by(36, wedge => fallen.get((index, wedge)) else 0)
+  for index, page in ledger.pages {
+    expect page.placed.gallons == List.filled_by(36, wedge => fallen.get((index, wedge)) else 0)
   }
 }

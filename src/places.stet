@@ -1,51 +1,54 @@
-// Says, for the ledger's claims, how much water a log can put on one wedge in one week. None of
-// this runs, and it shares nothing with the code that spreads the water.
+// Says, for the ledger's claims, how much water a log can put on one wedge in one period. None
+// of this runs, and it shares nothing with the code that spreads the water.
 import ./calendar { Season }
 import ./pace
 import ./readings { Reading }
 import ./route { Limits, Route }
 import ./wedges
 
-// A week's seconds, from `monday` up to `until`.
-pub spec data Period { monday: Int, until: Int }
+// A week's or a day's seconds, from `start` up to `until`.
+pub spec data Period { start: Int, until: Int }
 
-// A season that ends at Sunday midnight keeps that instant in its last week.
-pub spec fn period(season: Season, week: Int) -> Period {
-  monday = season.opening() + week * 604_800
-  next = monday + 604_800
-  Period { monday, until: if next == season.end { next + 1 } else { next } }
+// A season that ends just as a period does keeps that instant in its last one.
+pub spec fn period(season: Season, page: Int) -> Period {
+  (start, next) = match season.unit {
+    :day => (season.opening() + page * 86_400, season.opening() + (page + 1) * 86_400)
+    :week => (season.opening() + page * 604_800, season.opening() + (page + 1) * 604_800)
+  }
+
+  Period { start, until: if next == season.end { next + 1 } else { next } }
 }
 
-// The ground from one angle up to another, in one week.
+// The ground from one angle up to another, in one period.
 pub spec data Place { period: Period, first: Int, last: Int }
 
-pub spec fn place(season: Season, week: Int, wedge: Int, width: Int) -> Place {
-  Place { period: period(season, week), first: wedge * width, last: (wedge + 1) * width }
+pub spec fn place(season: Season, page: Int, wedge: Int, width: Int) -> Place {
+  Place { period: period(season, page), first: wedge * width, last: (wedge + 1) * width }
 }
 
-// Whether a step began in the week, or ran on into it.
-pub spec fn is_during(from: Reading, to: Reading, week: Period) -> Bool {
-  week.monday <= from.at < week.until or from.at < week.monday < to.at
+// Whether a step began in the period, or ran on into it.
+pub spec fn is_during(from: Reading, to: Reading, when: Period) -> Bool {
+  when.start <= from.at < when.until or from.at < when.start < to.at
 }
 
-// A step can only water a place that it passes over, in a week that it runs in.
+// A step can only water a place that it passes over, in a period that it runs in.
 pub spec fn most_from(from: Reading, to: Reading, found: Route, here: Place) -> Int {
   :swept(sweep) = found else return 0
   is_over = is_during(from, to, here.period) and wedges.passes_over(sweep, here.first, here.last)
   if is_over { to.meter - from.meter } else { 0 }
 }
 
-// A stall that's within one week gives all of its water to the place where it stands.
+// A stall that's within one period gives all of its water to the place where it stands.
 pub spec fn least_from(from: Reading, to: Reading, found: Route, here: Place) -> Int {
   :swept(sweep) = found else return 0
-  is_within = here.period.monday <= from.at and to.at < here.period.until
+  is_within = here.period.start <= from.at and to.at < here.period.until
   is_stalled = sweep.travel == 0 and wedges.stands_on(sweep, here.first, here.last)
   if is_within and is_stalled { to.meter - from.meter } else { 0 }
 }
 
-// Nobody knows when in an unknown route the water was pumped, so any of its weeks may have it all.
-pub spec fn doubt_from(from: Reading, to: Reading, found: Route, week: Period) -> Int {
-  if found is :unknown(_) and is_during(from, to, week) { to.meter - from.meter } else { 0 }
+// Nobody knows when in an unknown route the water was pumped, so each period may have it all.
+pub spec fn doubt_from(from: Reading, to: Reading, found: Route, when: Period) -> Int {
+  if found is :unknown(_) and is_during(from, to, when) { to.meter - from.meter } else { 0 }
 }
 
 // These add up the steps among the first `count` readings. A later reading can bear on their
@@ -64,17 +67,17 @@ pub spec fn stalled_over(readings: [Reading], count: Int, limits: Limits, here: 
     + least_from(from, to, pace.route_to(readings, count - 1, limits), here)
 }
 
-pub spec fn doubted_during(readings: [Reading], count: Int, limits: Limits, week: Period) -> Int {
+pub spec fn doubted_during(readings: [Reading], count: Int, limits: Limits, when: Period) -> Int {
   if not (2 <= count <= readings.size) { return 0 }
   (from, to) = (readings[count - 2], readings[count - 1])
-  doubted_during(readings, count - 1, limits, week)
-    + doubt_from(from, to, pace.route_to(readings, count - 1, limits), week)
+  doubted_during(readings, count - 1, limits, when)
+    + doubt_from(from, to, pace.route_to(readings, count - 1, limits), when)
 }
 
-// Whether any of those steps ran in the week with flow that the log missed.
-pub spec fn missed_during(readings: [Reading], count: Int, limits: Limits, week: Period) -> Bool {
+// Whether any of those steps ran in the period with flow that the log missed.
+pub spec fn missed_during(readings: [Reading], count: Int, limits: Limits, when: Period) -> Bool {
   if not (2 <= count <= readings.size) { return false }
   (from, to) = (readings[count - 2], readings[count - 1])
-  missed_during(readings, count - 1, limits, week)
-    or (route.is_flow_missed(from, to, limits) and is_during(from, to, week))
+  missed_during(readings, count - 1, limits, when)
+    or (route.is_flow_missed(from, to, limits) and is_during(from, to, when))
 }
