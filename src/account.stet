@@ -4,7 +4,6 @@ import ./arm { Arm, Inches, Span }
 import ./farm { Pivot }
 import ./fields { Field }
 import ./ledger { Ledger }
-import ./readings { degree }
 import ./route { Limits, Stops }
 import ./verdict { Tolerance, Verdict }
 
@@ -101,16 +100,7 @@ pub fn Account.new(pivot: Pivot, gap: Duration, tolerance: Tolerance) -> Account
   claim ledger.on_wedges(result.ledger.pages) + ledger.unplaced(result.ledger.pages)
     == result.metered
 
-  limits = Limits {
-    fastest_turn: pivot.field.fastest_turn,
-    gap_seconds: gap.seconds(),
-    stops: pivot.field.arc.map(arc => Stops {
-      first: arc.from % 360 * degree,
-      apart: arc.degrees * degree,
-    }),
-  }
-
-  tallied = ledger.tally(pivot.log, limits, pivot.field.wedge_degrees, :week)
+  tallied = ledger.tally(pivot.log, pivot.field.limits(gap), pivot.field.wedge_degrees, :week)
   weeks = List.filled_by(tallied.pages.size, index => {
     dates = tallied.season.dates(index)
     Week {

@@ -68,16 +68,22 @@ fn Arm.gpm(self) -> F64 { @spans.sum(span => span.gpm) }
 
 // The average depth when these gallons are pumped over so many degrees of the circle.
 pub fn Arm.depth(self, gallons: Int, degrees: Int) -> Inches {
-  inches(F64(gallons), @spans.sum(span => span.square_feet()), degrees)
+  inches(F64(gallons), @spans.sum(span => span.square_feet()), degrees, :half_even)
 }
 
 // The depth below one span, which gets its nozzles' share of the gallons.
-pub fn Arm.span_depth(self, span: Span, gallons: Int, degrees: Int) -> Inches {
-  inches(F64(gallons) * (span.gpm / @gpm()), span.square_feet(), degrees)
+pub fn Arm.span_depth(
+  self,
+  span: Span,
+  gallons: Int,
+  degrees: Int,
+  rounding: Round = :half_even,
+) -> Inches {
+  inches(F64(gallons) * (span.gpm / @gpm()), span.square_feet(), degrees, rounding)
 }
 
-fn inches(gallons: F64, ring_square_feet: F64, degrees: Int) -> Inches {
+fn inches(gallons: F64, ring_square_feet: F64, degrees: Int, rounding: Round) -> Inches {
   square_feet = ring_square_feet * F64(degrees) / 360
-  Inches.from_float(gallons * gallon_depth_on_square_foot / square_feet, :half_even)
+  Inches.from_float(gallons * gallon_depth_on_square_foot / square_feet, rounding)
     else panic("a full meter on a degree of a one-foot span still fits")
 }

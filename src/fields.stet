@@ -1,6 +1,7 @@
 // Reads fields.csv, which has a row for each pivot.
 import ./arm { Inches }
-import ./route { TurnSeconds }
+import ./readings { degree }
+import ./route { Limits, Stops, TurnSeconds }
 import ./sheet { Row }
 import ./wedges { WedgeDegrees }
 
@@ -30,6 +31,14 @@ pub fn Field.wedges(self) -> List<Int> {
 
 pub fn Field.wedge_label(self, wedge: Int) -> Text {
   "{(wedge * @wedge_degrees).zero_pad(3)}-{((wedge + 1) * @wedge_degrees).zero_pad(3)}"
+}
+
+pub fn Field.limits(self, gap: Duration) -> Limits {
+  Limits {
+    fastest_turn: @fastest_turn,
+    gap_seconds: gap.seconds(),
+    stops: @arc.map(arc => Stops { first: arc.from % 360 * degree, apart: arc.degrees * degree }),
+  }
 }
 
 // The fields by name, in the order of the file.

@@ -1,0 +1,72 @@
+// Works out what each patch of one field got and needed on each date of its season.
+import time
+import ./account { Patch }
+import ./arm { Arm, Inches }
+import ./calendar
+import ./checkbook { Checkbook, Day }
+import ./farm { Pivot }
+import ./fields { Field, Soil }
+import ./ledger { Ledger }
+
+// The ledger's pages, `dates`, `rain` and `need` each have an entry for every day.
+pub data Diary {
+  field: Field,
+  arm: Arm,
+  soil: Soil,
+  ledger: Ledger,
+  dates: List<time.Date>,
+  rain: List<Inches>,
+  need: List<Inches>,
+}
+
+pub fn Diary.new(pivot: Pivot, soil: Soil, gap: Duration) -> Diary {
+  tallied = ledger.tally(pivot.log, pivot.field.limits(gap), pivot.field.wedge_degrees, :day)
+  season = tallied.season
+  dates = List.filled_by(tallied.pages.size, day => calendar.date_of(season.period_start(day)))
+
+  // Only the first and last dates can be partly covered, and those have no need.
+  var covered = List<time.Date>(), need_so_far = List<Inches>()
+  for day, date in dates {
+    if season.covers(day) { covered.push(date) }
+    need_so_far.push(pivot.need.over(covered))
+  }
+
+  Diary {
+    field: pivot.field,
+    arm: pivot.arm,
+    soil,
+    ledger: tallied,
+    dates,
+    rain: daily(List.filled_by(dates.size, day => pivot.rain.over(dates[..=day]))),
+    need: daily(need_so_far),
+  }
+}
+
+// Each day's part of some running totals. Only the totals are rounded, so rounding never builds up.
+fn daily(totals: [Inches]) -> List<Inches> {
+  List.filled_by(totals.size, day => if day == 0 {
+    totals[0]
+  } else {
+    totals[day] - totals[day - 1]
+  })
+}
+
+pub fn Diary.days(self, patch: Patch) -> List<Day> {
+  degrees = @field.wedge_degrees
+  var gallons = 0, depth_so_far = List<Inches>()
+  for page in @ledger.pages {
+    gallons += page.placed.gallons[patch.wedge]
+    depth_so_far.push(@arm.span_depth(patch.span, gallons, degrees))
+  }
+
+  irrigation = daily(depth_so_far)
+  List.filled_by(@ledger.pages.size, day => Day {
+    irrigation: irrigation[day],
+    rain: @rain[day],
+    need: @need[day],
+    doubtful: @arm.span_depth(patch.span, @ledger.pages[day].doubtful, degrees, :ceiling),
+    has_missed_flow: @ledger.pages[day].has_missed_flow,
+  })
+}
+
+pub fn Diary.checkbook(self, patch: Patch) -> Checkbook { checkbook.keep(@soil, @days(patch)) }
