@@ -126,9 +126,11 @@ pub fn Account.new(pivot: Pivot, gap: Duration, tolerance: Tolerance) -> Account
 }
 
 // Clockwise, and in each wedge from the well outward.
-pub fn Account.patches(self) -> List<Patch> {
-  @field.wedges().flat_map(wedge => @arm.spans.map(span => Patch { wedge, span }))
+pub fn patches_of(field: Field, arm: Arm) -> List<Patch> {
+  field.wedges().flat_map(wedge => arm.spans.map(span => Patch { wedge, span }))
 }
+
+pub fn Account.patches(self) -> List<Patch> { patches_of(@field, @arm) }
 
 pub fn Account.season_gallons(self, wedge: Int) -> Int { @weeks.sum(week => week.gallons[wedge]) }
 

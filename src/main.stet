@@ -5,8 +5,10 @@ import system
 import time
 import ./account { Account }
 import ./balance_report
-import ./farm { BadFile, Farm }
+import ./diary { Diary }
+import ./farm { BadFile, Pivot }
 import ./season_report
+import ./soil_report
 import ./verdict { Tolerance }
 import ./weekly_report
 
@@ -30,6 +32,7 @@ type Command =
   | season(farm: cli.File, SeasonOptions)  // total the season, and rank the shortchanged patches
   | weeks(farm: cli.File, WeekOptions)  // compare each wedge with the crop's need, week by week
   | balance(farm: cli.File)  // check the gallons against the meter, and list unplaced water
+  | soil(farm: cli.File, SoilOptions)  // follow the soil's water, and rank the patches that ran dry
 
 data SeasonOptions {
   top: Top = 10,  // how many patches to rank
@@ -43,6 +46,12 @@ data WeekOptions {
 }
 
 WeekOptions is cli.Cli { week as "--week DATE", top as "--top N" }
+
+data SoilOptions {
+  top: Top = 10,  // how many patches to rank
+}
+
+SoilOptions is cli.Cli { top as "--top N" }
 
 type Top = Int where it >= 1, "has to be 1 or more"
 
@@ -61,6 +70,7 @@ fn run(options: Options) -> Text {
       report
     }
     :balance(folder) => balance_report.write(load_accounts(folder, options))
+    :soil(folder, soil) => soil_report.write(load_diaries(folder, options), soil.top)
   }
 }
 
@@ -69,11 +79,40 @@ fn load_accounts(folder: cli.File, options: Options) -> List<Account> {
     result.size == 1 and result[0].field.name == name
   }
 
-  loaded = farm.load(folder.path())
+  load_pivots(folder, options).map(pivot => Account(pivot, options.gap, options.tolerance))
+}
+
+fn load_diaries(folder: cli.File, options: Options) -> List<Diary> {
+  claim if succeeds and options.field is some(name) {
+    result.size == 1 and result[0].field.name == name
+  }
+
+  var diaries = List<Diary>()
+  for pivot in load_pivots(folder, options) {
+    if pivot.field.soil is some(soil) {
+      diaries.push(Diary(pivot, soil, options.gap))
+    } else {
+      Log.line("wedges: {pivot.field.name} is left out, since fields.csv has no soil_inches for it")
+    }
+  }
+
+  if diaries.is_empty() {
+    fail NothingToReport { message: "no field with soil_inches is left to report" }
+  }
+
+  diaries
+}
+
+fn load_pivots(folder: cli.File, options: Options) -> List<Pivot> {
+  claim if succeeds and options.field is some(name) {
+    result.size == 1 and result[0].field.name == name
+  }
+
+  var loaded = farm.load(folder.path())
   if options.field is some(name) {
-    pivot = loaded.pivots.first_where(pivot => pivot.field.name == name)
+    index = loaded.pivots.find_where(pivot => pivot.field.name == name)
       else fail NothingToReport { message: "log.csv has no readings for {name}" }
-    return [Account(pivot, options.gap, options.tolerance)]
+    return [loaded.pivots.swap_remove(index)]
   }
 
   if loaded.pivots.is_empty() { fail NothingToReport { message: "log.csv has no readings" } }
@@ -81,7 +120,7 @@ fn load_accounts(folder: cli.File, options: Options) -> List<Account> {
     Log.line("wedges: {name} is left out, since log.csv has no readings for it")
   }
 
-  loaded.pivots.map(pivot => Account(pivot, options.gap, options.tolerance))
+  take loaded.pivots
 }
 
 // Prints the message on standard error, with any control characters escaped, and returns the code.

@@ -714,6 +714,233 @@ test "a week whose log begins late on Monday is part of a week, with the same ne
   })
 }
 
+// The whole text of a farm's files.
+data Files {
+  fields: Text,
+  spans: Text = "field,from_feet,to_feet,gpm\nHome,0,1320,800",
+  log: Text,
+  rain: Text = "gauge,date,inches",
+  need: Text = "crop,from,inches_per_week\ncotton,2026-06-01,1.75",
+}
+
+fn with_files(files: Files, scene: fn()) {
+  with_farm(() => {
+    write_file("farm/fields.csv", files.fields)
+    write_file("farm/spans.csv", files.spans)
+    write_file("farm/log.csv", files.log)
+    write_file("farm/rain.csv", files.rain)
+    write_file("farm/need.csv", files.need)
+    scene()
+  })
+}
+
+test "soil carries water through a five-day lap, so only a weak patch runs dry" with scenarios {
+  files = Files {
+    fields: """
+      field,crop,gauge,wedge_degrees,fastest_turn_hours,soil_inches
+      Home,cotton,,90,72,1.25
+      """,
+    spans: "field,from_feet,to_feet,gpm\nHome,0,660,200\nHome,660,1320,450",
+    log: """
+      field,time,angle,direction,meter
+      Home,2026-07-06 00:00,0,forward,0
+      Home,2026-07-06 12:00,36,forward,348000
+      Home,2026-07-07 12:00,108,forward,1044000
+      Home,2026-07-08 12:00,180,forward,1740000
+      Home,2026-07-09 12:00,252,forward,2436000
+      Home,2026-07-10 12:00,324,forward,3132000
+      Home,2026-07-11 12:00,36,forward,3828000
+      Home,2026-07-12 12:00,108,forward,4524000
+      Home,2026-07-13 12:00,180,forward,5220000
+      Home,2026-07-14 12:00,252,forward,5916000
+      Home,2026-07-15 12:00,324,forward,6612000
+      Home,2026-07-16 12:00,36,forward,7308000
+      Home,2026-07-17 12:00,108,forward,8004000
+      Home,2026-07-18 12:00,180,forward,8700000
+      Home,2026-07-19 12:00,252,forward,9396000
+      Home,2026-07-20 00:00,288,forward,9744000
+      """,
+  }
+
+  expected = """
+    == Home, soil water, 2026-07-06 to 2026-07-19 ==
+    Holds 1.25 in, began with 1.25 in. Need 3.50 in, rain 0.00 in.
+
+    Unmet    0-660 ft  660-1320 ft
+    000-090      0.00         0.00
+    090-180      0.00         0.00
+    180-270      0.00         0.00
+    270-360      0.00         0.18
+
+    Drained  0-660 ft  660-1320 ft
+    000-090      0.77         0.50
+    090-180      0.52         0.19
+    180-270      0.27         0.00
+    270-360      0.01         0.00
+
+    Left     0-660 ft  660-1320 ft
+    000-090      0.75         0.07
+    090-180      1.00         0.38
+    180-270      1.25         0.57
+    270-360      0.50         0.00
+
+    == Ran dry ==
+    Field  Wedge    Span         Days  Inches unmet
+    Home   270-360  660-1320 ft     2          0.18
+
+    """
+  with_files(files, () => {
+    expect run_command("soil farm --gap 24h") == CommandResult { stdout: expected }
+  })
+}
+
+test "unplaced water gives a range, and a patch that it may have saved isn't ranked"
+    with scenarios {
+  files = Files {
+    fields: """
+      field,crop,gauge,wedge_degrees,fastest_turn_hours,soil_inches,start_inches
+      Home,cotton,,90,18,1.00,0.40
+      """,
+    log: """
+      field,time,angle,direction,meter
+      Home,2026-07-06 00:00,0,forward,0
+      Home,2026-07-06 06:00,60,forward,288000
+      Home,2026-07-06 12:00,120,forward,576000
+      Home,2026-07-06 12:00,120,stopped,576000
+      Home,2026-07-07 23:00,120,stopped,576000
+      Home,2026-07-07 23:00,120,forward,576000
+      Home,2026-07-08 01:00,,stopped,672000
+      Home,2026-07-10 00:00,140,stopped,672000
+      """,
+  }
+
+  expected = """
+    == Home, soil water, 2026-07-06 to 2026-07-09 ==
+    Holds 1.00 in, began with 0.40 in. Need 1.00 in, rain 0.00 in.
+
+    Unmet    0-1320 ft
+    000-090  0.00-0.09
+    090-180  0.19-0.43
+    180-270  0.36-0.60
+    270-360  0.36-0.60
+
+    Drained  0-1320 ft
+    000-090       0.00
+    090-180       0.00
+    180-270       0.00
+    270-360       0.00
+
+    Left     0-1320 ft
+    000-090  0.00-0.15
+    090-180       0.00
+    180-270       0.00
+    270-360       0.00
+
+    == Ran dry ==
+    Field  Wedge    Span       Days  Inches unmet
+    Home   180-270  0-1320 ft   2-3     0.36-0.60
+    Home   270-360  0-1320 ft   2-3     0.36-0.60
+    Home   090-180  0-1320 ft   1-2     0.19-0.43
+    Home may have run dry in more places.
+
+    """
+  with_files(files, () => {
+    expect run_command("soil farm --gap 6h") == CommandResult { stdout: expected }
+  })
+}
+
+const three_fields = Files {
+  fields: """
+    field,crop,gauge,wedge_degrees,fastest_turn_hours,arc_from,arc_to,soil_inches,start_inches
+    Home,cotton,,180,18,,,0.50,
+    Sand,cotton,,180,18,,,,
+    Creek,cotton,,90,12,270,90,0.75,0
+    """,
+  spans: """
+    field,from_feet,to_feet,gpm
+    Home,0,1320,800
+    Sand,0,1320,800
+    Creek,0,900,400
+    """,
+  log: """
+    field,time,angle,direction,meter
+    Home,2026-07-06 00:00,0,stopped,0
+    Home,2026-07-09 00:00,0,stopped,0
+    Sand,2026-07-06 00:00,0,stopped,0
+    Sand,2026-07-09 00:00,0,stopped,0
+    Creek,2026-07-06 00:00,330,forward,0
+    Creek,2026-07-06 01:30,0,forward,198000
+    Creek,2026-07-06 03:00,30,forward,396000
+    Creek,2026-07-06 04:30,60,forward,594000
+    Creek,2026-07-06 04:30,60,stopped,594000
+    Creek,2026-07-09 00:00,60,stopped,594000
+    """,
+}
+
+const no_soil_warning = "wedges: Sand is left out, since fields.csv has no soil_inches for it\n"
+
+test "soil ranks the patches of all fields, and leaves out a field with no soil" with scenarios {
+  expected = """
+    == Home, soil water, 2026-07-06 to 2026-07-08 ==
+    Holds 0.50 in, began with 0.50 in. Need 0.75 in, rain 0.00 in.
+
+    Unmet    0-1320 ft
+    000-180       0.25
+    180-360       0.25
+
+    Drained  0-1320 ft
+    000-180       0.00
+    180-360       0.00
+
+    Left     0-1320 ft
+    000-180       0.00
+    180-360       0.00
+
+    == Creek, soil water, 2026-07-06 to 2026-07-08 ==
+    Holds 0.75 in, began with 0.00 in. Need 0.75 in, rain 0.00 in.
+
+    Unmet    0-900 ft
+    270-360      0.25
+    000-090      0.00
+
+    Drained  0-900 ft
+    270-360      0.00
+    000-090      0.00
+
+    Left     0-900 ft
+    270-360      0.00
+    000-090      0.25
+
+    == Ran dry ==
+    Field  Wedge    Span       Days  Inches unmet
+    Home   000-180  0-1320 ft     1          0.25
+    Home   180-360  0-1320 ft     1          0.25
+
+    """
+  with_files(three_fields, () => {
+    expect run_command("soil farm --top 2")
+      == CommandResult { stdout: expected, stderr: no_soil_warning }
+  })
+}
+
+test "soil takes --field as season does, and --tolerance changes nothing" with scenarios {
+  with_files(three_fields, () => {
+    creek = printed("soil farm --field Creek")
+    expect creek[0].starts_with("== Creek") and creek.last() == "Creek 270-360 0-900 ft 1 0.25"
+    expect printed("soil farm --field Creek --tolerance {each(0, 100)}") == creek
+    expect run_command("soil farm --field Hill") == refused(1, "log.csv has no readings for Hill")
+    expect run_command("soil farm --top 0").exit_code == 2
+  })
+}
+
+test "soil exits with 1 if no field with soil remains" with scenarios {
+  nothing = "wedges: no field with soil_inches is left to report\n"
+  with_files(three_fields, () => {
+    expect run_command("soil farm --field Sand")
+      == CommandResult { exit_code: 1, stderr: no_soil_warning + nothing }
+  })
+}
+
 const sample = embed "../sample/"
 
 test "the sample's three weeks are ranked, as README.md shows" with scenarios {
@@ -776,7 +1003,7 @@ test "every command refuses a start that's above the soil" with scenarios {
     lines = fields_csv.lines()
     write_file("farm/fields.csv", "{lines[0]},soil_inches,start_inches\n{lines[1]},0.60,0.61")
     message = "fields.csv line 2: start_inches has to be no more than soil_inches, but is \"0.61\""
-    expect run_command("{each("season", "weeks", "balance")} farm") == refused(1, message)
+    expect run_command("{each("season", "weeks", "balance", "soil")} farm") == refused(1, message)
   })
 }
 
