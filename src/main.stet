@@ -7,6 +7,7 @@ import ./account { Account }
 import ./balance_report
 import ./diary { Diary }
 import ./farm { BadFile, Pivot }
+import ./point { Point }
 import ./season_report
 import ./soil_report
 import ./verdict { Tolerance }
@@ -48,10 +49,11 @@ data WeekOptions {
 WeekOptions is cli.Cli { week as "--week DATE", top as "--top N" }
 
 data SoilOptions {
+  at: Point?,     // show the daily checkbook of the patch at this point, such as 215,700
   top: Top = 10,  // how many patches to rank
 }
 
-SoilOptions is cli.Cli { top as "--top N" }
+SoilOptions is cli.Cli { at as "--at DEGREES,FEET", top as "--top N" }
 
 type Top = Int where it >= 1, "has to be 1 or more"
 
@@ -70,7 +72,16 @@ fn run(options: Options) -> Text {
       report
     }
     :balance(folder) => balance_report.write(load_accounts(folder, options))
-    :soil(folder, soil) => soil_report.write(load_diaries(folder, options), soil.top)
+    :soil(folder, soil) => {
+      diaries = load_diaries(folder, options)
+      point = soil.at else return soil_report.write(diaries, soil.top)
+      report = soil_report.write_at(diaries, point)
+      if report.is_empty() {
+        fail NothingToReport { message: "there's no patch at {point}" }
+      }
+
+      report
+    }
   }
 }
 

@@ -941,6 +941,107 @@ test "soil exits with 1 if no field with soil remains" with scenarios {
   })
 }
 
+test "--at shows one patch's checkbook, date by date" with scenarios {
+  files = Files {
+    fields: """
+      field,crop,gauge,wedge_degrees,fastest_turn_hours,soil_inches,start_inches
+      Home,cotton,barn,90,18,1.00,0.30
+      """,
+    spans: "field,from_feet,to_feet,gpm\nHome,0,660,200\nHome,660,1320,600",
+    log: """
+      field,time,angle,direction,meter
+      Home,2026-07-06 18:00,90,stopped,0
+      Home,2026-07-08 21:00,90,stopped,0
+      Home,2026-07-08 21:00,90,forward,0
+      Home,2026-07-09 03:00,150,forward,288000
+      Home,2026-07-09 09:00,210,forward,576000
+      Home,2026-07-09 09:00,210,stopped,576000
+      Home,2026-07-13 06:00,210,stopped,576000
+      """,
+    rain: """
+      gauge,date,inches
+      barn,2026-07-06,0.004
+      barn,2026-07-07,0.004
+      barn,2026-07-10,1.50
+      barn,2026-07-13,0.05
+      """,
+    need: "crop,from,inches_per_week\ncotton,2026-06-01,1.25",
+  }
+
+  expected = """
+    == Home, 090-180, 660-1320 ft ==
+    Holds 1.00 in, began with 0.30 in.
+
+    Date        Irrigation  Rain  Need  Drained  Unmet  Left
+    2026-07-06        0.00  0.00  0.00     0.00   0.00  0.30
+    2026-07-07        0.00  0.01  0.18     0.00   0.00  0.13
+    2026-07-08        0.17  0.00  0.18     0.00   0.00  0.12
+    2026-07-09        0.34  0.00  0.18     0.00   0.00  0.28
+    2026-07-10        0.00  1.50  0.17     0.61   0.00  1.00
+    2026-07-11        0.00  0.00  0.18     0.00   0.00  0.82
+    2026-07-12        0.00  0.00  0.18     0.00   0.00  0.64
+    2026-07-13        0.00  0.05  0.00     0.00   0.00  0.69
+    Total             0.51  1.56  1.07     0.61   0.00  0.69
+
+    """
+  with_files(files, () => {
+    expect run_command("soil farm --gap 6h --at 90,660") == CommandResult { stdout: expected }
+  })
+}
+
+test "a day with missed flow ends full in the second book" with scenarios {
+  files = Files {
+    fields: """
+      field,crop,gauge,wedge_degrees,fastest_turn_hours,soil_inches,start_inches
+      Home,cotton,,90,18,0.60,0.10
+      """,
+    log: """
+      field,time,angle,direction,gpm
+      Home,2026-07-06 00:00,0,stopped,0
+      Home,2026-07-07 08:00,0,stopped,0
+      Home,2026-07-08 20:00,170,stopped,0
+      Home,2026-07-12 00:00,170,stopped,0
+      """,
+  }
+
+  expected = """
+    == Home, 000-090, 0-1320 ft ==
+    Holds 0.60 in, began with 0.10 in.
+
+    Date        Irrigation  Rain  Need  Drained      Unmet       Left
+    2026-07-06        0.00  0.00  0.25     0.00       0.15       0.00
+    2026-07-07        0.00  0.00  0.25     0.00  0.00-0.25  0.00-0.60
+    2026-07-08        0.00  0.00  0.25     0.00  0.00-0.25  0.00-0.60
+    2026-07-09        0.00  0.00  0.25     0.00  0.00-0.25  0.00-0.35
+    2026-07-10        0.00  0.00  0.25     0.00  0.00-0.25  0.00-0.10
+    2026-07-11        0.00  0.00  0.25     0.00  0.15-0.25       0.00
+    Total             0.00  0.00  1.50     0.00  0.30-1.40       0.00
+
+    """
+  with_files(files, () => {
+    expect run_command("soil farm --at 360,0") == CommandResult { stdout: expected }
+  })
+}
+
+test "--at shows each field that has a patch there, and exits with 1 if none has" with scenarios {
+  with_files(three_fields, () => {
+    both = run_command("soil farm --at 89,450")
+    expect both.stderr == no_soil_warning
+    expect both.stdout.starts_with("== Home, 000-180, 0-1320 ft ==\n")
+    expect both.stdout.contains("0.00\n\n== Creek, 000-090, 0-900 ft ==\n")
+    expect run_command("soil farm --at 90,450").stdout.count("== ") == 1
+    expect run_command("soil farm --field Creek --at 90,450")
+      == refused(1, "there's no patch at 90,450")
+  })
+}
+
+test "a malformed --at exits with 2" with scenarios {
+  with_files(three_fields, () => {
+    outcome = run_command("soil farm --at {each("215", "361,0", "-1,0", "1.5,700")}")
+    expect (outcome.exit_code, outcome.stdout) == (2, "")
+  })
+}
+
 const sample = embed "../sample/"
 
 test "the sample's three weeks are ranked, as README.md shows" with scenarios {

@@ -1,10 +1,13 @@
-// Prints how the soil of each field's patches fared, and then ranks those that ran dry.
+// Prints how the soil of each field's patches fared, and then ranks those that ran dry. Or else
+// prints one patch's checkbook.
 import printf
+import ./account { Patch }
 import ./checkbook { Line }
 import ./diary { Diary }
 import ./dryness { Outcome }
 import ./fields { Soil }
 import ./layout
+import ./point { Point }
 
 pub fn write(diaries: [Diary], top: Int) -> Text {
   var sections = List<Text>(), all = List<Outcome>(), caveats = ""
@@ -54,6 +57,39 @@ fn ranks(outcomes: [Outcome]) -> Text {
   ])
 
   layout.columns(["Field", "Wedge", "Span", "Days", "Inches unmet"], rows, 3)
+}
+
+// This is empty if no field has a patch at the point.
+pub fn write_at(diaries: [Diary], point: Point) -> Text {
+  diaries
+    .filter_map(
+      diary => point.patch(diary.field, diary.arm).map(patch => patch_section(diary, patch))
+    )
+    .join("\n")
+}
+
+fn patch_section(diary: Diary, patch: Patch) -> Text {
+  books = diary.checkbook(patch)
+  var rows = List.filled_by(diary.dates.size, day => {
+    row("{diary.dates[day]}", books.placed.lines[day], books.hopeful.lines[day])
+  })
+
+  rows.push(row("Total", books.placed.total, books.hopeful.total))
+  layout.heading("{diary.field.name}, {diary.field.wedge_label(patch.wedge)}, {patch.span.label()}")
+    + "{describe(diary.soil)}\n\n"
+    + layout.columns(["Date", "Irrigation", "Rain", "Need", "Drained", "Unmet", "Left"], rows, 1)
+}
+
+fn row(title: Str, placed: Line, hopeful: Line) -> List<Text> {
+  [
+    title,
+    "{placed.irrigation}",
+    "{placed.rain}",
+    "{placed.need}",
+    "{placed.drained}",
+    unmet(placed, hopeful),
+    left(placed, hopeful),
+  ]
 }
 
 fn unmet(placed: Line, hopeful: Line) -> Text { range(hopeful.unmet, placed.unmet) }
