@@ -90,7 +90,11 @@ pub data Pivot {
   first_hour: Hour,
   first_angle: Tens,
   legs: Legs,
+  holds: Hundredths,
+  lacks: Hundredths,  // How far the soil is from full at first, unless that's more than it holds.
 }
+
+pub fn Pivot.start(self) -> Int { max(@holds - @lacks, 0) }
 
 type Day = Int where -2 <= it <= 30
 type Hundredths = Int where 0 <= it <= 150
@@ -192,7 +196,9 @@ pub fn inches(hundredths: Int) -> Text { "{hundredths / 100}.{(hundredths % 100)
 
 // Each file's name and its lines, of which the first is the header.
 pub fn Farm.files(self) -> List<(Text, List<Text>)> {
-  var fields: List<Text> = ["field,crop,gauge,wedge_degrees,fastest_turn_hours,arc_from,arc_to"]
+  var fields: List<Text> = [
+    "field,crop,gauge,wedge_degrees,fastest_turn_hours,arc_from,arc_to,soil_inches,start_inches",
+  ]
   var spans: List<Text> = ["field,from_feet,to_feet,gpm"], rows = List<(Int, Text)>()
   for index, pivot in @pivots {
     (name, shape) = (names[index], pivot.shape)
@@ -202,7 +208,10 @@ pub fn Farm.files(self) -> List<(Text, List<Text>)> {
       "{shape.from},{(shape.from + shape.degrees) % 360}"
     }
 
-    fields.push("{name},{pivot.crop.name},{pivot.gauge?.name else ""},{shape.width},36,{arc}")
+    soil = "{inches(pivot.holds)},{if pivot.lacks == 0 { "" } else { inches(pivot.start()) }}"
+    fields.push(
+      "{name},{pivot.crop.name},{pivot.gauge?.name else ""},{shape.width},36,{arc},{soil}"
+    )
     for (from, to, gpm) in spans_of(pivot.spans).reversed() {
       spans.push("{name},{from},{to},{gpm}")
     }

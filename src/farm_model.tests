@@ -1,4 +1,4 @@
-// A slow, plain model of the three reports. It works from what a drawn farm's arms
+// A slow, plain model of `season`, `weeks` and `balance`. It works from what a drawn farm's arms
 // really did, hour by hour, and uses none of the program's own code. Depths are in hundredths of an
 // inch.
 import math { pi }
@@ -58,9 +58,9 @@ pub fn Field.lost(self) -> Int {
   @steps.filter(step => step.doubt is not none).sum(step => step.gallons())
 }
 
-// `placed` has the logged gallons by each wedge's first degree, and `fallen` has all that really
-// fell. `doubted` has the gallons of each unplaced step.
-pub data Week {
+// A week or a day. `placed` has the logged gallons by each wedge's first degree, and `fallen` has
+// all that really fell. `doubted` has the gallons of each unplaced step.
+pub data Period {
   days: List<Int> = [],
   hours: Int = 0,
   placed: List<Int>,
@@ -70,13 +70,16 @@ pub data Week {
   has_missed_flow: Bool = false,
 }
 
-pub fn Field.weeks(self) -> List<Week> {
-  var weeks = Map<Int, Week>()
+pub fn Field.weeks(self) -> List<Period> { @periods(week_hours) }
+
+// The season in periods of so many hours.
+pub fn Field.periods(self, hours: Int) -> List<Period> {
+  var weeks = Map<Int, Period>()
   for step in @steps {
     (run, pumped) = (step.ticks, step.gallons())
     for passed, tick in run {
-      edit week = weeks.get_or_insert_by(tick.hour / week_hours, () => {
-        Week { placed: List.filled(360, 0), fallen: List.filled(360, 0), doubted: Map() }
+      edit week = weeks.get_or_insert_by(tick.hour / hours, () => {
+        Period { placed: List.filled(360, 0), fallen: List.filled(360, 0), doubted: Map() }
       })
 
       week.hours += 1
@@ -96,21 +99,22 @@ pub fn Field.weeks(self) -> List<Week> {
   weeks.values()
 }
 
-pub fn Field.rain(self, week: Week) -> Int {
+pub fn Field.rain(self, week: Period) -> Int {
   @farm.showers
     .filter(shower => @pivot.gauge == shower.gauge and week.days.has(shower.day))
     .sum(shower => shower.hundredths)
 }
 
-pub fn Field.need(self, week: Week) -> Int {
+pub fn Field.need_in_sevenths(self, week: Period) -> Int {
   stages = @farm.stages(@pivot.crop).sorted()
-  sevenths = week.days.sum(day => stages.last_where(stage => stage.0 <= day)?.1 else 0)
-  (sevenths + 3) / 7
+  week.days.sum(day => stages.last_where(stage => stage.0 <= day)?.1 else 0)
 }
 
-fn Field.spans(self) -> List<(Int, Int, Int)> { drawn_farm.spans_of(@pivot.spans) }
+pub fn Field.need(self, week: Period) -> Int { (@need_in_sevenths(week) + 3) / 7 }
 
-fn Field.wedges(self) -> List<Ground> {
+pub fn Field.spans(self) -> List<(Int, Int, Int)> { drawn_farm.spans_of(@pivot.spans) }
+
+pub fn Field.wedges(self) -> List<Ground> {
   shape = @pivot.shape
   List.filled_by(shape.degrees / shape.width, index => {
     Ground { wedge: (shape.from + index * shape.width) % 360, spans: @spans() }
@@ -122,21 +126,25 @@ pub fn Field.patches(self) -> List<Ground> {
 }
 
 // Cubic inches of water over square inches of ground.
-pub fn Field.depth(self, spans: [(Int, Int, Int)], gallons: Int, degrees: Int) -> Int {
+pub fn Field.exact_depth(self, spans: [(Int, Int, Int)], gallons: Int, degrees: Int) -> F64 {
   volume = F64(gallons * 231 * spans.sum(span => span.2)) / F64(@spans().sum(span => span.2))
   area = pi * F64(spans.sum(((from, to, _)) => (to * to - from * from) * 144) * degrees) / 360
-  (volume / area * 100).round().to_int() else panic("that's a number")
+  volume / area * 100
 }
 
-fn Field.irrigation(self, week: Week, ground: Ground, extra: Int = 0) -> Int {
+pub fn Field.depth(self, spans: [(Int, Int, Int)], gallons: Int, degrees: Int) -> Int {
+  @exact_depth(spans, gallons, degrees).round().to_int() else panic("that's a number")
+}
+
+fn Field.irrigation(self, week: Period, ground: Ground, extra: Int = 0) -> Int {
   @depth(ground.spans, week.placed[ground.wedge] + extra, @pivot.shape.width)
 }
 
-fn Field.surplus(self, week: Week, ground: Ground, extra: Int = 0) -> Int {
+fn Field.surplus(self, week: Period, ground: Ground, extra: Int = 0) -> Int {
   @irrigation(week, ground, extra) + @rain(week) - @need(week)
 }
 
-fn Field.mark(self, week: Week, ground: Ground) -> Text {
+fn Field.mark(self, week: Period, ground: Ground) -> Text {
   allowed = @need(week) * @tolerance
   if @surplus(week, ground) * 100 > allowed { return "soaked" }
   if @surplus(week, ground) * 100 >= -allowed { return "" }
@@ -148,7 +156,7 @@ fn Field.mark(self, week: Week, ground: Ground) -> Text {
   }
 }
 
-fn Field.wedge_label(self, ground: Ground) -> Text {
+pub fn Field.wedge_label(self, ground: Ground) -> Text {
   "{ground.wedge.zero_pad(3)}-{(ground.wedge + @pivot.shape.width).zero_pad(3)}"
 }
 
@@ -162,12 +170,12 @@ fn depths(irrigation: Int, rain: Int, need: Int) -> Text {
   "{inches(irrigation)} {inches(irrigation + rain)} {sign}{inches(surplus.abs())}"
 }
 
-fn Field.cells(self, week: Week, ground: Ground) -> Text {
+fn Field.cells(self, week: Period, ground: Ground) -> Text {
   text = "{depths(@irrigation(week, ground), @rain(week), @need(week))} {@mark(week, ground)}"
   text.trim()
 }
 
-fn Field.outside(self, weeks: [Week]) -> List<Text> {
+fn Field.outside(self, weeks: [Period]) -> List<Text> {
   planted = @wedges().map(ground => ground.wedge)
   var gallons = 0
   for wedge in 0..360 {
@@ -177,7 +185,7 @@ fn Field.outside(self, weeks: [Week]) -> List<Text> {
   if gallons > 0 { ["outside {gallons.with_commas()}"] } else { [] }
 }
 
-pub fn Field.week_lines(self, week: Week, top: Int) -> List<Text> {
+pub fn Field.week_lines(self, week: Period, top: Int) -> List<Text> {
   note = if week.hours < week_hours { " (part of a week)" } else { "" }
   var lines: List<Text> = [
     "== {@name}, {date(week.days[0])} to {date(week.days[week.days.size - 1])}{note} ==",
@@ -236,7 +244,7 @@ fn Field.totals_line(self) -> Text {
   "{@name} {clock(@pivot.first_hour)} {clock(@steps[@steps.size - 1].to())} {gallons}"
 }
 
-fn Field.whole_weeks(self) -> List<Week> { @weeks().filter(week => week.hours == week_hours) }
+fn Field.whole_weeks(self) -> List<Period> { @weeks().filter(week => week.hours == week_hours) }
 
 fn ranking(all: [Field], mark: Str, title: Str, top: Int) -> List<Text> {
   var rows = List<(Int, Int, Text)>()

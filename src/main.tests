@@ -2,6 +2,7 @@
 import server/scenarios { CommandResult, run_command, start_command, write_file }
 import ./drawn_farm { Motion }
 import ./farm_model
+import ./soil_model
 
 const fields_csv = """
   field,crop,gauge,wedge_degrees,fastest_turn_hours
@@ -1254,6 +1255,56 @@ test "a patch that really got its need is never called short" (drawn: drawn_farm
   })
 }
 
+test "every line of the soil report agrees with a plain model" (drawn: drawn_farm.Farm, top: Listed)
+    with scenarios {
+  with_drawn(drawn, () => {
+    expect drawn_report("soil farm --top {top}")
+      == soil_model.report_lines(farm_model.fields(drawn, 0), top)
+  })
+}
+
+// Most edges of wedges and spans are at multiples of 30 degrees and 50 feet.
+type Bearing = Int where 0 <= it <= 24
+type Reach = Int where 0 <= it <= 24
+
+test "every line of a patch's checkbook agrees with a plain model" (
+  drawn: drawn_farm.Farm,
+  bearing: Bearing,
+  reach: Reach,
+) with scenarios {
+  (degrees, feet) = (bearing * 15, reach * 50)
+  expected =
+    farm_model.fields(drawn, 0).flat_map(field => soil_model.lines_at(field, degrees, feet))
+  with_drawn(drawn, () => {
+    command = "soil farm --at {degrees},{feet}"
+    if expected.is_empty() {
+      expect run_command(command) == refused(1, "there's no patch at {degrees},{feet}")
+    } else {
+      expect drawn_report(command) == expected
+    }
+  })
+}
+
+// This doesn't use the second book. It asks what really fell, in the gaps too, and rounds nothing.
+// Over any run of days, the printed irrigation and need are each within a hundredth of the truth.
+test "a patch that's ranked as dry really lacked its lower figure" (drawn: drawn_farm.Farm)
+    with scenarios {
+  with_drawn(drawn, () => {
+    lines = drawn_report("soil farm --top 999")
+    for field in farm_model.fields(drawn, 0) {
+      days = field.periods(24)
+      for patch in field.patches() {
+        label = "{field.name} {field.patch_label(patch)} "
+        row = lines.first_where(line => line.starts_with(label)) else continue
+        lower =
+          row[label.size..].words().map(range => number_in(range.cut('-').0.replace(".", ""), 0))
+        [dry_days, unmet] = lower else panic("a row ends with its days and its inches")
+        expect soil_model.really_unmet(field, days, patch) > F64(unmet - 2 * dry_days)
+      }
+    }
+  })
+}
+
 type Damage = junk | negative | too_large | lost_cell | extra_cell | open_quote | blank
 
 // The row with one cell damaged, or none if that leaves a row that could be meant.
@@ -1266,7 +1317,10 @@ fn damaged(header: Str, row: Str, pick: Int, damage: Damage) -> Text? {
   is_new_name =
     header.starts_with("field,crop") and at < 3 and damage is :junk | :negative | :too_large
   if is_new_name { return none }
-  may_be_blank = cells[at].is_empty() or column == "angle" or (column == "gauge" and at == 2)
+  may_be_blank = cells[at].is_empty()
+    or column is "angle" | "start_inches"
+    or (column == "gauge" and at == 2)
+    or (column == "soil_inches" and cells[at + 1].is_empty())
   match damage {
     :junk => cells[at] = "{cells[at]}x"
     :negative => cells[at] = "-1"
