@@ -37,7 +37,7 @@ pub data Patch { wedge: Int, span: Span }
 pub data Standing { irrigation: Inches, water: Inches, surplus: Inches, verdict: Verdict }
 
 // What fields.csv and --gap say that this field's arm can do.
-spec fn own_limits(field: Field, gap: Duration) -> Limits {
+pub spec fn own_limits(field: Field, gap: Duration) -> Limits {
   free = Limits { fastest_turn: field.fastest_turn, gap_seconds: gap.seconds() }
   arc = field.arc else return free
   Limits { ..free, stops: Stops { first: arc.from % 360 * 100, apart: arc.degrees * 100 } }

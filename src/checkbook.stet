@@ -79,8 +79,41 @@ fn Book.add(edit self, irrigation: Inches, rain: Inches, need: Inches) {
 pub data Checkbook { placed: Book, hopeful: Book }
 
 pub fn keep(soil: Soil, days: [Day]) -> Checkbook {
+  claim result.placed.soil == soil and result.hopeful.soil == soil
+  claim result.placed.lines.size == days.size and result.hopeful.lines.size == days.size
+  claim every at, day in days {
+    is_entered(day, result.placed.lines[at], result.hopeful.lines[at], soil)
+  }
+
+  claim every at in 0..days.size {
+    is_no_drier(result.hopeful.lines[at], result.placed.lines[at])
+  }
+
+  claim is_no_drier(result.hopeful.total, result.placed.total)
+
+  // Wherever the water in doubt really fell, the patch fared between the two books.
+  claim every extra: [Int] {
+    if could_have_fallen(extra, days) {
+      is_between(fate(soil, days, extra, days.size), result.placed.total, result.hopeful.total)
+    }
+  }
+
   var placed = Book(soil), hopeful = Book(soil)
-  for day in days {
+  for count, day in days {
+    invariant placed.soil == soil and hopeful.soil == soil
+    invariant placed.lines.size == count and hopeful.lines.size == count
+    invariant every at in 0..count {
+      is_entered(days[at], placed.lines[at], hopeful.lines[at], soil)
+    }
+
+    invariant every at in 0..count { is_no_drier(hopeful.lines[at], placed.lines[at]) }
+    invariant is_no_drier(hopeful.total, placed.total)
+    invariant every extra: [Int] {
+      if could_have_fallen(extra, days) {
+        is_between(fate(soil, days, extra, count), placed.total, hopeful.total)
+      }
+    }
+
     placed.add(day.irrigation, day.rain, day.need)
 
     counted = day.irrigation + day.doubtful
@@ -93,4 +126,52 @@ pub fn keep(soil: Soil, days: [Day]) -> Checkbook {
   }
 
   Checkbook { placed, hopeful }
+}
+
+// Whether two lines have a day's water and need. This and what follows never run.
+spec fn is_entered(day: Day, placed: Line, hopeful: Line, soil: Soil) -> Bool {
+  (placed.irrigation == day.irrigation and placed.rain == day.rain and placed.need == day.need)
+    and (hopeful.rain == day.rain and hopeful.need == day.need)
+    and if day.has_missed_flow {
+      hopeful.left == soil.holds and hopeful.unmet == 0
+    } else {
+      hopeful.irrigation == day.irrigation + day.doubtful
+    }
+}
+
+// So a report knows which book has the lower figure.
+spec fn is_no_drier(hopeful: Line, placed: Line) -> Bool {
+  hopeful.unmet <= placed.unmet
+    and hopeful.dry_days <= placed.dry_days
+    and hopeful.left >= placed.left
+}
+
+// `extra` has the hundredths of an inch that fell each day, on top of what was placed.
+pub spec fn could_have_fallen(extra: [Int], days: [Day]) -> Bool {
+  extra.size == days.size and every at, day in days {
+    0 <= extra[at] and (day.has_missed_flow or extra[at] <= day.doubtful.units)
+  }
+}
+
+pub spec data Fate { left: Int, unmet: Int, dry_days: Int }
+
+// What became of the soil in the first `count` days, with that extra water.
+pub spec fn fate(soil: Soil, days: [Day], extra: [Int], count: Int) -> Fate {
+  if not (1 <= count <= min(days.size, extra.size)) {
+    return Fate { left: soil.start.units, unmet: 0, dry_days: 0 }
+  }
+
+  (before, day) = (fate(soil, days, extra, count - 1), days[count - 1])
+  water = before.left + day.irrigation.units + extra[count - 1] + day.rain.units
+  if water >= day.need.units {
+    Fate { ..before, left: min(water - day.need.units, soil.holds.units) }
+  } else {
+    Fate { left: 0, unmet: before.unmet + day.need.units - water, dry_days: before.dry_days + 1 }
+  }
+}
+
+pub spec fn is_between(real: Fate, placed: Line, hopeful: Line) -> Bool {
+  hopeful.unmet.units <= real.unmet <= placed.unmet.units
+    and hopeful.dry_days <= real.dry_days <= placed.dry_days
+    and placed.left.units <= real.left <= hopeful.left.units
 }

@@ -20,6 +20,25 @@ pub data Diary {
 }
 
 pub fn Diary.new(pivot: Pivot, soil: Soil, gap: Duration) -> Diary {
+  spec readings = pivot.log.readings
+  spec limits = account.own_limits(pivot.field, gap)
+  claim result.field == pivot.field and result.soil == soil and identical(result.arm, pivot.arm)
+
+  // There's a page for each day of the log, with all of its water and all of its doubts.
+  claim result.ledger.season.start == pivot.log.first().at
+    and result.ledger.season.end == pivot.log.last().at
+    and result.ledger.season.unit == :day
+  claim result.ledger.pages.size == result.ledger.season.period_count()
+  claim every page in result.ledger.pages { page.placed.width == pivot.field.wedge_degrees * 100 }
+  claim ledger.on_wedges(result.ledger.pages) + ledger.unplaced(result.ledger.pages)
+    == pivot.log.last().meter - pivot.log.first().meter
+  claim ledger.is_where_it_fell(
+    result.ledger.pages, result.ledger.season, readings, readings.size, limits,
+  )
+  claim ledger.has_all_doubts(
+    result.ledger.pages, result.ledger.season, readings, readings.size, limits,
+  )
+
   tallied = ledger.tally(pivot.log, pivot.field.limits(gap), pivot.field.wedge_degrees, :day)
   season = tallied.season
   dates = List.filled_by(tallied.pages.size, day => calendar.date_of(season.period_start(day)))
@@ -44,6 +63,9 @@ pub fn Diary.new(pivot: Pivot, soil: Soil, gap: Duration) -> Diary {
 
 // Each day's part of some running totals. Only the totals are rounded, so rounding never builds up.
 fn daily(totals: [Inches]) -> List<Inches> {
+  claim result.size == totals.size
+  claim every day, total in totals { result[..=day].sum() == total }
+
   List.filled_by(totals.size, day => if day == 0 {
     totals[0]
   } else {
@@ -52,6 +74,14 @@ fn daily(totals: [Inches]) -> List<Inches> {
 }
 
 pub fn Diary.days(self, patch: Patch) -> List<Day> {
+  // Each day has all of its page's doubts, as if they fell on this patch's wedge.
+  claim result.size == @ledger.pages.size
+  claim every day, page in @ledger.pages {
+    result[day].has_missed_flow == page.has_missed_flow
+      and result[day].doubtful
+        == @arm.span_depth(patch.span, page.doubtful, @field.wedge_degrees, :ceiling)
+  }
+
   degrees = @field.wedge_degrees
   var gallons = 0, depth_so_far = List<Inches>()
   for page in @ledger.pages {
