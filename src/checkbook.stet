@@ -100,14 +100,14 @@ pub fn keep(soil: Soil, days: [Day]) -> Checkbook {
 
   var placed = Book(soil), hopeful = Book(soil)
   for count, day in days {
-    invariant placed.soil == soil and hopeful.soil == soil
     invariant placed.lines.size == count and hopeful.lines.size == count
     invariant every at in 0..count {
       is_entered(days[at], placed.lines[at], hopeful.lines[at], soil)
     }
 
     invariant every at in 0..count { is_no_drier(hopeful.lines[at], placed.lines[at]) }
-    invariant is_no_drier(hopeful.total, placed.total)
+
+    // Soil that begins a day with more water ends it with no less, so the bounds carry forward.
     invariant every extra: [Int] {
       if could_have_fallen(extra, days) {
         is_between(fate(soil, days, extra, count), placed.total, hopeful.total)

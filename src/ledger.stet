@@ -190,6 +190,7 @@ fn book_step(edit pages: List<Page>, season: Season, from: Reading, to: Reading,
         }
     }
 
+    // Missed flow marks each period that the step has passed through.
     invariant every other in 0..pages.size {
       is_missed = found == :unknown(:missed_flow) and season.period_of(from.at) <= other < page
       pages[other].has_missed_flow == ((old pages)[other].has_missed_flow or is_missed)
