@@ -1043,14 +1043,34 @@ test "a malformed --at exits with 2" with scenarios {
   })
 }
 
+test "the fullest meter in doubt on the smallest patch, for the longest season, doesn't overflow"
+    with scenarios {
+  files = Files {
+    fields: "{fields_csv.lines()[0]},soil_inches,start_inches\nHome,cotton,,1,18,100,0",
+    spans: "field,from_feet,to_feet,gpm\nHome,0,1,1",
+    log: """
+      field,time,angle,direction,meter
+      Home,9998-12-30 12:00,0,cw,0
+      Home,9999-12-31 12:00,0,cw,999999999999
+      """,
+    need: "crop,from,inches_per_week\ncotton,2026-06-01,98",
+  }
+
+  with_files(files, () => {
+    expect printed("soil farm --at 0,0").last()
+      == "Total 0.00 0.00 5110.00 0.00 0.00-5110.00 0.00-100.00"
+  })
+}
+
 const sample = embed "../sample/"
 
-test "the sample's three weeks are ranked, as README.md shows" with scenarios {
+test "the sample's three weeks and its dry patches are ranked, as README.md shows" with scenarios {
   with_farm(() => {
     for (name, contents) in sample { write_file("farm/{name}", contents) }
     season = printed("season farm")
     expect season.has("Home 210-240 0-330 ft 3 of 3 0.96")
     expect season.has("Creek 270-300 300-600 ft 2 of 3 0.36")
+    expect printed("soil farm").has("Creek 330-360 300-600 ft 1-7 0.04-1.04")
   })
 }
 

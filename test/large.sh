@@ -5,14 +5,14 @@ set -eu
 
 mkdir farm
 awk 'BEGIN {
-  print "field,crop,gauge,wedge_degrees,fastest_turn_hours" > "farm/fields.csv"
+  print "field,crop,gauge,wedge_degrees,fastest_turn_hours,soil_inches" > "farm/fields.csv"
   print "field,from_feet,to_feet,gpm" > "farm/spans.csv"
   print "gauge,date,inches\nbarn,2026-06-03,0.4" > "farm/rain.csv"
   print "crop,from,inches_per_week\ncotton,2026-04-01,2.3" > "farm/need.csv"
   print "field,time,angle,direction,meter" > "farm/log.csv"
   split("30 31 30 31 31 30", days)
   for (field = 0; field < 10; field++) {
-    printf "F%d,cotton,barn,1,18\n", field > "farm/fields.csv"
+    printf "F%d,cotton,barn,1,18,2\n", field > "farm/fields.csv"
     for (span = 0; span < 10; span++) {
       gpm = (field == 7 && span == 4) ? 30 : 8 * (2 * span + 1)
       printf "F%d,%d,%d,%d\n", field, span * 132, span * 132 + 132, gpm > "farm/spans.csv"
@@ -40,6 +40,15 @@ test "$(grep -c '^== F' weeks)" = 270
 sed -n '/Most often short/,/^$/p' season | grep ' of 25 ' > short
 test "$(wc -l < short)" = 360
 test "$(grep -c '^F7 .* 528-660 ft  25 of 25 ' short)" = 360
+
+# That span is also the only one to run dry. A patch's checkbook has a row for each of 183 dates.
+"$PROGRAM" soil farm --top 1000 > soil
+sed -n '/Ran dry/,$p' soil | grep '^F[0-9]' > dry
+test "$(wc -l < dry)" = 360
+test "$(grep -c '^F7 .* 528-660 ft ' dry)" = 360
+
+"$PROGRAM" soil farm --at 215,700 > checkbooks
+test "$(grep -c '^2026-' checkbooks)" = 1830
 
 # Every other step of this log is a gap, and each gap has some 29,000 steps near it to set its pace.
 awk 'BEGIN {
