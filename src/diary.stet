@@ -7,6 +7,7 @@ import ./checkbook { Checkbook, Day }
 import ./farm { Pivot }
 import ./fields { Field, Soil }
 import ./ledger { Ledger }
+import ./need
 
 // The ledger's pages, `dates`, `rain` and `need` each have an entry for every day.
 pub data Diary {
@@ -44,11 +45,9 @@ pub fn Diary.new(pivot: Pivot, soil: Soil, gap: Duration) -> Diary {
   dates = List.filled_by(tallied.pages.size, day => calendar.date_of(season.period_start(day)))
 
   // Only the first and last dates can be partly covered, and those have no need.
-  var covered = List<time.Date>(), need_so_far = List<Inches>()
-  for day, date in dates {
-    if season.covers(day) { covered.push(date) }
-    need_so_far.push(pivot.need.over(covered))
-  }
+  weekly = List.filled_by(dates.size, day => {
+    if season.covers(day) { pivot.need.weekly_on(dates[day]) } else { Inches.units(0) }
+  })
 
   Diary {
     field: pivot.field,
@@ -57,7 +56,7 @@ pub fn Diary.new(pivot: Pivot, soil: Soil, gap: Duration) -> Diary {
     ledger: tallied,
     dates,
     rain: daily(List.filled_by(dates.size, day => pivot.rain.over(dates[..=day]))),
-    need: daily(need_so_far),
+    need: daily(List.filled_by(dates.size, day => need.of_days(weekly[..=day]))),
   }
 }
 

@@ -11,10 +11,13 @@ pub type Need { stages: List<Stage> }
 
 // Each day needs a seventh of its stage's weekly depth, or nothing before the first stage.
 pub fn Need.over(self, dates: [time.Date]) -> Inches {
-  dates.sum(date => @weekly_on(date)).div(7, :half_even)
+  of_days(dates.map(date => @weekly_on(date)))
 }
 
-fn Need.weekly_on(self, date: time.Date) -> Inches {
+// The need of some days, given the weekly depth on each.
+pub fn of_days(weekly: [Inches]) -> Inches { weekly.sum().div(7, :half_even) }
+
+pub fn Need.weekly_on(self, date: time.Date) -> Inches {
   begun = @stages.filter(stage => stage.from <= date)
   begun.max_by(stage => stage.from)?.weekly else 0
 }
