@@ -1,7 +1,13 @@
 # Notes
 
 ## Open questions
-None.
+1. Should the step that ends at a `new_meter` row put shortages in doubt? The ticket says only that
+   it adds no gallons. If the pivot was watering then, that alone would rank watered ground as short
+   or dry, against rules 5 and 8. So for now such a step is missed flow, as described below.
+2. What if the new meter has a second row in the marked row's minute, or an unmarked copy of that
+   row? The ticket takes unmarked rows first, so it passes for the old meter's last reading. If it's
+   lower, the log is refused, but if it's higher, the jump counts as water. Nothing in the row tells
+   the two apart, so for now README.md says to mark each of the new meter's rows in that minute.
 
 ## Rules that must always hold
 1. Every gallon is counted once: water on wedges plus unplaced water equals the metered total, in
@@ -18,12 +24,19 @@ None.
 7. Every patch's checkbook balances exactly: start + irrigation + rain + unmet = need + drained +
    left. The soil never holds less than nothing or more than it can.
 8. No patch is ranked as dry if unplaced water or missed flow could have kept it from running dry.
+9. The jump from one meter's reading to another's is never counted as water. The metered total is
+   the sum of what a field's meters counted, each from its first reading to its last.
 
 ## Other rules
 - A field's season runs from its first reading to its last. Rain and need on other dates are left
   out, so a log should have a reading at each end of the season even if the arm is parked.
 - A log that spans over 366 days is refused, as two seasons or a clock that was reset.
-- A meter that goes down is refused. After a rollover or a new meter, add the old total to later rows.
+- A meter that goes down is refused, unless its row has `yes` in `new_meter`. A rollover is marked
+  in the same way. The step that ends at a marked row adds no gallons.
+- That step is missed flow if it takes any time and shows that the pivot may have been watering:
+  - its first row has a `gpm` above 0, or
+  - its first row has no `gpm`, and isn't `stopped`, or
+  - its angles are over 2 degrees apart, unless both rows have 0 gpm and it isn't a gap.
 - A rate holds until the next row, even across a gap, so with no meter the total is an estimate.
 - Missed flow is listed as that, whatever else is wrong with its gap. It adds no gallons to any total,
   and leaves `soaked` as it is.
@@ -31,7 +44,8 @@ None.
   `gpm` only says whether the pump was on.
 - A field's times all have a UTC offset, or none does. It keeps its first reading's offset all season.
 - Readings at the same time are taken in the order of their meters, and then of the file: from the
-  bottom up if most of the field's rows go back in time, and otherwise from the top down.
+  bottom up if most of the field's rows go back in time, and otherwise from the top down. Marked rows
+  come after the others, and go by the file alone, since their meters can't be compared.
 - Angles are kept to a hundredth of a degree, and may be 2 degrees off before they count as a jump or
   as a move against the logged direction.
 - A gap's pace is checked last, so any other reason for leaving it unplaced is the one that's listed.
@@ -58,8 +72,9 @@ None.
   first, from readings that are kept to a millionth.
 - A field, crop or gauge that's named in one file and missing from its counterpart is refused. But a
   field with no readings yet is left out, with a warning.
-- Numbers beyond any real pivot's are refused: a meter of over 12 digits, 1,000,000 gpm, 100,000
-  feet, 100 inches, a span under a foot long, or a fastest turn outside 0.01 to 10,000 hours.
+- Numbers beyond any real pivot's are refused: a meter or a field's metered total of over 12 digits,
+  1,000,000 gpm, 100,000 feet, 100 inches, a span under a foot long, or a fastest turn outside 0.01
+  to 10,000 hours.
 - `soil_inches` and `start_inches` are rounded before they're compared. A soil of 0 is a soil that
   holds nothing, and only a blank leaves the field out of `soil`.
 - A day's water and need are set against each other before anything drains or goes unmet, so the
