@@ -21,6 +21,7 @@ data Entry {
   angle: Angle?,
   direction: Direction,
   flow: Flow,
+  is_new_meter: Bool,
   is_pumping: Bool?,
 }
 
@@ -54,7 +55,20 @@ fn read_entry(row: Row) -> Entry {
   }
 
   is_pumping = rate.map(it => it > 0)
-  Entry { line: row.line, stamp, angle, direction, flow: read_flow(row, rate), is_pumping }
+  is_new_meter = is_marked(row)
+  flow = read_flow(row, rate)
+  Entry { line: row.line, stamp, angle, direction, flow, is_new_meter, is_pumping }
+}
+
+fn is_marked(row: Row) -> Bool {
+  mark = row.cell("new_meter")
+  if mark.is_empty() { return false }
+  if not mark.equals_no_case_ascii("yes") { fail row.expected("new_meter", "yes or blank") }
+  if row.cell("meter").is_empty() {
+    fail row.problem("new_meter is yes, but the row has no meter")
+  }
+
+  true
 }
 
 // A meter also counts what flowed between readings, so it's preferred if the row has both.
@@ -106,10 +120,10 @@ fn to_log(edit entries: List<Entry>) -> Logbook {
   // No row is dropped, even one that repeats another.
   claim if succeeds { result.readings.size == old entries.size }
 
-  // Rows with the same time and meter keep their order, so a newest-first log is turned round
+  // Rows with the same time and rank keep their order, so a newest-first log is turned round
   // first.
   if is_newest_first(entries) { entries.reverse() }
-  entries.sort_by(entry => (entry.stamp.universal(), entry.meter(0)))
+  entries.sort_by(entry => (entry.stamp.universal(), entry.rank()))
   first = entries[0]
   var log = Logbook.new(first.reading(first.instant(first), 0))
   var rate_seconds = 0
@@ -119,29 +133,53 @@ fn to_log(edit entries: List<Entry>) -> Logbook {
       fail entry.problem("either this row or line {previous.line} lacks its meter reading")
     }
 
-    // A rate holds until the next reading. Only the running total is rounded, so that fractions of
-    // a gallon carry forward.
     at = entry.instant(first)
-    if previous.flow is :rate(rate) { rate_seconds += rate * (at - log.last().at) }
-    if not log.add(entry.reading(at, rate_seconds / (60 * rate_scale))) {
-      fail entry.problem("the meter has gone down since line {previous.line}")
+    total = match previous.flow {
+      :meter(_) => log.last().meter + entry.counted_since(previous)
+
+      // A rate holds until the next reading. Only the running total is rounded, so that fractions
+      // of a gallon carry forward.
+      :rate(rate) => {
+        rate_seconds += rate * (at - log.last().at)
+        rate_seconds / (60 * rate_scale)
+      }
+    }
+
+    metered = Gallons.of(total)
+      else fail entry.problem("this takes the field's metered gallons past 12 digits")
+    if not log.add(entry.reading(at, metered)) {
+      panic("the rows are sorted, and no step is negative")
     }
   }
 
   log
 }
 
-// `from_rates` stands in for the meter in a log that has none.
-fn Entry.meter(self, from_rates: Gallons) -> Gallons {
-  if @flow is :meter(gallons) { gallons } else { from_rates }
+// What the row's meter shows, which is 0 in a log of rates.
+fn Entry.meter(self) -> Gallons {
+  if @flow is :meter(gallons) { gallons } else { 0 }
 }
 
-fn Entry.reading(self, at: Instant, from_rates: Gallons) -> Reading {
+// Orders the rows that have the same time. A new meter's reading can't be compared with any other,
+// so marked rows all come last.
+fn Entry.rank(self) -> Int {
+  if @is_new_meter { Int.max_value() } else { @meter() }
+}
+
+fn Entry.counted_since(self, previous: Entry) -> Gallons {
+  if @is_new_meter { return 0 }
+  Gallons.of(@meter() - previous.meter()) else fail @problem(
+    "the meter has gone down since line {previous.line}. If it's new or reset, put yes in new_meter"
+  )
+}
+
+// `metered` is all that the field has pumped since its first reading.
+fn Entry.reading(self, at: Instant, metered: Gallons) -> Reading {
   Reading {
     at,
     angle: @angle,
     direction: @direction,
-    meter: @meter(from_rates),
+    meter: metered,
     has_meter: @flow is :meter(_),
     is_pumping: @is_pumping,
   }

@@ -20,8 +20,8 @@ test "rows are sorted by time within each field" {
   ])
 
   expect found == [
-    Reading { at: monday, angle: 1235, direction: :forward, meter: 10 },
-    Reading { at: monday + 630, angle: none, direction: :backward, meter: 20 },
+    Reading { at: monday, angle: 1235, direction: :forward, meter: 0 },
+    Reading { at: monday + 630, angle: none, direction: :backward, meter: 10 },
   ]
 }
 
@@ -31,7 +31,7 @@ test "360 degrees is north" {
 
 test "readings in the same minute are ordered by their meters" {
   found = readings_of_a(["A,2026-06-01 00:00,0,stopped,9", "A,2026-06-01 00:00,0,forward,4"])
-  expect found.map(reading => reading.meter) == [4, 9]
+  expect found.map(reading => (reading.direction, reading.meter)) == [(:forward, 0), (:stopped, 5)]
 }
 
 test "the end of summer time doesn't turn the clock back" {
@@ -66,7 +66,10 @@ test "a meter that goes down is refused" {
   expect read_rows([
     "A,2026-06-02 00:00,0,forward,99",
     "A,2026-06-01 00:00,0,forward,100",
-  ]) fails Problem { line: 2, message: "the meter has gone down since line 3" }
+  ]) fails Problem {
+    line: 2,
+    message: "the meter has gone down since line 3. If it's new or reset, put yes in new_meter",
+  }
 }
 
 test "an offset can't carry a time past the calendar's end" {
@@ -101,7 +104,7 @@ test "the greatest rate for the longest season fits the meter" {
 
 test "a meter is preferred to a rate, but a field can't switch between them" {
   first = "A,2026-06-01 00:00,0,forward,50,800"
-  expect meters([first, "A,2026-06-01 00:01,0,forward,57,800"]) == [50, 57]
+  expect meters([first, "A,2026-06-01 00:01,0,forward,57,800"]) == [0, 7]
   expect meters([first, "A,2026-06-01 00:01,0,forward,,800"]) fails Problem {
     line: 3,
     message: "either this row or line 2 lacks its meter reading",
@@ -137,6 +140,58 @@ test "a row that's added out of order doesn't restart a pump that was shut off" 
   ])
 
   expect found == [0, 0, 24_000, 48_000, 48_000, 48_000]
+}
+
+// Each row is a time on one day, and then the cells of meter, gpm and new_meter.
+fn totals(rows: [Str]) -> List<Int> {
+  lines = rows.map(row => "A,0,stopped,2026-06-01 {row}\n").join("")
+  logs =
+    read("field,angle,direction,time,meter,gpm,new_meter\n{lines}", samples.fields_named(["A"]))
+  (logs.get("A") else panic("A has readings")).readings.map(reading => reading.meter)
+}
+
+test "a new meter may begin at any reading, and counts on from there" {
+  start = each(0, 520, 530, 531, 999_999_999_992)
+  mark = each("yes", "YES", " Yes ")
+  expect totals(["06:00,500,,", "07:00,530,,", "08:00,{start},,{mark}", "09:00,{start + 7},,"])
+    == [0, 30, 30, 37]
+}
+
+test "a mark on a field's first reading has no effect" {
+  expect totals(["06:00,500,,{each("yes", "")}", "07:00,530,,"]) == [0, 30]
+}
+
+test "a marked row is taken after the others of its minute, wherever it is in the file" {
+  start = each(20, 7000)
+  var rows: List<Text> = ["06:00,500,,", "07:00,530,,", "07:00,531,,", "08:00,{start + 7},,"]
+  rows.insert(each(0..=4), "07:00,{start},,yes")
+  if each(false, true) { rows.reverse() }
+  expect totals(rows.map(row => row[..])) == [0, 30, 31, 31, 38]
+}
+
+test "marked rows in one minute are taken as they were logged, and not by their meters" {
+  rows = ["06:00,500,,", "07:00,7000,,yes", "07:00,20,,yes", "08:00,9000,,"]
+  expect totals(rows) == [0, 0, 0, 8980]
+  expect totals(rows.reversed()) == [0, 0, 0, 8980]
+}
+
+test "a new meter can't go down either" {
+  expect totals(["06:00,5,,", "07:00,900,,yes", "08:00,899,,"]) fails Problem { line: 4, .. }
+}
+
+test "a mark has to be yes, and beside a meter" {
+  mark = each("no", "y", "1", "yess")
+  expect totals(["06:00,5,,{mark}"]) fails Problem { line: 2, .. }
+  expect totals(["06:00,,{each("400", "")},yes"]) fails Problem {
+    line: 2,
+    message: "new_meter is yes, but the row has no meter",
+  }
+}
+
+test "the 12 digits limit what the meters counted, and not what they show" {
+  rows = ["06:00,999999999990,,", "07:00,999999999999,,", "08:00,0,,yes"]
+  expect totals(rows.map(row => row) + ["09:00,999999999990,,"]) == [0, 9, 9, 999_999_999_999]
+  expect totals(rows.map(row => row) + ["09:00,999999999991,,"]) fails Problem { line: 5, .. }
 }
 
 type Minute = Int where 0 <= it <= 300
@@ -186,7 +241,8 @@ test "every row becomes one reading of its own field" (rows: List<Logged>) {
     expect earliest.any(row => shift == row.offset * 90 * 60)
     wanted = own.map(row => {
       at = noon + row.minute * 60 + shift
-      Reading { at, angle: row.angle, direction: row.direction, meter: row.minute * 7 }
+      meter = (row.minute - earliest[0].minute) * 7
+      Reading { at, angle: row.angle, direction: row.direction, meter }
     })
 
     expect wanted.all(one => found.count(it => it == one) == wanted.count(it => it == one))

@@ -1062,6 +1062,159 @@ test "the fullest meter in doubt on the smallest patch, for the longest season, 
   })
 }
 
+// The meter is changed on June 3, while the arm is parked between two laps.
+const changed_meter = Files {
+  fields: """
+    field,crop,gauge,wedge_degrees,fastest_turn_hours,soil_inches
+    Home,cotton,barn,90,4,0.60
+    """,
+  spans: "field,from_feet,to_feet,gpm\nHome,0,300,400",
+  log: """
+    field,time,angle,direction,meter,gpm,new_meter
+    Home,2026-06-01 00:00,0,stopped,8400000,0,
+    Home,2026-06-01 06:00,0,forward,8400000,400,
+    Home,2026-06-01 07:00,90,forward,8424000,400,
+    Home,2026-06-01 08:00,180,forward,8448000,100,
+    Home,2026-06-01 09:00,270,forward,8454000,400,
+    Home,2026-06-01 10:00,0,stopped,8478000,0,
+    Home,2026-06-03 09:00,0,stopped,8478000,0,
+    Home,2026-06-03 09:30,0,stopped,150,0,yes
+    Home,2026-06-05 06:00,0,forward,150,400,
+    Home,2026-06-05 07:00,90,forward,24150,400,
+    Home,2026-06-05 08:00,180,forward,48150,100,
+    Home,2026-06-05 09:00,270,forward,54150,400,
+    Home,2026-06-05 10:00,0,stopped,78150,0,
+    Home,2026-06-08 00:00,0,stopped,78150,0,
+    """,
+  rain: "gauge,date,inches\nbarn,2026-06-04,0.10",
+  need: "crop,from,inches_per_week\ncotton,2026-06-01,1.12",
+}
+
+test "a field that changes its meter has one season and one checkbook" with scenarios {
+  balance = """
+    == Gallons ==
+    Field  From              To                On wedges  Unplaced  Metered
+    Home   2026-06-01 00:00  2026-06-08 00:00    156,000         0  156,000
+
+    == Unplaced water ==
+    None.
+
+    """
+  season = """
+    == Home, whole season ==
+    Need 1.12 in, rain 0.10 in.
+
+    Wedge    Gallons  Irrigation  With rain  Vs need
+    000-090   48,000        1.09       1.19    +0.07
+    090-180   48,000        1.09       1.19    +0.07
+    180-270   12,000        0.27       0.37    -0.75
+    270-360   48,000        1.09       1.19    +0.07
+
+    Span      Irrigation  With rain  Vs need
+    0-300 ft        0.89       0.99    -0.13
+
+    == Gallons ==
+    Field  From              To                On wedges  Unplaced  Metered
+    Home   2026-06-01 00:00  2026-06-08 00:00    156,000         0  156,000
+
+    == Most often short ==
+    Field  Wedge    Span       Weeks  Inches short
+    Home   180-270  0-300 ft  1 of 1          0.75
+
+    == Most often soaked ==
+    None.
+
+    """
+  checkbook = """
+    == Home, 180-270, 0-300 ft ==
+    Holds 0.60 in, began with 0.60 in.
+
+    Date        Irrigation  Rain  Need  Drained  Unmet  Left
+    2026-06-01        0.14  0.00  0.16     0.00   0.00  0.58
+    2026-06-02        0.00  0.00  0.16     0.00   0.00  0.42
+    2026-06-03        0.00  0.00  0.16     0.00   0.00  0.26
+    2026-06-04        0.00  0.10  0.16     0.00   0.00  0.20
+    2026-06-05        0.13  0.00  0.16     0.00   0.00  0.17
+    2026-06-06        0.00  0.00  0.16     0.00   0.00  0.01
+    2026-06-07        0.00  0.00  0.16     0.00   0.15  0.00
+    Total             0.27  0.10  1.12     0.00   0.15  0.00
+
+    """
+  with_files(changed_meter, () => {
+    expect run_command("balance farm") == CommandResult { stdout: balance }
+    expect run_command("season farm") == CommandResult { stdout: season }
+    expect run_command("soil farm --at 200,100") == CommandResult { stdout: checkbook }
+  })
+}
+
+test "a meter may be changed many times, each as two rows at the same minute" with scenarios {
+  files = Files {
+    ..changed_meter,
+    fields: changed_meter.fields + "\nCreek,cotton,barn,90,4,",
+    spans: changed_meter.spans + "\nCreek,0,300,400",
+    log: """
+      field,time,angle,direction,meter,new_meter
+      Home,2026-06-01 06:00,270,forward,500000,
+      Home,2026-06-01 07:00,0,forward,20,YES
+      Home,2026-06-01 07:00,0,forward,524000,
+      Home,2026-06-01 08:00,90,forward,23020,
+      Home,2026-06-01 08:00,90,forward,7000000,Yes
+      Home,2026-06-01 09:00,180,stopped,7022000,
+      Creek,2026-06-01 06:00,10,forward,900,yes
+      Creek,2026-06-01 07:00,,forward,12900,
+      Creek,2026-06-01 08:00,100,stopped,24900,
+      """,
+  }
+
+  expected = """
+    == Gallons ==
+    Field  From              To                On wedges  Unplaced  Metered
+    Home   2026-06-01 06:00  2026-06-01 09:00     69,000         0   69,000
+    Creek  2026-06-01 06:00  2026-06-01 08:00          0    24,000   24,000
+
+    == Unplaced water ==
+    Field  From              To                Why                     Gallons
+    Creek  2026-06-01 06:00  2026-06-01 08:00  a reading has no angle   24,000
+
+    """
+  with_files(files, () => {
+    expect run_command("balance farm") == CommandResult { stdout: expected }
+  })
+}
+
+test "every command refuses a bad mark, a missing one, and over 12 digits in all" with scenarios {
+  no_meter = """
+    field,time,angle,direction,gpm,new_meter
+    Home,2026-06-01 06:00,0,forward,400,
+    Home,2026-06-01 07:00,90,forward,400,yes
+    Home,2026-06-01 08:00,180,stopped,0,
+    """
+  too_much = """
+    field,time,angle,direction,meter,new_meter
+    Home,2026-06-01 06:00,0,forward,0,
+    Home,2026-06-01 07:00,90,forward,999999999999,
+    Home,2026-06-01 07:00,90,forward,5,yes
+    Home,2026-06-01 08:00,180,stopped,6,
+    """
+  (log, message) = each(
+    (
+      changed_meter.log.replace("yes", ""),
+      "line 9: the meter has gone down since line 8. If it's new or reset, put yes in new_meter",
+    ),
+    (
+      changed_meter.log.replace("8454000,400,", "8454000,400,maybe"),
+      "line 6: new_meter has to be yes or blank, but is \"maybe\"",
+    ),
+    (no_meter, "line 3: new_meter is yes, but the row has no meter"),
+    (too_much, "line 5: this takes the field's metered gallons past 12 digits"),
+  )
+
+  with_files(Files { ..changed_meter, log }, () => {
+    expect run_command("{each("season", "weeks", "balance", "soil")} farm")
+      == refused(1, "log.csv {message}")
+  })
+}
+
 const sample = embed "../sample/"
 
 test "the sample's three weeks and its dry patches are ranked, as README.md shows" with scenarios {

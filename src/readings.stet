@@ -20,8 +20,8 @@ pub data Reading {
   at: Instant,
   angle: Angle?,  // This is none when the arm has lost its position.
   direction: Direction,
-  meter: Gallons,            // The flow meter's running total.
-  has_meter: Bool = true,    // Without one, `meter` is worked out from the flow rates.
+  meter: Gallons,  // A running total, which goes on from one of a field's meters to the next.
+  has_meter: Bool = true,  // Without one, `meter` is worked out from the flow rates.
   is_pumping: Bool? = none,  // Only a row with a flow rate says.
 }
 
