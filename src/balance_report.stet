@@ -11,7 +11,7 @@ pub fn write(accounts: [Account]) -> Text {
         layout.clock(stretch.from),
         layout.clock(stretch.to),
         stretch.doubt.reason,
-        if stretch.doubt == :missed_flow { "unknown" } else { stretch.gallons.with_commas() },
+        if stretch.doubt.is_missed_flow() { "unknown" } else { stretch.gallons.with_commas() },
       ])
     }
   }

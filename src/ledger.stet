@@ -103,7 +103,7 @@ pub fn tally(log: Logbook, limits: Limits, degrees: WedgeDegrees, unit: Unit) ->
     (from, to) = (log.readings[index - 1], log.readings[index])
     found = routes[index - 1]
     book_step(edit pages, season, from, to, found)
-    if found is :unknown(doubt) and (to.meter > from.meter or doubt == :missed_flow) {
+    if found is :unknown(doubt) and (to.meter > from.meter or doubt.is_missed_flow()) {
       add_stretch(edit stretches, Stretch {
         from: from.at,
         to: to.at,
@@ -145,8 +145,8 @@ fn book_step(edit pages: List<Page>, season: Season, from: Reading, to: Reading,
   }
 
   claim every page in 0..pages.size {
-    is_missed =
-      found == :unknown(:missed_flow) and places.is_during(from, to, places.period(season, page))
+    is_missed = found is :unknown(:missed_flow | :meter_changed)
+      and places.is_during(from, to, places.period(season, page))
     pages[page].has_missed_flow == ((old pages)[page].has_missed_flow or is_missed)
   }
 
@@ -192,7 +192,8 @@ fn book_step(edit pages: List<Page>, season: Season, from: Reading, to: Reading,
 
     // Missed flow marks each period that the step has passed through.
     invariant every other in 0..pages.size {
-      is_missed = found == :unknown(:missed_flow) and season.period_of(from.at) <= other < page
+      is_missed = found is :unknown(:missed_flow | :meter_changed)
+        and season.period_of(from.at) <= other < page
       pages[other].has_missed_flow == ((old pages)[other].has_missed_flow or is_missed)
     }
 
@@ -255,7 +256,7 @@ fn Page.add(edit self, found: Route, share: Gallons, whole: Gallons) {
     :unknown(doubt) => {
       @unplaced += share
       @doubtful += whole
-      if doubt == :missed_flow { @has_missed_flow = true }
+      if doubt.is_missed_flow() { @has_missed_flow = true }
     }
   }
 }

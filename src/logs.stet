@@ -181,6 +181,7 @@ fn Entry.reading(self, at: Instant, metered: Gallons) -> Reading {
     direction: @direction,
     meter: metered,
     has_meter: @flow is :meter(_),
+    is_new_meter: @is_new_meter,
     is_pumping: @is_pumping,
   }
 }

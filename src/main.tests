@@ -1182,6 +1182,31 @@ test "a meter may be changed many times, each as two rows at the same minute" wi
   })
 }
 
+test "ground that was watered between two meters isn't ranked short or dry" with scenarios {
+  // The arm makes one even lap, but no meter counts the third quarter of it.
+  log = """
+    field,time,angle,direction,meter,new_meter
+    Home,2026-06-01 00:00,0,stopped,500000,
+    Home,2026-06-04 06:00,0,forward,500000,
+    Home,2026-06-04 07:00,90,forward,548000,
+    Home,2026-06-04 08:00,180,forward,596000,
+    Home,2026-06-04 09:00,270,forward,7000000,yes
+    Home,2026-06-04 10:00,0,stopped,7048000,
+    Home,2026-06-08 00:00,0,stopped,7048000,
+    """
+  with_files(Files { ..changed_meter, log }, () => {
+    expect printed("balance farm")[2..] == [
+      "Home 2026-06-01 00:00 2026-06-08 00:00 144,000 0 144,000",
+      "== Unplaced water ==",
+      "Field From To Why Gallons",
+      "Home 2026-06-04 08:00 2026-06-04 09:00 the meter was changed while the pivot ran unknown",
+    ]
+    expect printed("weeks farm").has("180-270 0 0.00 0.10 -1.02 short?")
+    expect run_command("season farm").stdout.contains("== Most often short ==\nNone.\n")
+    expect run_command("soil farm").stdout.contains("== Ran dry ==\nNone.\n")
+  })
+}
+
 test "every command refuses a bad mark, a missing one, and over 12 digits in all" with scenarios {
   no_meter = """
     field,time,angle,direction,gpm,new_meter

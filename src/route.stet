@@ -21,6 +21,7 @@ pub data Limits {
 pub table Doubt     | reason: Str {
   no_angle          | "a reading has no angle"
   missed_flow       | "the arm moved during a gap with no flow logged"
+  meter_changed     | "the meter was changed while the pivot ran"
   too_fast          | "the angle jumped farther than the arm can move"
   either_way        | "the arm had time to go round either way"
   stop_to_stop      | "the arm had time to go from stop to stop"
@@ -30,6 +31,9 @@ pub table Doubt     | reason: Str {
   off_pace          | "the gap's water doesn't fit the arm's pace"
   no_pace           | "no readings near the gap show the arm's pace"
 }
+
+// Whether any amount of water may have fallen that the log didn't count.
+pub fn Doubt.is_missed_flow(self) -> Bool { self is :missed_flow | :meter_changed }
 
 // A sweep with no travel waters the ground just clockwise of `start`, unless it `leans_back`. That
 // only matters on the edge between two wedges.
@@ -42,14 +46,33 @@ pub spec fn is_in_reach(travel: Int, from: Reading, to: Reading, limits: Limits)
   (max(travel, -travel) - 200) * limits.fastest_turn <= (to.at - from.at) * 36_000
 }
 
-// Whether a log of rates shows the arm moving in a gap for which it counts no water.
 pub spec fn is_flow_missed(from: Reading, to: Reading, limits: Limits) -> Bool {
-  start = from.angle else return false
-  end = to.angle else return false
+  is_missed_by_rates(from, to, limits) or is_missed_by_meters(from, to, limits)
+}
+
+// Whether a log of rates shows the arm moving in a gap for which it counts no water.
+spec fn is_missed_by_rates(from: Reading, to: Reading, limits: Limits) -> Bool {
   not from.has_meter
     and from.is_pumping == false
     and to.at - from.at > limits.gap_seconds
-    and 200 < max(end - start, start - end) < 35_800
+    and are_apart(from, to)
+}
+
+// Whether the pivot may have been watering between one meter's last reading and the next's first.
+spec fn is_missed_by_meters(from: Reading, to: Reading, limits: Limits) -> Bool {
+  is_dry_move =
+    from.is_pumping == false and to.is_pumping == false and to.at - from.at <= limits.gap_seconds
+  to.is_new_meter
+    and to.at > from.at
+    and (from.is_pumping == true
+      or (from.is_pumping is none and from.direction != :stopped)
+      or (are_apart(from, to) and not is_dry_move))
+}
+
+spec fn are_apart(from: Reading, to: Reading) -> Bool {
+  start = from.angle else return false
+  end = to.angle else return false
+  200 < max(end - start, start - end) < 35_800
 }
 
 // This sees only the two readings. A gap that it places still has to fit the pace, in pace.stet.
@@ -106,7 +129,14 @@ pub fn find(from: Reading, to: Reading, limits: Limits) -> Route {
   }
 
   // Missed flow is the reason whenever it holds, whatever else is wrong with the step.
-  claim (result == :unknown(:missed_flow)) == is_flow_missed(from, to, limits)
+  claim (result == :unknown(:meter_changed)) == is_missed_by_meters(from, to, limits)
+  claim (result is :unknown(:missed_flow | :meter_changed)) == is_flow_missed(from, to, limits)
+
+  // Ground that the arm crossed between two meters is never taken to be dry, unless both readings
+  // say that the pump was off.
+  claim if to.is_new_meter and to.at > from.at and result is :swept(sweep) {
+    -200 <= sweep.travel <= 200 or (from.is_pumping == false and to.is_pumping == false)
+  }
 
   // An arm that's at a stop waters its own side of it.
   claim if result is :swept(sweep) and sweep.travel == 0 and limits.stops is some(stops) {
@@ -117,6 +147,8 @@ pub fn find(from: Reading, to: Reading, limits: Limits) -> Route {
       past_first != stops.apart or sweep.leans_back
     }
   }
+
+  if to.is_new_meter and may_have_watered(from, to, limits) { return :unknown(:meter_changed) }
 
   start = from.angle else return :unknown(:no_angle)
   end = to.angle else return :unknown(:no_angle)
@@ -149,6 +181,18 @@ pub fn find(from: Reading, to: Reading, limits: Limits) -> Route {
   :swept(Sweep { start, travel, leans_back: travel == 0 and was_behind(start, from, to, limits) })
 }
 
+// Judges a step that no meter counted. What a reading says of the pump and the arm holds until the
+// next, unless the angles show otherwise.
+fn may_have_watered(from: Reading, to: Reading, limits: Limits) -> Bool {
+  if to.at <= from.at { return false }
+  if from.is_pumping else (from.direction != :stopped) { return true }
+
+  start = from.angle else return false
+  end = to.angle else return false
+  is_dry = from.is_pumping == false and to.is_pumping == false and not limits.is_gap(from, to)
+  direction_of(shortest_turn(start, end)) != :stopped and not is_dry
+}
+
 // Whether an arm that's at the same angle in both readings was on the counterclockwise side of it,
 // because that's its last stop, or because it backed away and returned.
 fn was_behind(angle: Angle, from: Reading, to: Reading, limits: Limits) -> Bool {
@@ -178,7 +222,8 @@ pub proof fn ordinary_steps_are_placed(from: Reading, to: Reading, limits: Limit
 }
 
 // Between ordinary readings the arm or the pump may start, stop or reverse, and the step is still
-// placed, unless its angle went against both of the logged directions.
+// placed, unless its angle went against both of the logged directions or no meter counted its
+// water.
 pub proof fn changes_outside_gaps_are_placed(
   from: Reading,
   to: Reading,
@@ -188,7 +233,7 @@ pub proof fn changes_outside_gaps_are_placed(
   require from.angle is some(start)
     and to.angle is some(end)
     and end == (start + travel).floor_mod(36_000)
-  require to.at - from.at <= limits.gap_seconds
+  require to.at - from.at <= limits.gap_seconds and not is_missed_by_meters(from, to, limits)
   require travel <= 200 or from.direction != :backward or to.direction != :backward
   require travel >= -200 or from.direction != :forward or to.direction != :forward
   require is_in_reach(travel, from, to, limits)

@@ -80,3 +80,33 @@ test "a gap with time to bounce off both stops is unplaced" {
   expect find(from, Reading { ..to, at: 359 * 60 }, wiper) == swept(0, 5)
   expect find(from, Reading { ..to, at: 360 * 60 }, wiper) == :unknown(:stop_to_stop)
 }
+
+// A step from north to a new meter's first reading. `pumps` has what each row says of the pump.
+fn is_missed(minutes: Int, direction: Direction, angle: Angle?, pumps: (Bool?, Bool?)) -> Bool {
+  from = Reading { at: 0, angle: 0, direction, meter: 0, is_pumping: pumps.0 }
+  to = Reading { ..from, at: minutes * 60, angle, is_new_meter: true, is_pumping: pumps.1 }
+  find(from, to, limits) == :unknown(:meter_changed)
+}
+
+test "a change of meter misses flow if the pump or the arm was left running" {
+  angle: Angle? = each(0, none)
+  minutes = each(1, 600)
+  expect is_missed(minutes, each(Direction.all), angle, (true, false))
+  expect is_missed(minutes, each(Direction.forward, Direction.backward), angle, (none, none))
+}
+
+test "a change of meter misses flow if the arm moved, unless that's a dry move and no gap" {
+  angle = each(201, 35_799)
+  expect is_missed(30, :stopped, angle, (none, none))
+  expect is_missed(30, :forward, angle, (false, true))
+  expect is_missed(91, :forward, angle, (false, false))
+  expect not is_missed(90, :forward, angle, (false, false))
+}
+
+test "a change of meter misses nothing if it takes no time, or the pivot is parked" {
+  expect not is_missed(0, :forward, 500, (true, true))
+
+  angle: Angle? = each(200, 35_800, none)
+  expect not is_missed(3000, :stopped, angle, (none, none))
+  expect not is_missed(3000, each(Direction.all), angle, (false, each(false, true)))
+}
