@@ -77,6 +77,15 @@ fn Logging.is_due(self, passed: Int) -> Bool {
 
 pub data Leg { motion: Motion, pump: Pump, spell: Spell, logging: Logging }
 
+// A new meter is first read on the first row of a leg, which shares its minute with the last leg's
+// last row, or else on the leg's second row. In a leg that `shows_pump`, the rows have gpm too.
+pub type Swap = between_legs | in_leg | shows_pump
+
+type LegNumber = Int where 0 <= it < 8
+type Dial = Int where 0 <= it <= 999_000_000_000
+pub data NewMeter { leg: LegNumber, swap: Swap, reading: Dial }
+type NewMeters = List<NewMeter> where it.size <= 3
+
 type Hour = Int where 0 <= it < week_hours
 type Tens = Int where 0 <= it < 36
 type Legs = List<Leg> where 1 <= it.size <= 8
@@ -87,6 +96,7 @@ pub data Pivot {
   crop: Crop,
   gauge: Gauge?,
   has_meter: Bool,
+  new_meters: NewMeters,  // These are only fitted if it has a meter, and has that leg.
   first_hour: Hour,
   first_angle: Tens,
   legs: Legs,
@@ -123,7 +133,8 @@ pub fn Farm.stages(self, crop: Crop) -> List<(Int, Int)> {
 }
 
 // One hour of an arm's season. `step` numbers the silence between two rows that it's in. The log
-// counts `gallons`, and `fallen` is what was really pumped.
+// counts `gallons`, and `fallen` is what was really pumped. If the step ends at a new meter,
+// `unmetered` is what its first row says.
 pub data Tick {
   hour: Int,
   angle: Int,
@@ -132,7 +143,10 @@ pub data Tick {
   fallen: Int,
   step: Int,
   is_blackout: Bool,
+  unmetered: Status?,
 }
+
+pub data Status { motion: Motion, gpm: Int? }
 
 pub data History { ticks: List<Tick>, rows: List<(Int, Text)> }
 
@@ -144,9 +158,9 @@ fn Shape.ground_below(self, angle: Int, travel: Int) -> Int {
 
 // The logger writes a row at both ends of each leg, and whenever one is due.
 pub fn Pivot.history(self) -> History {
-  var hour: Int = @first_hour, angle = @first_angle * 10, meter = 5_000_000
+  var hour: Int = @first_hour, angle = @first_angle * 10, meter = 5_000_000, marked_hour = -1
   var ticks = List<Tick>(), rows = List<(Int, Text)>()
-  for leg in @legs {
+  for number, leg in @legs {
     is_silent = leg.logging is :blackout_then_park | :park_then_blackout | :oversleeps
     hours = leg.spell.hours + if is_silent { 48 } else { 0 }
     sets_off = if leg.logging is :park_then_blackout | :oversleeps { 48 } else { 0 }
@@ -155,11 +169,23 @@ pub fn Pivot.history(self) -> History {
     is_missed = leg.logging == :oversleeps
       and not @has_meter
       and leg.spell.hours * leg.motion.per_hour % 360 != 0
+
+    // Only a rate could show that the pump ran while the arm stood and no meter counted.
+    fitted = @new_meters.first_where(it => @has_meter and it.leg == number)
+    shows_pump = fitted?.swap == :shows_pump or (fitted?.swap == :in_leg and leg.motion == :stopped)
+    status = Status { motion: leg.motion, gpm: if shows_pump { leg.pump.gpm } else { none } }
+    marked_row = rows.size + if fitted?.swap == :between_legs { 0 } else { 1 }
     for passed in 0..=hours {
       if passed == 0 or passed == hours or leg.logging.is_due(passed) {
+        if fitted is some(new) and rows.size == marked_row {
+          (meter, marked_hour) = (new.reading, hour)
+        }
+
+        // Each of a new meter's rows in its first minute is marked.
+        mark = if hour == marked_hour { "yes" } else { "" }
         gpm = if is_missed and passed == 0 { 0 } else { leg.pump.gpm }
-        flow = if @has_meter { "{meter}," } else { ",{gpm}" }
-        rows.push((hour, "{clock(hour)},{angle},{leg.motion.name},{flow}"))
+        flow = if shows_pump { "{meter},{gpm}" } else if @has_meter { "{meter}," } else { ",{gpm}" }
+        rows.push((hour, "{clock(hour)},{angle},{leg.motion.name},{flow},{mark}"))
       }
 
       if passed == hours { break }
@@ -167,7 +193,8 @@ pub fn Pivot.history(self) -> History {
       // With no meter, a rate is all that's known, so the pump runs on while the arm is parked.
       is_running = sets_off <= passed < sets_off + leg.spell.hours
       fallen = if is_running or not (@has_meter or is_missed) { leg.pump.gpm * 60 } else { 0 }
-      gallons = if is_missed { 0 } else { fallen }
+      is_unmetered = fitted is not none and rows.size == marked_row
+      gallons = if is_missed or is_unmetered { 0 } else { fallen }
       travel = if is_running { leg.motion.per_hour } else { 0 }
       ticks.push(Tick {
         hour,
@@ -177,6 +204,7 @@ pub fn Pivot.history(self) -> History {
         fallen,
         step: rows.size,
         is_blackout: is_silent,
+        unmetered: if is_unmetered { status } else { none },
       })
 
       (hour, angle, meter) = (hour + 1, (angle + travel).floor_mod(360), meter + gallons)
@@ -221,7 +249,7 @@ pub fn Farm.files(self) -> List<(Text, List<Text>)> {
 
   if @order != :by_field { rows.sort_by(row => row.0) }
   if @order == :newest_first { rows.reverse() }
-  var log: List<Text> = ["field,time,angle,direction,meter,gpm"]
+  var log: List<Text> = ["field,time,angle,direction,meter,gpm,new_meter"]
   for (_, row) in rows { log.push(row) }
 
   [

@@ -17,9 +17,22 @@ fn Step.degrees(self) -> Int { @ticks.sum(tick => tick.travel).abs() }
 fn Step.is_gap(self) -> Bool { @ticks.size > gap_hours }
 
 const no_flow = "the arm moved during a gap with no flow logged"
+const no_meter = "the meter was changed while the pivot ran"
+
+fn is_missed(doubt: Text?) -> Bool { doubt == no_flow or doubt == no_meter }
 
 fn doubt_of(step: Step, all: [Step], has_meter: Bool) -> Text? {
   has_moved = 2 < step.degrees() % 360 < 358
+  if step.ticks[0].unmetered is some(status) {
+    has_run = match status.gpm {
+      none => status.motion != :stopped
+      some(0) => step.is_gap() and has_moved
+      some(_) => true
+    }
+
+    return if has_run { no_meter } else { none }
+  }
+
   if not has_meter and step.is_gap() and step.gallons() == 0 and has_moved { return no_flow }
   if step.gallons() == 0 or not step.is_gap() { return none }
   if step.ticks[0].is_blackout { return "the arm had time to go round either way" }
@@ -86,7 +99,7 @@ pub fn Field.periods(self, hours: Int) -> List<Period> {
       week.days.push_unique(tick.hour / 24)
       wedge = tick.angle - tick.angle % @pivot.shape.width
       week.fallen[wedge] += tick.fallen
-      if step.doubt == no_flow { week.has_missed_flow = true }
+      if is_missed(step.doubt) { week.has_missed_flow = true }
       if step.doubt is not none {
         week.unplaced += pumped * (passed + 1) / run.size - pumped * passed / run.size
         week.doubted[tick.step] = pumped
@@ -295,7 +308,7 @@ fn Field.outages(self) -> List<Text> {
   for run in @steps.chunks_by(step => step.doubt else "") {
     doubt = run[0].doubt else continue
     times = "{clock(run[0].from())} {clock(run[run.size - 1].to())}"
-    gallons = if doubt == no_flow {
+    gallons = if is_missed(doubt) {
       "unknown"
     } else {
       run.sum(step => step.gallons()).with_commas()

@@ -1515,8 +1515,11 @@ fn damaged(header: Str, row: Str, pick: Int, damage: Damage) -> Text? {
   is_new_name =
     header.starts_with("field,crop") and at < 3 and damage is :junk | :negative | :too_large
   if is_new_name { return none }
+  has_both_flows =
+    header.ends_with("new_meter") and not (cells[4].is_empty() or cells[5].is_empty())
   may_be_blank = cells[at].is_empty()
-    or column is "angle" | "start_inches"
+    or column is "angle" | "start_inches" | "new_meter"
+    or (has_both_flows and (column == "gpm" or (column == "meter" and cells[6].is_empty())))
     or (column == "gauge" and at == 2)
     or (column == "soil_inches" and cells[at + 1].is_empty())
   match damage {
