@@ -50,6 +50,23 @@ test "$(grep -c '^F7 .* 528-660 ft ' dry)" = 360
 "$PROGRAM" soil farm --at 215,700 > checkbooks
 test "$(grep -c '^2026-' checkbooks)" = 1830
 
+# The same water is reported if every meter is changed at each midnight, to one that reads higher or
+# lower. The marked row comes first in the file.
+awk -F, -v OFS=, '
+  NR == 1 { print $0, "new_meter"; next }
+  function dial(day) { return sprintf("%.0f", $5 - day * 720 * 1600 + day % 3 * 400000000000) }
+  { day = int($5 / (720 * 1600)) }
+  / 00:00/ { print $1, $2, $3, $4, dial(day), "yes"; if (day-- == 0) next }
+  { print $1, $2, $3, $4, dial(day), "" }
+' farm/log.csv > changed.csv
+mv changed.csv farm/log.csv
+test "$(grep -c ',yes$' farm/log.csv)" = 1830
+
+"$PROGRAM" balance farm | cmp - balance
+"$PROGRAM" weeks farm | cmp - weeks
+"$PROGRAM" season farm --top 1000 | cmp - season
+"$PROGRAM" soil farm --top 1000 | cmp - soil
+
 # Every other step of this log is a gap, and each gap has some 29,000 steps near it to set its pace.
 awk 'BEGIN {
   print "field,time,angle,direction,meter"
