@@ -116,9 +116,57 @@ fn is_newest_first(entries: [Entry]) -> Bool {
   onward < 0
 }
 
+// The sum of what each meter counted among the first `count` rows, from its first reading to its
+// last.
+spec fn counted(entries: [Entry], count: Int) -> Int {
+  decreases max(count, 0)
+
+  if not (1 <= count <= entries.size) { return 0 }
+  first = first_of_meter(entries, count - 1)
+  counted(entries, first) + shown(entries[count - 1]) - shown(entries[first])
+}
+
+// The first row that was read from the same meter as this one.
+spec fn first_of_meter(entries: [Entry], index: Int) -> Int {
+  claim 0 <= result <= max(index, 0)
+
+  if not (0 < index < entries.size) { return 0 }
+  if entries[index].is_new_meter { index } else { first_of_meter(entries, index - 1) }
+}
+
+spec fn shown(entry: Entry) -> Int {
+  if entry.flow is :meter(gallons) { gallons } else { 0 }
+}
+
+spec fn follows_meters(taken: [Reading], entries: [Entry]) -> Bool {
+  taken.size <= entries.size and every index in 1..taken.size {
+    (before, after) = (entries[index - 1], entries[index])
+    pumped = if after.is_new_meter { 0 } else { shown(after) - shown(before) }
+    taken[index].is_new_meter == after.is_new_meter
+      and taken[index].meter - taken[index - 1].meter == pumped
+  }
+}
+
 fn to_log(edit entries: List<Entry>) -> Logbook {
   // No row is dropped, even one that repeats another.
   claim if succeeds { result.readings.size == old entries.size }
+
+  // A field's total is the sum of what its meters counted.
+  claim if succeeds and entries[0].flow is :meter(_) {
+    result.last().meter - result.first().meter == counted(entries, entries.size)
+  }
+
+  // The jump from one meter to another is never water, and each other step has what its meter
+  // counted.
+  claim if succeeds and entries[0].flow is :meter(_) { follows_meters(result.readings, entries) }
+
+  // The rows are taken in order of time, and at each time the marked ones come last.
+  claim every index in 1..entries.size {
+    (before, after) = (entries[index - 1], entries[index])
+    before.stamp.universal() < after.stamp.universal()
+      or (before.stamp.universal() == after.stamp.universal()
+        and (after.is_new_meter or not before.is_new_meter))
+  }
 
   // Rows with the same time and rank keep their order, so a newest-first log is turned round
   // first.
@@ -128,6 +176,13 @@ fn to_log(edit entries: List<Entry>) -> Logbook {
   var log = Logbook.new(first.reading(first.instant(first), 0))
   var rate_seconds = 0
   for index in 1..entries.size {
+    invariant log.readings.size == index and log.first().meter == 0
+    invariant if first.flow is :meter(_) {
+      entries[index - 1].flow is :meter(_)
+        and log.last().meter == counted(entries, index)
+        and follows_meters(log.readings, entries)
+    }
+
     (previous, entry) = (entries[index - 1], entries[index])
     if (entry.flow is :meter(_)) != (previous.flow is :meter(_)) {
       fail entry.problem("either this row or line {previous.line} lacks its meter reading")
