@@ -101,6 +101,8 @@ pub fn keep(soil: Soil, days: [Day]) -> Checkbook {
   var placed = Book(soil), hopeful = Book(soil)
   for count, day in days {
     invariant placed.lines.size == count and hopeful.lines.size == count
+
+    // Each day so far is in both books.
     invariant every at in 0..count {
       is_entered(days[at], placed.lines[at], hopeful.lines[at], soil)
     }

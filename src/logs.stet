@@ -138,6 +138,7 @@ spec fn shown(entry: Entry) -> Int {
   if entry.flow is :meter(gallons) { gallons } else { 0 }
 }
 
+// Whether each step taken so far has what its meter counted, or nothing if it ends at a new one.
 spec fn follows_meters(taken: [Reading], entries: [Entry]) -> Bool {
   taken.size <= entries.size and every index in 1..taken.size {
     (before, after) = (entries[index - 1], entries[index])
