@@ -73,3 +73,72 @@ one span of 1,320 feet and wedges of 90 degrees.
 9. **Summer time misleads a log with no UTC offsets.** In spring, half an hour at 800 gpm counts
    72,000 gallons for 24,000. In fall, a half-hourly meter is refused for going down, and the
    message suggests `new_meter`, where the cure is to give the offsets.
+
+## 2027-01-07, second review, of acaa319
+No new bug. The code hasn't changed since the review above, so its bug and its gaps still stand.
+There are seven more gaps for the owner below.
+
+### What I tried
+- The first review's model compared gallons, so mine compared what's made of them: inches, rain,
+  need, marks, all three rankings and their ties, both soil books, and `--at`. All matched on 1,500
+  random farms of up to three fields, with part circles, spans with no flow or with ground between
+  them, mixed UTC offsets, blank angles and meter changes. Those logs had meters and no gaps.
+- Sound pivots seen through real instruments: a meter that counts in thousands, an angle that
+  wobbles or freezes, a meter that drops out for a row, hourly rates, and a clock in UTC.
+- Quotes in a column of notes, CR line ends, a tail of zero bytes, 24 spellings of a time or offset
+  and 11 of a number, and the line that's named after blank lines and quoted line breaks.
+- A farm inside another, and folders named by `.`, `..`, a dash or bytes that aren't UTF-8.
+- Large files other than the log: 3.5 million rain readings and 36,500 needs, for 360,000 patches
+  over a year, with a third of the angles blank. `soil` took 11 seconds, and the others under 5.
+
+### For the owner to decide
+Each follows README.md, NOTES.md or the rules of CSV, so I haven't called it a bug. I saw each one,
+worst first, and each exits with 0. Unless it says otherwise, the field has one span of 1,320 feet,
+the arm goes 5 degrees an hour at 800 gpm, and `fastest_turn_hours` is 18.
+
+1. **Hourly rates can make up a patch that's always short.** Each Monday the pivot starts from north
+   at 00:05 and makes one even lap. The need is 1.01, and wedges are 30 degrees. Logged hourly by
+   `meter`, nothing is ranked. By `gpm`, 000-030 is short and 330-360 is soaked, both in `3 of 3`
+   weeks, with no warning. The first hour counts as a dry move, though it goes from `stopped` at
+   0 gpm to `forward` at 800, and its water is counted at the lap's end. Should it raise a doubt?
+2. **A row every minute can spoil the pace, so that the wrong gaps are placed.** Take 12 hours of
+   such rows on each side of an 8-hour gap.
+   - At 400 gpm, with a meter that counts in thousands, 3 steps in 5 have no water, and their travel
+     is left out of the pace. A gap that hides a stall of 4.8 hours has all its 192,000 gallons
+     placed, and a sound gap is unplaced. With an exact meter, it's the other way round.
+   - A wobble counts as travel. If the angle is 0.1 degrees high and low by turns, a sound gap is
+     unplaced. At 0.25, a gap that moved dry for 400 of its 480 minutes is placed.
+
+   README.md says that what hides in a gap "changes the pace little, or cancels out". These don't.
+3. **The order of pasted downloads can invent water in a log of rates.** The pump starts and trips
+   in one minute, so the log has a row at 800 gpm and then one at 0, and counts no gallons.
+   - With three daily downloads, the newest on top, the log is taken for newest first, and the two
+     rows are swapped. This counts 1,152,000 gallons, unplaced:
+
+         field,time,angle,direction,gpm
+         Home,2026-06-03 06:00,0,stopped,0
+         Home,2026-06-02 06:00,0,stopped,800
+         Home,2026-06-02 06:00,0,stopped,0
+         Home,2026-06-01 06:00,0,stopped,0
+
+   - In an hourly log, paste below the whole log an older download that ends between the two rows.
+     Then 48,000 gallons go on a wedge.
+
+   README.md says that a drawn log pumps the same "however its downloads are pasted together". Those
+   downloads all have three hours of rows, and never overlap.
+4. **A frozen angle is ranked as a stall and a drought.** In an even lap, the angle reads 50 for
+   30 hours, and then jumps to 205. Only that last hour is unplaced, though the jump shows that the
+   earlier angles were wrong. With a need of 1.01 and wedges of 30 degrees, 030-060 is ranked 4.73
+   over and five wedges are ranked short, with no word of doubt in `season`.
+5. **The advice for a meter that goes down can add its whole reading.** A meter drops out for a row,
+   and reads 18204000, 0, 18300000. The refusal says "If it's new or reset, put yes in new_meter",
+   and a 0 looks like a reset. Once it's marked, 18,300,000 gallons go on a wedge, for 96,000. This
+   is another way into the first review's gap 3.
+6. **Ditto marks in a column of notes drop rows, with no warning.** Two lone `"` make one quoted
+   cell, which takes in the second row and any between. Rain of 0.1, 0.2 and 0.4, with `Al`, `"` and
+   `"` in a last column, comes to 0.30. A log loses rows in the same way. That's sound CSV, and only
+   a file that's typed by hand would have it, but rule 6 says that no row is skipped.
+7. **Nothing checks spans.csv against the log.** Drop its last row in the sample, and Creek's depths
+   more than double: its weak span is no longer short, and the field is ranked soaked. Cut only the
+   last two bytes, so that 250 gpm reads 25, and the outer span is ranked short in every week. The
+   nozzles then add up to under half of the 420 gpm that the meter shows.
