@@ -1240,6 +1240,101 @@ test "every command refuses a bad mark, a missing one, and over 12 digits in all
   })
 }
 
+// The pivot starts just after the first row. It hurries through its third wedge, which is short.
+const late_start = Files {
+  fields: """
+    field,crop,gauge,wedge_degrees,fastest_turn_hours,soil_inches,start_inches
+    Home,cotton,,90,4,1.12,0.30
+    """,
+  spans: "field,from_feet,to_feet,gpm\nHome,0,300,400",
+  log: """
+    field,time,angle,direction,gpm
+    Home,2026-06-01 00:00,0,stopped,0
+    Home,2026-06-01 01:00,45,forward,400
+    Home,2026-06-01 02:00,90,forward,400
+    Home,2026-06-01 03:00,135,forward,400
+    Home,2026-06-01 04:00,180,forward,400
+    Home,2026-06-01 05:00,270,forward,400
+    Home,2026-06-01 06:00,315,forward,400
+    Home,2026-06-01 07:00,0,stopped,0
+    Home,2026-06-08 00:00,0,stopped,0
+    """,
+  need: "crop,from,inches_per_week\ncotton,2026-06-01,1.12",
+}
+
+test "a pump that starts between two rates puts just the wedge that it passed over in doubt"
+    with scenarios {
+  balance = """
+    == Gallons ==
+    Field  From              To                On wedges  Unplaced  Metered
+    Home   2026-06-01 00:00  2026-06-08 00:00    144,000         0  144,000
+
+    == Unplaced water ==
+    Field  From              To                Why                                    Gallons
+    Home   2026-06-01 00:00  2026-06-01 01:00  the pump started between two readings  unknown
+
+    """
+  season = """
+    == Home, whole season ==
+    Need 1.12 in, rain 0.00 in.
+
+    Wedge    Gallons  Irrigation  With rain  Vs need
+    000-090   24,000        0.54       0.54    -0.58
+    090-180   48,000        1.09       1.09    -0.03
+    180-270   24,000        0.54       0.54    -0.58
+    270-360   48,000        1.09       1.09    -0.03
+
+    Span      Irrigation  With rain  Vs need
+    0-300 ft        0.82       0.82    -0.30
+
+    == Gallons ==
+    Field  From              To                On wedges  Unplaced  Metered
+    Home   2026-06-01 00:00  2026-06-08 00:00    144,000         0  144,000
+
+    == Most often short ==
+    Field  Wedge    Span       Weeks  Inches short
+    Home   180-270  0-300 ft  1 of 1          0.58
+    Home may have been short in more places: unplaced water leaves 1 week in doubt.
+
+    == Most often soaked ==
+    None.
+
+    """
+  soil = """
+    == Home, soil water, 2026-06-01 to 2026-06-07 ==
+    Holds 1.12 in, began with 0.30 in. Need 1.12 in, rain 0.00 in.
+
+    Unmet     0-300 ft
+    000-090  0.00-0.28
+    090-180       0.00
+    180-270       0.28
+    270-360       0.00
+
+    Drained  0-300 ft
+    000-090      0.00
+    090-180      0.11
+    180-270      0.00
+    270-360      0.11
+
+    Left      0-300 ft
+    000-090  0.00-0.16
+    090-180       0.16
+    180-270       0.00
+    270-360       0.16
+
+    == Ran dry ==
+    Field  Wedge    Span      Days  Inches unmet
+    Home   180-270  0-300 ft     2          0.28
+    Home may have run dry in more places.
+
+    """
+  with_files(late_start, () => {
+    expect run_command("season farm") == CommandResult { stdout: season }
+    expect run_command("soil farm") == CommandResult { stdout: soil }
+    expect run_command("balance farm") == CommandResult { stdout: balance }
+  })
+}
+
 const sample = embed "../sample/"
 
 test "the sample's three weeks and its dry patches are ranked, as README.md shows" with scenarios {
