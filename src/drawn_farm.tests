@@ -55,7 +55,8 @@ pub const gap_hours = 8
 
 // A `sparse` logger leaves 12 hours between all of its rows, and a `patchy` one between some. In a
 // blackout the logger is silent for the leg and for two days of parking after or before it. One
-// that `oversleeps` logs the pump as off while it's parked, and wakes as the leg ends.
+// that `oversleeps` logs the pump as off while it's parked, and wakes as the leg ends. In a
+// `late_start`, the pivot is still parked at the leg's first row, and sets off just after it.
 pub type Logging =
   | logged
   | also_logged
@@ -64,11 +65,12 @@ pub type Logging =
   | blackout_then_park
   | park_then_blackout
   | oversleeps
+  | late_start
 
 // Whether there's a row so many hours into a leg.
 fn Logging.is_due(self, passed: Int) -> Bool {
   match self {
-    :logged | :also_logged => passed % gap_hours == 0
+    :logged | :also_logged | :late_start => passed % gap_hours == 0
     :patchy => passed % (gap_hours + 12) is 0 | 12
     :sparse => passed % 12 == 0
     :blackout_then_park | :park_then_blackout | :oversleeps => false
@@ -143,6 +145,7 @@ pub data Tick {
   fallen: Int,
   step: Int,
   is_blackout: Bool,
+  follows_parked_row: Bool,
   unmetered: Status?,
 }
 
@@ -170,6 +173,9 @@ pub fn Pivot.history(self) -> History {
       and not @has_meter
       and leg.spell.hours * leg.motion.per_hour % 360 != 0
 
+    // Nor could it show a late start if the arm stays where it was parked.
+    is_late = leg.logging == :late_start and not @has_meter and leg.motion != :stopped
+
     // Only a rate could show that the pump ran while the arm stood and no meter counted.
     fitted = @new_meters.first_where(it => @has_meter and it.leg == number)
     shows_pump = fitted?.swap == :shows_pump or (fitted?.swap == :in_leg and leg.motion == :stopped)
@@ -183,9 +189,10 @@ pub fn Pivot.history(self) -> History {
 
         // Each of a new meter's rows in its first minute is marked.
         mark = if hour == marked_hour { "yes" } else { "" }
-        gpm = if is_missed and passed == 0 { 0 } else { leg.pump.gpm }
+        gpm = if (is_missed or is_late) and passed == 0 { 0 } else { leg.pump.gpm }
+        motion = if is_late and passed == 0 { Motion.stopped } else { leg.motion }
         flow = if shows_pump { "{meter},{gpm}" } else if @has_meter { "{meter}," } else { ",{gpm}" }
-        rows.push((hour, "{clock(hour)},{angle},{leg.motion.name},{flow},{mark}"))
+        rows.push((hour, "{clock(hour)},{angle},{motion.name},{flow},{mark}"))
       }
 
       if passed == hours { break }
@@ -194,7 +201,8 @@ pub fn Pivot.history(self) -> History {
       is_running = sets_off <= passed < sets_off + leg.spell.hours
       fallen = if is_running or not (@has_meter or is_missed) { leg.pump.gpm * 60 } else { 0 }
       is_unmetered = fitted is not none and rows.size == marked_row
-      gallons = if is_missed or is_unmetered { 0 } else { fallen }
+      follows_parked_row = is_late and passed < gap_hours
+      gallons = if is_missed or is_unmetered or follows_parked_row { 0 } else { fallen }
       travel = if is_running { leg.motion.per_hour } else { 0 }
       ticks.push(Tick {
         hour,
@@ -204,6 +212,7 @@ pub fn Pivot.history(self) -> History {
         fallen,
         step: rows.size,
         is_blackout: is_silent,
+        follows_parked_row,
         unmetered: if is_unmetered { status } else { none },
       })
 

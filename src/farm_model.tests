@@ -18,8 +18,9 @@ fn Step.is_gap(self) -> Bool { @ticks.size > gap_hours }
 
 const no_flow = "the arm moved during a gap with no flow logged"
 const no_meter = "the meter was changed while the pivot ran"
+const late_start = "the pump started between two readings"
 
-fn is_missed(doubt: Text?) -> Bool { doubt == no_flow or doubt == no_meter }
+fn is_missed(doubt: Text?) -> Bool { [no_flow, no_meter, late_start].any(it => doubt == it) }
 
 fn doubt_of(step: Step, all: [Step], has_meter: Bool) -> Text? {
   has_moved = 2 < step.degrees() % 360 < 358
@@ -33,6 +34,7 @@ fn doubt_of(step: Step, all: [Step], has_meter: Bool) -> Text? {
     return if has_run { no_meter } else { none }
   }
 
+  if step.ticks[0].follows_parked_row and step.ticks[0].fallen > 0 { return late_start }
   if not has_meter and step.is_gap() and step.gallons() == 0 and has_moved { return no_flow }
   if step.gallons() == 0 or not step.is_gap() { return none }
   if step.ticks[0].is_blackout { return "the arm had time to go round either way" }
@@ -72,7 +74,8 @@ pub fn Field.lost(self) -> Int {
 }
 
 // A week or a day. `placed` has the logged gallons by each wedge's first degree, and `fallen` has
-// all that really fell. `doubted` has the gallons of each unplaced step.
+// all that really fell. `doubted` has the gallons of each unplaced step, and `missed` has the
+// wedges with missed flow.
 pub data Period {
   days: List<Int> = [],
   hours: Int = 0,
@@ -80,10 +83,12 @@ pub data Period {
   fallen: List<Int>,
   unplaced: Int = 0,
   doubted: Map<Int, Int>,
-  has_missed_flow: Bool = false,
+  missed: Set<Int> = Set(),
 }
 
 pub fn Field.weeks(self) -> List<Period> { @periods(week_hours) }
+
+fn Field.wedge_below(self, tick: Tick) -> Int { tick.angle - tick.angle % @pivot.shape.width }
 
 // The season in periods of so many hours.
 pub fn Field.periods(self, hours: Int) -> List<Period> {
@@ -97,9 +102,14 @@ pub fn Field.periods(self, hours: Int) -> List<Period> {
 
       week.hours += 1
       week.days.push_unique(tick.hour / 24)
-      wedge = tick.angle - tick.angle % @pivot.shape.width
+      wedge = @wedge_below(tick)
       week.fallen[wedge] += tick.fallen
-      if is_missed(step.doubt) { week.has_missed_flow = true }
+      if step.doubt == late_start {
+        week.missed.extend(run.map(it => @wedge_below(it)))
+      } else if is_missed(step.doubt) {
+        week.missed.extend(@wedges().map(ground => ground.wedge))
+      }
+
       if step.doubt is not none {
         week.unplaced += pumped * (passed + 1) / run.size - pumped * passed / run.size
         week.doubted[tick.step] = pumped
@@ -161,7 +171,7 @@ fn Field.mark(self, week: Period, ground: Ground) -> Text {
   allowed = @need(week) * @tolerance
   if @surplus(week, ground) * 100 > allowed { return "soaked" }
   if @surplus(week, ground) * 100 >= -allowed { return "" }
-  if week.has_missed_flow { return "short?" }
+  if week.missed.has(ground.wedge) { return "short?" }
   if @surplus(week, ground, week.doubted.values().sum()) * 100 >= -allowed {
     "short?"
   } else {

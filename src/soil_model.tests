@@ -30,7 +30,7 @@ fn rows(field: Field, days: [Period], patch: Ground) -> List<Row> {
     doubt = field.exact_depth(patch.spans, day.doubted.values().sum(), width).ceil()
     first += irrigation + rain - need
     second += irrigation + rain - need + (doubt.to_int() else panic("that's a number"))
-    if day.has_missed_flow { second = holds }
+    if day.missed.has(patch.wedge) { second = holds }
     drained = if first > holds { first - holds } else { 0 }
     unmet = (-min(first, 0), -min(second, 0))
     (first, second) = (first.clamp(0, holds), second.clamp(0, holds))
