@@ -8,6 +8,10 @@
    row? The ticket takes unmarked rows first, so it passes for the old meter's last reading. If it's
    lower, the log is refused, but if it's higher, the jump counts as water. Nothing in the row tells
    the two apart, so for now README.md says to mark each of the new meter's rows in that minute.
+3. Is a blank angle "a different angle" when a pump starts between two readings? For now it isn't,
+   as in the other rules for missed flow, since the log doesn't show that the arm moved. So such a
+   start raises no doubt, and its wedge can be ranked short. The other choice would doubt the whole
+   field in each week that a logger with no position at rest saw a start.
 
 ## Rules that must always hold
 1. Every gallon is counted once: water on wedges plus unplaced water equals the metered total, in
@@ -26,6 +30,7 @@
 8. No patch is ranked as dry if unplaced water or missed flow could have kept it from running dry.
 9. The jump from one meter's reading to another's is never counted as water. The metered total is
    the sum of what a field's meters counted, each from its first reading to its last.
+10. Missed flow adds no gallons to any total.
 
 ## Other rules
 - A field's season runs from its first reading to its last. Rain and need on other dates are left
@@ -38,8 +43,9 @@
   - its first row has no `gpm`, and isn't `stopped`, or
   - its angles are over 2 degrees apart, unless both rows have 0 gpm and it isn't a gap.
 - A rate holds until the next row, even across a gap, so with no meter the total is an estimate.
-- Missed flow is listed as that, whatever else is wrong with its gap. It adds no gallons to any total,
-  and leaves `soaked` as it is.
+- Missed flow is listed as that, whatever else is wrong with its step. It leaves `soaked` as it is.
+- A pump's start is at a different angle even if that's by a hundredth of a degree. If its step runs
+  past midnight, each wedge that it passed over is in doubt on both days, and in both weeks.
 - A meter's fractions of a gallon are dropped. Where a row has both, `meter` gives the gallons, and
   `gpm` only says whether the pump was on.
 - A field's times all have a UTC offset, or none does. It keeps its first reading's offset all season.

@@ -16,15 +16,15 @@ pub data Account {
   tolerance: Tolerance,
 }
 
-// `gallons` has an entry for each wedge of the whole circle. `doubtful` is the most unplaced water
-// that could have fallen in this week, unless it `has_missed_flow`, as in the ledger.
+// `gallons` and `has_missed_flow` have an entry for each wedge of the whole circle. `doubtful` is
+// the most unplaced water that could have fallen in this week on a wedge with no missed flow.
 pub data Week {
   dates: List<time.Date>,
   is_whole: Bool,
   gallons: List<Int>,
   unplaced: Int,
   doubtful: Int,
-  has_missed_flow: Bool,
+  has_missed_flow: List<Bool>,
   rain: Inches,
   need: Inches,
 }
@@ -146,11 +146,12 @@ spec fn is_fair(
   placed: Inches,
   most: Inches,
   week: Week,
+  has_missed_flow: Bool,
   tolerance: Int,
 ) -> Bool {
   (water, at_most) = (placed.units + week.rain.units, most.units + week.rain.units)
   (low, high) = (week.need.units * (100 - tolerance), week.need.units * (100 + tolerance))
-  is_sure = at_most * 100 < low and not week.has_missed_flow
+  is_sure = at_most * 100 < low and not has_missed_flow
   standing.irrigation == placed
     and standing.water.units == water
     and standing.surplus.units == water - week.need.units
@@ -162,10 +163,10 @@ spec fn is_fair(
 pub fn Account.wedge_standing(self, week: Week, wedge: Int) -> Standing {
   spec placed = @arm.depth(week.gallons[wedge], @field.wedge_degrees)
   spec most = @arm.depth(week.gallons[wedge] + week.doubtful, @field.wedge_degrees)
-  claim is_fair(result, placed, most, week, @tolerance)
+  claim is_fair(result, placed, most, week, week.has_missed_flow[wedge], @tolerance)
 
   // A wedge that may have had its need isn't called short.
-  claim if most + week.rain >= week.need or week.has_missed_flow { result.verdict != :short }
+  claim if most + week.rain >= week.need or week.has_missed_flow[wedge] { result.verdict != :short }
 
   @standing(week, wedge, gallons => @arm.depth(gallons, @field.wedge_degrees))
 }
@@ -174,10 +175,12 @@ pub fn Account.patch_standing(self, week: Week, patch: Patch) -> Standing {
   spec on_wedge = week.gallons[patch.wedge]
   spec placed = @arm.span_depth(patch.span, on_wedge, @field.wedge_degrees)
   spec most = @arm.span_depth(patch.span, on_wedge + week.doubtful, @field.wedge_degrees)
-  claim is_fair(result, placed, most, week, @tolerance)
+  claim is_fair(result, placed, most, week, week.has_missed_flow[patch.wedge], @tolerance)
 
   // A patch that may have had its need isn't called short.
-  claim if most + week.rain >= week.need or week.has_missed_flow { result.verdict != :short }
+  claim if most + week.rain >= week.need or week.has_missed_flow[patch.wedge] {
+    result.verdict != :short
+  }
 
   @standing(
     week,
@@ -190,7 +193,7 @@ fn Account.standing(self, week: Week, wedge: Int, depth_of: fn(Int) -> Inches) -
   irrigation = depth_of(week.gallons[wedge])
   water = irrigation + week.rain
   with_unplaced = depth_of(week.gallons[wedge] + week.doubtful) + week.rain
-  at_most: Inches? = if week.has_missed_flow { none } else { with_unplaced }
+  at_most: Inches? = if week.has_missed_flow[wedge] { none } else { with_unplaced }
   Standing {
     irrigation,
     water,

@@ -73,10 +73,10 @@ fn daily(totals: [Inches]) -> List<Inches> {
 }
 
 pub fn Diary.days(self, patch: Patch) -> List<Day> {
-  // Each day has all of its page's doubts, as if they fell on this patch's wedge.
+  // Each day has its wedge's missed flow, and all of its page's doubtful water as if it fell there.
   claim result.size == @ledger.pages.size
   claim every day, page in @ledger.pages {
-    result[day].has_missed_flow == page.has_missed_flow
+    result[day].has_missed_flow == page.has_missed_flow[patch.wedge]
       and result[day].doubtful
         == @arm.span_depth(patch.span, page.doubtful, @field.wedge_degrees, :ceiling)
   }
@@ -94,7 +94,7 @@ pub fn Diary.days(self, patch: Patch) -> List<Day> {
     rain: @rain[day],
     need: @need[day],
     doubtful: @arm.span_depth(patch.span, @ledger.pages[day].doubtful, degrees, :ceiling),
-    has_missed_flow: @ledger.pages[day].has_missed_flow,
+    has_missed_flow: @ledger.pages[day].has_missed_flow[patch.wedge],
   })
 }
 

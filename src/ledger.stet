@@ -9,14 +9,15 @@ import ./wedges { WedgeDegrees, Wedges }
 
 // `unplaced` has only this page's share of a step that runs into another. That share is a guess, so
 // `doubtful` has all of the step's water, which is the most that could have fallen in this period.
-// If the page `has_missed_flow`, any amount more may have fallen, which is in no total.
+// On each wedge that `has_missed_flow`, any amount more may have fallen, which is in no total.
 pub type Page {
   pub readonly placed: Wedges,
   pub readonly unplaced: Int,
   pub readonly doubtful: Int,
-  pub readonly has_missed_flow: Bool = false,
+  pub readonly has_missed_flow: List<Bool>,
 }
   claim 0 <= @unplaced <= @doubtful
+  claim @has_missed_flow.size == @placed.gallons.size
 
 // A stretch of time whose water couldn't be placed. `gallons` is what the log counted, which is
 // none for missed flow.
@@ -33,7 +34,7 @@ pub spec fn in_doubt(readings: [Reading], count: Int, limits: Limits) -> Int {
   if not (2 <= count <= readings.size) { return 0 }
   pumped = readings[count - 1].meter - readings[count - 2].meter
   in_doubt(readings, count - 1, limits)
-    + if pace.route_to(readings, count - 1, limits) is :unknown(_) { pumped } else { 0 }
+    + if pace.route_to(readings, count - 1, limits) is not :swept(_) { pumped } else { 0 }
 }
 
 // No wedge has more water on a page than was pumped in the steps that passed over it in that
@@ -55,7 +56,7 @@ pub spec fn is_where_it_fell(
 }
 
 // A page's doubtful water is all that was pumped in the unknown routes that ran in its period, and
-// it has missed flow just if some of that ran in it.
+// a wedge has missed flow just if some that ran in it may have fallen there.
 pub spec fn has_all_doubts(
   pages: [Page],
   season: Season,
@@ -64,9 +65,12 @@ pub spec fn has_all_doubts(
   limits: Limits,
 ) -> Bool {
   every page in 0..pages.size {
-    period = places.period(season, page)
-    pages[page].doubtful == places.doubted_during(readings, count, limits, period)
-      and pages[page].has_missed_flow == places.missed_during(readings, count, limits, period)
+    pages[page].doubtful
+        == places.doubted_during(readings, count, limits, places.period(season, page))
+      and every wedge in 0..pages[page].has_missed_flow.size {
+        place = places.place(season, page, wedge, pages[page].placed.width)
+        pages[page].has_missed_flow[wedge] == places.missed_over(readings, count, limits, place)
+      }
   }
 }
 
@@ -86,7 +90,9 @@ pub fn tally(log: Logbook, limits: Limits, degrees: WedgeDegrees, unit: Unit) ->
   claim has_all_doubts(result.pages, result.season, log.readings, log.readings.size, limits)
 
   season = Season { start: log.first().at, end: log.last().at, unit }
-  dry_page = Page { placed: Wedges.new(degrees), unplaced: 0, doubtful: 0 }
+  placed = Wedges.new(degrees)
+  has_missed_flow = List.filled(placed.gallons.size, false)
+  dry_page = Page { placed, unplaced: 0, doubtful: 0, has_missed_flow }
   var pages = List.filled(season.period_count(), dry_page)
   var stretches = List<Stretch>()
   routes = pace.routes(log, limits)
@@ -103,7 +109,7 @@ pub fn tally(log: Logbook, limits: Limits, degrees: WedgeDegrees, unit: Unit) ->
     (from, to) = (log.readings[index - 1], log.readings[index])
     found = routes[index - 1]
     book_step(edit pages, season, from, to, found)
-    if found is :unknown(doubt) and (to.meter > from.meter or doubt.is_missed_flow()) {
+    if found.doubt() is some(doubt) and (to.meter > from.meter or doubt.is_missed_flow()) {
       add_stretch(edit stretches, Stretch {
         from: from.at,
         to: to.at,
@@ -121,6 +127,10 @@ spec fn is_same_shape(pages: [Page], before: [Page]) -> Bool {
     pages[page].placed.width == before[page].placed.width
       and pages[page].placed.gallons.size == before[page].placed.gallons.size
   }
+}
+
+spec fn misses(found: Route, here: places.Place) -> Bool {
+  found.doubt() is some(doubt) and doubt.is_missed_flow() and places.may_reach(found, here)
 }
 
 // If a step runs past the end of a period, its water and its travel are both divided by time.
@@ -145,9 +155,11 @@ fn book_step(edit pages: List<Page>, season: Season, from: Reading, to: Reading,
   }
 
   claim every page in 0..pages.size {
-    is_missed = found is :unknown(:missed_flow | :meter_changed)
-      and places.is_during(from, to, places.period(season, page))
-    pages[page].has_missed_flow == ((old pages)[page].has_missed_flow or is_missed)
+    every wedge in 0..pages[page].has_missed_flow.size {
+      place = places.place(season, page, wedge, pages[page].placed.width)
+      is_missed = misses(found, place) and places.is_during(from, to, place.period)
+      pages[page].has_missed_flow[wedge] == ((old pages)[page].has_missed_flow[wedge] or is_missed)
+    }
   }
 
   claim on_wedges(pages)
@@ -192,9 +204,12 @@ fn book_step(edit pages: List<Page>, season: Season, from: Reading, to: Reading,
 
     // Missed flow marks each period that the step has passed through.
     invariant every other in 0..pages.size {
-      is_missed = found is :unknown(:missed_flow | :meter_changed)
-        and season.period_of(from.at) <= other < page
-      pages[other].has_missed_flow == ((old pages)[other].has_missed_flow or is_missed)
+      every wedge in 0..pages[other].has_missed_flow.size {
+        place = places.place(season, other, wedge, pages[other].placed.width)
+        is_missed = misses(found, place) and season.period_of(from.at) <= other < page
+        pages[other].has_missed_flow[wedge]
+          == ((old pages)[other].has_missed_flow[wedge] or is_missed)
+      }
     }
 
     passed = season.period_start(page + 1) - from.at
@@ -253,11 +268,15 @@ fn Page.add(edit self, found: Route, share: Gallons, whole: Gallons) {
 
   match found {
     :swept(sweep) => @placed.spread(sweep, share)
-    :unknown(doubt) => {
-      @unplaced += share
-      @doubtful += whole
-      if doubt.is_missed_flow() { @has_missed_flow = true }
+    :started(sweep) => for wedge in 0..@has_missed_flow.size {
+      if @placed.is_crossed(wedge, sweep) { @has_missed_flow[wedge] = true }
     }
+    :unknown(doubt) => if doubt.is_missed_flow() { @has_missed_flow.fill(true) }
+  }
+
+  if found is not :swept(_) {
+    @unplaced += share
+    @doubtful += whole
   }
 }
 

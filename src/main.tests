@@ -1335,6 +1335,28 @@ test "a pump that starts between two rates puts just the wedge that it passed ov
   })
 }
 
+test "a start past Sunday midnight doubts its wedges in both weeks, or all if its path is unknown"
+    with scenarios {
+  (angle, doubted) = each(
+    ("0", [false, false, false, true]),
+    ("0.01", [true, false, false, true]),
+    ("270", [false, false, false, true]),
+    ("100", [true, true, true, true]),
+  )
+
+  log = """
+    field,time,angle,direction,gpm
+    Home,2026-07-12 23:30,350,stopped,0
+    Home,2026-07-13 00:30,{angle},forward,400
+    """
+  with_files(Files { ..late_start, log }, () => {
+    rows = printed("weeks farm").filter(line => line.get(3) == '-' and not line.contains(" ft "))
+    expect rows.map(row => row.ends_with("short?")) == [doubted, doubted].flat_map(week => week)
+    expect printed("balance farm").last()
+      == "Home 2026-07-12 23:30 2026-07-13 00:30 the pump started between two readings unknown"
+  })
+}
+
 const sample = embed "../sample/"
 
 test "the sample's three weeks and its dry patches are ranked, as README.md shows" with scenarios {

@@ -48,7 +48,13 @@ pub spec fn least_from(from: Reading, to: Reading, found: Route, here: Place) ->
 
 // Nobody knows when in an unknown route the water was pumped, so each period may have it all.
 pub spec fn doubt_from(from: Reading, to: Reading, found: Route, when: Period) -> Int {
-  if found is :unknown(_) and is_during(from, to, when) { to.meter - from.meter } else { 0 }
+  if found is not :swept(_) and is_during(from, to, when) { to.meter - from.meter } else { 0 }
+}
+
+// Flow that the log missed may have fallen anywhere, unless the step's path is known.
+pub spec fn may_reach(found: Route, here: Place) -> Bool {
+  :started(sweep) = found else return true
+  wedges.passes_over(sweep, here.first, here.last)
 }
 
 // These add up the steps among the first `count` readings. A later reading can bear on their
@@ -74,10 +80,13 @@ pub spec fn doubted_during(readings: [Reading], count: Int, limits: Limits, when
     + doubt_from(from, to, pace.route_to(readings, count - 1, limits), when)
 }
 
-// Whether any of those steps ran in the period with flow that the log missed.
-pub spec fn missed_during(readings: [Reading], count: Int, limits: Limits, when: Period) -> Bool {
+// Whether any of those steps ran in the period with flow that the log missed, and that may have
+// fallen on the place.
+pub spec fn missed_over(readings: [Reading], count: Int, limits: Limits, here: Place) -> Bool {
   if not (2 <= count <= readings.size) { return false }
   (from, to) = (readings[count - 2], readings[count - 1])
-  missed_during(readings, count - 1, limits, when)
-    or (route.is_flow_missed(from, to, limits) and is_during(from, to, when))
+  missed_over(readings, count - 1, limits, here)
+    or (route.is_flow_missed(from, to, limits)
+      and is_during(from, to, here.period)
+      and may_reach(route.find(from, to, limits), here))
 }

@@ -22,6 +22,7 @@ pub table Doubt     | reason: Str {
   no_angle          | "a reading has no angle"
   missed_flow       | "the arm moved during a gap with no flow logged"
   meter_changed     | "the meter was changed while the pivot ran"
+  pump_started      | "the pump started between two readings"
   too_fast          | "the angle jumped farther than the arm can move"
   either_way        | "the arm had time to go round either way"
   stop_to_stop      | "the arm had time to go from stop to stop"
@@ -33,13 +34,23 @@ pub table Doubt     | reason: Str {
 }
 
 // Whether any amount of water may have fallen that the log didn't count.
-pub fn Doubt.is_missed_flow(self) -> Bool { self is :missed_flow | :meter_changed }
+pub fn Doubt.is_missed_flow(self) -> Bool { self is :missed_flow | :meter_changed | :pump_started }
 
 // A sweep with no travel waters the ground just clockwise of `start`, unless it `leans_back`. That
 // only matters on the edge between two wedges.
 pub data Sweep { start: Angle, travel: Travel, leans_back: Bool = false }
 
-pub type Route = swept(Sweep) | unknown(Doubt)
+// Only a `swept` step is placed. In one that's `started`, the path is known, but the log missed the
+// water that fell along it.
+pub type Route = swept(Sweep) | started(Sweep) | unknown(Doubt)
+
+pub fn Route.doubt(self) -> Doubt? {
+  match self {
+    :swept(_) => none
+    :started(_) => :pump_started
+    :unknown(doubt) => doubt
+  }
+}
 
 // Whether an arm could turn this far, in either direction, between two readings.
 pub spec fn is_in_reach(travel: Int, from: Reading, to: Reading, limits: Limits) -> Bool {
@@ -47,7 +58,9 @@ pub spec fn is_in_reach(travel: Int, from: Reading, to: Reading, limits: Limits)
 }
 
 pub spec fn is_flow_missed(from: Reading, to: Reading, limits: Limits) -> Bool {
-  is_missed_by_rates(from, to, limits) or is_missed_by_meters(from, to, limits)
+  is_missed_by_rates(from, to, limits)
+    or is_missed_at_start(from, to, limits)
+    or is_missed_by_meters(from, to, limits)
 }
 
 // Whether a log of rates shows the arm moving in a gap for which it counts no water.
@@ -56,6 +69,14 @@ spec fn is_missed_by_rates(from: Reading, to: Reading, limits: Limits) -> Bool {
     and from.is_pumping == false
     and to.at - from.at > limits.gap_seconds
     and are_apart(from, to)
+}
+
+// Whether a log of rates shows that a parked pivot set off and began to water in an ordinary step.
+spec fn is_missed_at_start(from: Reading, to: Reading, limits: Limits) -> Bool {
+  not from.has_meter
+    and 0 < to.at - from.at <= limits.gap_seconds
+    and (from.direction == :stopped and from.is_pumping == false and to.is_pumping == true)
+    and (from.angle is some(start) and to.angle is some(end) and start != end)
 }
 
 // Whether the pivot may have been watering between one meter's last reading and the next's first.
@@ -78,7 +99,7 @@ spec fn are_apart(from: Reading, to: Reading) -> Bool {
 // This sees only the two readings. A gap that it places still has to fit the pace, in pace.stet.
 pub fn find(from: Reading, to: Reading, limits: Limits) -> Route {
   // A sweep leads from the first angle to the second, and the arm had time to make it.
-  claim if result is :swept(sweep) {
+  claim if result is :swept(sweep) | :started(sweep) {
     from.angle == sweep.start
       and to.angle is some(end)
       and end == (sweep.start + sweep.travel).floor_mod(36_000)
@@ -86,13 +107,13 @@ pub fn find(from: Reading, to: Reading, limits: Limits) -> Route {
   }
 
   // Crossing north is a short step, whatever direction was logged.
-  claim if result is :swept(sweep) and to.angle is some(end) {
+  claim if result is :swept(sweep) | :started(sweep) and to.angle is some(end) {
     (if sweep.start - end > 18_000 { sweep.travel == end + 36_000 - sweep.start })
       and (if end - sweep.start > 18_000 { sweep.travel == end - 36_000 - sweep.start })
   }
 
   // No water is placed if another way round, with any number of laps, also fits the readings.
-  claim if result is :swept(sweep) {
+  claim if result is :swept(sweep) | :started(sweep) {
     every laps: Int {
       if laps != 0 {
         not is_in_reach(sweep.travel + laps * 36_000, from, to, limits)
@@ -130,7 +151,10 @@ pub fn find(from: Reading, to: Reading, limits: Limits) -> Route {
 
   // Missed flow is the reason whenever it holds, whatever else is wrong with the step.
   claim (result == :unknown(:meter_changed)) == is_missed_by_meters(from, to, limits)
-  claim (result is :unknown(:missed_flow | :meter_changed)) == is_flow_missed(from, to, limits)
+  claim (result is :started(_) | :unknown(:pump_started))
+    == (is_missed_at_start(from, to, limits) and not is_missed_by_meters(from, to, limits))
+  claim (result.doubt() is some(doubt) and doubt.is_missed_flow())
+    == is_flow_missed(from, to, limits)
 
   // Ground that the arm crossed between two meters is never taken to be dry, unless both readings
   // say that the pump was off.
@@ -150,6 +174,13 @@ pub fn find(from: Reading, to: Reading, limits: Limits) -> Route {
 
   if to.is_new_meter and may_have_watered(from, to, limits) { return :unknown(:meter_changed) }
 
+  found = follow(from, to, limits)
+  if not has_started(from, to, limits) { return found }
+  if found is :swept(sweep) { :started(sweep) } else { :unknown(:pump_started) }
+}
+
+// Follows the arm from one angle to the other.
+fn follow(from: Reading, to: Reading, limits: Limits) -> Route {
   start = from.angle else return :unknown(:no_angle)
   end = to.angle else return :unknown(:no_angle)
   travel = shortest_turn(start, end)
@@ -193,6 +224,15 @@ fn may_have_watered(from: Reading, to: Reading, limits: Limits) -> Bool {
   direction_of(shortest_turn(start, end)) != :stopped and not is_dry
 }
 
+// A rate of 0 holds until the next reading, so it counts none of what was pumped after the start.
+fn has_started(from: Reading, to: Reading, limits: Limits) -> Bool {
+  if from.has_meter or to.at <= from.at or limits.is_gap(from, to) { return false }
+  start = from.angle else return false
+  end = to.angle else return false
+  was_parked = from.direction == :stopped and from.is_pumping == false
+  was_parked and to.is_pumping == true and end != start
+}
+
 // Whether an arm that's at the same angle in both readings was on the counterclockwise side of it,
 // because that's its last stop, or because it backed away and returned.
 fn was_behind(angle: Angle, from: Reading, to: Reading, limits: Limits) -> Bool {
@@ -223,7 +263,7 @@ pub proof fn ordinary_steps_are_placed(from: Reading, to: Reading, limits: Limit
 
 // Between ordinary readings the arm or the pump may start, stop or reverse, and the step is still
 // placed, unless its angle went against both of the logged directions or no meter counted its
-// water.
+// water. If a log of rates missed the start, the path is still known.
 pub proof fn changes_outside_gaps_are_placed(
   from: Reading,
   to: Reading,
@@ -239,7 +279,8 @@ pub proof fn changes_outside_gaps_are_placed(
   require is_in_reach(travel, from, to, limits)
   require not is_in_reach(36_000 - max(travel, -travel), from, to, limits)
   require not (limits.stops is some(stops) and is_in_reach(stops.apart, from, to, limits))
-  claim find(from, to, limits) is :swept(sweep) and sweep.travel == travel
+  claim find(from, to, limits) is :swept(sweep) | :started(sweep) and sweep.travel == travel
+  claim find(from, to, limits) is :swept(_) or is_missed_at_start(from, to, limits)
 }
 
 fn shortest_turn(start: Angle, end: Angle) -> Travel {

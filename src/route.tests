@@ -110,3 +110,51 @@ test "a change of meter misses nothing if it takes no time, or the pivot is park
   expect not is_missed(3000, :stopped, angle, (none, none))
   expect not is_missed(3000, each(Direction.all), angle, (false, each(false, true)))
 }
+
+// A step in a log of rates, from a pivot that's parked at north to one that's pumping.
+const parked = Reading {
+  at: 0,
+  angle: 0,
+  direction: :stopped,
+  meter: 0,
+  has_meter: false,
+  is_pumping: false,
+}
+
+const watering = Reading { ..parked, at: 3600, angle: 500, direction: :forward, is_pumping: true }
+
+test "a pump that starts between two rates misses flow along any travel, however little" {
+  travel = each(1, 500, -1)
+  to = Reading {
+    ..watering,
+    at: each(1800, 5400),
+    angle: travel.floor_mod(full_turn),
+    direction: each(Direction.all),
+  }
+
+  expect find(parked, to, limits) == :started(Sweep { start: 0, travel })
+}
+
+test "a start whose path is unknown is still listed as a start" {
+  expect find(parked, Reading { ..watering, angle: 9000 }, limits) == :unknown(:pump_started)
+
+  narrow = Limits { ..limits, stops: Stops { first: 0, apart: 1000 } }
+  quick = Limits { ..limits, fastest_turn: 3600 }
+  expect find(parked, watering, each(narrow, quick)) == :unknown(:pump_started)
+}
+
+test "no other step is such a start" {
+  (from, to) = each(
+    (Reading { ..parked, has_meter: true }, Reading { ..watering, has_meter: true }),
+    (Reading { ..parked, direction: :forward }, watering),
+    (Reading { ..parked, is_pumping: true }, watering),
+    (Reading { ..parked, angle: none }, watering),
+    (parked, Reading { ..watering, angle: none }),
+    (parked, Reading { ..watering, angle: 0 }),
+    (parked, Reading { ..watering, is_pumping: false }),
+    (parked, Reading { ..watering, at: 0 }),
+    (parked, Reading { ..watering, at: 5401 }),
+  )
+
+  expect find(from, to, limits).doubt() != :pump_started
+}

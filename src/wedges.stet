@@ -33,6 +33,24 @@ pub spec fn passes_over(sweep: Sweep, first: Int, last: Int) -> Bool {
     or (low < last + 36_000 and first + 36_000 < high)
 }
 
+// The wedge that a sweep with no travel stands on.
+fn Wedges.below(self, sweep: Sweep) -> Int {
+  spot = if sweep.leans_back { (sweep.start - 1).floor_mod(full_turn) } else { sweep.start }
+  spot / @width
+}
+
+// Whether the arm was over any part of a wedge.
+pub fn Wedges.is_crossed(self, wedge: Int, sweep: Sweep) -> Bool {
+  require 0 <= wedge < @gallons.size
+  claim result == passes_over(sweep, wedge * @width, (wedge + 1) * @width)
+
+  if sweep.travel == 0 { return wedge == @below(sweep) }
+
+  // Either the wedge begins within the sweep, or the sweep begins within the wedge.
+  ahead = (wedge * @width - min(sweep.start, sweep.start + sweep.travel)).floor_mod(full_turn)
+  ahead < sweep.travel.abs() or full_turn - ahead < @width
+}
+
 // Gives each wedge a share in proportion to how much of the sweep lies in it.
 pub fn Wedges.spread(edit self, sweep: Sweep, pumped: Gallons) {
   claim @gallons.sum() == (old @gallons).sum() + pumped
@@ -57,8 +75,7 @@ pub fn Wedges.spread(edit self, sweep: Sweep, pumped: Gallons) {
   }
 
   if sweep.travel == 0 {
-    spot = if sweep.leans_back { (sweep.start - 1).floor_mod(full_turn) } else { sweep.start }
-    @gallons[spot / @width] += pumped
+    @gallons[@below(sweep)] += pumped
     return
   }
 
