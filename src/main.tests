@@ -1357,6 +1357,95 @@ test "a start past Sunday midnight doubts its wedges in both weeks, or all if it
   })
 }
 
+// The arm makes one even lap, but the meter counts only the first and last quarters of it.
+const stuck_meter = Files {
+  ..changed_meter,
+  log: """
+    field,time,angle,direction,meter,gpm
+    Home,2026-06-01 00:00,0,stopped,1000,0
+    Home,2026-06-01 01:00,0,forward,1000,400
+    Home,2026-06-01 02:00,45,forward,25000,400
+    Home,2026-06-01 03:00,90,forward,49000,400
+    Home,2026-06-01 04:00,135,forward,49000,400
+    Home,2026-06-01 05:00,180,forward,49000,400
+    Home,2026-06-01 06:00,225,forward,49000,400
+    Home,2026-06-01 07:00,270,forward,49000,400
+    Home,2026-06-01 08:00,315,forward,73000,400
+    Home,2026-06-01 09:00,0,stopped,97000,0
+    Home,2026-06-08 00:00,0,stopped,97000,0
+    """,
+  rain: "gauge,date,inches\nbarn,2026-06-04,0",
+}
+
+test "ground that was watered while the meter stood still isn't ranked short or dry"
+    with scenarios {
+  season = """
+    == Home, whole season ==
+    Need 1.12 in, rain 0.00 in.
+
+    Wedge    Gallons  Irrigation  With rain  Vs need
+    000-090   48,000        1.09       1.09    -0.03
+    090-180        0        0.00       0.00    -1.12
+    180-270        0        0.00       0.00    -1.12
+    270-360   48,000        1.09       1.09    -0.03
+
+    Span      Irrigation  With rain  Vs need
+    0-300 ft        0.54       0.54    -0.58
+
+    == Gallons ==
+    Field  From              To                On wedges  Unplaced  Metered
+    Home   2026-06-01 00:00  2026-06-08 00:00     96,000         0   96,000
+
+    == Most often short ==
+    None.
+    Home may have been short in more places: unplaced water leaves 1 week in doubt.
+
+    == Most often soaked ==
+    None.
+
+    """
+  with_files(stuck_meter, () => {
+    expect run_command("season farm") == CommandResult { stdout: season }
+    expect run_command("soil farm").stdout.contains("== Ran dry ==\nNone.\n")
+  })
+}
+
+test "a meter is stuck once it has missed over 5,000 gallons, and not if it counts in thousands"
+    with scenarios {
+  var log = stuck_meter.log + "\n"
+  for minute in 0..=25 {
+    start = "2026-06-01 00:{minute.zero_pad(2)},{F64(minute) / 2},forward"
+    log.add("Ticks,{start},{minute * 400 / 1000 * 1000},400\n")
+    if minute <= 7 { log.add("Edge,{start},0,1000\n") }
+  }
+
+  log.add("Trip,2026-06-01 00:00,0,forward,0,400\nTrip,2026-06-01 01:00,0,stopped,0,0\n")
+  names = ["Home", "Ticks", "Edge", "Trip"]
+  files = Files {
+    fields: fields_csv.lines()[0] + names.map(name => "\n{name},cotton,,90,4").join(""),
+    spans: spans_csv.lines()[0] + names.map(name => "\n{name},0,300,400").join(""),
+    log,
+  }
+
+  expected = """
+    == Gallons ==
+    Field  From              To                On wedges  Unplaced  Metered
+    Home   2026-06-01 00:00  2026-06-08 00:00     96,000         0   96,000
+    Ticks  2026-06-01 00:00  2026-06-01 00:25     10,000         0   10,000
+    Edge   2026-06-01 00:00  2026-06-01 00:07          0         0        0
+    Trip   2026-06-01 00:00  2026-06-01 01:00          0         0        0
+
+    == Unplaced water ==
+    Field  From              To                Why                                       Gallons
+    Home   2026-06-01 03:00  2026-06-01 07:00  the meter stood still while the pump ran  unknown
+    Edge   2026-06-01 00:05  2026-06-01 00:07  the meter stood still while the pump ran  unknown
+
+    """
+  with_files(files, () => {
+    expect run_command("balance farm") == CommandResult { stdout: expected }
+  })
+}
+
 const sample = embed "../sample/"
 
 test "the sample's three weeks and its dry patches are ranked, as README.md shows" with scenarios {
