@@ -56,7 +56,8 @@ pub const gap_hours = 8
 // A `sparse` logger leaves 12 hours between all of its rows, and a `patchy` one between some. In a
 // blackout the logger is silent for the leg and for two days of parking after or before it. One
 // that `oversleeps` logs the pump as off while it's parked, and wakes as the leg ends. In a
-// `late_start`, the pivot is still parked at the leg's first row, and sets off just after it.
+// `late_start`, the pivot is still parked at the leg's first row, and sets off just after it. With
+// a `stuck_meter`, only the rows' gpm shows the leg's water.
 pub type Logging =
   | logged
   | also_logged
@@ -66,11 +67,12 @@ pub type Logging =
   | park_then_blackout
   | oversleeps
   | late_start
+  | stuck_meter
 
 // Whether there's a row so many hours into a leg.
 fn Logging.is_due(self, passed: Int) -> Bool {
   match self {
-    :logged | :also_logged | :late_start => passed % gap_hours == 0
+    :logged | :also_logged | :late_start | :stuck_meter => passed % gap_hours == 0
     :patchy => passed % (gap_hours + 12) is 0 | 12
     :sparse => passed % 12 == 0
     :blackout_then_park | :park_then_blackout | :oversleeps => false
@@ -146,6 +148,7 @@ pub data Tick {
   step: Int,
   is_blackout: Bool,
   follows_parked_row: Bool,
+  is_stuck: Bool,
   unmetered: Status?,
 }
 
@@ -176,9 +179,14 @@ pub fn Pivot.history(self) -> History {
     // Nor could it show a late start if the arm stays where it was parked.
     is_late = leg.logging == :late_start and not @has_meter and leg.motion != :stopped
 
+    // A stuck meter only shows once it has missed 5,000 gallons, so here it misses more each hour.
+    is_stuck = leg.logging == :stuck_meter and @has_meter and leg.pump.gpm * 60 > 5000
+
     // Only a rate could show that the pump ran while the arm stood and no meter counted.
     fitted = @new_meters.first_where(it => @has_meter and it.leg == number)
-    shows_pump = fitted?.swap == :shows_pump or (fitted?.swap == :in_leg and leg.motion == :stopped)
+    shows_pump = is_stuck
+      or fitted?.swap == :shows_pump
+      or (fitted?.swap == :in_leg and leg.motion == :stopped)
     status = Status { motion: leg.motion, gpm: if shows_pump { leg.pump.gpm } else { none } }
     marked_row = rows.size + if fitted?.swap == :between_legs { 0 } else { 1 }
     for passed in 0..=hours {
@@ -202,7 +210,7 @@ pub fn Pivot.history(self) -> History {
       fallen = if is_running or not (@has_meter or is_missed) { leg.pump.gpm * 60 } else { 0 }
       is_unmetered = fitted is not none and rows.size == marked_row
       follows_parked_row = is_late and passed < gap_hours
-      gallons = if is_missed or is_unmetered or follows_parked_row { 0 } else { fallen }
+      gallons = if is_missed or is_unmetered or follows_parked_row or is_stuck { 0 } else { fallen }
       travel = if is_running { leg.motion.per_hour } else { 0 }
       ticks.push(Tick {
         hour,
@@ -213,6 +221,7 @@ pub fn Pivot.history(self) -> History {
         step: rows.size,
         is_blackout: is_silent,
         follows_parked_row,
+        is_stuck,
         unmetered: if is_unmetered { status } else { none },
       })
 

@@ -19,8 +19,11 @@ fn Step.is_gap(self) -> Bool { @ticks.size > gap_hours }
 const no_flow = "the arm moved during a gap with no flow logged"
 const no_meter = "the meter was changed while the pivot ran"
 const late_start = "the pump started between two readings"
+const stuck = "the meter stood still while the pump ran"
 
-fn is_missed(doubt: Text?) -> Bool { [no_flow, no_meter, late_start].any(it => doubt == it) }
+fn is_missed(doubt: Text?) -> Bool {
+  [no_flow, no_meter, late_start, stuck].any(it => doubt == it)
+}
 
 fn doubt_of(step: Step, all: [Step], has_meter: Bool) -> Text? {
   has_moved = 2 < step.degrees() % 360 < 358
@@ -34,6 +37,7 @@ fn doubt_of(step: Step, all: [Step], has_meter: Bool) -> Text? {
     return if has_run { no_meter } else { none }
   }
 
+  if step.ticks[0].is_stuck { return stuck }
   if step.ticks[0].follows_parked_row and step.ticks[0].fallen > 0 { return late_start }
   if not has_meter and step.is_gap() and step.gallons() == 0 and has_moved { return no_flow }
   if step.gallons() == 0 or not step.is_gap() { return none }
