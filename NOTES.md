@@ -47,7 +47,9 @@
 - A pump's start is at a different angle even if that's by a hundredth of a degree. If its step runs
   past midnight, each wedge that it passed over is in doubt on both days, and in both weeks.
 - A meter's fractions of a gallon are dropped. Where a row has both, `meter` gives the gallons, and
-  `gpm` only says whether the pump was on.
+  `gpm` only says whether the pump was on, and whether the meter is stuck.
+- The sum that shows a stuck meter isn't rounded. A step with 0 gpm or none in either row adds
+  nothing to it, and doesn't start it again. Nor does a marked step add to the new meter's sum.
 - A field's times all have a UTC offset, or none does. It keeps its first reading's offset all season.
 - Readings at the same time are taken in the order of their meters, and then of the file: from the
   bottom up if most of the field's rows go back in time, and otherwise from the top down. Marked rows

@@ -13,7 +13,11 @@ data Stamp { clock: Int, offset: Int? }
 
 // A rate is in thousandths of a gallon a minute.
 const rate_scale = 1000
-type Flow = meter(Gallons) | rate(Int)
+type Rate = Int where 0 <= it <= 1_000_000 * rate_scale
+type Flow = meter(Gallons) | rate(Rate)
+
+// A meter that counts in thousands stands still between its ticks, but not for more than this.
+const max_uncounted_gallons = 5000
 
 data Entry {
   line: Int,
@@ -22,7 +26,7 @@ data Entry {
   direction: Direction,
   flow: Flow,
   is_new_meter: Bool,
-  is_pumping: Bool?,
+  rate: Rate?,
 }
 
 // A field that has no readings is left out.
@@ -48,16 +52,15 @@ fn read_entry(row: Row) -> Entry {
 
   direction = parse_direction(row.cell("direction").lower_ascii())
     else fail row.expected("direction", "forward, reverse or stopped")
-  rate: Int? = if row.cell("gpm").is_empty() {
+  rate: Rate? = if row.cell("gpm").is_empty() {
     none
   } else {
     row.scaled("gpm", 0, 1_000_000, rate_scale)
   }
 
-  is_pumping = rate.map(it => it > 0)
   is_new_meter = is_marked(row)
   flow = read_flow(row, rate)
-  Entry { line: row.line, stamp, angle, direction, flow, is_new_meter, is_pumping }
+  Entry { line: row.line, stamp, angle, direction, flow, is_new_meter, rate }
 }
 
 fn is_marked(row: Row) -> Bool {
@@ -72,7 +75,7 @@ fn is_marked(row: Row) -> Bool {
 }
 
 // A meter also counts what flowed between readings, so it's preferred if the row has both.
-fn read_flow(row: Row, rate: Int?) -> Flow {
+fn read_flow(row: Row, rate: Rate?) -> Flow {
   if not row.cell("meter").is_empty() {
     gallons = row.number("meter", 0, 999_999_999_999).floor()
     return :meter(gallons.to_int() else panic("the range fits an Int"))
@@ -148,6 +151,38 @@ spec fn follows_meters(taken: [Reading], entries: [Entry]) -> Bool {
   }
 }
 
+// What the rates show that a meter has missed by this row, since it last rose or was changed. It's
+// in 60,000ths of a gallon.
+spec fn missed_by(entries: [Entry], index: Int) -> Int {
+  if not (0 < index < entries.size) { return 0 }
+  (before, after) = (entries[index - 1], entries[index])
+  if after.flow is :rate(_) or after.is_new_meter or shown(after) > shown(before) { return 0 }
+  missed_by(entries, index - 1)
+    + if is_pumped(before, after) {
+      min(before.rate else 0, after.rate else 0) * seconds_between(before, after)
+    } else {
+      0
+    }
+}
+
+spec fn is_pumped(before: Entry, after: Entry) -> Bool {
+  (before.rate else 0) > 0 and (after.rate else 0) > 0 and seconds_between(before, after) > 0
+}
+
+spec fn seconds_between(before: Entry, after: Entry) -> Int {
+  after.stamp.universal() - before.stamp.universal()
+}
+
+// Whether the meter is stuck in just those of the steps taken so far that were pumped, and that end
+// with over 5,000 gallons missed.
+spec fn shows_stuck_meters(taken: [Reading], entries: [Entry]) -> Bool {
+  taken.size <= entries.size and every index in 1..taken.size {
+    taken[index].is_meter_stuck
+      == (is_pumped(entries[index - 1], entries[index])
+        and missed_by(entries, index) > 5000 * 60_000)
+  }
+}
+
 fn to_log(edit entries: List<Entry>) -> Logbook {
   // No row is dropped, even one that repeats another.
   claim if succeeds { result.readings.size == old entries.size }
@@ -160,6 +195,9 @@ fn to_log(edit entries: List<Entry>) -> Logbook {
   // The jump from one meter to another is never water, and each other step has what its meter
   // counted.
   claim if succeeds and entries[0].flow is :meter(_) { follows_meters(result.readings, entries) }
+
+  // A meter that stands still isn't believed for long if the rates say that the pump ran.
+  claim if succeeds { shows_stuck_meters(result.readings, entries) }
 
   // The rows are taken in order of time, and at each time the marked ones come last.
   claim every index in 1..entries.size {
@@ -175,7 +213,7 @@ fn to_log(edit entries: List<Entry>) -> Logbook {
   entries.sort_by(entry => (entry.stamp.universal(), entry.rank()))
   first = entries[0]
   var log = Logbook.new(first.reading(first.instant(first), 0))
-  var rate_seconds = 0
+  var rate_seconds = 0, uncounted = 0
   for index in 1..entries.size {
     invariant log.readings.size == index and log.first().meter == 0
     invariant if first.flow is :meter(_) {
@@ -184,26 +222,37 @@ fn to_log(edit entries: List<Entry>) -> Logbook {
         and follows_meters(log.readings, entries)
     }
 
+    invariant log.last().at == first.stamp.clock + seconds_between(first, entries[index - 1])
+    invariant uncounted == missed_by(entries, index - 1)
+      and shows_stuck_meters(log.readings, entries)
+
     (previous, entry) = (entries[index - 1], entries[index])
     if (entry.flow is :meter(_)) != (previous.flow is :meter(_)) {
       fail entry.problem("either this row or line {previous.line} lacks its meter reading")
     }
 
     at = entry.instant(first)
+    seconds = at - log.last().at
     total = match previous.flow {
       :meter(_) => log.last().meter + entry.counted_since(previous)
 
       // A rate holds until the next reading. Only the running total is rounded, so that fractions
       // of a gallon carry forward.
       :rate(rate) => {
-        rate_seconds += rate * (at - log.last().at)
+        rate_seconds += rate * seconds
         rate_seconds / (60 * rate_scale)
       }
     }
 
     metered = Gallons.of(total)
       else fail entry.problem("this takes the field's metered gallons past 12 digits")
-    if not log.add(entry.reading(at, metered)) {
+
+    // While a meter stands still, the lower of a step's two rates shows what it misses.
+    is_still = entry.flow is :meter(_) and not entry.is_new_meter and total == log.last().meter
+    missed = min(previous.rate else 0, entry.rate else 0) * seconds
+    uncounted = if is_still { uncounted + missed } else { 0 }
+    is_meter_stuck = missed > 0 and uncounted > max_uncounted_gallons * 60 * rate_scale
+    if not log.add(Reading { ..entry.reading(at, metered), is_meter_stuck }) {
       panic("the rows are sorted, and no step is negative")
     }
   }
@@ -238,7 +287,7 @@ fn Entry.reading(self, at: Instant, metered: Gallons) -> Reading {
     meter: metered,
     has_meter: @flow is :meter(_),
     is_new_meter: @is_new_meter,
-    is_pumping: @is_pumping,
+    is_pumping: @rate.map(it => it > 0),
   }
 }
 

@@ -143,12 +143,14 @@ test "a row that's added out of order doesn't restart a pump that was shut off" 
 }
 
 // Each row is a time on one day, and then the cells of meter, gpm and new_meter.
-fn totals(rows: [Str]) -> List<Int> {
+fn readings_on_one_day(rows: [Str]) -> List<Reading> {
   lines = rows.map(row => "A,0,stopped,2026-06-01 {row}\n").join("")
   logs =
     read("field,angle,direction,time,meter,gpm,new_meter\n{lines}", samples.fields_named(["A"]))
-  (logs.get("A") else panic("A has readings")).readings.map(reading => reading.meter)
+  (logs.get("A") else panic("A has readings")).readings
 }
+
+fn totals(rows: [Str]) -> List<Int> { readings_on_one_day(rows).map(reading => reading.meter) }
 
 test "a new meter may begin at any reading, and counts on from there" {
   start = each(0, 520, 530, 531, 999_999_999_992)
@@ -192,6 +194,46 @@ test "the 12 digits limit what the meters counted, and not what they show" {
   rows = ["06:00,999999999990,,", "07:00,999999999999,,", "08:00,0,,yes"]
   expect totals(rows.map(row => row) + ["09:00,999999999990,,"]) == [0, 9, 9, 999_999_999_999]
   expect totals(rows.map(row => row) + ["09:00,999999999991,,"]) fails Problem { line: 5, .. }
+}
+
+// For each step, whether its meter is stuck.
+fn stuck(rows: [Str]) -> List<Bool> {
+  readings_on_one_day(rows)[1..].map(reading => reading.is_meter_stuck)
+}
+
+test "a meter is stuck once the lower rates add up to any fraction over 5,000 gallons" {
+  (rate, is_over) = each(("500", false), ("500.001", true))
+  expect stuck(["06:00,7,900,", "06:05,7,{rate},", "06:10,7,900,", "06:10:01,7,1,"])
+    == [false, is_over, true]
+}
+
+test "a rise or a change of meter starts that sum again" {
+  row = each("06:20,8,500,", "06:20,8,500,yes")
+  expect stuck(["06:00,7,500,", "06:11,7,500,", row, "06:30,8,500,", "06:31,8,500,"])
+    == [true, false, false, true]
+}
+
+test "a step that takes no time, or lacks a rate above 0, isn't stuck but keeps the sum" {
+  rest = "07:00,7,{each("0", "")},"
+  expect stuck(["06:00,7,500,", "06:11,7,500,", "06:11,7,500,", rest, "08:00,7,1,", "08:01,7,1,"])
+    == [true, false, false, false, true]
+}
+
+type Tick = Int where 1 <= it <= 5000
+type Wait = Int where 0 <= it <= 100
+type Waits = List<Wait> where it.size <= 14
+
+test "a sound meter is never stuck, even if it counts in steps of 5,000 gallons" (
+  tick: Tick,
+  gpm: Gpm,
+  waits: Waits,
+) {
+  rows = List.filled_by(waits.size + 1, row => {
+    minutes = waits[..row].sum()
+    "{hours_and_minutes(minutes)},{minutes * gpm / tick * tick},{gpm},"
+  })
+
+  expect not stuck(rows.map(row => row[..])).has(true)
 }
 
 type Minute = Int where 0 <= it <= 300

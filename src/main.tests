@@ -1359,7 +1359,7 @@ test "a start past Sunday midnight doubts its wedges in both weeks, or all if it
 
 // The arm makes one even lap, but the meter counts only the first and last quarters of it.
 const stuck_meter = Files {
-  ..changed_meter,
+  ..late_start,
   log: """
     field,time,angle,direction,meter,gpm
     Home,2026-06-01 00:00,0,stopped,1000,0
@@ -1374,7 +1374,6 @@ const stuck_meter = Files {
     Home,2026-06-01 09:00,0,stopped,97000,0
     Home,2026-06-08 00:00,0,stopped,97000,0
     """,
-  rain: "gauge,date,inches\nbarn,2026-06-04,0",
 }
 
 test "ground that was watered while the meter stood still isn't ranked short or dry"
@@ -1443,6 +1442,23 @@ test "a meter is stuck once it has missed over 5,000 gallons, and not if it coun
     """
   with_files(files, () => {
     expect run_command("balance farm") == CommandResult { stdout: expected }
+  })
+}
+
+test "a stuck meter is the reason whatever else is wrong, unless the step is marked"
+    with scenarios {
+  log = """
+    field,time,angle,direction,meter,gpm,new_meter
+    Home,2026-07-06 00:00,0,forward,1000,800,
+    Home,2026-07-06 01:00,,forward,1000,800,
+    Home,2026-07-08 00:00,90,reverse,1000,800,
+    Home,2026-07-08 01:00,80,reverse,1000,800,yes
+    """
+  with_log(log, 90, () => {
+    expect printed("balance farm")[5..] == [
+      "Home 2026-07-06 00:00 2026-07-08 00:00 the meter stood still while the pump ran unknown",
+      "Home 2026-07-08 00:00 2026-07-08 01:00 the meter was changed while the pivot ran unknown",
+    ]
   })
 }
 

@@ -23,6 +23,7 @@ pub data Reading {
   meter: Gallons,  // A running total, which goes on from one of a field's meters to the next.
   has_meter: Bool = true,  // Without one, `meter` is worked out from the flow rates.
   is_new_meter: Bool = false,  // No meter counted the step that ends here.
+  is_meter_stuck: Bool = false,  // The rates show that the meter missed the step that ends here.
   is_pumping: Bool? = none,  // Only a row with a flow rate says.
 }
 

@@ -22,6 +22,7 @@ pub table Doubt     | reason: Str {
   no_angle          | "a reading has no angle"
   missed_flow       | "the arm moved during a gap with no flow logged"
   meter_changed     | "the meter was changed while the pivot ran"
+  meter_stuck       | "the meter stood still while the pump ran"
   pump_started      | "the pump started between two readings"
   too_fast          | "the angle jumped farther than the arm can move"
   either_way        | "the arm had time to go round either way"
@@ -34,7 +35,9 @@ pub table Doubt     | reason: Str {
 }
 
 // Whether any amount of water may have fallen that the log didn't count.
-pub fn Doubt.is_missed_flow(self) -> Bool { self is :missed_flow | :meter_changed | :pump_started }
+pub fn Doubt.is_missed_flow(self) -> Bool {
+  self is :missed_flow | :meter_changed | :meter_stuck | :pump_started
+}
 
 // A sweep with no travel waters the ground just clockwise of `start`, unless it `leans_back`. That
 // only matters on the edge between two wedges.
@@ -61,6 +64,7 @@ pub spec fn is_flow_missed(from: Reading, to: Reading, limits: Limits) -> Bool {
   is_missed_by_rates(from, to, limits)
     or is_missed_at_start(from, to, limits)
     or is_missed_by_meters(from, to, limits)
+    or to.is_meter_stuck
 }
 
 // Whether a log of rates shows the arm moving in a gap for which it counts no water.
@@ -151,8 +155,14 @@ pub fn find(from: Reading, to: Reading, limits: Limits) -> Route {
 
   // Missed flow is the reason whenever it holds, whatever else is wrong with the step.
   claim (result == :unknown(:meter_changed)) == is_missed_by_meters(from, to, limits)
+  claim if not is_missed_by_meters(from, to, limits) {
+    (result == :unknown(:meter_stuck)) == to.is_meter_stuck
+  }
+
   claim (result is :started(_) | :unknown(:pump_started))
-    == (is_missed_at_start(from, to, limits) and not is_missed_by_meters(from, to, limits))
+    == (is_missed_at_start(from, to, limits)
+      and not is_missed_by_meters(from, to, limits)
+      and not to.is_meter_stuck)
   claim (result.doubt() is some(doubt) and doubt.is_missed_flow())
     == is_flow_missed(from, to, limits)
 
@@ -173,6 +183,7 @@ pub fn find(from: Reading, to: Reading, limits: Limits) -> Route {
   }
 
   if to.is_new_meter and may_have_watered(from, to, limits) { return :unknown(:meter_changed) }
+  if to.is_meter_stuck { return :unknown(:meter_stuck) }
 
   found = follow(from, to, limits)
   if not has_started(from, to, limits) { return found }
@@ -273,7 +284,8 @@ pub proof fn changes_outside_gaps_are_placed(
   require from.angle is some(start)
     and to.angle is some(end)
     and end == (start + travel).floor_mod(36_000)
-  require to.at - from.at <= limits.gap_seconds and not is_missed_by_meters(from, to, limits)
+  require to.at - from.at <= limits.gap_seconds
+  require not is_missed_by_meters(from, to, limits) and not to.is_meter_stuck
   require travel <= 200 or from.direction != :backward or to.direction != :backward
   require travel >= -200 or from.direction != :forward or to.direction != :forward
   require is_in_reach(travel, from, to, limits)
