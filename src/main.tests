@@ -1462,6 +1462,22 @@ test "a stuck meter is the reason whatever else is wrong, unless the step is mar
   })
 }
 
+test "every command refuses a meter that rose by more than a pivot can pump" with scenarios {
+  (rows, line, rise) = each(
+    (["00:00,0,forward,1000,", "01:00,45,forward,701001,"], 3, "700,001"),
+    (["00:00,0,forward,18204,", "01:00,5,forward,18252000,"], 3, "18,233,796"),
+    (["00:00,0,cw,18204000,", "01:00,5,cw,0,yes", "02:00,10,cw,18300000,"], 4, "18,300,000"),
+  )
+
+  log = "field,time,angle,direction,meter,new_meter\n"
+    + rows.map(row => "Home,2026-06-01 {row}\n").join("")
+  message = "log.csv line {line}: the meter has risen by {rise} gallons since line {line - 1}, "
+    + "which is too much for that time. Check both readings, and their marks in new_meter"
+  with_log(log, 90, () => {
+    expect run_command("{each("season", "weeks", "balance", "soil")} farm") == refused(1, message)
+  })
+}
+
 const sample = embed "../sample/"
 
 test "the sample's three weeks and its dry patches are ranked, as README.md shows" with scenarios {
