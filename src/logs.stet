@@ -183,6 +183,14 @@ spec fn shows_stuck_meters(taken: [Reading], entries: [Entry]) -> Bool {
   }
 }
 
+// Whether no step has over 100,000 gallons plus 10,000 for each of its minutes.
+spec fn is_believable(taken: [Reading]) -> Bool {
+  every index in 1..taken.size {
+    (from, to) = (taken[index - 1], taken[index])
+    (to.meter - from.meter - 100_000) * 60 <= 10_000 * (to.at - from.at)
+  }
+}
+
 fn to_log(edit entries: List<Entry>) -> Logbook {
   // No row is dropped, even one that repeats another.
   claim if succeeds { result.readings.size == old entries.size }
@@ -195,6 +203,9 @@ fn to_log(edit entries: List<Entry>) -> Logbook {
   // The jump from one meter to another is never water, and each other step has what its meter
   // counted.
   claim if succeeds and entries[0].flow is :meter(_) { follows_meters(result.readings, entries) }
+
+  // Whatever its meters read, no step has far more water than a pivot can pump.
+  claim if succeeds and entries[0].flow is :meter(_) { is_believable(result.readings) }
 
   // A meter that stands still isn't believed for long if the rates say that the pump ran.
   claim if succeeds { shows_stuck_meters(result.readings, entries) }
