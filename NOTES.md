@@ -42,6 +42,8 @@
   - its first row has a `gpm` above 0, or
   - its first row has no `gpm`, and isn't `stopped`, or
   - its angles are over 2 degrees apart, unless both rows have 0 gpm and it isn't a gap.
+- The limit on a meter's rise counts part of a minute too, so a step of 90 seconds may have 115,000
+  gallons. It doesn't apply to a log of rates.
 - A rate holds until the next row, even across a gap, so with no meter the total is an estimate.
 - Missed flow is listed as that, whatever else is wrong with its step. It leaves `soaked` as it is.
 - A pump's start is at a different angle even if that's by a hundredth of a degree. If its step runs

@@ -1,6 +1,7 @@
 import ./logs
 import ./need
 import ./rain
+import ./readings { Logbook, Reading }
 import ./samples
 
 // A field of four wedges and one span, on each of which 8,531 gallons make a hundredth of an inch.
@@ -60,4 +61,22 @@ test "a day's unplaced steps are added up whole, and then rounded up" {
 
 test "a single reading makes one day, with no need" {
   expect first_wedge("A,2026-06-01 00:00,0,stopped,0") == [Day { irrigation: 0, rain: 0, need: 0 }]
+}
+
+test "the fullest meter in doubt on the smallest patch, for the longest season, doesn't overflow" {
+  known = samples.fields_named(["A"])
+  first = Reading { at: 0, angle: 0, direction: :forward, meter: 0 }
+  var log = Logbook.new(first)
+  expect log.add(Reading { ..first, at: 366 * calendar.day_seconds, meter: 999_999_999_999 })
+  pivot = Pivot {
+    field: Field { ..known.values()[0], wedge_degrees: 1 },
+    arm: arm.read("field,from_feet,to_feet,gpm\nA,0,1,1", known).values()[0],
+    log,
+    rain: rain.Rain(),
+    need: need.read("crop,from,inches_per_week\ncotton,1970-01-01,98", known).values()[0],
+  }
+
+  diary = Diary(pivot, Soil { holds: 100, start: 0 }, 90m)
+  books = diary.checkbook(Patch { wedge: 0, span: pivot.arm.spans[0] })
+  expect (books.placed.total.unmet, books.hopeful.total.unmet) == (5124, 0)
 }

@@ -19,6 +19,10 @@ type Flow = meter(Gallons) | rate(Rate)
 // A meter that counts in thousands stands still between its ticks, but not for more than this.
 const max_uncounted_gallons = 5000
 
+// A meter that rises by more than both of these together in one step was misread.
+const max_jump_gallons = 100_000
+const max_meter_gpm = 10_000
+
 data Entry {
   line: Int,
   stamp: Stamp,
@@ -173,14 +177,36 @@ spec fn seconds_between(before: Entry, after: Entry) -> Int {
   after.stamp.universal() - before.stamp.universal()
 }
 
-// Whether the meter is stuck in just those of the steps taken so far that were pumped, and that end
-// with over 5,000 gallons missed.
-spec fn shows_stuck_meters(taken: [Reading], entries: [Entry]) -> Bool {
-  taken.size <= entries.size and every index in 1..taken.size {
-    taken[index].is_meter_stuck
-      == (is_pumped(entries[index - 1], entries[index])
-        and missed_by(entries, index) > 5000 * 60_000)
+// Whether the step that ends at this row was pumped, and leaves over 5,000 gallons missed.
+spec fn is_stuck(entries: [Entry], index: Int) -> Bool {
+  0 < index < entries.size
+    and is_pumped(entries[index - 1], entries[index])
+    and missed_by(entries, index) > 5000 * 60_000
+}
+
+// For each row, whether its meter was stuck in the step that ends there.
+fn find_stuck(entries: [Entry]) -> List<Bool> {
+  proved require every index in 1..entries.size {
+    seconds_between(entries[index - 1], entries[index]) >= 0
   }
+
+  claim result.size == entries.size
+  claim every index in 1..entries.size { result[index] == is_stuck(entries, index) }
+
+  var stuck = List.filled(entries.size, false), uncounted = i128(0)
+  for index in 1..entries.size {
+    invariant uncounted == missed_by(entries, index - 1)
+    invariant every done in 1..index { stuck[done] == is_stuck(entries, done) }
+
+    (previous, entry) = (entries[index - 1], entries[index])
+    is_still = entry.flow is :meter(shows) and shows <= previous.meter() and not entry.is_new_meter
+    rate = min(previous.rate else 0, entry.rate else 0)
+    seconds = entry.stamp.universal() - previous.stamp.universal()
+    uncounted = if is_still { uncounted + i128(rate) * seconds } else { 0 }
+    stuck[index] = rate > 0 and seconds > 0 and uncounted > max_uncounted_gallons * 60 * rate_scale
+  }
+
+  stuck
 }
 
 // Whether no step has over 100,000 gallons plus 10,000 for each of its minutes.
@@ -208,7 +234,11 @@ fn to_log(edit entries: List<Entry>) -> Logbook {
   claim if succeeds and entries[0].flow is :meter(_) { is_believable(result.readings) }
 
   // A meter that stands still isn't believed for long if the rates say that the pump ran.
-  claim if succeeds { shows_stuck_meters(result.readings, entries) }
+  claim if succeeds {
+    every index in 1..entries.size {
+      result.readings[index].is_meter_stuck == is_stuck(entries, index)
+    }
+  }
 
   // The rows are taken in order of time, and at each time the marked ones come last.
   claim every index in 1..entries.size {
@@ -222,20 +252,20 @@ fn to_log(edit entries: List<Entry>) -> Logbook {
   // first.
   if is_newest_first(entries) { entries.reverse() }
   entries.sort_by(entry => (entry.stamp.universal(), entry.rank()))
+  stuck = find_stuck(entries)
   first = entries[0]
   var log = Logbook.new(first.reading(first.instant(first), 0))
-  var rate_seconds = 0, uncounted = 0
+  var rate_seconds = 0
   for index in 1..entries.size {
     invariant log.readings.size == index and log.first().meter == 0
     invariant if first.flow is :meter(_) {
       entries[index - 1].flow is :meter(_)
         and log.last().meter == counted(entries, index)
         and follows_meters(log.readings, entries)
+        and is_believable(log.readings)
     }
 
-    invariant log.last().at == first.stamp.clock + seconds_between(first, entries[index - 1])
-    invariant uncounted == missed_by(entries, index - 1)
-      and shows_stuck_meters(log.readings, entries)
+    invariant every done in 1..index { log.readings[done].is_meter_stuck == stuck[done] }
 
     (previous, entry) = (entries[index - 1], entries[index])
     if (entry.flow is :meter(_)) != (previous.flow is :meter(_)) {
@@ -245,7 +275,7 @@ fn to_log(edit entries: List<Entry>) -> Logbook {
     at = entry.instant(first)
     seconds = at - log.last().at
     total = match previous.flow {
-      :meter(_) => log.last().meter + entry.counted_since(previous)
+      :meter(_) => log.last().meter + entry.counted_since(previous, seconds)
 
       // A rate holds until the next reading. Only the running total is rounded, so that fractions
       // of a gallon carry forward.
@@ -257,13 +287,7 @@ fn to_log(edit entries: List<Entry>) -> Logbook {
 
     metered = Gallons.of(total)
       else fail entry.problem("this takes the field's metered gallons past 12 digits")
-
-    // While a meter stands still, the lower of a step's two rates shows what it misses.
-    is_still = entry.flow is :meter(_) and not entry.is_new_meter and total == log.last().meter
-    missed = min(previous.rate else 0, entry.rate else 0) * seconds
-    uncounted = if is_still { uncounted + missed } else { 0 }
-    is_meter_stuck = missed > 0 and uncounted > max_uncounted_gallons * 60 * rate_scale
-    if not log.add(Reading { ..entry.reading(at, metered), is_meter_stuck }) {
+    if not log.add(Reading { ..entry.reading(at, metered), is_meter_stuck: stuck[index] }) {
       panic("the rows are sorted, and no step is negative")
     }
   }
@@ -282,11 +306,20 @@ fn Entry.rank(self) -> Int {
   if @is_new_meter { Int.max_value() } else { @meter() }
 }
 
-fn Entry.counted_since(self, previous: Entry) -> Gallons {
+fn Entry.counted_since(self, previous: Entry, seconds: Int) -> Gallons {
   if @is_new_meter { return 0 }
-  Gallons.of(@meter() - previous.meter()) else fail @problem(
+  rise = Gallons.of(@meter() - previous.meter()) else fail @problem(
     "the meter has gone down since line {previous.line}. If it's new or reset, put yes in new_meter"
   )
+
+  if rise > max_jump_gallons + max_meter_gpm * seconds / 60 {
+    fail @problem(
+      "the meter has risen by {rise.with_commas()} gallons since line {previous.line}, "
+        + "which is too much for that time. Check both readings, and their marks in new_meter"
+    )
+  }
+
+  rise
 }
 
 // `metered` is all that the field has pumped since its first reading.

@@ -191,9 +191,16 @@ test "a mark has to be yes, and beside a meter" {
 }
 
 test "the 12 digits limit what the meters counted, and not what they show" {
-  rows = ["06:00,999999999990,,", "07:00,999999999999,,", "08:00,0,,yes"]
-  expect totals(rows.map(row => row) + ["09:00,999999999990,,"]) == [0, 9, 9, 999_999_999_999]
-  expect totals(rows.map(row => row) + ["09:00,999999999991,,"]) fails Problem { line: 5, .. }
+  expect totals(["06:00,999999999990,,", "07:00,999999999999,,", "08:00,0,,yes", "09:00,500,,"])
+    == [0, 9, 9, 509]
+}
+
+test "a meter may rise by 100,000 gallons plus 10,000 a minute, and by no more" {
+  (time, most) =
+    each(("06:00", 100_000), ("06:00:01", 100_166), ("06:01:30", 115_000), ("07:00", 700_000))
+  first = "06:00,5,{each("", "800")},"
+  expect totals([first, "{time},{5 + most},,"]) == [0, most]
+  expect totals([first, "{time},{6 + most},,"]) fails Problem { line: 3, .. }
 }
 
 // For each step, whether its meter is stuck.
@@ -328,4 +335,11 @@ test "the same water is pumped however a log's downloads are pasted together" (
   pieces.sort_by(piece => piece.0)
   lines = pieces.flat_map(piece => piece.1)
   expect meters(lines.map(line => line[..])) == pumped
+}
+
+test "the greatest rate beside a still meter for ten thousand years is refused, and doesn't overflow" {
+  expect meters([
+    "A,0001-01-01 00:00,0,cw,5,1000000",
+    "A,9999-01-01 00:00,0,cw,5,1000000",
+  ]) fails Problem { line: 3, .. }
 }

@@ -1043,15 +1043,15 @@ test "a malformed --at exits with 2" with scenarios {
   })
 }
 
-test "the fullest meter in doubt on the smallest patch, for the longest season, doesn't overflow"
+test "the highest rate in doubt on the smallest patch, for the longest season, doesn't overflow"
     with scenarios {
   files = Files {
     fields: "{fields_csv.lines()[0]},soil_inches,start_inches\nHome,cotton,,1,18,100,0",
     spans: "field,from_feet,to_feet,gpm\nHome,0,1,1",
     log: """
-      field,time,angle,direction,meter
-      Home,9998-12-30 12:00,0,cw,0
-      Home,9999-12-31 12:00,0,cw,999999999999
+      field,time,angle,direction,gpm
+      Home,9998-12-30 12:00,0,cw,1000000
+      Home,9999-12-31 12:00,0,cw,1000000
       """,
     need: "crop,from,inches_per_week\ncotton,2026-06-01,98",
   }
@@ -1207,7 +1207,7 @@ test "ground that was watered between two meters isn't ranked short or dry" with
   })
 }
 
-test "every command refuses a bad mark, a missing one, and over 12 digits in all" with scenarios {
+test "every command refuses a bad mark, a missing one, and a jump before one" with scenarios {
   no_meter = """
     field,time,angle,direction,gpm,new_meter
     Home,2026-06-01 06:00,0,forward,400,
@@ -1231,7 +1231,11 @@ test "every command refuses a bad mark, a missing one, and over 12 digits in all
       "line 6: new_meter has to be yes or blank, but is \"maybe\"",
     ),
     (no_meter, "line 3: new_meter is yes, but the row has no meter"),
-    (too_much, "line 5: this takes the field's metered gallons past 12 digits"),
+    (
+      too_much,
+      "line 3: the meter has risen by 999,999,999,999 gallons since line 2, "
+        + "which is too much for that time. Check both readings, and their marks in new_meter",
+    ),
   )
 
   with_files(Files { ..changed_meter, log }, () => {
