@@ -1482,6 +1482,22 @@ test "every command refuses a meter that rose by more than a pivot can pump" wit
   })
 }
 
+test "a copy of a marked row that lacks its mark is refused, whatever the new meter reads"
+    with scenarios {
+  meter = each(500_000, 20, 2000, 90_000_000)
+  log = """
+    field,time,angle,direction,meter,new_meter
+    Home,2026-06-01 01:00,0,stopped,2000,
+    Home,2026-06-01 02:00,0,stopped,{meter},yes
+    Home,2026-06-01 02:00,0,stopped,{meter},
+    """
+  message = "log.csv line 4: this has the time and meter of line 3, which is marked in new_meter. "
+    + "Mark it too, or remove it"
+  with_log(log, 90, () => {
+    expect run_command("{each("balance", "season", "weeks", "soil")} farm") == refused(1, message)
+  })
+}
+
 const sample = embed "../sample/"
 
 test "the sample's three weeks and its dry patches are ranked, as README.md shows" with scenarios {
