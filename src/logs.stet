@@ -230,6 +230,19 @@ fn to_log(edit entries: List<Entry>) -> Logbook {
   // counted.
   claim if succeeds and entries[0].flow is :meter(_) { follows_meters(result.readings, entries) }
 
+  // No reading is taken both for a new meter's first and for the old meter's.
+  claim if succeeds {
+    every marked in entries {
+      every other in entries {
+        if marked.is_new_meter
+            and other.flow == marked.flow
+            and seconds_between(marked, other) == 0 {
+          other.is_new_meter
+        }
+      }
+    }
+  }
+
   // Whatever its meters read, no step has far more water than a pivot can pump.
   claim if succeeds and entries[0].flow is :meter(_) { is_believable(result.readings) }
 

@@ -1816,3 +1816,33 @@ test "a damaged row anywhere in a farm stops the run and is named" (
     expect outcome.stderr.starts_with("wedges: {name} line {at + 1}: ")
   })
 }
+
+// A logger knows nothing of the marks, so a second download repeats rows without them.
+test "a second download adds no water, and is refused just if it repeats a marked row" (
+  drawn: drawn_farm.Farm,
+  repeats: List<Bool>,
+) with scenarios {
+  (name, lines) = drawn.files()[4]
+  var pasted: List<Text> = [lines[0]], copies_of_marked = List<Int>()
+  for index, row in lines[1..] {
+    pasted.push(row)
+    if repeats.is_empty() or not repeats[index % repeats.size] { continue }
+    pasted.push(row.trim_suffix("yes"))
+    if row.ends_with("yes") { copies_of_marked.push(pasted.size) }
+  }
+
+  with_drawn(drawn, () => {
+    once = drawn_report("balance farm")
+    write_lines(name, pasted)
+    if copies_of_marked.is_empty() {
+      expect drawn_report("balance farm") == once
+    } else {
+      outcome = run_command("balance farm")
+      expect (outcome.exit_code, outcome.stdout) == (1, "")
+      expect copies_of_marked.any(
+        line => outcome.stderr.starts_with("wedges: {name} line {line}: ")
+      )
+      expect outcome.stderr.ends_with("Mark it too, or remove it\n")
+    }
+  })
+}
