@@ -1,14 +1,7 @@
 # Notes
 
 ## Open questions
-1. Should the step that ends at a `new_meter` row put shortages in doubt? The ticket says only that
-   it adds no gallons. If the pivot was watering then, that alone would rank watered ground as short
-   or dry, against rules 5 and 8. So for now such a step is missed flow, as described below.
-2. What if the new meter has a second row in the marked row's minute, or an unmarked copy of that
-   row? The ticket takes unmarked rows first, so it passes for the old meter's last reading. If it's
-   lower, the log is refused, but if it's higher, the jump counts as water. Nothing in the row tells
-   the two apart, so for now README.md says to mark each of the new meter's rows in that minute.
-3. Is a blank angle "a different angle" when a pump starts between two readings? For now it isn't,
+1. Is a blank angle "a different angle" when a pump starts between two readings? For now it isn't,
    as in the other rules for missed flow, since the log doesn't show that the arm moved. So such a
    start raises no doubt, and its wedge can be ranked short. The other choice would doubt the whole
    field in each week that a logger with no position at rest saw a start.
@@ -42,6 +35,8 @@
   - its first row has a `gpm` above 0, or
   - its first row has no `gpm`, and isn't `stopped`, or
   - its angles are over 2 degrees apart, unless both rows have 0 gpm and it isn't a gap.
+- An unmarked copy of a marked row is found by its time in UTC and its whole gallons, even beside a
+  field's first reading. It's named before any meter that goes down or rises too far in that field.
 - The limit on a meter's rise counts part of a minute too, so a step of 90 seconds may have 115,000
   gallons. It doesn't apply to a log of rates.
 - A rate holds until the next row, even across a gap, so with no meter the total is an estimate.

@@ -192,7 +192,10 @@ pub fn Pivot.history(self) -> History {
     for passed in 0..=hours {
       if passed == 0 or passed == hours or leg.logging.is_due(passed) {
         if fitted is some(new) and rows.size == marked_row {
-          (meter, marked_hour) = (new.reading, hour)
+          // A new meter can't have the old one's reading in the same minute, or that row is
+          // refused.
+          is_copy = passed == 0 and new.reading == meter
+          (meter, marked_hour) = (new.reading + if is_copy { 1 } else { 0 }, hour)
         }
 
         // Each of a new meter's rows in its first minute is marked.

@@ -209,6 +209,48 @@ fn find_stuck(entries: [Entry]) -> List<Bool> {
   stuck
 }
 
+spec fn has_unmarked_copy(entries: [Entry]) -> Bool {
+  any marked in entries {
+    any other in entries {
+      marked.is_new_meter
+        and not other.is_new_meter
+        and other.flow == marked.flow
+        and seconds_between(marked, other) == 0
+    }
+  }
+}
+
+// Such a copy would sort before the marked row, and pass for a reading of the old meter.
+fn refuse_unmarked_copies(entries: [Entry]) {
+  claim fails == has_unmarked_copy(entries)
+
+  var marked = Map<(Int, Flow), Int>()
+  for index, entry in entries {
+    // The map leads to the marked rows so far, and to no others.
+    invariant every done in entries[..index] {
+      if done.is_new_meter { marked.has(done.key()) }
+    }
+
+    invariant every key, at in marked {
+      0 <= at < index and entries[at].is_new_meter and entries[at].key() == key
+    }
+
+    if entry.is_new_meter { marked[entry.key()] = index }
+  }
+
+  for entry in entries {
+    if not entry.is_new_meter and marked.get(entry.key()) is some(at) {
+      fail entry.problem(
+        "this has the time and meter of line {entries[at].line}, which is marked in new_meter. "
+          + "Mark it too, or remove it"
+      )
+    }
+  }
+}
+
+// What a row has in common with a copy of it.
+fn Entry.key(self) -> (Int, Flow) { (@stamp.universal(), @flow) }
+
 // Whether no step has over 100,000 gallons plus 10,000 for each of its minutes.
 spec fn is_believable(taken: [Reading]) -> Bool {
   every index in 1..taken.size {
@@ -231,17 +273,7 @@ fn to_log(edit entries: List<Entry>) -> Logbook {
   claim if succeeds and entries[0].flow is :meter(_) { follows_meters(result.readings, entries) }
 
   // No reading is taken both for a new meter's first and for the old meter's.
-  claim if succeeds {
-    every marked in entries {
-      every other in entries {
-        if marked.is_new_meter
-            and other.flow == marked.flow
-            and seconds_between(marked, other) == 0 {
-          other.is_new_meter
-        }
-      }
-    }
-  }
+  claim if succeeds { not has_unmarked_copy(entries) }
 
   // Whatever its meters read, no step has far more water than a pivot can pump.
   claim if succeeds and entries[0].flow is :meter(_) { is_believable(result.readings) }
@@ -265,6 +297,7 @@ fn to_log(edit entries: List<Entry>) -> Logbook {
   // first.
   if is_newest_first(entries) { entries.reverse() }
   entries.sort_by(entry => (entry.stamp.universal(), entry.rank()))
+  refuse_unmarked_copies(entries)
   stuck = find_stuck(entries)
   first = entries[0]
   var log = Logbook.new(first.reading(first.instant(first), 0))

@@ -177,6 +177,24 @@ test "marked rows in one minute are taken as they were logged, and not by their 
   expect totals(rows.reversed()) == [0, 0, 0, 8980]
 }
 
+test "an unmarked copy is named wherever it is, among other rows of its time" {
+  start = each(20, 530, 7000)
+  var rows: List<Text> = ["06:00Z,500,,", "07:00Z,531,,", "07:00Z,{start},,yes", "07:00Z,9,,yes"]
+  at = each(0..=4)
+  rows.insert(at, each("07:00Z,{start},,", "02:00:00-05:00,{start}.5,400,"))
+  expect totals(rows.map(row => row[..])) fails Problem { line: at + 2, .. }
+}
+
+test "a row isn't a copy if it's marked too, or has another time, meter or field" {
+  marked = "07:00,900,,yes"
+  expect totals(["06:00,500,,", marked, each(marked, "07:00:01,900,,")]) == [0, 0, 0]
+  expect totals(["06:00,500,,", marked, "07:00,899,,"]) == [0, 399, 399]
+
+  rows = "A,2026-06-01 07:00,0,cw,900,yes\nB,2026-06-01 07:00,0,cw,900,"
+  known = samples.fields_named(["A", "B"])
+  expect read("field,time,angle,direction,meter,new_meter\n{rows}", known).size == 2
+}
+
 test "a new meter can't go down either" {
   expect totals(["06:00,5,,", "07:00,900,,yes", "08:00,899,,"]) fails Problem { line: 4, .. }
 }
