@@ -1498,6 +1498,47 @@ test "a copy of a marked row that lacks its mark is refused, whatever the new me
   })
 }
 
+test "blank rows are passed over in all five files, above and below the header" with scenarios {
+  log = [
+    ",,,,",
+    "field,time,angle,direction,meter",
+    "Home,2026-06-01 00:00,0,forward,1000",
+    " ",
+    "Home,2026-06-01 01:00,45,forward,49000",
+    "Most,2026-06-01 00:00,0,forward,1000",
+    "Most,2026-06-01 01:00,45,forward,701000",
+    ",,",
+    " , ,,,,,,",
+  ]
+
+  files = Files {
+    fields: """
+      ,,,,,
+      field,crop,gauge,wedge_degrees,fastest_turn_hours,soil_inches
+      Home,cotton,,90,4,0.60
+      Most,cotton,,90,4,0.60
+      """,
+    spans: "field,from_feet,to_feet,gpm\nHome,0,300,400\nMost,0,300,400\n,\n",
+    rain: ",,\ngauge,date,inches\n \n",
+    need: " \ncrop,from,inches_per_week\ncotton,2026-06-01,1.12\n",
+    log: log.join("\n"),
+  }
+
+  expected = """
+    == Gallons ==
+    Field  From              To                On wedges  Unplaced  Metered
+    Home   2026-06-01 00:00  2026-06-01 01:00     48,000         0   48,000
+    Most   2026-06-01 00:00  2026-06-01 01:00    700,000         0  700,000
+
+    == Unplaced water ==
+    None.
+
+    """
+  with_files(files, () => {
+    expect run_command("balance farm") == CommandResult { stdout: expected }
+  })
+}
+
 const sample = embed "../sample/"
 
 test "the sample's three weeks and its dry patches are ranked, as README.md shows" with scenarios {
