@@ -1858,6 +1858,46 @@ test "a damaged row anywhere in a farm stops the run and is named" (
   })
 }
 
+type BlankCells = List<BlankCell> where 1 <= it.size <= 12
+
+table BlankCell | written: Str {
+  empty         | ""
+  space         | " "
+  spaces        | "   "
+  quoted        | "\" \""
+}
+
+// A row of blank cells, and where it goes among a file's lines.
+data BlankRow { cells: BlankCells, is_at_top: Bool, place: u16 }
+
+fn with_blank_rows(lines: [Text], blanks: [BlankRow]) -> List<Text> {
+  var all = copy lines
+  for blank in blanks {
+    at = if blank.is_at_top { 0 } else { blank.place % (all.size + 1) }
+    all.insert(at, blank.cells.map(cell => cell.written).join(","))
+  }
+
+  all
+}
+
+test "blank rows anywhere in a farm change nothing but the line numbers" (
+  drawn: drawn_farm.Farm,
+  blanks: List<BlankRow>,
+  file: FileNumber,
+) with scenarios {
+  with_drawn(drawn, () => {
+    season = drawn_report("season farm")
+    for (name, lines) in drawn.files() { write_lines(name, with_blank_rows(lines, blanks)) }
+    expect drawn_report("season farm") == season
+
+    (name, lines) = drawn.files()[file]
+    write_lines(name, with_blank_rows(lines, blanks) + [" ,x"])
+    line = lines.size + blanks.size + 1
+    expect run_command("season farm")
+      == refused(1, "{name} line {line}: a row has a different number of cells than the header")
+  })
+}
+
 // A logger knows nothing of the marks, so a second download repeats rows without them.
 test "a second download adds no water, and is refused just if it repeats a marked row" (
   drawn: drawn_farm.Farm,
