@@ -63,7 +63,7 @@
 - Water that lands beyond a part circle's stops counts as on wedges, in a row named `outside`.
 - An arc whose two stops are at the same angle is a whole circle.
 - A file that's a link to somewhere outside the farm's folder can't be read.
-- A row whose cells are all blank is passed over. A row that isn't UTF-8 is refused.
+- A row that isn't UTF-8 is refused.
 - Ground with no span above it is left out of a wedge's area. Spans can't overlap.
 - Patches are ranked by the number of weeks in which they were short, and then by the inches that they
   missed.

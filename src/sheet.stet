@@ -20,22 +20,48 @@ pub fn text_of(bytes: [u8]) -> Str {
 // Columns may come in any order and any case, and others are ignored.
 pub fn each_row(text: Str, columns: [Str], handle: fn(Row) fails Problem) {
   {
-    var reader = csv.named_reader(text, ',')
-    reader.rename_columns(name => name.trim().lower_ascii())
+    // A named reader would take a blank row for the header, and refuse one of another width.
+    var reader = csv.reader(text, ',')
+    names = read_header(edit reader)
     for column in columns {
-      if not reader.names.has(column) {
+      if not names.has(column) {
         fail Problem { line: none, message: "there's no column named {column}" }
       }
     }
 
-    while reader.next() {
-      // A spreadsheet saves an empty row as a line of commas.
-      if reader.row.all(cell => cell.is_blank()) { continue }
-      handle(Row { line: reader.line, names: reader.names, cells: reader.row })
+    while next_filled(edit reader) {
+      if reader.row.size != names.size {
+        fail csv.ParseError { line: reader.line, kind: :wrong_cell_count }
+      }
+
+      handle(Row { line: reader.line, names, cells: reader.row })
     }
   } catch csv.ParseError(e) {
     fail Problem { line: e.line, message: "{e.kind.message()}" }
   }
+}
+
+// Only columns with no name may be repeated.
+fn read_header(edit reader: csv.Reader) -> List<Text> {
+  if not next_filled(edit reader) { return [] }
+  names = reader.row.map(name => name.trim().lower_ascii())
+  var seen = Set<Text>()
+  for name in names {
+    if not name.is_empty() and not seen.add(name) {
+      fail csv.ParseError { line: reader.line, kind: :duplicate_column }
+    }
+  }
+
+  names
+}
+
+// Moves to the next row that isn't blank. A spreadsheet saves an empty row as a line of commas.
+fn next_filled(edit reader: csv.Reader) -> Bool {
+  while reader.next() {
+    if reader.row.any(cell => not cell.is_blank()) { return true }
+  }
+
+  false
 }
 
 pub fn Row.problem(self, message: Str) -> Problem { Problem { line: @line, message } }

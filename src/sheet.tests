@@ -17,10 +17,16 @@ test "a bad number is named with its line" {
 }
 
 test "a missing column or a short row is refused" {
-  expect depths(each("", "note\n")) fails Problem {
+  expect depths(each("", "note\n", ",,\n \n")) fails Problem {
     line: none,
     message: "there's no column named depth",
   }
 
   expect depths("note,depth\na\n") fails Problem { line: 2, .. }
+}
+
+test "a long row or a repeated column is refused, but columns with no name may repeat" {
+  expect depths("note,depth\na,1,\n") fails Problem { line: 2, .. }
+  expect depths(",\ndepth, Depth\n1,2\n") fails Problem { line: 2, .. }
+  expect depths("\u{feff},\r\n,depth, ,\r\n,1,,\r\n") == [100]
 }
