@@ -54,7 +54,10 @@ fn read_entry(row: Row) -> Entry {
     row.scaled("angle", 0, 360, degree) % full_turn
   }
 
-  direction = parse_direction(row.cell("direction").lower_ascii())
+  // Lowering a word copies it, and most need no lowering.
+  word = row.cell("direction")
+  direction = parse_direction(word)
+    else parse_direction(word.lower_ascii())
     else fail row.expected("direction", "forward, reverse or stopped")
   rate: Rate? = if row.cell("gpm").is_empty() {
     none
@@ -196,13 +199,19 @@ fn find_stuck(entries: [Entry]) -> List<Bool> {
   var stuck = List.filled(entries.size, false), uncounted = i128(0)
   for index in 1..entries.size {
     invariant uncounted == missed_by(entries, index - 1)
-    invariant every done in 1..index { stuck[done] == is_stuck(entries, done) }
+    invariant every row in 1..entries.size {
+      stuck[row] == (row < index and is_stuck(entries, row))
+    }
 
     (previous, entry) = (entries[index - 1], entries[index])
-    is_still = entry.flow is :meter(shows) and shows <= previous.meter() and not entry.is_new_meter
+    if entry.flow is :rate(_) or entry.is_new_meter or entry.meter() > previous.meter() {
+      uncounted = 0
+      continue
+    }
+
     rate = min(previous.rate else 0, entry.rate else 0)
     seconds = entry.stamp.universal() - previous.stamp.universal()
-    uncounted = if is_still { uncounted + i128(rate) * seconds } else { 0 }
+    uncounted += i128(rate) * seconds
     stuck[index] = rate > 0 and seconds > 0 and uncounted > max_uncounted_gallons * 60 * rate_scale
   }
 
@@ -238,6 +247,7 @@ fn refuse_unmarked_copies(entries: [Entry]) {
     if entry.is_new_meter { marked[entry.key()] = index }
   }
 
+  if marked.is_empty() { return }
   for entry in entries {
     if not entry.is_new_meter and marked.get(entry.key()) is some(at) {
       fail entry.problem(
