@@ -11,13 +11,13 @@ printf 'crop,from,inches_per_week\ncotton,2026-05-01,1.5\n' > farm/need.csv
 awk 'BEGIN {
   print "field,time,angle,direction,meter,new_meter"
   for (row = 0; row < 10000000; row++) printf "A,2026-06-01 00:00,0,cw,%d00000,\n", row
-  print "A,2026-06-01 00:00,0,cw,0,yes\nA,2026-06-01 00:01,0,cw,99999,"
+  print "A,2026-06-01 00:00,0,cw,1,yes\nA,2026-06-01 00:01,0,cw,100000,"
 }' > farm/log.csv
 
 "$PROGRAM" balance farm > balance
 grep -q '999,999,999,999         0  999,999,999,999$' balance
 
-echo 'A,2026-06-01 00:02,0,cw,100000,' >> farm/log.csv
+echo 'A,2026-06-01 00:02,0,cw,100001,' >> farm/log.csv
 code=0
 "$PROGRAM" balance farm 2> err || code=$?
 test "$code" = 1
