@@ -52,20 +52,40 @@ test "$(grep -c '^2026-' checkbooks)" = 1830
 
 # The same water is reported if every meter is changed at each midnight, to one that reads higher or
 # lower. The marked row comes first in the file.
+mv farm/log.csv sound.csv
 awk -F, -v OFS=, '
   NR == 1 { print $0, "new_meter"; next }
   function dial(day) { return sprintf("%.0f", $5 - day * 720 * 1600 + day % 3 * 400000000000) }
   { day = int($5 / (720 * 1600)) }
   / 00:00/ { print $1, $2, $3, $4, dial(day), "yes"; if (day-- == 0) next }
   { print $1, $2, $3, $4, dial(day), "" }
-' farm/log.csv > changed.csv
-mv changed.csv farm/log.csv
+' sound.csv > farm/log.csv
 test "$(grep -c ',yes$' farm/log.csv)" = 1830
 
 "$PROGRAM" balance farm | cmp - balance
 "$PROGRAM" weeks farm | cmp - weeks
 "$PROGRAM" season farm --top 1000 | cmp - season
 "$PROGRAM" soil farm --top 1000 | cmp - soil
+
+# If every meter is stuck all season, each field is one stretch from its fourth step on.
+awk -F, -v OFS=, '{ print $1, $2, $3, $4, (NR == 1 ? "meter,gpm" : "1000,800") }' sound.csv \
+  > farm/log.csv
+
+"$PROGRAM" balance farm > balance
+test "$(grep -c '04-01 00:06  2026-09-30 23:58  the meter stood still' balance)" = 10
+"$PROGRAM" season farm | grep -A1 'Most often short' | grep -q '^None'
+"$PROGRAM" soil farm | grep -A1 'Ran dry' | grep -q '^None'
+
+# In this log of rates, the pump starts in every other step.
+awk -F, -v OFS=, '
+  NR == 1 { print "field,time,angle,direction,gpm"; next }
+  substr($2, 15) % 4 == 0 { print $1, $2, $3, "stopped", 0; next }
+  { print $1, $2, $3, $4, 800 }
+' sound.csv > farm/log.csv
+
+"$PROGRAM" balance farm > balance
+test "$(grep -c 'the pump started between two readings' balance)" = 658800
+"$PROGRAM" season farm | grep -A1 'Most often short' | grep -q '^None'
 
 # Every other step of this log is a gap, and each gap has some 29,000 steps near it to set its pace.
 awk 'BEGIN {
