@@ -5,6 +5,9 @@
    as in the other rules for missed flow, since the log doesn't show that the arm moved. So such a
    start raises no doubt, and its wedge can be ranked short. The other choice would doubt the whole
    field in each week that a logger with no position at rest saw a start.
+2. Once a meter is known to be stuck, should the steps that led up to its 5,000 gallons be in doubt
+   too? The ticket says that they aren't, so for now they pass for a dry move. That only matters if
+   they're in an earlier day or week, where up to 5,000 gallons can tip a patch into short or dry.
 
 ## Rules that must always hold
 1. Every gallon is counted once: water on wedges plus unplaced water equals the metered total, in

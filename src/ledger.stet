@@ -28,7 +28,7 @@ pub data Ledger { season: Season, pages: List<Page>, stretches: List<Stretch> }
 pub spec fn on_wedges(pages: [Page]) -> Int { pages.sum(page => page.placed.gallons.sum()) }
 pub spec fn unplaced(pages: [Page]) -> Int { pages.sum(page => page.unplaced) }
 
-// All the water that was pumped while the arm's route was unknown. Here and below, that's among the
+// All the water that was pumped in steps that weren't placed. Here and below, that's among the
 // first `count` readings.
 pub spec fn in_doubt(readings: [Reading], count: Int, limits: Limits) -> Int {
   if not (2 <= count <= readings.size) { return 0 }
@@ -55,7 +55,7 @@ pub spec fn is_where_it_fell(
   }
 }
 
-// A page's doubtful water is all that was pumped in the unknown routes that ran in its period, and
+// A page's doubtful water is all that was pumped in the unplaced steps that ran in its period, and
 // a wedge has missed flow just if some that ran in it may have fallen there.
 pub spec fn has_all_doubts(
   pages: [Page],
@@ -78,7 +78,7 @@ pub fn tally(log: Logbook, limits: Limits, degrees: WedgeDegrees, unit: Unit) ->
   // Every gallon is counted once.
   claim on_wedges(result.pages) + unplaced(result.pages) == log.last().meter - log.first().meter
 
-  // The unplaced water is exactly that of the unknown routes, and the stretches list all of it.
+  // The unplaced water is exactly that of the unplaced steps, and the stretches list all of it.
   claim unplaced(result.pages) == in_doubt(log.readings, log.readings.size, limits)
   claim result.stretches.sum(stretch => stretch.gallons) == unplaced(result.pages)
 
