@@ -174,6 +174,8 @@ fn book_step(edit pages: List<Page>, season: Season, from: Reading, to: Reading,
   while season.period_start(page + 1) < to.at {
     invariant on_wedges(pages) == on_wedges(old pages) + if found is :swept(_) { given } else { 0 }
     invariant unplaced(pages) == unplaced(old pages) + if found is :swept(_) { 0 } else { given }
+
+    // The wedges stay as they were, so the pages can be compared place by place.
     invariant is_same_shape(pages, old pages)
     invariant page >= season.period_of(from.at) and 0 <= given <= pumped
     invariant if page == season.period_of(from.at) {
@@ -193,6 +195,7 @@ fn book_step(edit pages: List<Page>, season: Season, from: Reading, to: Reading,
       }
     }
 
+    // Each period that the step has passed through has all of its doubtful water.
     invariant every other in 0..pages.size {
       pages[other].doubtful - (old pages)[other].doubtful
         == if other < page {
