@@ -126,7 +126,14 @@ test "a step is placed along the way that the arm really went, or not at all" (
 
 // Whether the arm came within the sensor's error of a wedge of 10 degrees.
 fn Step.came_near(self, wedge: Int) -> Bool {
-  for tenth in (@low - 100).floor_div(1000)..=(@high + 100).floor_div(1000) {
+  // Readings that show it backing away from an edge and returning put it just behind that edge.
+  behind = if @seen == 0 and @from.direction == :backward and @to.direction == :forward {
+    1
+  } else {
+    0
+  }
+
+  for tenth in (@low - 100 - behind).floor_div(1000)..=(@high + 100).floor_div(1000) {
     if tenth.floor_mod(36) == wedge { return true }
   }
 
@@ -155,6 +162,15 @@ test "whatever the log hides, no wedge gets water that wasn't pumped while the a
       expect gallons <= nearby.sum(step => step.gallons())
     }
   }
+}
+
+test "an arm that the sensor puts on an edge, and that turns forward there, waters behind it" {
+  lap = Leg { direction: :forward, pace: :full, spell: :most_of_a_lap, gpm: 0, logger: :exact }
+  rut = Leg { direction: :forward, pace: :stuck, spell: :blink, gpm: 1, logger: :behind }
+  step = drive(1, :three_quarters, [lap, Leg { ..lap, logger: :behind }, rut])[2]
+  expect route.find(step.from, step.to, limits(1, :three_quarters))
+    == :swept(route.Sweep { start: 0, travel: 0, leans_back: true })
+  expect step.came_near(35) and not step.came_near(34)
 }
 
 // What an arm that's watering its way forward may do for a while in a gap.
