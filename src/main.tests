@@ -1,52 +1,65 @@
 // These tests run the real main on a simulated machine.
 import server/scenarios { CommandResult, run_command, start_command, write_file }
 import ./drawn_farm { Motion }
+import ./end_to_end/farms { cotton_circles, three_weeks }
 import ./farm_model
 import ./soil_model
 
-const fields_csv = """
-  field,crop,gauge,wedge_degrees,fastest_turn_hours
-  Home,cotton,barn,90,18
-  """
+const fields_csv = three_weeks.fields
+const spans_csv = three_weeks.spans
+const need_csv = three_weeks.need
+const log_csv = three_weeks.log
 
-// The spans have rings of 1 and 3 parts, and flows of 1 and 2 parts. On a quarter of this circle,
-// 600,000 gallons make a depth of 0.85 inches.
-const spans_csv = "field,from_feet,to_feet,gpm\nHome,0,600,200\nHome,600,1200,400\n"
-const rain_csv = "gauge,date,inches\nbarn,2026-06-03,0.20\nbarn,2026-06-30,2\n"
-const need_csv = "crop,from,inches_per_week\ncotton,2026-05-01,1.00\n"
-
-// In the first week the arm makes one lap from north and stalls in the first wedge. In the second
-// it runs back through north, and then moves dry. In the third, the log has a gap. Its rows are up
-// to 10 hours apart as the arm waters, so that water is only placed with --gap 10h.
-const log_csv = """
-  field,time,angle,direction,meter
-  Home,2026-06-01 00:00,0,forward,1000000
-  Home,2026-06-01 10:00,120,forward,1800000
-  Home,2026-06-01 20:00,240,forward,2600000
-  Home,2026-06-02 06:00,0,forward,3400000
-  Home,2026-06-02 09:00,45,forward,3700000
-  Home,2026-06-02 09:00,45,stopped,3700000
-  Home,2026-06-02 19:00,45,stopped,4500000
-  Home,2026-06-09 00:00,45,reverse,4500000
-  Home,2026-06-09 09:00,270,reverse,5400000
-  Home,2026-06-09 15:00,180,reverse,5400000
-  Home,2026-06-16 00:00,180,forward,5400000
-  Home,2026-06-18 00:00,200,forward,7000001
-  Home,2026-06-22 00:00,200,stopped,7000001
-  """
-
-fn with_farm(scene: fn()) {
-  files = [
-    ("farm/fields.csv", fields_csv),
-    ("farm/spans.csv", spans_csv),
-    ("farm/log.csv", log_csv),
-    ("farm/rain.csv", rain_csv),
-    ("farm/need.csv", need_csv),
-  ]
-  scenarios.run(main, autostart: false, files: files.map(x => (x.0, x.1.bytes)), scene)
+// The whole text of a farm's files.
+pub data Files {
+  fields: Text,
+  spans: Text = "field,from_feet,to_feet,gpm\nHome,0,1320,800",
+  log: Text,
+  rain: Text = "gauge,date,inches",
+  need: Text = "crop,from,inches_per_week\ncotton,2026-06-01,1.75",
 }
 
-fn refused(exit_code: u8, message: Str) -> CommandResult {
+// Plays a scene on a new machine, which has these files in a folder named farm.
+pub fn Files.play(self, scene: fn()) {
+  files = [
+    ("farm/fields.csv", @fields.bytes),
+    ("farm/spans.csv", @spans.bytes),
+    ("farm/log.csv", @log.bytes),
+    ("farm/rain.csv", @rain.bytes),
+    ("farm/need.csv", @need.bytes),
+  ]
+
+  scenarios.run(main, autostart: false, files: files, scene)
+}
+
+pub fn Files.run(self, command: Str) -> CommandResult {
+  var outcome = CommandResult {}
+  @play(() => { outcome = run_command(command) })
+  outcome
+}
+
+// What a command prints, with no blank lines and with single spaces between the columns.
+pub fn Files.printed(self, command: Str) -> List<Text> {
+  outcome = @run(command)
+  expect (outcome.exit_code, outcome.stderr) == (0, "")
+  outcome.stdout.lines()
+    .filter(line => not line.is_blank())
+    .map(line => line.words().list().join(" "))
+}
+
+fn with_files(files: Files, scene: fn()) { files.play(scene) }
+
+fn printed(command: Str) -> List<Text> {
+  outcome = run_command(command)
+  expect (outcome.exit_code, outcome.stderr) == (0, "")
+  outcome.stdout.lines()
+    .filter(line => not line.is_blank())
+    .map(line => line.words().list().join(" "))
+}
+
+fn with_farm(scene: fn()) { three_weeks.play(scene) }
+
+pub fn refused(exit_code: u8, message: Str) -> CommandResult {
   CommandResult { exit_code, stderr: "wedges: {message}\n" }
 }
 
@@ -371,20 +384,8 @@ fn flow_cells(has_meter: Bool, meter: Int, has_rate: Bool, is_on: Bool) -> Text 
   if has_meter { "{meter},{rate}" } else { ",{rate}" }
 }
 
-// Each field in the log is a full circle of cotton with one span, and has no rain gauge.
 fn with_log(log: Str, wedge_degrees: Int, scene: fn()) {
-  var names = List<Str>()
-  for row in log.lines()[1..] { names.push_unique(row.cut(',').0) }
-  fields = names.map(name => "{name},cotton,,{wedge_degrees},18\n").join("")
-  spans = names.map(name => "{name},0,1320,800\n").join("")
-  with_farm(() => {
-    write_file("farm/fields.csv", "{fields_csv.lines()[0]}\n{fields}")
-    write_file("farm/spans.csv", "{spans_csv.lines()[0]}\n{spans}")
-    write_file("farm/rain.csv", "gauge,date,inches\n")
-    write_file("farm/need.csv", "crop,from,inches_per_week\ncotton,2026-06-01,1.40\n")
-    write_file("farm/log.csv", log)
-    scene()
-  })
+  cotton_circles(log, wedge_degrees).play(scene)
 }
 
 test "a gap that hides two reversals is unplaced, though its ends agree" with scenarios {
@@ -712,26 +713,6 @@ test "a week whose log begins late on Monday is part of a week, with the same ne
     """
   with_log(log, 180, () => {
     expect run_command("weeks farm") == CommandResult { stdout: expected }
-  })
-}
-
-// The whole text of a farm's files.
-data Files {
-  fields: Text,
-  spans: Text = "field,from_feet,to_feet,gpm\nHome,0,1320,800",
-  log: Text,
-  rain: Text = "gauge,date,inches",
-  need: Text = "crop,from,inches_per_week\ncotton,2026-06-01,1.75",
-}
-
-fn with_files(files: Files, scene: fn()) {
-  with_farm(() => {
-    write_file("farm/fields.csv", files.fields)
-    write_file("farm/spans.csv", files.spans)
-    write_file("farm/log.csv", files.log)
-    write_file("farm/rain.csv", files.rain)
-    write_file("farm/need.csv", files.need)
-    scene()
   })
 }
 
@@ -1539,56 +1520,6 @@ test "blank rows are passed over in all five files, above and below the header" 
   })
 }
 
-const sample = embed "../sample/"
-
-test "the sample's three weeks and its dry patches are ranked, as README.md shows" with scenarios {
-  with_farm(() => {
-    for (name, contents) in sample { write_file("farm/{name}", contents) }
-    season = printed("season farm")
-    expect season.has("Home 210-240 0-330 ft 3 of 3 0.96")
-    expect season.has("Creek 270-300 300-600 ft 2 of 3 0.36")
-    expect printed("soil farm").has("Creek 330-360 300-600 ft 1-7 0.04-1.04")
-  })
-}
-
-test "a field with no readings is left out, with a warning" with scenarios {
-  with_farm(() => {
-    alone = run_command("balance farm").stdout
-    write_file("farm/fields.csv", fields_csv + fields_csv.lines()[1].replace("Home", "\nNew"))
-    write_file("farm/spans.csv", spans_csv + "New,0,100,50\n")
-    warning = "wedges: New is left out, since log.csv has no readings for it\n"
-    expect run_command("balance farm") == CommandResult { stdout: alone, stderr: warning }
-    expect run_command("balance farm --field Home") == CommandResult { stdout: alone }
-    expect run_command("balance farm --field New") == refused(1, "log.csv has no readings for New")
-  })
-}
-
-test "--field picks the field of exactly that name" with scenarios {
-  names = ["Home", "Barn", "home", "Home2", "Hom"]
-  with_farm(() => {
-    var fields = fields_csv.lines()[0] + "\n", spans = "field,from_feet,to_feet,gpm\n"
-    var log = "field,time,angle,direction,meter\n"
-    for index, name in names {
-      fields.add("{name},cotton,barn,90,18\n")
-      spans.add("{name},0,600,200\n")
-      log.add("{name},2026-06-01 00:00,0,cw,0\n{name},2026-06-01 01:00,9,cw,{index}\n")
-    }
-
-    write_file("farm/fields.csv", fields)
-    write_file("farm/spans.csv", spans)
-    write_file("farm/log.csv", log)
-    for index, name in names {
-      rows = run_command("balance farm --field {name}").stdout.lines()
-      expect rows[2].words().list().join(" ")
-        == "{name} 2026-06-01 00:00 2026-06-01 01:00 {index} 0 {index}"
-      expect rows[3] == ""
-    }
-
-    expect run_command("balance farm --field Hill")
-      == refused(1, "log.csv has no readings for Hill")
-  })
-}
-
 test "a bad row is named, and nothing is reported" with scenarios {
   with_farm(() => {
     write_file("farm/log.csv", log_csv.replace(",240,", ",420,"))
@@ -1623,22 +1554,6 @@ test "a row that isn't UTF-8 is named" with scenarios {
   })
 }
 
-test "a missing folder or a wrong option exits with 2" with scenarios {
-  with_farm(() => {
-    expect run_command("balance x") == refused(2, "\"x/fields.csv\": no such file or folder")
-    expect run_command("balance farm --gap {each("soon", "-1h")}").exit_code == 2
-    expect run_command("--help").stdout.contains("usage")
-  })
-}
-
-test "a reader that goes away ends the tool with 141" with scenarios {
-  with_farm(() => {
-    process = start_command("balance farm")
-    process.close_output()
-    expect process.wait_for_exit(1m) == 141
-  })
-}
-
 fn write_lines(name: Str, lines: [Text]) { write_file("farm/{name}", lines.join("\n") + "\n") }
 
 fn with_drawn(drawn: drawn_farm.Farm, scene: fn()) {
@@ -1646,15 +1561,6 @@ fn with_drawn(drawn: drawn_farm.Farm, scene: fn()) {
     for (name, lines) in drawn.files() { write_lines(name, lines) }
     scene()
   })
-}
-
-// What a command prints, with no blank lines and with single spaces between the columns.
-fn printed(command: Str) -> List<Text> {
-  outcome = run_command(command)
-  expect (outcome.exit_code, outcome.stderr) == (0, "")
-  outcome.stdout.lines()
-    .filter(line => not line.is_blank())
-    .map(line => line.words().list().join(" "))
 }
 
 fn drawn_report(command: Str) -> List<Text> { printed("{command} --gap {drawn_farm.gap_hours}h") }
