@@ -79,149 +79,6 @@ test "balance adds up the gallons and explains those that are unplaced" with sce
   })
 }
 
-test "a week's table sets each wedge against the need" with scenarios {
-  expected = """
-    == Home, 2026-06-01 to 2026-06-07 ==
-    Need 1.00 in, rain 0.20 in. Gallons: 3,500,000 on wedges, 0 unplaced.
-
-    Wedge      Gallons  Irrigation  With rain  Vs need
-    000-090  1,700,000        2.41       2.61    +1.61  soaked
-    090-180    600,000        0.85       1.05    +0.05
-    180-270    600,000        0.85       1.05    +0.05
-    270-360    600,000        0.85       1.05    +0.05
-
-    Driest   Span         Irrigation  With rain  Vs need
-    090-180  600-1200 ft        0.76       0.96    -0.04
-
-    Most soaked  Span      Irrigation  With rain  Vs need
-    000-090      0-600 ft        3.22       3.42    +2.42  soaked
-
-    """
-  with_farm(() => {
-    expect run_command("weeks farm --week 2026-06-07 --top 1 --gap 10h")
-      == CommandResult { stdout: expected }
-    expect run_command("weeks farm").stdout.count("== Home") == 3
-    expect run_command("weeks farm --week 2026-05-31")
-      == refused(1, "log.csv doesn't reach that week")
-  })
-}
-
-test "unplaced water adds no depth, but puts a shortage in doubt" with scenarios {
-  with_farm(() => {
-    report = run_command("weeks farm --week 2026-06-15").stdout
-    expect report.contains("Gallons: 0 on wedges, 1,600,001 unplaced.")
-    expect report.contains("180-270        0        0.00       0.00    -1.00  short?\n")
-  })
-}
-
-test "rain and all of the unplaced water count together toward clearing a place" with scenarios {
-  // With 0.20 of rain, a wedge needs 0.70 more to be within the tolerance, which rounds up from
-  // 489,991 gallons. The outer span needs 551,240.
-  (unplaced, wedge_mark, span_mark) = each(
-    (489_000, "short", "short"),
-    (491_000, "short?", "short"),
-    (550_000, "short?", "short"),
-    (552_000, "short?", "short?"),
-  )
-
-  with_farm(() => {
-    start = "field,time,angle,direction,meter\nHome,2026-06-01 00:00,0,cw,0\n"
-    write_file("farm/log.csv", "{start}Home,2026-06-08 00:00,0,cw,{unplaced}")
-    report = run_command("weeks farm").stdout
-    expect report.contains("000-090        0        0.00       0.20    -0.80  {wedge_mark}\n")
-    expect report.contains("600-1200 ft        0.00       0.20    -0.80  {span_mark}\n")
-    expect run_command("season farm").stdout.contains("1 of 1") == (span_mark == "short")
-  })
-}
-
-test "a gap's water may all have fallen in any one of its weeks" with scenarios {
-  with_farm(() => {
-    // The arm may have made one lap on the first weekend, which would put 1.06 inches on each
-    // wedge.
-    write_file(
-      "farm/log.csv",
-      """
-        field,time,angle,direction,meter
-        Home,2026-06-01 00:00,0,stopped,0
-        Home,2026-06-06 00:00,0,forward,0
-        Home,2026-06-20 00:00,0,stopped,3000000
-        Home,2026-06-29 00:00,0,stopped,3000000
-        """,
-    )
-
-    first_week = run_command("weeks farm --week 2026-06-01").stdout
-    expect first_week.contains("Gallons: 0 on wedges, 428,571 unplaced.")
-    expect first_week.contains("180-270        0        0.00       0.20    -0.80  short?\n")
-
-    // Only the fourth week, which the gap doesn't reach, is known to have been short.
-    ranking = run_command("season farm --top 1").stdout
-    expect ranking.contains("Home   000-090  0-600 ft  1 of 4          1.00\n")
-    expect ranking.contains("unplaced water leaves 3 weeks in doubt")
-  })
-}
-
-test "part of a week has that part of the need" with scenarios {
-  with_farm(() => {
-    write_file("farm/log.csv", "{log_csv}\nHome,2026-06-23 08:00,200,stopped,7000001")
-    expect run_command("weeks farm --week 2026-06-28").stdout
-      .starts_with("== Home, 2026-06-22 to 2026-06-23 (part of a week) ==\nNeed 0.29 in,")
-  })
-}
-
-test "season totals each wedge and span, and ranks the patches" with scenarios {
-  expected = """
-    == Home, whole season ==
-    Need 3.00 in, rain 0.20 in.
-
-    Wedge      Gallons  Irrigation  With rain  Vs need
-    000-090  2,000,000        2.84       3.04    +0.04
-    090-180    600,000        0.85       1.05    -1.95
-    180-270    600,000        0.85       1.05    -1.95
-    270-360  1,200,000        1.70       1.90    -1.10
-
-    Span         Irrigation  With rain  Vs need
-    0-600 ft           2.08       2.28    -0.72
-    600-1200 ft        1.39       1.59    -1.41
-
-    == Gallons ==
-    Field  From              To                On wedges   Unplaced    Metered
-    Home   2026-06-01 00:00  2026-06-22 00:00  4,400,000  1,600,001  6,000,001
-
-    == Most often short ==
-    Field  Wedge    Span          Weeks  Inches short
-    Home   090-180  0-600 ft     1 of 3          1.00
-    Home   090-180  600-1200 ft  1 of 3          1.00
-    Home may have been short in more places: unplaced water leaves 1 week in doubt.
-
-    == Most often soaked ==
-    Field  Wedge    Span       Weeks  Inches over
-    Home   270-360  0-600 ft  2 of 3         0.46
-    Home   000-090  0-600 ft  1 of 3         2.42
-
-    """
-  with_farm(() => {
-    expect run_command("season farm --top 2 --gap 10h") == CommandResult { stdout: expected }
-    expect run_command("season farm --top 9223372036854775807").exit_code == 0
-    expect run_command("season farm --top 0").exit_code == 2
-  })
-}
-
-test "--tolerance says how near the need is enough" with scenarios {
-  with_farm(() => {
-    expect run_command("season farm --tolerance 0 --gap 10h").stdout
-      .contains("600-1200 ft  2 of 3          1.04")
-    expect run_command("season farm --tolerance 100 --gap 10h").stdout
-      .contains("short ==\nNone.\n\n")
-  })
-}
-
-test "a log with no whole week ranks nothing, and says why" with scenarios {
-  with_farm(() => {
-    write_file("farm/log.csv", log_csv.lines()[..4].join("\n"))
-    expect run_command("season farm").stdout.contains("None.\nHome isn't ranked")
-  })
-}
-
 test "a part circle isn't judged outside its arc, but water there is still shown" with scenarios {
   with_farm(() => {
     lines = fields_csv.lines()
@@ -614,105 +471,6 @@ test "gaps with missed flow are joined, listed in time, and doubt only their own
     rows = printed("weeks farm").filter(line => line.starts_with("000-360 0 "))
     expect rows.map(row => row.ends_with("short?")) == [false, true, true, false]
     expect run_command("season farm").stdout.contains("leaves 2 weeks in doubt")
-  })
-}
-
-test "a week isn't ranked if the log ends before its Sunday does" with scenarios {
-  log = """
-    field,time,angle,direction,gpm
-    Moved,2026-07-06 00:00,0,stopped,0
-    Moved,2026-07-08 06:00,170,forward,800
-    Moved,2026-07-08 07:00,175,stopped,0
-    Moved,2026-07-13 00:00,175,stopped,0
-    Parked,2026-07-06 00:00,359,stopped,0
-    Parked,2026-07-08 06:00,1,forward,800
-    Parked,2026-07-08 07:00,6,stopped,0
-    Parked,2026-07-13 00:00,6,stopped,0
-    Early,2026-07-06 00:00,359,stopped,0
-    Early,2026-07-08 06:00,1,forward,800
-    Early,2026-07-08 07:00,6,stopped,0
-    Early,2026-07-12 23:00,6,stopped,0
-    """
-  expected = """
-    == Moved, whole season ==
-    Need 1.40 in, rain 0.00 in.
-
-    Wedge    Gallons  Irrigation  With rain  Vs need
-    000-180   48,000        0.03       0.03    -1.37
-    180-360        0        0.00       0.00    -1.40
-
-    Span       Irrigation  With rain  Vs need
-    0-1320 ft        0.01       0.01    -1.39
-
-    == Parked, whole season ==
-    Need 1.40 in, rain 0.00 in.
-
-    Wedge    Gallons  Irrigation  With rain  Vs need
-    000-180   48,000        0.03       0.03    -1.37
-    180-360        0        0.00       0.00    -1.40
-
-    Span       Irrigation  With rain  Vs need
-    0-1320 ft        0.01       0.01    -1.39
-
-    == Early, whole season ==
-    Need 1.40 in, rain 0.00 in.
-
-    Wedge    Gallons  Irrigation  With rain  Vs need
-    000-180   48,000        0.03       0.03    -1.37
-    180-360        0        0.00       0.00    -1.40
-
-    Span       Irrigation  With rain  Vs need
-    0-1320 ft        0.01       0.01    -1.39
-
-    == Gallons ==
-    Field   From              To                On wedges  Unplaced  Metered
-    Moved   2026-07-06 00:00  2026-07-13 00:00     48,000         0   48,000
-    Parked  2026-07-06 00:00  2026-07-13 00:00     48,000         0   48,000
-    Early   2026-07-06 00:00  2026-07-12 23:00     48,000         0   48,000
-
-    == Most often short ==
-    Field   Wedge    Span        Weeks  Inches short
-    Parked  180-360  0-1320 ft  1 of 1          1.40
-    Parked  000-180  0-1320 ft  1 of 1          1.37
-    Moved may have been short in more places: unplaced water leaves 1 week in doubt.
-    Early isn't ranked, since its log has no whole week from Monday to Sunday.
-
-    == Most often soaked ==
-    None.
-
-    """
-  with_log(log, 180, () => {
-    expect run_command("season farm") == CommandResult { stdout: expected }
-  })
-}
-
-test "a week whose log begins late on Monday is part of a week, with the same need and marks"
-    with scenarios {
-  log = """
-    field,time,angle,direction,meter
-    Late,2026-07-06 06:00,0,forward,0
-    Late,2026-07-06 07:00,5,stopped,48000
-    Late,2026-07-13 00:00,5,stopped,48000
-    """
-  expected = """
-    == Late, 2026-07-06 to 2026-07-12 (part of a week) ==
-    Need 1.40 in, rain 0.00 in. Gallons: 48,000 on wedges, 0 unplaced.
-
-    Wedge    Gallons  Irrigation  With rain  Vs need
-    000-180   48,000        0.03       0.03    -1.37  short
-    180-360        0        0.00       0.00    -1.40  short
-
-    Driest   Span       Irrigation  With rain  Vs need
-    180-360  0-1320 ft        0.00       0.00    -1.40  short
-    000-180  0-1320 ft        0.03       0.03    -1.37  short
-
-    Most soaked  Span       Irrigation  With rain  Vs need
-    000-180      0-1320 ft        0.03       0.03    -1.37  short
-    180-360      0-1320 ft        0.00       0.00    -1.40  short
-
-    """
-  with_log(log, 180, () => {
-    expect run_command("weeks farm") == CommandResult { stdout: expected }
   })
 }
 
@@ -1565,12 +1323,12 @@ fn with_drawn(drawn: drawn_farm.Farm, scene: fn()) {
 
 fn drawn_report(command: Str) -> List<Text> { printed("{command} --gap {drawn_farm.gap_hours}h") }
 
-fn number_in(line: Str, word: Int) -> Int {
+pub fn number_in(line: Str, word: Int) -> Int {
   line.words().list()[word].replace(",", "").to_int() else panic("that's a number")
 }
 
 // The gallons in the rows of a report's tables of wedges. A row for a patch has "ft" in it.
-fn gallons_in_tables(lines: [Text]) -> Int {
+pub fn gallons_in_tables(lines: [Text]) -> Int {
   rows = lines.filter(line => line.get(3) == '-' or line.starts_with("outside"))
   rows.filter(row => not row.contains(" ft ")).sum(row => number_in(row, 1))
 }

@@ -62,3 +62,17 @@ fn text_of(files: [(Text, List<Text>)], name: Str) -> Text {
   (_, lines) = files.first_where(file => file.0 == name) else panic("a farm has that file")
   lines.join("\n") + "\n"
 }
+
+// A log of rates for one week. Moved turns 170 degrees in a gap that begins at 0 gpm, and Parked
+// turns only 2. Then each waters for an hour.
+pub const moved_and_parked = """
+  field,time,angle,direction,gpm
+  Moved,2026-07-06 00:00,0,stopped,0
+  Moved,2026-07-08 06:00,170,forward,800
+  Moved,2026-07-08 07:00,175,stopped,0
+  Moved,2026-07-13 00:00,175,stopped,0
+  Parked,2026-07-06 00:00,359,stopped,0
+  Parked,2026-07-08 06:00,1,forward,800
+  Parked,2026-07-08 07:00,6,stopped,0
+  Parked,2026-07-13 00:00,6,stopped,0
+  """
