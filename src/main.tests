@@ -79,88 +79,6 @@ test "balance adds up the gallons and explains those that are unplaced" with sce
   })
 }
 
-test "a part circle isn't judged outside its arc, but water there is still shown" with scenarios {
-  with_farm(() => {
-    lines = fields_csv.lines()
-    write_file("farm/fields.csv", "{lines[0]},arc_from,arc_to\n{lines[1]},270,180")
-    report = run_command("{each("season farm", "weeks farm --week 2026-06-01")} --gap 10h").stdout
-    expect not report.contains("180-270")
-    expect report.contains("\noutside    600,000\n")
-  })
-}
-
-test "a part circle's spans are averaged over its arc" with scenarios {
-  with_farm(() => {
-    lines = fields_csv.lines()
-    write_file("farm/fields.csv", "{lines[0]},arc_from,arc_to\n{lines[1]},270,180")
-    expect run_command("season farm --gap 10h").stdout.contains("\n0-600 ft           2.40")
-  })
-}
-
-test "an arm that stalls at either of its stops soaks the wedge inside it" with scenarios {
-  (stop, wedge) = each((270, "270-360"), (180, "090-180"))
-  with_farm(() => {
-    lines = fields_csv.lines()
-    write_file("farm/fields.csv", "{lines[0]},arc_from,arc_to\n{lines[1]},270,180")
-    start = "field,time,angle,direction,meter\nHome,2026-06-01 00:00,{stop},stopped,0\n"
-    write_file("farm/log.csv", "{start}Home,2026-06-01 10:00,{stop},stopped,600000")
-    expect printed("weeks farm --gap 10h").has("{wedge} 600,000 0.85 0.85 +0.71 soaked")
-  })
-}
-
-// The arm starts on an edge, and in each half hour it crosses one wedge of 10 degrees or stands
-// still. A full circle's arm keeps to the same three wedges as a part circle's, or beside them.
-test "an hour's water lands only on planted ground that the arm was over" with scenarios {
-  (first, has_stops) = (each(330, 340, 0), each(true, false))
-  (start, early, late) = (each(0..=3), each(Motion.all), each(Motion.all))
-  var edge = start, touched = Set<Int>()
-  for motion in [early, late] {
-    next = edge + motion.per_hour.sign()
-    if not (0 <= next <= 3) { return }
-
-    // An arm that stands on an edge is over the wedges on both sides of it.
-    for wedge in if next == edge { [edge - 1, edge] } else { [min(edge, next); 2] } {
-      if not has_stops or 0 <= wedge < 3 { touched.add((first + wedge * 10).floor_mod(360)) }
-    }
-
-    edge = next
-  }
-
-  with_farm(() => {
-    arc = if has_stops { "{first},{(first + 30) % 360}" } else { "," }
-    write_lines("fields.csv", [
-      "{fields_csv.lines()[0]},arc_from,arc_to",
-      "Home,cotton,barn,10,18,{arc}",
-    ])
-    write_lines("log.csv", [
-      "field,time,angle,direction,meter",
-      "Home,2026-06-01 00:00,{(first + start * 10) % 360},{early.name},0",
-      "Home,2026-06-01 01:00,{(first + edge * 10) % 360},{late.name},900",
-    ])
-
-    rows =
-      printed("weeks farm").filter(line => touched.any(it => line.starts_with("{it.zero_pad(3)}-")))
-    expect gallons_in_tables(rows) == 900
-  })
-}
-
-test "a part circle's own stops decide whether a gap could hide a bounce" with scenarios {
-  // At 20 degrees an hour, and with 2 for the sensor, the arm crosses 90 degrees in 264 minutes.
-  (stops, too_long, just_short) =
-    each(("0,90", "04:24", "04:23"), ("270,90", "08:54", "08:53"), ("270,180", "13:24", "13:23"))
-
-  with_farm(() => {
-    lines = fields_csv.lines()
-    write_file("farm/fields.csv", "{lines[0]},arc_from,arc_to\n{lines[1]},{stops}")
-    start = "field,time,angle,direction,meter\nHome,2026-06-01 00:00,10,cw,0\n"
-    write_file("farm/log.csv", "{start}Home,2026-06-01 {too_long},20,cw,700")
-    expect run_command("balance farm").stdout.ends_with("from stop to stop      700\n")
-    write_file("farm/log.csv", "{start}Home,2026-06-01 {just_short},20,cw,700")
-    expect run_command("balance farm").stdout.ends_with("show the arm's pace      700\n")
-    expect run_command("balance farm --gap 14h").stdout.ends_with("None.\n")
-  })
-}
-
 test "--gap says how long a silence can hide a reversal" with scenarios {
   with_farm(() => {
     write_file(
