@@ -1,7 +1,7 @@
 // These tests run the real main on a simulated machine.
 import server/scenarios { CommandResult, run_command, start_command, write_file }
 import ./drawn_farm { Motion }
-import ./end_to_end/farms { cotton_circles, three_weeks }
+import ./end_to_end/farms { changed_meter, cotton_circles, three_weeks }
 import ./farm_model
 import ./soil_model
 
@@ -165,126 +165,6 @@ test "gaps with missed flow are joined, listed in time, and doubt only their own
   })
 }
 
-// The meter is changed on June 3, while the arm is parked between two laps.
-const changed_meter = Files {
-  fields: """
-    field,crop,gauge,wedge_degrees,fastest_turn_hours,soil_inches
-    Home,cotton,barn,90,4,0.60
-    """,
-  spans: "field,from_feet,to_feet,gpm\nHome,0,300,400",
-  log: """
-    field,time,angle,direction,meter,gpm,new_meter
-    Home,2026-06-01 00:00,0,stopped,8400000,0,
-    Home,2026-06-01 06:00,0,forward,8400000,400,
-    Home,2026-06-01 07:00,90,forward,8424000,400,
-    Home,2026-06-01 08:00,180,forward,8448000,100,
-    Home,2026-06-01 09:00,270,forward,8454000,400,
-    Home,2026-06-01 10:00,0,stopped,8478000,0,
-    Home,2026-06-03 09:00,0,stopped,8478000,0,
-    Home,2026-06-03 09:30,0,stopped,150,0,yes
-    Home,2026-06-05 06:00,0,forward,150,400,
-    Home,2026-06-05 07:00,90,forward,24150,400,
-    Home,2026-06-05 08:00,180,forward,48150,100,
-    Home,2026-06-05 09:00,270,forward,54150,400,
-    Home,2026-06-05 10:00,0,stopped,78150,0,
-    Home,2026-06-08 00:00,0,stopped,78150,0,
-    """,
-  rain: "gauge,date,inches\nbarn,2026-06-04,0.10",
-  need: "crop,from,inches_per_week\ncotton,2026-06-01,1.12",
-}
-
-test "a field that changes its meter has one season and one checkbook" with scenarios {
-  balance = """
-    == Gallons ==
-    Field  From              To                On wedges  Unplaced  Metered
-    Home   2026-06-01 00:00  2026-06-08 00:00    156,000         0  156,000
-
-    == Unplaced water ==
-    None.
-
-    """
-  season = """
-    == Home, whole season ==
-    Need 1.12 in, rain 0.10 in.
-
-    Wedge    Gallons  Irrigation  With rain  Vs need
-    000-090   48,000        1.09       1.19    +0.07
-    090-180   48,000        1.09       1.19    +0.07
-    180-270   12,000        0.27       0.37    -0.75
-    270-360   48,000        1.09       1.19    +0.07
-
-    Span      Irrigation  With rain  Vs need
-    0-300 ft        0.89       0.99    -0.13
-
-    == Gallons ==
-    Field  From              To                On wedges  Unplaced  Metered
-    Home   2026-06-01 00:00  2026-06-08 00:00    156,000         0  156,000
-
-    == Most often short ==
-    Field  Wedge    Span       Weeks  Inches short
-    Home   180-270  0-300 ft  1 of 1          0.75
-
-    == Most often soaked ==
-    None.
-
-    """
-  checkbook = """
-    == Home, 180-270, 0-300 ft ==
-    Holds 0.60 in, began with 0.60 in.
-
-    Date        Irrigation  Rain  Need  Drained  Unmet  Left
-    2026-06-01        0.14  0.00  0.16     0.00   0.00  0.58
-    2026-06-02        0.00  0.00  0.16     0.00   0.00  0.42
-    2026-06-03        0.00  0.00  0.16     0.00   0.00  0.26
-    2026-06-04        0.00  0.10  0.16     0.00   0.00  0.20
-    2026-06-05        0.13  0.00  0.16     0.00   0.00  0.17
-    2026-06-06        0.00  0.00  0.16     0.00   0.00  0.01
-    2026-06-07        0.00  0.00  0.16     0.00   0.15  0.00
-    Total             0.27  0.10  1.12     0.00   0.15  0.00
-
-    """
-  with_files(changed_meter, () => {
-    expect run_command("balance farm") == CommandResult { stdout: balance }
-    expect run_command("season farm") == CommandResult { stdout: season }
-    expect run_command("soil farm --at 200,100") == CommandResult { stdout: checkbook }
-  })
-}
-
-test "a meter may be changed many times, each as two rows at the same minute" with scenarios {
-  files = Files {
-    ..changed_meter,
-    fields: changed_meter.fields + "\nCreek,cotton,barn,90,4,",
-    spans: changed_meter.spans + "\nCreek,0,300,400",
-    log: """
-      field,time,angle,direction,meter,new_meter
-      Home,2026-06-01 06:00,270,forward,500000,
-      Home,2026-06-01 07:00,0,forward,20,YES
-      Home,2026-06-01 07:00,0,forward,524000,
-      Home,2026-06-01 08:00,90,forward,23020,
-      Home,2026-06-01 08:00,90,forward,7000000,Yes
-      Home,2026-06-01 09:00,180,stopped,7022000,
-      Creek,2026-06-01 06:00,10,forward,900,yes
-      Creek,2026-06-01 07:00,,forward,12900,
-      Creek,2026-06-01 08:00,100,stopped,24900,
-      """,
-  }
-
-  expected = """
-    == Gallons ==
-    Field  From              To                On wedges  Unplaced  Metered
-    Home   2026-06-01 06:00  2026-06-01 09:00     69,000         0   69,000
-    Creek  2026-06-01 06:00  2026-06-01 08:00          0    24,000   24,000
-
-    == Unplaced water ==
-    Field  From              To                Why                     Gallons
-    Creek  2026-06-01 06:00  2026-06-01 08:00  a reading has no angle   24,000
-
-    """
-  with_files(files, () => {
-    expect run_command("balance farm") == CommandResult { stdout: expected }
-  })
-}
-
 test "ground that was watered between two meters isn't ranked short or dry" with scenarios {
   // The arm makes one even lap, but no meter counts the third quarter of it.
   log = """
@@ -307,43 +187,6 @@ test "ground that was watered between two meters isn't ranked short or dry" with
     expect printed("weeks farm").has("180-270 0 0.00 0.10 -1.02 short?")
     expect run_command("season farm").stdout.contains("== Most often short ==\nNone.\n")
     expect run_command("soil farm").stdout.contains("== Ran dry ==\nNone.\n")
-  })
-}
-
-test "every command refuses a bad mark, a missing one, and a jump before one" with scenarios {
-  no_meter = """
-    field,time,angle,direction,gpm,new_meter
-    Home,2026-06-01 06:00,0,forward,400,
-    Home,2026-06-01 07:00,90,forward,400,yes
-    Home,2026-06-01 08:00,180,stopped,0,
-    """
-  too_much = """
-    field,time,angle,direction,meter,new_meter
-    Home,2026-06-01 06:00,0,forward,0,
-    Home,2026-06-01 07:00,90,forward,999999999999,
-    Home,2026-06-01 07:00,90,forward,5,yes
-    Home,2026-06-01 08:00,180,stopped,6,
-    """
-  (log, message) = each(
-    (
-      changed_meter.log.replace("yes", ""),
-      "line 9: the meter has gone down since line 8. If it's new or reset, put yes in new_meter",
-    ),
-    (
-      changed_meter.log.replace("8454000,400,", "8454000,400,maybe"),
-      "line 6: new_meter has to be yes or blank, but is \"maybe\"",
-    ),
-    (no_meter, "line 3: new_meter is yes, but the row has no meter"),
-    (
-      too_much,
-      "line 3: the meter has risen by 999,999,999,999 gallons since line 2, "
-        + "which is too much for that time. Check both readings, and their marks in new_meter",
-    ),
-  )
-
-  with_files(Files { ..changed_meter, log }, () => {
-    expect run_command("{each("season", "weeks", "balance", "soil")} farm")
-      == refused(1, "log.csv {message}")
   })
 }
 
@@ -566,38 +409,6 @@ test "a stuck meter is the reason whatever else is wrong, unless the step is mar
       "Home 2026-07-06 00:00 2026-07-08 00:00 the meter stood still while the pump ran unknown",
       "Home 2026-07-08 00:00 2026-07-08 01:00 the meter was changed while the pivot ran unknown",
     ]
-  })
-}
-
-test "every command refuses a meter that rose by more than a pivot can pump" with scenarios {
-  (rows, line, rise) = each(
-    (["00:00,0,forward,1000,", "01:00,45,forward,701001,"], 3, "700,001"),
-    (["00:00,0,forward,18204,", "01:00,5,forward,18252000,"], 3, "18,233,796"),
-    (["00:00,0,cw,18204000,", "01:00,5,cw,0,yes", "02:00,10,cw,18300000,"], 4, "18,300,000"),
-  )
-
-  log = "field,time,angle,direction,meter,new_meter\n"
-    + rows.map(row => "Home,2026-06-01 {row}\n").join("")
-  message = "log.csv line {line}: the meter has risen by {rise} gallons since line {line - 1}, "
-    + "which is too much for that time. Check both readings, and their marks in new_meter"
-  with_log(log, 90, () => {
-    expect run_command("{each("season", "weeks", "balance", "soil")} farm") == refused(1, message)
-  })
-}
-
-test "a copy of a marked row that lacks its mark is refused, whatever the new meter reads"
-    with scenarios {
-  meter = each(500_000, 20, 2000, 90_000_000)
-  log = """
-    field,time,angle,direction,meter,new_meter
-    Home,2026-06-01 01:00,0,stopped,2000,
-    Home,2026-06-01 02:00,0,stopped,{meter},yes
-    Home,2026-06-01 02:00,0,stopped,{meter},
-    """
-  message = "log.csv line 4: this has the time and meter of line 3, which is marked in new_meter. "
-    + "Mark it too, or remove it"
-  with_log(log, 90, () => {
-    expect run_command("{each("balance", "season", "weeks", "soil")} farm") == refused(1, message)
   })
 }
 

@@ -76,3 +76,31 @@ pub const moved_and_parked = """
   Parked,2026-07-08 07:00,6,stopped,0
   Parked,2026-07-13 00:00,6,stopped,0
   """
+
+// The meter is changed on June 3, while the arm is parked between two laps.
+pub const changed_meter = Files {
+  fields: """
+    field,crop,gauge,wedge_degrees,fastest_turn_hours,soil_inches
+    Home,cotton,barn,90,4,0.60
+    """,
+  spans: "field,from_feet,to_feet,gpm\nHome,0,300,400",
+  log: """
+    field,time,angle,direction,meter,gpm,new_meter
+    Home,2026-06-01 00:00,0,stopped,8400000,0,
+    Home,2026-06-01 06:00,0,forward,8400000,400,
+    Home,2026-06-01 07:00,90,forward,8424000,400,
+    Home,2026-06-01 08:00,180,forward,8448000,100,
+    Home,2026-06-01 09:00,270,forward,8454000,400,
+    Home,2026-06-01 10:00,0,stopped,8478000,0,
+    Home,2026-06-03 09:00,0,stopped,8478000,0,
+    Home,2026-06-03 09:30,0,stopped,150,0,yes
+    Home,2026-06-05 06:00,0,forward,150,400,
+    Home,2026-06-05 07:00,90,forward,24150,400,
+    Home,2026-06-05 08:00,180,forward,48150,100,
+    Home,2026-06-05 09:00,270,forward,54150,400,
+    Home,2026-06-05 10:00,0,stopped,78150,0,
+    Home,2026-06-08 00:00,0,stopped,78150,0,
+    """,
+  rain: "gauge,date,inches\nbarn,2026-06-04,0.10",
+  need: "crop,from,inches_per_week\ncotton,2026-06-01,1.12",
+}
