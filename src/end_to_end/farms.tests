@@ -1,4 +1,5 @@
 // Farms that the tests of several subjects share.
+import ../drawn_farm
 import ../main { Files }
 
 // The columns that fields.csv and spans.csv have to have.
@@ -103,4 +104,9 @@ pub const changed_meter = Files {
     """,
   rain: "gauge,date,inches\nbarn,2026-06-04,0.10",
   need: "crop,from,inches_per_week\ncotton,2026-06-01,1.12",
+}
+
+// What a command prints about a drawn farm, whose usual time between rows mustn't be a gap.
+pub fn drawn_report(files: Files, command: Str) -> List<Text> {
+  files.printed("{command} --gap {drawn_farm.gap_hours}h")
 }

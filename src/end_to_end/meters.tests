@@ -1,8 +1,9 @@
 // Meters that are changed, and readings that no meter could have given. Water that a meter fails to
 // count is in missed_flow.tests.
 import server/scenarios { CommandResult }
-import ../main { Files, gallons_in_tables, number_in, refused }
-import ./farms { cotton_circles, fields_header, spans_header, three_weeks, changed_meter }
+import ../drawn_farm
+import ../main { Files, refused }
+import ./farms { changed_meter, cotton_circles, drawn_report, from_lines }
 
 test "a field that changes its meter has one season and one checkbook" with scenarios {
   balance = """
@@ -156,4 +157,31 @@ test "a copy of a marked row that lacks its mark is refused, whatever the new me
     + "Mark it too, or remove it"
   files = cotton_circles(log, 90)
   expect files.run("{each("balance", "season", "weeks", "soil")} farm") == refused(1, message)
+}
+
+// A logger knows nothing of the marks, so a second download repeats rows without them.
+test "a second download adds no water, and is refused just if it repeats a marked row" (
+  drawn: drawn_farm.Farm,
+  repeats: List<Bool>,
+) with scenarios {
+  files = from_lines(drawn.files())
+  lines = files.log.lines()
+  var pasted: List<Text> = [lines[0]], copies_of_marked = List<Int>()
+  for index, row in lines[1..] {
+    pasted.push(row)
+    if repeats.is_empty() or not repeats[index % repeats.size] { continue }
+    pasted.push(row.trim_suffix("yes"))
+    if row.ends_with("yes") { copies_of_marked.push(pasted.size) }
+  }
+
+  once = drawn_report(files, "balance farm")
+  twice = Files { ..files, log: pasted.join("\n") + "\n" }
+  if copies_of_marked.is_empty() {
+    expect drawn_report(twice, "balance farm") == once
+  } else {
+    outcome = twice.run("balance farm")
+    expect (outcome.exit_code, outcome.stdout) == (1, "")
+    expect copies_of_marked.any(line => outcome.stderr.starts_with("wedges: log.csv line {line}: "))
+    expect outcome.stderr.ends_with("Mark it too, or remove it\n")
+  }
 }

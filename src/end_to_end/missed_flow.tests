@@ -1,10 +1,8 @@
 // Water that may have fallen though the log didn't count it. The four kinds come in turn: a move in
 // a gap at 0 gpm, a pump's start, a change of meter and a stuck meter.
 import server/scenarios { CommandResult }
-import ../main { Files, gallons_in_tables, number_in, refused }
-import ./farms {
-  cotton_circles, fields_header, spans_header, three_weeks, changed_meter, moved_and_parked,
-}
+import ../main { Files }
+import ./farms { changed_meter, cotton_circles, fields_header, moved_and_parked, spans_header }
 
 test "a gap in which the arm moved with no flow logged is listed, with unknown gallons"
     with scenarios {

@@ -1,8 +1,8 @@
 // Fields whose arm runs between two stops.
-import server/scenarios { CommandResult }
+import server/scenarios
 import ../drawn_farm { Motion }
-import ../main { Files, gallons_in_tables, number_in, refused }
-import ./farms { cotton_circles, fields_header, spans_header, three_weeks }
+import ../main { Files, gallons_in_tables }
+import ./farms { fields_header, three_weeks }
 
 // `stops` has the cells of arc_from and arc_to.
 fn part_circle(stops: Str, wedge_degrees: Int = 90) -> Files {

@@ -1,7 +1,6 @@
 // The season's totals and rankings.
 import server/scenarios { CommandResult }
-import ../main { Files, gallons_in_tables, number_in, refused }
-import ./farms { cotton_circles, fields_header, spans_header, three_weeks }
+import ./farms { three_weeks }
 
 test "season totals each wedge and span, and ranks the patches" with scenarios {
   expected = """

@@ -1,7 +1,7 @@
 // The soil report, and one patch's checkbook.
 import server/scenarios { CommandResult }
-import ../main { Files, gallons_in_tables, number_in, refused }
-import ./farms { cotton_circles, fields_header, spans_header, three_weeks }
+import ../main { Files, refused }
+import ./farms { fields_header }
 
 test "soil carries water through a five-day lap, so only a weak patch runs dry" with scenarios {
   files = Files {

@@ -1,8 +1,8 @@
 // Gaps in the log, the pace that they have to fit, and how `balance` lists their water.
 import server/scenarios { CommandResult }
 import ../drawn_farm
-import ../main { Files, gallons_in_tables, number_in, refused }
-import ./farms { cotton_circles, fields_header, spans_header, three_weeks }
+import ../main { Files, number_in }
+import ./farms { cotton_circles, three_weeks }
 
 test "balance adds up the gallons and explains those that are unplaced" with scenarios {
   expected = """

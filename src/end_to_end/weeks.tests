@@ -1,7 +1,7 @@
 // The weekly tables, their marks, and which weeks are whole.
 import server/scenarios { CommandResult }
-import ../main { Files, gallons_in_tables, number_in, refused }
-import ./farms { cotton_circles, fields_header, spans_header, three_weeks, moved_and_parked }
+import ../main { Files, refused }
+import ./farms { cotton_circles, moved_and_parked, three_weeks }
 
 test "a week's table sets each wedge against the need" with scenarios {
   expected = """
