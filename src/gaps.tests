@@ -3,8 +3,8 @@
 import ./ledger
 import ./readings { Direction, Logbook, Reading }
 import ./route { Limits, Stops }
+import ./samples { monday }
 
-const monday = 1_780_272_000  // 2026-06-01
 const week_minutes = 7 * 24 * 60
 const gap_minutes = 60
 

@@ -1,16 +1,11 @@
 import ./readings { Direction }
+import ./samples { monday }
 
 const limits = Limits { fastest_turn: 18 * 3600, gap_seconds: 90 * 60 }
-const monday = 1_780_272_000  // 2026-06-01
 
-// Each row has the hour from Monday, the angle in degrees, the direction and the meter.
+// Each row has the hour from Monday, the angle in degrees, the direction and the gallons so far.
 fn quarters(rows: [(Int, Int?, Direction, Int)], unit: Unit = :week) -> Ledger {
-  all = rows.map(((hour, angle, direction, meter)) => {
-    Reading { at: monday + hour * 3600, angle: angle.map(it => it * 100), direction, meter }
-  })
-
-  var log = Logbook.new(all[0])
-  for reading in all[1..] { expect log.add(reading) }
+  log = samples.logbook(rows.map(row => (monday + row.0 * 3600, row.1, row.2, row.3)))
   tally(log, limits, 90, unit)
 }
 

@@ -1,15 +1,29 @@
-import ./samples
+import ./samples { monday }
 
-const monday = 1_780_272_000  // 2026-06-01
+const columns = ["field", "time", "angle", "direction", "meter", "gpm", "new_meter"]
 
-fn read_rows(rows: [Str]) -> Map<Text, Logbook> {
-  known = samples.fields_named(["A", "B"])
-  read("field,time,angle,direction,meter\n{rows.join("\n")}", known)
+// The header stops where the widest row does, and has at least the columns up to `meter`.
+fn read_rows(rows: [any Shown]) -> Map<Text, Logbook> {
+  lines = rows.map(row => "{row}")
+  width = max(lines.map(line => line.count(",") + 1).max() else 0, 5)
+  read("{columns[..width].join(",")}\n{lines.join("\n")}", samples.fields_named(["A", "B"]))
 }
 
-fn readings_of_a(rows: [Str]) -> List<Reading> {
+fn readings_of_a(rows: [any Shown]) -> List<Reading> {
   logs = read_rows(rows)
   (logs.get("A") else panic("A has readings")).readings
+}
+
+// The gallons that field A had pumped by each reading.
+fn totals(rows: [any Shown]) -> List<Int> { readings_of_a(rows).map(reading => reading.meter) }
+
+// Fills out rows of field A that have just a time of day, and the cells of meter, gpm and
+// new_meter.
+fn one_day(rows: [any Shown]) -> List<Text> {
+  rows.map(row => {
+    cells = "{row}".split(',').map(cell => copy cell)
+    "A,2026-06-01 {cells[0]},0,stopped,{cells[1..].join(",")}"
+  })
 }
 
 test "rows are sorted by time within each field" {
@@ -79,14 +93,8 @@ test "an offset can't carry a time past the calendar's end" {
   ]) fails Problem { line: 3, message: "this is after the year 9999" }
 }
 
-fn meters(rows: [Str]) -> List<Int> {
-  text = "field,time,angle,direction,meter,gpm\n{rows.join("\n")}"
-  logs = read(text, samples.fields_named(["A"]))
-  (logs.get("A") else panic("A has readings")).readings.map(reading => reading.meter)
-}
-
 test "a rate holds until the next reading, and fractions of a gallon carry forward" {
-  found = meters([
+  found = totals([
     "A,2026-06-01 00:00,0,forward,,0.6",
     "A,2026-06-01 00:01,0,forward,,0.6",
     "A,2026-06-01 00:02,0,forward,,800",
@@ -98,21 +106,21 @@ test "a rate holds until the next reading, and fractions of a gallon carry forwa
 }
 
 test "the greatest rate for the longest season fits the meter" {
-  expect meters(["A,2026-06-01 00:00,0,stopped,,1000000", "A,2027-06-02 00:00,0,stopped,,0"])
+  expect totals(["A,2026-06-01 00:00,0,stopped,,1000000", "A,2027-06-02 00:00,0,stopped,,0"])
     == [0, 527_040_000_000]
 }
 
 test "a meter is preferred to a rate, but a field can't switch between them" {
   first = "A,2026-06-01 00:00,0,forward,50,800"
-  expect meters([first, "A,2026-06-01 00:01,0,forward,57,800"]) == [0, 7]
-  expect meters([first, "A,2026-06-01 00:01,0,forward,,800"]) fails Problem {
+  expect totals([first, "A,2026-06-01 00:01,0,forward,57,800"]) == [0, 7]
+  expect totals([first, "A,2026-06-01 00:01,0,forward,,800"]) fails Problem {
     line: 3,
     message: "either this row or line 2 lacks its meter reading",
   }
 }
 
 test "a rate beside a meter has to be readable, since it says whether the pump was on" {
-  expect meters(["A,2026-06-01 00:00,0,forward,50,{each("off", "-1")}"]) fails Problem {
+  expect totals(["A,2026-06-01 00:00,0,forward,50,{each("off", "-1")}"]) fails Problem {
     line: 2,
     ..,
   }
@@ -125,12 +133,12 @@ test "of two rates in one minute the later holds, even if the log is newest firs
     "A,2026-06-01 00:10,0,forward,,800",
   ]
 
-  expect meters(rows) == [0, 0, 8000]
-  expect meters(rows.reversed()) == [0, 0, 8000]
+  expect totals(rows) == [0, 0, 8000]
+  expect totals(rows.reversed()) == [0, 0, 8000]
 }
 
 test "a row that's added out of order doesn't restart a pump that was shut off" {
-  found = meters([
+  found = totals([
     "A,2026-06-01 01:00,0,forward,,800",
     "A,2026-06-01 01:30,2,forward,,800",
     "A,2026-06-01 02:00,5,forward,,800",
@@ -142,25 +150,19 @@ test "a row that's added out of order doesn't restart a pump that was shut off" 
   expect found == [0, 0, 24_000, 48_000, 48_000, 48_000]
 }
 
-// Each row is a time on one day, and then the cells of meter, gpm and new_meter.
-fn readings_on_one_day(rows: [Str]) -> List<Reading> {
-  lines = rows.map(row => "A,0,stopped,2026-06-01 {row}\n").join("")
-  logs =
-    read("field,angle,direction,time,meter,gpm,new_meter\n{lines}", samples.fields_named(["A"]))
-  (logs.get("A") else panic("A has readings")).readings
-}
-
-fn totals(rows: [Str]) -> List<Int> { readings_on_one_day(rows).map(reading => reading.meter) }
-
 test "a new meter may begin at any reading, and counts on from there" {
   start = each(0, 520, 530, 531, 999_999_999_992)
   mark = each("yes", "YES", " Yes ")
-  expect totals(["06:00,500,,", "07:00,530,,", "08:00,{start},,{mark}", "09:00,{start + 7},,"])
-    == [0, 30, 30, 37]
+  expect totals(one_day([
+    "06:00,500,,",
+    "07:00,530,,",
+    "08:00,{start},,{mark}",
+    "09:00,{start + 7},,",
+  ])) == [0, 30, 30, 37]
 }
 
 test "a mark on a field's first reading has no effect" {
-  expect totals(["06:00,500,,{each("yes", "")}", "07:00,530,,"]) == [0, 30]
+  expect totals(one_day(["06:00,500,,{each("yes", "")}", "07:00,530,,"])) == [0, 30]
 }
 
 test "a marked row is taken after the others of its minute, wherever it is in the file" {
@@ -168,13 +170,13 @@ test "a marked row is taken after the others of its minute, wherever it is in th
   var rows: List<Text> = ["06:00,500,,", "07:00,530,,", "07:00,531,,", "08:00,{start + 7},,"]
   rows.insert(each(0..=4), "07:00,{start},,yes")
   if each(false, true) { rows.reverse() }
-  expect totals(rows.map(row => row[..])) == [0, 30, 31, 31, 38]
+  expect totals(one_day(rows)) == [0, 30, 31, 31, 38]
 }
 
 test "marked rows in one minute are taken as they were logged, and not by their meters" {
   rows = ["06:00,500,,", "07:00,7000,,yes", "07:00,20,,yes", "08:00,9000,,"]
-  expect totals(rows) == [0, 0, 0, 8980]
-  expect totals(rows.reversed()) == [0, 0, 0, 8980]
+  expect totals(one_day(rows)) == [0, 0, 0, 8980]
+  expect totals(one_day(rows.reversed())) == [0, 0, 0, 8980]
 }
 
 test "an unmarked copy is named wherever it is, among other rows of its time" {
@@ -182,13 +184,13 @@ test "an unmarked copy is named wherever it is, among other rows of its time" {
   var rows: List<Text> = ["06:00Z,500,,", "07:00Z,531,,", "07:00Z,{start},,yes", "07:00Z,9,,yes"]
   at = each(0..=4)
   rows.insert(at, each("07:00Z,{start},,", "02:00:00-05:00,{start}.5,400,"))
-  expect totals(rows.map(row => row[..])) fails Problem { line: at + 2, .. }
+  expect totals(one_day(rows)) fails Problem { line: at + 2, .. }
 }
 
 test "a row isn't a copy if it's marked too, or has another time, meter or field" {
   marked = "07:00,900,,yes"
-  expect totals(["06:00,500,,", marked, each(marked, "07:00:01,900,,")]) == [0, 0, 0]
-  expect totals(["06:00,500,,", marked, "07:00,899,,"]) == [0, 399, 399]
+  expect totals(one_day(["06:00,500,,", marked, each(marked, "07:00:01,900,,")])) == [0, 0, 0]
+  expect totals(one_day(["06:00,500,,", marked, "07:00,899,,"])) == [0, 399, 399]
 
   rows = "A,2026-06-01 07:00,0,cw,900,yes\nB,2026-06-01 07:00,0,cw,900,"
   known = samples.fields_named(["A", "B"])
@@ -196,34 +198,38 @@ test "a row isn't a copy if it's marked too, or has another time, meter or field
 }
 
 test "a new meter can't go down either" {
-  expect totals(["06:00,5,,", "07:00,900,,yes", "08:00,899,,"]) fails Problem { line: 4, .. }
+  expect totals(one_day(["06:00,5,,", "07:00,900,,yes", "08:00,899,,"])) fails Problem {
+    line: 4,
+    ..,
+  }
 }
 
 test "a mark has to be yes, and beside a meter" {
   mark = each("no", "y", "1", "yess")
-  expect totals(["06:00,5,,{mark}"]) fails Problem { line: 2, .. }
-  expect totals(["06:00,,{each("400", "")},yes"]) fails Problem {
+  expect totals(one_day(["06:00,5,,{mark}"])) fails Problem { line: 2, .. }
+  expect totals(one_day(["06:00,,{each("400", "")},yes"])) fails Problem {
     line: 2,
     message: "new_meter is yes, but the row has no meter",
   }
 }
 
 test "the 12 digits limit what the meters counted, and not what they show" {
-  expect totals(["06:00,999999999990,,", "07:00,999999999999,,", "08:00,0,,yes", "09:00,500,,"])
-    == [0, 9, 9, 509]
+  expect totals(one_day([
+    "06:00,999999999990,,", "07:00,999999999999,,", "08:00,0,,yes", "09:00,500,,",
+  ])) == [0, 9, 9, 509]
 }
 
 test "a meter may rise by 100,000 gallons plus 10,000 a minute, and by no more" {
   (time, most) =
     each(("06:00", 100_000), ("06:00:01", 100_166), ("06:01:30", 115_000), ("07:00", 700_000))
   first = "06:00,5,{each("", "800")},"
-  expect totals([first, "{time},{5 + most},,"]) == [0, most]
-  expect totals([first, "{time},{6 + most},,"]) fails Problem { line: 3, .. }
+  expect totals(one_day([first, "{time},{5 + most},,"])) == [0, most]
+  expect totals(one_day([first, "{time},{6 + most},,"])) fails Problem { line: 3, .. }
 }
 
 // For each step, whether its meter is stuck.
-fn stuck(rows: [Str]) -> List<Bool> {
-  readings_on_one_day(rows)[1..].map(reading => reading.is_meter_stuck)
+fn stuck(rows: [any Shown]) -> List<Bool> {
+  readings_of_a(one_day(rows))[1..].map(reading => reading.is_meter_stuck)
 }
 
 test "a meter is stuck once the lower rates add up to any fraction over 5,000 gallons" {
@@ -258,7 +264,7 @@ test "a sound meter is never stuck, even if it counts in steps of 5,000 gallons"
     "{hours_and_minutes(minutes)},{minutes * gpm / tick * tick},{gpm},"
   })
 
-  expect not stuck(rows.map(row => row[..])).has(true)
+  expect not stuck(rows).has(true)
 }
 
 type Minute = Int where 0 <= it <= 300
@@ -295,7 +301,7 @@ test "every row becomes one reading of its own field" (rows: List<Logged>) {
     )
   }
 
-  logs = read_rows(lines.map(line => line[..]))
+  logs = read_rows(lines)
   for (name, is_b) in [("A", false), ("B", true)] {
     own = rows.filter(row => row.is_b == is_b)
     found = logs.get(name)?.readings else []
@@ -352,11 +358,11 @@ test "the same water is pumped however a log's downloads are pasted together" (
 
   pieces.sort_by(piece => piece.0)
   lines = pieces.flat_map(piece => piece.1)
-  expect meters(lines.map(line => line[..])) == pumped
+  expect totals(lines) == pumped
 }
 
 test "the greatest rate beside a still meter for ten thousand years is refused, and doesn't overflow" {
-  expect meters([
+  expect totals([
     "A,0001-01-01 00:00,0,cw,5,1000000",
     "A,9999-01-01 00:00,0,cw,5,1000000",
   ]) fails Problem { line: 3, .. }

@@ -1,20 +1,14 @@
 import ./readings { Direction }
+import ./samples
 
 // This arm turns at most 20 degrees an hour.
 const limits = Limits { fastest_turn: 18 * 3600, gap_seconds: 90 * 60 }
 const hour = 3600
 
-// Each row has the second, the angle in degrees, the direction and the meter. Returns why the step
-// that begins at second 0 is unplaced, if it is.
+// Why the step that begins at second 0 is unplaced, if it is.
 fn doubt(rows: [(Int, Int?, Direction, Int)]) -> route.Doubt? {
-  all = rows.map(((at, angle, direction, meter)) => {
-    Reading { at, angle: angle.map(it => it * degree), direction, meter }
-  })
-
-  var log = Logbook.new(all[0])
-  for reading in all[1..] { expect log.add(reading) }
   step = rows.find_last_where(row => row.0 == 0) else panic("there's a row at second 0")
-  if routes(log, limits)[step] is :unknown(reason) { reason } else { none }
+  if routes(samples.logbook(rows), limits)[step] is :unknown(reason) { reason } else { none }
 }
 
 test "a step sets the pace if it ends less than 12 hours before the gap" {
