@@ -94,7 +94,7 @@ pub fn Account.new(pivot: Pivot, gap: Duration, tolerance: Tolerance) -> Account
   }
 
   // The weeks that the reports print, and the ledger's totals, both add up to the meter.
-  claim result.metered == pivot.log.last().meter - pivot.log.first().meter
+  claim result.metered == pivot.log.last().total - pivot.log.first().total
   claim result.weeks.sum(week => week.gallons.sum()) + result.weeks.sum(week => week.unplaced)
     == result.metered
   claim ledger.on_wedges(result.ledger.pages) + ledger.unplaced(result.ledger.pages)

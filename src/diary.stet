@@ -32,7 +32,7 @@ pub fn Diary.new(pivot: Pivot, soil: Soil, gap: Duration) -> Diary {
   claim result.ledger.pages.size == result.ledger.season.period_count()
   claim every page in result.ledger.pages { page.placed.width == pivot.field.wedge_degrees * 100 }
   claim ledger.on_wedges(result.ledger.pages) + ledger.unplaced(result.ledger.pages)
-    == pivot.log.last().meter - pivot.log.first().meter
+    == pivot.log.last().total - pivot.log.first().total
   claim ledger.is_where_it_fell(
     result.ledger.pages, result.ledger.season, readings, readings.size, limits,
   )

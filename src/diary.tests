@@ -65,9 +65,9 @@ test "a single reading makes one day, with no need" {
 
 test "the fullest meter in doubt on the smallest patch, for the longest season, doesn't overflow" {
   known = samples.fields_named(["A"])
-  first = Reading { at: 0, angle: 0, direction: :forward, meter: 0 }
+  first = Reading { at: 0, angle: 0, direction: :forward, total: 0 }
   var log = Logbook.new(first)
-  expect log.add(Reading { ..first, at: 366 * calendar.day_seconds, meter: 999_999_999_999 })
+  expect log.add(Reading { ..first, at: 366 * calendar.day_seconds, total: 999_999_999_999 })
   pivot = Pivot {
     field: Field { ..known.values()[0], wedge_degrees: 1 },
     arm: arm.read("field,from_feet,to_feet,gpm\nA,0,1,1", known).values()[0],

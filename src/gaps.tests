@@ -55,10 +55,10 @@ type Legs = List<Leg> where it.size <= 12
 data Step { from: Reading, to: Reading, seen: Int, low: Int, high: Int, changes: Int }
 
 fn Step.minutes(self) -> Int { (@to.at - @from.at) / 60 }
-fn Step.gallons(self) -> Int { @to.meter - @from.meter }
+fn Step.gallons(self) -> Int { @to.total - @from.total }
 
 fn reading(minute: Int, position: Int, direction: Direction, meter: Int) -> Reading {
-  Reading { at: monday + minute * 60, angle: position.floor_mod(36_000), direction, meter }
+  Reading { at: monday + minute * 60, angle: position.floor_mod(36_000), direction, total: meter }
 }
 
 // The arm starts on Sunday evening. A part circle's stops are 20 degrees behind it and the rest of

@@ -32,7 +32,7 @@ pub spec fn unplaced(pages: [Page]) -> Int { pages.sum(page => page.unplaced) }
 // first `count` readings.
 pub spec fn in_doubt(readings: [Reading], count: Int, limits: Limits) -> Int {
   if not (2 <= count <= readings.size) { return 0 }
-  pumped = readings[count - 1].meter - readings[count - 2].meter
+  pumped = readings[count - 1].total - readings[count - 2].total
   in_doubt(readings, count - 1, limits)
     + if pace.route_to(readings, count - 1, limits) is not :swept(_) { pumped } else { 0 }
 }
@@ -76,7 +76,7 @@ pub spec fn has_all_doubts(
 
 pub fn tally(log: Logbook, limits: Limits, degrees: WedgeDegrees, unit: Unit) -> Ledger {
   // Every gallon is counted once.
-  claim on_wedges(result.pages) + unplaced(result.pages) == log.last().meter - log.first().meter
+  claim on_wedges(result.pages) + unplaced(result.pages) == log.last().total - log.first().total
 
   // The unplaced water is exactly that of the unplaced steps, and the stretches list all of it.
   claim unplaced(result.pages) == in_doubt(log.readings, log.readings.size, limits)
@@ -98,7 +98,7 @@ pub fn tally(log: Logbook, limits: Limits, degrees: WedgeDegrees, unit: Unit) ->
   routes = pace.routes(log, limits)
   for index in 1..log.readings.size {
     invariant on_wedges(pages) + unplaced(pages)
-      == log.readings[index - 1].meter - log.first().meter
+      == log.readings[index - 1].total - log.first().total
     invariant unplaced(pages) == in_doubt(log.readings, index, limits)
     invariant stretches.sum(stretch => stretch.gallons) == unplaced(pages)
     invariant pages.size == season.period_count()
@@ -109,11 +109,11 @@ pub fn tally(log: Logbook, limits: Limits, degrees: WedgeDegrees, unit: Unit) ->
     (from, to) = (log.readings[index - 1], log.readings[index])
     found = routes[index - 1]
     book_step(edit pages, season, from, to, found)
-    if found.doubt() is some(doubt) and (to.meter > from.meter or doubt.is_missed_flow()) {
+    if found.doubt() is some(doubt) and (to.total > from.total or doubt.is_missed_flow()) {
       add_stretch(edit stretches, Stretch {
         from: from.at,
         to: to.at,
-        gallons: to.meter - from.meter,
+        gallons: to.total - from.total,
         doubt,
       })
     }
@@ -163,11 +163,11 @@ fn book_step(edit pages: List<Page>, season: Season, from: Reading, to: Reading,
   }
 
   claim on_wedges(pages)
-    == on_wedges(old pages) + if found is :swept(_) { to.meter - from.meter } else { 0 }
+    == on_wedges(old pages) + if found is :swept(_) { to.total - from.total } else { 0 }
   claim unplaced(pages)
-    == unplaced(old pages) + if found is :swept(_) { 0 } else { to.meter - from.meter }
+    == unplaced(old pages) + if found is :swept(_) { 0 } else { to.total - from.total }
 
-  pumped = to.meter - from.meter
+  pumped = to.total - from.total
   travel: Int = if found is :swept(sweep) { sweep.travel } else { 0 }
   seconds = to.at - from.at
   var page = season.period_of(from.at), given = 0, turned = 0

@@ -37,8 +37,8 @@ test "a sweep that leaves an edge just before Sunday midnight doesn't wet the we
   )
 
   midnight = monday + 168 * 3600
-  var log = Logbook.new(Reading { at: midnight - 1, angle: start, direction, meter: 0 })
-  expect log.add(Reading { at: midnight + 3599, angle: end, direction, meter: 36_000 })
+  var log = Logbook.new(Reading { at: midnight - 1, angle: start, direction, total: 0 })
+  expect log.add(Reading { at: midnight + 3599, angle: end, direction, total: 36_000 })
   ledger = tally(log, limits, 90, :week)
   expect ledger.pages.map(week => week.placed.gallons[wedge]) == [10, 35_990]
 }
@@ -121,14 +121,14 @@ test "the ledger matches what a simulated arm really put down" (
     at: monday + minute * 60,
     angle: angle * 100,
     direction: :stopped,
-    meter,
+    total: meter,
   })
 
   var fallen = Map<(Int, Int), Int>(), lost = 0
   for leg in legs {
     direction = leg.direction
     logged: Int? = if leg.is_lost { none } else { angle * 100 }
-    expect log.add(Reading { at: monday + minute * 60, angle: logged, direction, meter })
+    expect log.add(Reading { at: monday + minute * 60, angle: logged, direction, total: meter })
     for _ in 0..leg.minutes {
       if direction == :backward { angle = (angle + 359) % 360 }
       if leg.is_lost {
@@ -144,7 +144,12 @@ test "the ledger matches what a simulated arm really put down" (
       (minute, meter) = (minute + 1, meter + leg.gpm)
     }
 
-    expect log.add(Reading { at: monday + minute * 60, angle: angle * 100, direction, meter })
+    expect log.add(Reading {
+      at: monday + minute * 60,
+      angle: angle * 100,
+      direction,
+      total: meter,
+    })
   }
 
   ledger = tally(log, Limits { fastest_turn: 360 * 60, gap_seconds: 170 * 60 }, 10, unit)

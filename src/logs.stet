@@ -14,7 +14,6 @@ data Stamp { clock: Int, offset: Int? }
 // A rate is in thousandths of a gallon a minute.
 const rate_scale = 1000
 type Rate = Int where 0 <= it <= 1_000_000 * rate_scale
-type Flow = meter(Gallons) | rate(Rate)
 
 // A meter that counts in thousands stands still between its ticks, but not for more than this.
 const max_uncounted_gallons = 5000
@@ -23,15 +22,16 @@ const max_uncounted_gallons = 5000
 const max_jump_gallons = 100_000
 const max_meter_gpm = 10_000
 
+// One row of the log, as it was written.
 data Entry {
   line: Int,
   stamp: Stamp,
   angle: Angle?,
   direction: Direction,
-  flow: Flow,
+  dial: Gallons?,  // What the meter shows.
   is_new_meter: Bool,
   rate: Rate?,
-}
+} where dial is not none or (rate is not none and not is_new_meter)
 
 // A field that has no readings is left out.
 pub fn read(text: Str, known: Fields) -> Map<Text, Logbook> {
@@ -66,8 +66,9 @@ fn read_entry(row: Row) -> Entry {
   }
 
   is_new_meter = is_marked(row)
-  flow = read_flow(row, rate)
-  Entry { line: row.line, stamp, angle, direction, flow, is_new_meter, rate }
+  dial = read_dial(row)
+  if dial is none and rate is none { fail row.problem("the row has neither a meter nor a gpm") }
+  Entry { line: row.line, stamp, angle, direction, dial, is_new_meter, rate }
 }
 
 fn is_marked(row: Row) -> Bool {
@@ -81,14 +82,9 @@ fn is_marked(row: Row) -> Bool {
   true
 }
 
-// A meter also counts what flowed between readings, so it's preferred if the row has both.
-fn read_flow(row: Row, rate: Rate?) -> Flow {
-  if not row.cell("meter").is_empty() {
-    gallons = row.number("meter", 0, 999_999_999_999).floor()
-    return :meter(gallons.to_int() else panic("the range fits an Int"))
-  }
-
-  :rate(rate else fail row.problem("the row has neither a meter nor a gpm"))
+fn read_dial(row: Row) -> Gallons? {
+  if row.cell("meter").is_empty() { return none }
+  row.number("meter", 0, 999_999_999_999).floor().to_int() else panic("the range fits an Int")
 }
 
 table parse_direction(word: Str) -> Direction? {
@@ -144,9 +140,7 @@ spec fn first_of_meter(entries: [Entry], index: Int) -> Int {
   if entries[index].is_new_meter { index } else { first_of_meter(entries, index - 1) }
 }
 
-spec fn shown(entry: Entry) -> Int {
-  if entry.flow is :meter(gallons) { gallons } else { 0 }
-}
+spec fn shown(entry: Entry) -> Int { entry.dial else 0 }
 
 // Whether each step taken so far has what its meter counted, or nothing if it ends at a new one.
 spec fn follows_meters(taken: [Reading], entries: [Entry]) -> Bool {
@@ -154,7 +148,7 @@ spec fn follows_meters(taken: [Reading], entries: [Entry]) -> Bool {
     (before, after) = (entries[index - 1], entries[index])
     pumped = if after.is_new_meter { 0 } else { shown(after) - shown(before) }
     taken[index].is_new_meter == after.is_new_meter
-      and taken[index].meter - taken[index - 1].meter == pumped
+      and taken[index].total - taken[index - 1].total == pumped
   }
 }
 
@@ -163,7 +157,7 @@ spec fn follows_meters(taken: [Reading], entries: [Entry]) -> Bool {
 spec fn missed_by(entries: [Entry], index: Int) -> Int {
   if not (0 < index < entries.size) { return 0 }
   (before, after) = (entries[index - 1], entries[index])
-  if after.flow is :rate(_) or after.is_new_meter or shown(after) > shown(before) { return 0 }
+  if after.dial is none or after.is_new_meter or shown(after) > shown(before) { return 0 }
   missed_by(entries, index - 1)
     + if is_pumped(before, after) {
       min(before.rate else 0, after.rate else 0) * seconds_between(before, after)
@@ -204,7 +198,7 @@ fn find_stuck(entries: [Entry]) -> List<Bool> {
     }
 
     (previous, entry) = (entries[index - 1], entries[index])
-    if entry.flow is :rate(_) or entry.is_new_meter or entry.meter() > previous.meter() {
+    if entry.dial is none or entry.is_new_meter or (entry.dial else 0) > (previous.dial else 0) {
       uncounted = 0
       continue
     }
@@ -223,7 +217,7 @@ spec fn has_unmarked_copy(entries: [Entry]) -> Bool {
     any other in entries {
       marked.is_new_meter
         and not other.is_new_meter
-        and other.flow == marked.flow
+        and other.dial == marked.dial
         and seconds_between(marked, other) == 0
     }
   }
@@ -233,7 +227,7 @@ spec fn has_unmarked_copy(entries: [Entry]) -> Bool {
 fn refuse_unmarked_copies(entries: [Entry]) {
   claim fails == has_unmarked_copy(entries)
 
-  var marked = Map<(Int, Flow), Int>()
+  var marked = Map<(Int, Gallons?), Int>()
   for index, entry in entries {
     // The map leads to the marked rows so far, and to no others.
     invariant every done in entries[..index] {
@@ -259,13 +253,13 @@ fn refuse_unmarked_copies(entries: [Entry]) {
 }
 
 // What a row has in common with a copy of it.
-fn Entry.key(self) -> (Int, Flow) { (@stamp.universal(), @flow) }
+fn Entry.key(self) -> (Int, Gallons?) { (@stamp.universal(), @dial) }
 
 // Whether no step has over 100,000 gallons plus 10,000 for each of its minutes.
 spec fn is_believable(taken: [Reading]) -> Bool {
   every index in 1..taken.size {
     (from, to) = (taken[index - 1], taken[index])
-    (to.meter - from.meter - 100_000) * 60 <= 10_000 * (to.at - from.at)
+    (to.total - from.total - 100_000) * 60 <= 10_000 * (to.at - from.at)
   }
 }
 
@@ -274,19 +268,19 @@ fn to_log(edit entries: List<Entry>) -> Logbook {
   claim if succeeds { result.readings.size == old entries.size }
 
   // A field's total is the sum of what its meters counted.
-  claim if succeeds and entries[0].flow is :meter(_) {
-    result.last().meter - result.first().meter == counted(entries, entries.size)
+  claim if succeeds and entries[0].dial is not none {
+    result.last().total - result.first().total == counted(entries, entries.size)
   }
 
   // The jump from one meter to another is never water, and each other step has what its meter
   // counted.
-  claim if succeeds and entries[0].flow is :meter(_) { follows_meters(result.readings, entries) }
+  claim if succeeds and entries[0].dial is not none { follows_meters(result.readings, entries) }
 
   // No reading is taken both for a new meter's first and for the old meter's.
   claim if succeeds { not has_unmarked_copy(entries) }
 
   // Whatever its meters read, no step has far more water than a pivot can pump.
-  claim if succeeds and entries[0].flow is :meter(_) { is_believable(result.readings) }
+  claim if succeeds and entries[0].dial is not none { is_believable(result.readings) }
 
   // A meter that stands still isn't believed for long if the rates say that the pump ran.
   claim if succeeds {
@@ -313,10 +307,10 @@ fn to_log(edit entries: List<Entry>) -> Logbook {
   var log = Logbook.new(first.reading(first.instant(first), 0))
   var rate_seconds = 0
   for index in 1..entries.size {
-    invariant log.readings.size == index and log.first().meter == 0
-    invariant if first.flow is :meter(_) {
-      entries[index - 1].flow is :meter(_)
-        and log.last().meter == counted(entries, index)
+    invariant log.readings.size == index and log.first().total == 0
+    invariant if first.dial is not none {
+      entries[index - 1].dial is not none
+        and log.last().total == counted(entries, index)
         and follows_meters(log.readings, entries)
         and is_believable(log.readings)
     }
@@ -324,21 +318,21 @@ fn to_log(edit entries: List<Entry>) -> Logbook {
     invariant every done in 1..index { log.readings[done].is_meter_stuck == stuck[done] }
 
     (previous, entry) = (entries[index - 1], entries[index])
-    if (entry.flow is :meter(_)) != (previous.flow is :meter(_)) {
+    if (entry.dial is none) != (previous.dial is none) {
       fail entry.problem("either this row or line {previous.line} lacks its meter reading")
     }
 
     at = entry.instant(first)
     seconds = at - log.last().at
-    total = match previous.flow {
-      :meter(_) => log.last().meter + entry.counted_since(previous, seconds)
 
+    // A meter also counts what flowed between readings, so it's preferred if the rows have both.
+    total = if previous.dial is not none {
+      log.last().total + entry.counted_since(previous, seconds)
+    } else {
       // A rate holds until the next reading. Only the running total is rounded, so that fractions
       // of a gallon carry forward.
-      :rate(rate) => {
-        rate_seconds += rate * seconds
-        rate_seconds / (60 * rate_scale)
-      }
+      rate_seconds += (previous.rate else panic("a row with no meter has a rate")) * seconds
+      rate_seconds / (60 * rate_scale)
     }
 
     metered = Gallons.of(total)
@@ -351,20 +345,15 @@ fn to_log(edit entries: List<Entry>) -> Logbook {
   log
 }
 
-// What the row's meter shows, which is 0 in a log of rates.
-fn Entry.meter(self) -> Gallons {
-  if @flow is :meter(gallons) { gallons } else { 0 }
-}
-
 // Orders the rows that have the same time. A new meter's reading can't be compared with any other,
 // so marked rows all come last.
 fn Entry.rank(self) -> Int {
-  if @is_new_meter { Int.max_value() } else { @meter() }
+  if @is_new_meter { Int.max_value() } else { @dial else 0 }
 }
 
 fn Entry.counted_since(self, previous: Entry, seconds: Int) -> Gallons {
   if @is_new_meter { return 0 }
-  rise = Gallons.of(@meter() - previous.meter()) else fail @problem(
+  rise = Gallons.of((@dial else 0) - (previous.dial else 0)) else fail @problem(
     "the meter has gone down since line {previous.line}. If it's new or reset, put yes in new_meter"
   )
 
@@ -384,8 +373,8 @@ fn Entry.reading(self, at: Instant, metered: Gallons) -> Reading {
     at,
     angle: @angle,
     direction: @direction,
-    meter: metered,
-    has_meter: @flow is :meter(_),
+    total: metered,
+    has_meter: @dial is not none,
     is_new_meter: @is_new_meter,
     is_pumping: @rate.map(it => it > 0),
   }

@@ -15,7 +15,7 @@ fn readings_of_a(rows: [any Shown]) -> List<Reading> {
 }
 
 // The gallons that field A had pumped by each reading.
-fn totals(rows: [any Shown]) -> List<Int> { readings_of_a(rows).map(reading => reading.meter) }
+fn totals(rows: [any Shown]) -> List<Int> { readings_of_a(rows).map(reading => reading.total) }
 
 // Fills out rows of field A that have just a time of day, and the cells of meter, gpm and
 // new_meter.
@@ -34,8 +34,8 @@ test "rows are sorted by time within each field" {
   ])
 
   expect found == [
-    Reading { at: monday, angle: 1235, direction: :forward, meter: 0 },
-    Reading { at: monday + 630, angle: none, direction: :backward, meter: 10 },
+    Reading { at: monday, angle: 1235, direction: :forward, total: 0 },
+    Reading { at: monday + 630, angle: none, direction: :backward, total: 10 },
   ]
 }
 
@@ -45,7 +45,7 @@ test "360 degrees is north" {
 
 test "readings in the same minute are ordered by their meters" {
   found = readings_of_a(["A,2026-06-01 00:00,0,stopped,9", "A,2026-06-01 00:00,0,forward,4"])
-  expect found.map(reading => (reading.direction, reading.meter)) == [(:forward, 0), (:stopped, 5)]
+  expect found.map(reading => (reading.direction, reading.total)) == [(:forward, 0), (:stopped, 5)]
 }
 
 test "the end of summer time doesn't turn the clock back" {
@@ -315,7 +315,7 @@ test "every row becomes one reading of its own field" (rows: List<Logged>) {
     wanted = own.map(row => {
       at = noon + row.minute * 60 + shift
       meter = (row.minute - earliest[0].minute) * 7
-      Reading { at, angle: row.angle, direction: row.direction, meter }
+      Reading { at, angle: row.angle, direction: row.direction, total: meter }
     })
 
     expect wanted.all(one => found.count(it => it == one) == wanted.count(it => it == one))

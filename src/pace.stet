@@ -29,7 +29,7 @@ fn judge(log: Logbook, totals: [Pace], index: Int, limits: Limits) -> Route {
   (from, to) = (log.readings[index - 1], log.readings[index])
   found = route.find(from, to, limits)
   :swept(sweep) = found else return found
-  if not limits.is_gap(from, to) or to.meter == from.meter { return found }
+  if not limits.is_gap(from, to) or to.total == from.total { return found }
 
   // The nearby steps are those between these two readings. A step need only be partly near.
   (since, until) = (from.at - nearby_seconds, to.at + nearby_seconds)
@@ -42,7 +42,7 @@ fn judge(log: Logbook, totals: [Pace], index: Int, limits: Limits) -> Route {
   }
 
   if pace.gallons == 0 { return :unknown(:no_pace) }
-  if pace.fits(to.meter - from.meter, sweep.travel) { found } else { :unknown(:off_pace) }
+  if pace.fits(to.total - from.total, sweep.travel) { found } else { :unknown(:off_pace) }
 }
 
 // For each reading, the sum of the steps up to it that can set a pace.
@@ -56,9 +56,9 @@ fn running_totals(log: Logbook, limits: Limits) -> List<Pace> {
 
     (from, to) = (log.readings[index - 1], log.readings[index])
     if not limits.is_gap(from, to)
-        and to.meter > from.meter
+        and to.total > from.total
         and route.find(from, to, limits) is :swept(sweep) {
-      total.gallons += to.meter - from.meter
+      total.gallons += to.total - from.total
       total.distance += sweep.travel.abs()
     }
 
@@ -85,11 +85,11 @@ pub spec fn route_to(readings: [Reading], index: Int, limits: Limits) -> Route {
   (from, to) = (readings[index - 1], readings[index])
   found = route.find(from, to, limits)
   :swept(sweep) = found else return found
-  if to.at - from.at <= limits.gap_seconds or to.meter <= from.meter { return found }
+  if to.at - from.at <= limits.gap_seconds or to.total <= from.total { return found }
 
   near = sum_between(readings, readings.size, limits, from.at - 43_200, to.at + 43_200)
   if near.gallons == 0 { return :unknown(:no_pace) }
-  if is_on_pace(to.meter - from.meter, sweep.travel, near) { found } else { :unknown(:off_pace) }
+  if is_on_pace(to.total - from.total, sweep.travel, near) { found } else { :unknown(:off_pace) }
 }
 
 spec data Sum { gallons: Int, distance: Int }
@@ -114,10 +114,10 @@ spec fn sum_between(
   earlier = sum_between(readings, count - 1, limits, since, until)
   (from, to) = (readings[count - 2], readings[count - 1])
   :swept(sweep) = route.find(from, to, limits) else return earlier
-  if to.meter <= from.meter or to.at - from.at > limits.gap_seconds { return earlier }
+  if to.total <= from.total or to.at - from.at > limits.gap_seconds { return earlier }
   if to.at <= since or from.at >= until { return earlier }
   Sum {
-    gallons: earlier.gallons + to.meter - from.meter,
+    gallons: earlier.gallons + to.total - from.total,
     distance: earlier.distance + max(sweep.travel, -sweep.travel),
   }
 }

@@ -35,7 +35,7 @@ pub spec fn is_during(from: Reading, to: Reading, when: Period) -> Bool {
 pub spec fn most_from(from: Reading, to: Reading, found: Route, here: Place) -> Int {
   :swept(sweep) = found else return 0
   is_over = is_during(from, to, here.period) and wedges.passes_over(sweep, here.first, here.last)
-  if is_over { to.meter - from.meter } else { 0 }
+  if is_over { to.total - from.total } else { 0 }
 }
 
 // A stall that's within one period gives all of its water to the place where it stands.
@@ -43,12 +43,12 @@ pub spec fn least_from(from: Reading, to: Reading, found: Route, here: Place) ->
   :swept(sweep) = found else return 0
   is_within = here.period.start <= from.at and to.at < here.period.until
   is_stalled = sweep.travel == 0 and wedges.stands_on(sweep, here.first, here.last)
-  if is_within and is_stalled { to.meter - from.meter } else { 0 }
+  if is_within and is_stalled { to.total - from.total } else { 0 }
 }
 
 // Nobody knows when in an unknown route the water was pumped, so each period may have it all.
 pub spec fn doubt_from(from: Reading, to: Reading, found: Route, when: Period) -> Int {
-  if found is not :swept(_) and is_during(from, to, when) { to.meter - from.meter } else { 0 }
+  if found is not :swept(_) and is_during(from, to, when) { to.total - from.total } else { 0 }
 }
 
 // Flow that the log missed may have fallen anywhere, unless the step's path is known.

@@ -20,14 +20,14 @@ pub data Reading {
   at: Instant,
   angle: Angle?,  // This is none when the arm has lost its position.
   direction: Direction,
-  meter: Gallons,  // A running total, which goes on from one of a field's meters to the next.
-  has_meter: Bool = true,  // Without one, `meter` is worked out from the flow rates.
+  total: Gallons,  // The gallons pumped so far, which go on from one meter to the next.
+  has_meter: Bool = true,  // Without one, that total is worked out from the flow rates.
   is_new_meter: Bool = false,  // No meter counted the step that ends here.
   is_meter_stuck: Bool = false,  // The rates show that the meter missed the step that ends here.
   is_pumping: Bool? = none,  // Only a row with a flow rate says.
 }
 
-// One arm's readings, in which neither the clock nor the meter runs backward.
+// One arm's readings, in which neither the clock nor the total runs backward.
 pub type Logbook { pub readonly readings: List<Reading> }
   claim @readings.size > 0
   claim every i in 1..@readings.size { is_in_order(@readings[i - 1], @readings[i]) }
@@ -36,7 +36,7 @@ pub type Logbook { pub readonly readings: List<Reading> }
   }
 
 pub fn is_in_order(earlier: Reading, later: Reading) -> Bool {
-  earlier.at <= later.at and earlier.meter <= later.meter
+  earlier.at <= later.at and earlier.total <= later.total
 }
 
 pub fn Logbook.new(first: Reading) -> Logbook { Logbook { readings: [first] } }
@@ -50,4 +50,4 @@ pub fn Logbook.add(edit self, reading: Reading) -> Bool {
 
 pub fn Logbook.first(self) -> Reading { @readings[0] }
 pub fn Logbook.last(self) -> Reading { @readings[@readings.size - 1] }
-pub fn Logbook.metered(self) -> Int { @last().meter - @first().meter }
+pub fn Logbook.metered(self) -> Int { @last().total - @first().total }

@@ -143,7 +143,7 @@ pub fn find(from: Reading, to: Reading, limits: Limits) -> Route {
 
   // A dry move wets nothing, so no water is spread over a gap that began or ended with the pump
   // off.
-  claim if to.at - from.at > limits.gap_seconds and to.meter > from.meter and result is :swept(_) {
+  claim if to.at - from.at > limits.gap_seconds and to.total > from.total and result is :swept(_) {
     from.is_pumping != false and to.is_pumping != false
   }
 
@@ -263,7 +263,7 @@ pub proof fn ordinary_steps_are_placed(from: Reading, to: Reading, limits: Limit
     and end == (start + travel).floor_mod(36_000)
   require from.direction == to.direction
   require (from.is_pumping != false and to.is_pumping != false)
-    or (from.is_pumping == to.is_pumping and from.meter == to.meter)
+    or (from.is_pumping == to.is_pumping and from.total == to.total)
   require not is_flow_missed(from, to, limits)
   require travel == 0 or from.direction == if travel > 0 { :forward } else { :backward }
   require is_in_reach(travel, from, to, limits)
@@ -331,6 +331,6 @@ fn is_steady(from: Reading, to: Reading, seen: Direction) -> Bool {
 // Whether the readings show the pump both off and on. A meter that rose shows that it ran.
 fn has_pump_switched(from: Reading, to: Reading) -> Bool {
   was_off = from.is_pumping == false or to.is_pumping == false
-  was_on = from.is_pumping == true or to.is_pumping == true or to.meter > from.meter
+  was_on = from.is_pumping == true or to.is_pumping == true or to.total > from.total
   was_off and was_on
 }

@@ -3,8 +3,8 @@ const limits = Limits { fastest_turn: 18 * 3600, gap_seconds: 90 * 60 }
 
 fn step(minutes: Int, from: (Int, Direction), to: (Int, Direction)) -> Route {
   find(
-    Reading { at: 0, angle: from.0 * degree, direction: from.1, meter: 0 },
-    Reading { at: minutes * 60, angle: to.0 * degree, direction: to.1, meter: 0 },
+    Reading { at: 0, angle: from.0 * degree, direction: from.1, total: 0 },
+    Reading { at: minutes * 60, angle: to.0 * degree, direction: to.1, total: 0 },
     limits,
   )
 }
@@ -61,13 +61,13 @@ test "a jump that's too fast for the arm is unplaced" {
 }
 
 test "a reading with no angle places nothing on either side of it" {
-  lost = Reading { at: 60, angle: none, direction: :forward, meter: 0 }
+  lost = Reading { at: 60, angle: none, direction: :forward, total: 0 }
   expect find(Reading { ..lost, at: 0, angle: 0 }, lost, limits) == :unknown(:no_angle)
   expect find(lost, Reading { ..lost, at: 120, angle: 0 }, limits) == :unknown(:no_angle)
 }
 
 test "a gap in which the pump stopped is unplaced, though the arm kept on" {
-  from = Reading { at: 0, angle: 0, direction: :forward, meter: 0, is_pumping: true }
+  from = Reading { at: 0, angle: 0, direction: :forward, total: 0, is_pumping: true }
   to = Reading { ..from, angle: 5 * degree, is_pumping: false }
   expect find(from, Reading { ..to, at: 90 * 60 }, limits) == swept(0, 5)
   expect find(from, Reading { ..to, at: 91 * 60 }, limits) == :unknown(:pump_in_gap)
@@ -75,7 +75,7 @@ test "a gap in which the pump stopped is unplaced, though the arm kept on" {
 
 test "a gap with time to bounce off both stops is unplaced" {
   wiper = Limits { ..limits, stops: Stops { first: 0, apart: 122 * degree } }
-  from = Reading { at: 0, angle: 0, direction: :forward, meter: 0 }
+  from = Reading { at: 0, angle: 0, direction: :forward, total: 0 }
   to = Reading { ..from, angle: 5 * degree }
   expect find(from, Reading { ..to, at: 359 * 60 }, wiper) == swept(0, 5)
   expect find(from, Reading { ..to, at: 360 * 60 }, wiper) == :unknown(:stop_to_stop)
@@ -83,7 +83,7 @@ test "a gap with time to bounce off both stops is unplaced" {
 
 // A step from north to a new meter's first reading. `pumps` has what each row says of the pump.
 fn is_missed(minutes: Int, direction: Direction, angle: Angle?, pumps: (Bool?, Bool?)) -> Bool {
-  from = Reading { at: 0, angle: 0, direction, meter: 0, is_pumping: pumps.0 }
+  from = Reading { at: 0, angle: 0, direction, total: 0, is_pumping: pumps.0 }
   to = Reading { ..from, at: minutes * 60, angle, is_new_meter: true, is_pumping: pumps.1 }
   find(from, to, limits) == :unknown(:meter_changed)
 }
@@ -116,7 +116,7 @@ const parked = Reading {
   at: 0,
   angle: 0,
   direction: :stopped,
-  meter: 0,
+  total: 0,
   has_meter: false,
   is_pumping: false,
 }

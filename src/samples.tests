@@ -18,7 +18,7 @@ pub fn june(first: Int, last: Int) -> List<time.Date> {
 // Each row has the second, the angle in degrees, the direction and the gallons so far.
 pub fn logbook(rows: [(Int, Int?, Direction, Int)]) -> Logbook {
   all = rows.map(((at, angle, direction, gallons)) => {
-    Reading { at, angle: angle.map(it => it * degree), direction, meter: gallons }
+    Reading { at, angle: angle.map(it => it * degree), direction, total: gallons }
   })
 
   var log = Logbook.new(all[0])
