@@ -1,19 +1,13 @@
 // Reads log.csv, which has every arm's readings, in any order.
-import time
 import ./calendar { day_seconds }
 import ./fields { Fields }
-import ./readings { Angle, Direction, Gallons, Instant, Logbook, Reading, degree, full_turn }
-import ./sheet { Problem, Row }
+import ./log_row { Entry }
+import ./rates { rate_scale }
+import ./readings { Gallons, Instant, Logbook, Reading }
+import ./sheet
 
 // A longer log has more than one season in it, or a logger's clock was reset.
 const max_season_days = 366
-
-// A time as it was written, and how many seconds ahead of UTC it is, if it says.
-data Stamp { clock: Int, offset: Int? }
-
-// A rate is in thousandths of a gallon a minute.
-const rate_scale = 1000
-type Rate = Int where 0 <= it <= 1_000_000 * rate_scale
 
 // A meter that counts in thousands stands still between its ticks, but not for more than this.
 const max_uncounted_gallons = 5000
@@ -22,94 +16,17 @@ const max_uncounted_gallons = 5000
 const max_jump_gallons = 100_000
 const max_meter_gpm = 10_000
 
-// One row of the log, as it was written.
-data Entry {
-  line: Int,
-  stamp: Stamp,
-  angle: Angle?,
-  direction: Direction,
-  dial: Gallons?,  // What the meter shows.
-  is_new_meter: Bool,
-  rate: Rate?,
-} where dial is not none or (rate is not none and not is_new_meter)
-
 // A field that has no readings is left out.
 pub fn read(text: Str, known: Fields) -> Map<Text, Logbook> {
   var entries = Map<Text, List<Entry>>()
   sheet.each_row(text, ["field", "time", "angle", "direction"], row => {
-    entries.get_or_insert(fields.name_in(row, known), []).push(read_entry(row))
+    entries.get_or_insert(fields.name_in(row, known), []).push(log_row.read(row))
   })
 
   var logs = Map<Text, Logbook>()
   for name, edit own in entries { logs[name] = to_log(edit own) }
   logs
 }
-
-fn read_entry(row: Row) -> Entry {
-  stamp = parse_stamp(row.cell("time"))
-    else fail row.expected("time", "a date and time such as 2026-06-01 14:30")
-  angle: Angle? = if row.cell("angle").is_empty() {
-    none
-  } else {
-    row.scaled("angle", 0, 360, degree) % full_turn
-  }
-
-  // Lowering a word copies it, and most need no lowering.
-  word = row.cell("direction")
-  direction = parse_direction(word)
-    else parse_direction(word.lower_ascii())
-    else fail row.expected("direction", "forward, reverse or stopped")
-  rate: Rate? = if row.cell("gpm").is_empty() {
-    none
-  } else {
-    row.scaled("gpm", 0, 1_000_000, rate_scale)
-  }
-
-  is_new_meter = is_marked(row)
-  dial = read_dial(row)
-  if dial is none and rate is none { fail row.problem("the row has neither a meter nor a gpm") }
-  Entry { line: row.line, stamp, angle, direction, dial, is_new_meter, rate }
-}
-
-fn is_marked(row: Row) -> Bool {
-  mark = row.cell("new_meter")
-  if mark.is_empty() { return false }
-  if not mark.equals_no_case_ascii("yes") { fail row.expected("new_meter", "yes or blank") }
-  if row.cell("meter").is_empty() {
-    fail row.problem("new_meter is yes, but the row has no meter")
-  }
-
-  true
-}
-
-fn read_dial(row: Row) -> Gallons? {
-  if row.cell("meter").is_empty() { return none }
-  row.number("meter", 0, 999_999_999_999).floor().to_int() else panic("the range fits an Int")
-}
-
-table parse_direction(word: Str) -> Direction? {
-  "forward" or "cw"  => :forward
-  "reverse" or "ccw" => :backward
-  "stopped"          => :stopped
-  else               => none
-}
-
-// Reads 2026-06-01 14:30, with optional seconds, a T for the space, and Z or an offset at the end.
-fn parse_stamp(text: [u8]) -> Stamp? {
-  if text.get(10) is not some(' ' | 'T') { return none }
-  date = try time.Date.parse(text[..10])
-  rest = text[11..]
-  zone_at = rest.find_where(byte => byte is 'Z' | '+' | '-') else rest.size
-  clock = date.at(try time.TimeOfDay.parse(rest[..zone_at])).seconds()
-  zone = rest[zone_at..]
-  if zone.is_empty() { return Stamp { clock, offset: none } }
-  if zone == "Z" { return Stamp { clock, offset: 0 } }
-  if zone.size != "+00:00".size or zone[0] == 'Z' { return none }
-  seconds = (try time.TimeOfDay.parse(zone[1..])).ms_since_midnight() / 1000
-  Stamp { clock, offset: if zone[0] == '-' { -seconds } else { seconds } }
-}
-
-fn Stamp.universal(self) -> Int { @clock - (@offset else 0) }
 
 // Whether more rows go back in time than on. The first and last rows alone don't show it, since
 // downloads may be pasted together in any order, and a row may be added by hand.
@@ -231,19 +148,19 @@ fn refuse_unmarked_copies(entries: [Entry]) {
   for index, entry in entries {
     // The map leads to the marked rows so far, and to no others.
     invariant every done in entries[..index] {
-      if done.is_new_meter { marked.has(done.key()) }
+      if done.is_new_meter { marked.has(identity(done)) }
     }
 
     invariant every key, at in marked {
-      0 <= at < index and entries[at].is_new_meter and entries[at].key() == key
+      0 <= at < index and entries[at].is_new_meter and identity(entries[at]) == key
     }
 
-    if entry.is_new_meter { marked[entry.key()] = index }
+    if entry.is_new_meter { marked[identity(entry)] = index }
   }
 
   if marked.is_empty() { return }
   for entry in entries {
-    if not entry.is_new_meter and marked.get(entry.key()) is some(at) {
+    if not entry.is_new_meter and marked.get(identity(entry)) is some(at) {
       fail entry.problem(
         "this has the time and meter of line {entries[at].line}, which is marked in new_meter. "
           + "Mark it too, or remove it"
@@ -253,7 +170,7 @@ fn refuse_unmarked_copies(entries: [Entry]) {
 }
 
 // What a row has in common with a copy of it.
-fn Entry.key(self) -> (Int, Gallons?) { (@stamp.universal(), @dial) }
+fn identity(entry: Entry) -> (Int, Gallons?) { (entry.stamp.universal(), entry.dial) }
 
 // Whether no step has over 100,000 gallons plus 10,000 for each of its minutes.
 spec fn is_believable(taken: [Reading]) -> Bool {
@@ -300,12 +217,12 @@ fn to_log(edit entries: List<Entry>) -> Logbook {
   // Rows with the same time and rank keep their order, so a newest-first log is turned round
   // first.
   if is_newest_first(entries) { entries.reverse() }
-  entries.sort_by(entry => (entry.stamp.universal(), entry.rank()))
+  entries.sort_by(entry => (entry.stamp.universal(), rank(entry)))
   refuse_unmarked_copies(entries)
   stuck = find_stuck(entries)
   first = entries[0]
-  var log = Logbook.new(first.reading(first.instant(first), 0))
-  var rate_seconds = 0
+  var log = Logbook.new(to_reading(first, instant(first, first), 0))
+  var by_rates = rates.Pumped()
   for index in 1..entries.size {
     invariant log.readings.size == index and log.first().total == 0
     invariant if first.dial is not none {
@@ -322,22 +239,21 @@ fn to_log(edit entries: List<Entry>) -> Logbook {
       fail entry.problem("either this row or line {previous.line} lacks its meter reading")
     }
 
-    at = entry.instant(first)
+    at = instant(entry, first)
     seconds = at - log.last().at
 
     // A meter also counts what flowed between readings, so it's preferred if the rows have both.
     total = if previous.dial is not none {
-      log.last().total + entry.counted_since(previous, seconds)
+      log.last().total + counted_between(previous, entry, seconds)
     } else {
-      // A rate holds until the next reading. Only the running total is rounded, so that fractions
-      // of a gallon carry forward.
-      rate_seconds += (previous.rate else panic("a row with no meter has a rate")) * seconds
-      rate_seconds / (60 * rate_scale)
+      // A rate holds until the next reading.
+      by_rates.add(previous.rate else panic("a row with no meter has a rate"), seconds)
+      by_rates.gallons()
     }
 
     metered = Gallons.of(total)
       else fail entry.problem("this takes the field's metered gallons past 12 digits")
-    if not log.add(Reading { ..entry.reading(at, metered), is_meter_stuck: stuck[index] }) {
+    if not log.add(Reading { ..to_reading(entry, at, metered), is_meter_stuck: stuck[index] }) {
       panic("the rows are sorted, and no step is negative")
     }
   }
@@ -347,18 +263,18 @@ fn to_log(edit entries: List<Entry>) -> Logbook {
 
 // Orders the rows that have the same time. A new meter's reading can't be compared with any other,
 // so marked rows all come last.
-fn Entry.rank(self) -> Int {
-  if @is_new_meter { Int.max_value() } else { @dial else 0 }
+fn rank(entry: Entry) -> Int {
+  if entry.is_new_meter { Int.max_value() } else { entry.dial else 0 }
 }
 
-fn Entry.counted_since(self, previous: Entry, seconds: Int) -> Gallons {
-  if @is_new_meter { return 0 }
-  rise = Gallons.of((@dial else 0) - (previous.dial else 0)) else fail @problem(
+fn counted_between(previous: Entry, entry: Entry, seconds: Int) -> Gallons {
+  if entry.is_new_meter { return 0 }
+  rise = Gallons.of((entry.dial else 0) - (previous.dial else 0)) else fail entry.problem(
     "the meter has gone down since line {previous.line}. If it's new or reset, put yes in new_meter"
   )
 
   if rise > max_jump_gallons + max_meter_gpm * seconds / 60 {
-    fail @problem(
+    fail entry.problem(
       "the meter has risen by {rise.with_commas()} gallons since line {previous.line}, "
         + "which is too much for that time. Check both readings, and their marks in new_meter"
     )
@@ -367,33 +283,30 @@ fn Entry.counted_since(self, previous: Entry, seconds: Int) -> Gallons {
   rise
 }
 
-// `metered` is all that the field has pumped since its first reading.
-fn Entry.reading(self, at: Instant, metered: Gallons) -> Reading {
+fn to_reading(entry: Entry, at: Instant, total: Gallons) -> Reading {
   Reading {
     at,
-    angle: @angle,
-    direction: @direction,
-    total: metered,
-    has_meter: @dial is not none,
-    is_new_meter: @is_new_meter,
-    is_pumping: @rate.map(it => it > 0),
+    angle: entry.angle,
+    direction: entry.direction,
+    total,
+    has_meter: entry.dial is not none,
+    is_new_meter: entry.is_new_meter,
+    is_pumping: entry.rate.map(it => it > 0),
   }
 }
 
 // A field keeps the clock of its first reading all season, so that summer time adds no hour.
-fn Entry.instant(self, first: Entry) -> Instant {
-  if (@stamp.offset is none) != (first.stamp.offset is none) {
-    fail @problem("either this time or the one on line {first.line} lacks its UTC offset")
+fn instant(entry: Entry, first: Entry) -> Instant {
+  if (entry.stamp.offset is none) != (first.stamp.offset is none) {
+    fail entry.problem("either this time or the one on line {first.line} lacks its UTC offset")
   }
 
-  elapsed = @stamp.universal() - first.stamp.universal()
+  elapsed = entry.stamp.universal() - first.stamp.universal()
   if elapsed > max_season_days * day_seconds {
-    fail @problem(
+    fail entry.problem(
       "this is over {max_season_days} days after line {first.line}, so it isn't the same season"
     )
   }
 
-  Instant.of(first.stamp.clock + elapsed) else fail @problem("this is after the year 9999")
+  Instant.of(first.stamp.clock + elapsed) else fail entry.problem("this is after the year 9999")
 }
-
-fn Entry.problem(self, message: Str) -> Problem { Problem { line: @line, message } }

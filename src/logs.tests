@@ -1,25 +1,27 @@
+import ./readings { Angle, Direction }
 import ./samples { monday }
+import ./sheet { Problem }
 
 const columns = ["field", "time", "angle", "direction", "meter", "gpm", "new_meter"]
 
 // The header stops where the widest row does, and has at least the columns up to `meter`.
-fn read_rows(rows: [any Shown]) -> Map<Text, Logbook> {
+pub fn read_rows(rows: [any Shown]) -> Map<Text, Logbook> {
   lines = rows.map(row => "{row}")
   width = max(lines.map(line => line.count(",") + 1).max() else 0, 5)
   read("{columns[..width].join(",")}\n{lines.join("\n")}", samples.fields_named(["A", "B"]))
 }
 
-fn readings_of_a(rows: [any Shown]) -> List<Reading> {
+pub fn readings_of_a(rows: [any Shown]) -> List<Reading> {
   logs = read_rows(rows)
   (logs.get("A") else panic("A has readings")).readings
 }
 
 // The gallons that field A had pumped by each reading.
-fn totals(rows: [any Shown]) -> List<Int> { readings_of_a(rows).map(reading => reading.total) }
+pub fn totals(rows: [any Shown]) -> List<Int> { readings_of_a(rows).map(reading => reading.total) }
 
 // Fills out rows of field A that have just a time of day, and the cells of meter, gpm and
 // new_meter.
-fn one_day(rows: [any Shown]) -> List<Text> {
+pub fn one_day(rows: [any Shown]) -> List<Text> {
   rows.map(row => {
     cells = "{row}".split(',').map(cell => copy cell)
     "A,2026-06-01 {cells[0]},0,stopped,{cells[1..].join(",")}"
@@ -39,10 +41,6 @@ test "rows are sorted by time within each field" {
   ]
 }
 
-test "360 degrees is north" {
-  expect readings_of_a(["A,2026-06-01 00:00,{each("360", "359.999")},stopped,0"])[0].angle == 0
-}
-
 test "readings in the same minute are ordered by their meters" {
   found = readings_of_a(["A,2026-06-01 00:00,0,stopped,9", "A,2026-06-01 00:00,0,forward,4"])
   expect found.map(reading => (reading.direction, reading.total)) == [(:forward, 0), (:stopped, 5)]
@@ -57,23 +55,6 @@ test "the end of summer time doesn't turn the clock back" {
 
   expect found.map(reading => reading.at - found[0].at) == [0, 900, 1800]
   expect found[0].at % day_seconds == 110 * 60
-}
-
-test "a row that can't be trusted is named" {
-  bad = each(
-    "C,2026-06-02 00:00,0,forward,200",
-    "A,2026-06-31 00:00,0,forward,200",
-    "A,2026-06-02,0,forward,200",
-    "A,2026-06-02 00:00+5,0,forward,200",
-    "A,2026-06-02 00:00Z,0,forward,200",
-    "A,2027-06-02 00:01,0,forward,200",
-    "A,2026-06-02 00:00,360.1,forward,200",
-    "A,2026-06-02 00:00,0,sideways,200",
-    "A,2026-06-02 00:00,0,forward,",
-    "A,2026-06-02 00:00,0,forward,1000000000000",
-  )
-
-  expect read_rows(["A,2026-06-01 00:00,0,forward,100", bad]) fails Problem { line: 3, .. }
 }
 
 test "a meter that goes down is refused" {
@@ -93,36 +74,12 @@ test "an offset can't carry a time past the calendar's end" {
   ]) fails Problem { line: 3, message: "this is after the year 9999" }
 }
 
-test "a rate holds until the next reading, and fractions of a gallon carry forward" {
-  found = totals([
-    "A,2026-06-01 00:00,0,forward,,0.6",
-    "A,2026-06-01 00:01,0,forward,,0.6",
-    "A,2026-06-01 00:02,0,forward,,800",
-    "A,2026-06-01 00:12,0,forward,,0",
-    "A,2026-06-01 00:59,0,forward,,900",
-  ])
-
-  expect found == [0, 0, 1, 8001, 8001]
-}
-
-test "the greatest rate for the longest season fits the meter" {
-  expect totals(["A,2026-06-01 00:00,0,stopped,,1000000", "A,2027-06-02 00:00,0,stopped,,0"])
-    == [0, 527_040_000_000]
-}
-
 test "a meter is preferred to a rate, but a field can't switch between them" {
   first = "A,2026-06-01 00:00,0,forward,50,800"
   expect totals([first, "A,2026-06-01 00:01,0,forward,57,800"]) == [0, 7]
   expect totals([first, "A,2026-06-01 00:01,0,forward,,800"]) fails Problem {
     line: 3,
     message: "either this row or line 2 lacks its meter reading",
-  }
-}
-
-test "a rate beside a meter has to be readable, since it says whether the pump was on" {
-  expect totals(["A,2026-06-01 00:00,0,forward,50,{each("off", "-1")}"]) fails Problem {
-    line: 2,
-    ..,
   }
 }
 
@@ -201,15 +158,6 @@ test "a new meter can't go down either" {
   expect totals(one_day(["06:00,5,,", "07:00,900,,yes", "08:00,899,,"])) fails Problem {
     line: 4,
     ..,
-  }
-}
-
-test "a mark has to be yes, and beside a meter" {
-  mark = each("no", "y", "1", "yess")
-  expect totals(one_day(["06:00,5,,{mark}"])) fails Problem { line: 2, .. }
-  expect totals(one_day(["06:00,,{each("400", "")},yes"])) fails Problem {
-    line: 2,
-    message: "new_meter is yes, but the row has no meter",
   }
 }
 
