@@ -1,6 +1,7 @@
 // Reads log.csv, which has every arm's readings, in any order.
 import ./calendar { day_seconds }
 import ./fields { Fields }
+import ./log_order
 import ./log_row { Entry }
 import ./rates { rate_scale }
 import ./readings { Gallons, Instant, Logbook, Reading }
@@ -26,17 +27,6 @@ pub fn read(text: Str, known: Fields) -> Map<Text, Logbook> {
   var logs = Map<Text, Logbook>()
   for name, edit own in entries { logs[name] = to_log(edit own) }
   logs
-}
-
-// Whether more rows go back in time than on. The first and last rows alone don't show it, since
-// downloads may be pasted together in any order, and a row may be added by hand.
-fn is_newest_first(entries: [Entry]) -> Bool {
-  var onward = 0
-  for index in 1..entries.size {
-    onward += (entries[index].stamp.universal() - entries[index - 1].stamp.universal()).sign()
-  }
-
-  onward < 0
 }
 
 // The sum of what each meter counted among the first `count` rows, from its first reading to its
@@ -207,17 +197,9 @@ fn to_log(edit entries: List<Entry>) -> Logbook {
   }
 
   // The rows are taken in order of time, and at each time the marked ones come last.
-  claim every index in 1..entries.size {
-    (before, after) = (entries[index - 1], entries[index])
-    before.stamp.universal() < after.stamp.universal()
-      or (before.stamp.universal() == after.stamp.universal()
-        and (after.is_new_meter or not before.is_new_meter))
-  }
+  claim log_order.is_sorted(entries)
 
-  // Rows with the same time and rank keep their order, so a newest-first log is turned round
-  // first.
-  if is_newest_first(entries) { entries.reverse() }
-  entries.sort_by(entry => (entry.stamp.universal(), rank(entry)))
+  log_order.sort(edit entries)
   refuse_unmarked_copies(entries)
   stuck = find_stuck(entries)
   first = entries[0]
@@ -259,12 +241,6 @@ fn to_log(edit entries: List<Entry>) -> Logbook {
   }
 
   log
-}
-
-// Orders the rows that have the same time. A new meter's reading can't be compared with any other,
-// so marked rows all come last.
-fn rank(entry: Entry) -> Int {
-  if entry.is_new_meter { Int.max_value() } else { entry.dial else 0 }
 }
 
 fn counted_between(previous: Entry, entry: Entry, seconds: Int) -> Gallons {
