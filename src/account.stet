@@ -1,10 +1,10 @@
 // Works out where one field's water went, and sets each week of it against the crop's need.
 import time
 import ./arm { Arm, Inches, Span }
+import ./arm_limits { Limits, Stops }
 import ./farm { Pivot }
 import ./fields { Field }
 import ./ledger { Ledger }
-import ./route { Limits, Stops }
 import ./verdict { Tolerance, Verdict }
 
 pub data Account {

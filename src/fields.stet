@@ -1,7 +1,7 @@
 // Reads fields.csv, which has a row for each pivot.
 import ./arm { Inches }
+import ./arm_limits { Limits, Stops, TurnSeconds }
 import ./readings { degree }
-import ./route { Limits, Stops, TurnSeconds }
 import ./sheet { Row }
 import ./wedges { WedgeDegrees }
 

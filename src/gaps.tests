@@ -1,8 +1,9 @@
 // A simulated arm reverses, stalls and laps while its logger is silent. The arm knows what it
 // really did, and the ledger sees only the rows. Angles are in hundredths of a degree.
+import ./arm_limits { Limits, Stops }
 import ./ledger
 import ./readings { Direction, Logbook, Reading }
-import ./route { Limits, Stops }
+import ./route
 import ./samples { monday }
 
 const week_minutes = 7 * 24 * 60

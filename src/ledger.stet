@@ -1,10 +1,11 @@
 // Books every metered gallon to the page of its week or its day, and there either to a wedge or as
 // unplaced.
+import ./arm_limits { Limits }
 import ./calendar { Season, Unit }
 import ./pace
 import ./places
 import ./readings { Gallons, Instant, Logbook, Reading, full_turn }
-import ./route { Doubt, Limits, Route, Sweep }
+import ./route { Doubt, Route, Sweep }
 import ./wedges { WedgeDegrees, Wedges }
 
 // `unplaced` has only this page's share of a step that runs into another. That share is a guess, so

@@ -1,8 +1,9 @@
 // Holds each gap in a log to the pace of the readings around it. The two ends of a gap can agree
 // though the arm stalled, moved dry or reversed twice in it, but then its water is too much or too
 // little for its travel.
-import ./readings { Logbook, Reading, degree }
-import ./route { Limits, Route, Travel }
+import ./arm_limits { Limits }
+import ./readings { Logbook, Reading, Travel, degree }
+import ./route { Route }
 
 // The steps that are less than this far from a gap set its pace.
 const nearby_seconds = 12 * 3600

@@ -1,9 +1,10 @@
 // Says, for the ledger's claims, how much water a log can put on one wedge in one period. None
 // of this runs, and it shares nothing with the code that spreads the water.
+import ./arm_limits { Limits }
 import ./calendar { Season }
 import ./pace
 import ./readings { Reading }
-import ./route { Limits, Route }
+import ./route { Route }
 import ./wedges
 
 // A week's or a day's seconds, from `start` up to `until`.

@@ -16,6 +16,28 @@ pub type Gallons = Int where 0 <= it <= 999_999_999_999
 // Forward is clockwise.
 pub type Direction = forward | backward | stopped
 
+// Two readings of an arm that hasn't moved may differ by this much.
+pub const sensor_slack = 2 * degree
+
+// A signed turn, which is positive if it's clockwise.
+pub type Travel = Int where -half_turn <= it <= half_turn
+
+pub fn shortest_turn(start: Angle, end: Angle) -> Travel {
+  clockwise = (end - start).floor_mod(full_turn)
+  if clockwise <= half_turn { clockwise } else { clockwise - full_turn }
+}
+
+// Which way the arm surely moved, allowing for the sensor.
+pub fn direction_of(travel: Travel) -> Direction {
+  if travel > sensor_slack {
+    :forward
+  } else if travel < -sensor_slack {
+    :backward
+  } else {
+    :stopped
+  }
+}
+
 pub data Reading {
   at: Instant,
   angle: Angle?,  // This is none when the arm has lost its position.

@@ -1,22 +1,6 @@
 // Works out which way the arm went between two readings, or why nobody can tell.
-import ./readings { Angle, Direction, Reading, degree, full_turn, half_turn }
-
-// Two readings of an arm that hasn't moved may differ by this much.
-const sensor_slack = 2 * degree
-
-// A signed turn, which is positive if it's clockwise.
-pub type Travel = Int where -half_turn <= it <= half_turn
-
-pub type TurnSeconds = Int where 1 <= it <= 10_000 * 3600
-
-// A part circle's stops. The second is `apart` clockwise from the first.
-pub data Stops { first: Angle, apart: Angle }
-
-pub data Limits {
-  fastest_turn: TurnSeconds,  // The time for a whole circle at full speed.
-  gap_seconds: Int,           // A longer silence than this is a gap in the log.
-  stops: Stops? = none,       // This is none for a full circle.
-}
+import ./arm_limits { Limits }
+import ./readings { Angle, Direction, Reading, Travel, direction_of, full_turn, shortest_turn }
 
 pub table Doubt     | reason: Str {
   no_angle          | "a reading has no angle"
@@ -293,27 +277,6 @@ pub proof fn changes_outside_gaps_are_placed(
   require not (limits.stops is some(stops) and is_in_reach(stops.apart, from, to, limits))
   claim find(from, to, limits) is :swept(sweep) | :started(sweep) and sweep.travel == travel
   claim find(from, to, limits) is :swept(_) or is_missed_at_start(from, to, limits)
-}
-
-fn shortest_turn(start: Angle, end: Angle) -> Travel {
-  clockwise = (end - start).floor_mod(full_turn)
-  if clockwise <= half_turn { clockwise } else { clockwise - full_turn }
-}
-
-pub fn Limits.is_gap(self, from: Reading, to: Reading) -> Bool { to.at - from.at > @gap_seconds }
-
-fn Limits.can_cover(self, distance: Int, seconds: Int) -> Bool {
-  (distance - sensor_slack) * @fastest_turn <= seconds * full_turn
-}
-
-fn direction_of(travel: Travel) -> Direction {
-  if travel > sensor_slack {
-    :forward
-  } else if travel < -sensor_slack {
-    :backward
-  } else {
-    :stopped
-  }
 }
 
 table is_opposite(a: Direction, b: Direction) -> Bool {

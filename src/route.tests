@@ -1,3 +1,6 @@
+import ./arm_limits { Stops }
+import ./readings { degree }
+
 // This arm turns at most 20 degrees an hour.
 const limits = Limits { fastest_turn: 18 * 3600, gap_seconds: 90 * 60 }
 

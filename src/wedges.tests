@@ -1,4 +1,4 @@
-import ./route { Travel }
+import ./readings { Travel }
 
 fn quarters_after(start: Int, travel: Int, pumped: Gallons) -> List<Int> {
   var wedges = Wedges.new(90)
