@@ -6,12 +6,17 @@ pub fn write(accounts: [Account]) -> Text {
   var rows = List<List<Text>>()
   for account in accounts {
     for stretch in account.ledger.stretches {
+      (why, gallons) = match stretch.reason {
+        :unknown(doubt) => (doubt.reason, stretch.gallons.with_commas())
+        :missed(cause) => (cause.reason, "unknown")
+      }
+
       rows.push([
         account.field.name,
         layout.clock(stretch.from),
         layout.clock(stretch.to),
-        stretch.doubt.reason,
-        if stretch.doubt.is_missed_flow() { "unknown" } else { stretch.gallons.with_commas() },
+        why,
+        gallons,
       ])
     }
   }

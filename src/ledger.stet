@@ -2,6 +2,7 @@
 // unplaced.
 import ./arm_limits { Limits }
 import ./calendar { Season, Unit }
+import ./missed_flow { Cause }
 import ./pace
 import ./places
 import ./readings { Gallons, Instant, Logbook, Reading, full_turn }
@@ -20,9 +21,11 @@ pub type Page {
   claim 0 <= @unplaced <= @doubtful
   claim @has_missed_flow.size == @placed.gallons.size
 
-// A stretch of time whose water couldn't be placed. `gallons` is what the log counted, which is
-// none for missed flow.
-pub data Stretch { from: Instant, to: Instant, gallons: Int, doubt: Doubt }
+pub type Reason = unknown(Doubt) | missed(Cause)
+
+// A stretch of time whose water couldn't be placed. `gallons` is what the log counted, so it's 0
+// for missed flow, however much really fell.
+pub data Stretch { from: Instant, to: Instant, gallons: Int, reason: Reason }
 
 pub data Ledger { season: Season, pages: List<Page>, stretches: List<Stretch> }
 
@@ -110,13 +113,9 @@ pub fn tally(log: Logbook, limits: Limits, degrees: WedgeDegrees, unit: Unit) ->
     (from, to) = (log.readings[index - 1], log.readings[index])
     found = routes[index - 1]
     book_step(edit pages, season, from, to, found)
-    if found.doubt() is some(doubt) and (to.total > from.total or doubt.is_missed_flow()) {
-      add_stretch(edit stretches, Stretch {
-        from: from.at,
-        to: to.at,
-        gallons: to.total - from.total,
-        doubt,
-      })
+    gallons = to.total - from.total
+    if reason_to_list(found, gallons) is some(reason) {
+      add_stretch(edit stretches, Stretch { from: from.at, to: to.at, gallons, reason })
     }
   }
 
@@ -128,10 +127,6 @@ spec fn is_same_shape(pages: [Page], before: [Page]) -> Bool {
     pages[page].placed.width == before[page].placed.width
       and pages[page].placed.gallons.size == before[page].placed.gallons.size
   }
-}
-
-spec fn misses(found: Route, here: places.Place) -> Bool {
-  found.doubt() is some(doubt) and doubt.is_missed_flow() and places.may_reach(found, here)
 }
 
 // If a step runs past the end of a period, its water and its travel are both divided by time.
@@ -158,7 +153,7 @@ fn book_step(edit pages: List<Page>, season: Season, from: Reading, to: Reading,
   claim every page in 0..pages.size {
     every wedge in 0..pages[page].has_missed_flow.size {
       place = places.place(season, page, wedge, pages[page].placed.width)
-      is_missed = misses(found, place) and places.is_during(from, to, place.period)
+      is_missed = places.may_have_missed(found, place) and places.is_during(from, to, place.period)
       pages[page].has_missed_flow[wedge] == ((old pages)[page].has_missed_flow[wedge] or is_missed)
     }
   }
@@ -210,7 +205,8 @@ fn book_step(edit pages: List<Page>, season: Season, from: Reading, to: Reading,
     invariant every other in 0..pages.size {
       every wedge in 0..pages[other].has_missed_flow.size {
         place = places.place(season, other, wedge, pages[other].placed.width)
-        is_missed = misses(found, place) and season.period_of(from.at) <= other < page
+        is_missed =
+          places.may_have_missed(found, place) and season.period_of(from.at) <= other < page
         pages[other].has_missed_flow[wedge]
           == ((old pages)[other].has_missed_flow[wedge] or is_missed)
       }
@@ -272,10 +268,11 @@ fn Page.add(edit self, found: Route, share: Gallons, whole: Gallons) {
 
   match found {
     :swept(sweep) => @placed.spread(sweep, share)
-    :started(sweep) => for wedge in 0..@has_missed_flow.size {
-      if @placed.is_crossed(wedge, sweep) { @has_missed_flow[wedge] = true }
+    :unknown(_) => {}
+    :missed(_, none) => @has_missed_flow.fill(true)
+    :missed(_, some(path)) => for wedge in 0..@has_missed_flow.size {
+      if @placed.is_crossed(wedge, path) { @has_missed_flow[wedge] = true }
     }
-    :unknown(doubt) => if doubt.is_missed_flow() { @has_missed_flow.fill(true) }
   }
 
   if found is not :swept(_) {
@@ -284,9 +281,18 @@ fn Page.add(edit self, found: Route, share: Gallons, whole: Gallons) {
   }
 }
 
+// A step with an unknown route is only worth listing if it had water.
+fn reason_to_list(found: Route, gallons: Int) -> Reason? {
+  match found {
+    :unknown(doubt) if gallons > 0 => :unknown(doubt)
+    :missed(cause, _) => :missed(cause)
+    :swept(_) | :unknown(_) => none
+  }
+}
+
 // Joins a stretch to the last one if it carries on from it, so that one outage is listed once.
 fn add_stretch(edit stretches: List<Stretch>, next: Stretch) {
-  if stretches.last() is some(last) and last.to == next.from and last.doubt == next.doubt {
+  if stretches.last() is some(last) and last.to == next.from and last.reason == next.reason {
     stretches[stretches.size - 1] = Stretch {
       ..last,
       to: next.to,

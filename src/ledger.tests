@@ -73,7 +73,7 @@ test "one outage is one stretch, and a dry gap isn't listed" {
   ])
 
   expect ledger.stretches
-    == [Stretch { from: monday, to: monday + 7200, gallons: 30, doubt: :no_angle }]
+    == [Stretch { from: monday, to: monday + 7200, gallons: 30, reason: :unknown(:no_angle) }]
 }
 
 test "outages are listed apart if there's a good step between them, or their reasons differ" {
@@ -87,8 +87,8 @@ test "outages are listed apart if there's a good step between them, or their rea
   ])
 
   expect ledger.stretches.map(
-    stretch => ((stretch.from - monday) / 3600, stretch.gallons, stretch.doubt)
-  ) == [(0, 1, :no_angle), (2, 12, :no_angle), (4, 16, :too_fast)]
+    stretch => ((stretch.from - monday) / 3600, stretch.gallons, stretch.reason)
+  ) == [(0, 1, :unknown(:no_angle)), (2, 12, :unknown(:no_angle)), (4, 16, :unknown(:too_fast))]
 }
 
 test "two readings at the season's last instant still count" {

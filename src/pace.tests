@@ -8,7 +8,9 @@ const hour = 3600
 // Why the step that begins at second 0 is unplaced, if it is.
 fn doubt(rows: [(Int, Int?, Direction, Int)]) -> route.Doubt? {
   step = rows.find_last_where(row => row.0 == 0) else panic("there's a row at second 0")
-  if routes(samples.logbook(rows), limits)[step] is :unknown(reason) { reason } else { none }
+  found = routes(samples.logbook(rows), limits)[step]
+  expect found is not :missed(_, _)
+  if found is :unknown(reason) { reason } else { none }
 }
 
 test "a step sets the pace if it ends less than 12 hours before the gap" {

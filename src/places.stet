@@ -2,6 +2,7 @@
 // of this runs, and it shares nothing with the code that spreads the water.
 import ./arm_limits { Limits }
 import ./calendar { Season }
+import ./missed_flow
 import ./pace
 import ./readings { Reading }
 import ./route { Route }
@@ -47,14 +48,17 @@ pub spec fn least_from(from: Reading, to: Reading, found: Route, here: Place) ->
   if is_within and is_stalled { to.total - from.total } else { 0 }
 }
 
-// Nobody knows when in an unknown route the water was pumped, so each period may have it all.
+// Nobody knows when in an unplaced step the water was pumped, so each period may have all that the
+// log counted. That's nothing for missed flow, which `missed_over` covers.
 pub spec fn doubt_from(from: Reading, to: Reading, found: Route, when: Period) -> Int {
   if found is not :swept(_) and is_during(from, to, when) { to.total - from.total } else { 0 }
 }
 
-// Flow that the log missed may have fallen anywhere, unless the step's path is known.
-pub spec fn may_reach(found: Route, here: Place) -> Bool {
-  :started(sweep) = found else return true
+// Whether a step missed flow that may have fallen on this ground. That's anywhere, unless its path
+// is known.
+pub spec fn may_have_missed(found: Route, here: Place) -> Bool {
+  :missed(_, path) = found else return false
+  sweep = path else return true
   wedges.passes_over(sweep, here.first, here.last)
 }
 
@@ -87,7 +91,7 @@ pub spec fn missed_over(readings: [Reading], count: Int, limits: Limits, here: P
   if not (2 <= count <= readings.size) { return false }
   (from, to) = (readings[count - 2], readings[count - 1])
   missed_over(readings, count - 1, limits, here)
-    or (route.is_flow_missed(from, to, limits)
+    or (missed_flow.is_flow_missed(from, to, limits)
       and is_during(from, to, here.period)
-      and may_reach(route.find(from, to, limits), here))
+      and may_have_missed(route.find(from, to, limits), here))
 }

@@ -2,7 +2,7 @@ import ./arm_limits { Stops }
 import ./readings { degree }
 
 // This arm turns at most 20 degrees an hour.
-const limits = Limits { fastest_turn: 18 * 3600, gap_seconds: 90 * 60 }
+pub const limits = Limits { fastest_turn: 18 * 3600, gap_seconds: 90 * 60 }
 
 fn step(minutes: Int, from: (Int, Direction), to: (Int, Direction)) -> Route {
   find(
@@ -82,82 +82,4 @@ test "a gap with time to bounce off both stops is unplaced" {
   to = Reading { ..from, angle: 5 * degree }
   expect find(from, Reading { ..to, at: 359 * 60 }, wiper) == swept(0, 5)
   expect find(from, Reading { ..to, at: 360 * 60 }, wiper) == :unknown(:stop_to_stop)
-}
-
-// A step from north to a new meter's first reading. `pumps` has what each row says of the pump.
-fn is_missed(minutes: Int, direction: Direction, angle: Angle?, pumps: (Bool?, Bool?)) -> Bool {
-  from = Reading { at: 0, angle: 0, direction, total: 0, is_pumping: pumps.0 }
-  to = Reading { ..from, at: minutes * 60, angle, is_new_meter: true, is_pumping: pumps.1 }
-  find(from, to, limits) == :unknown(:meter_changed)
-}
-
-test "a change of meter misses flow if the pump or the arm was left running" {
-  angle: Angle? = each(0, none)
-  minutes = each(1, 600)
-  expect is_missed(minutes, each(Direction.all), angle, (true, false))
-  expect is_missed(minutes, each(Direction.forward, Direction.backward), angle, (none, none))
-}
-
-test "a change of meter misses flow if the arm moved, unless that's a dry move and no gap" {
-  angle = each(201, 35_799)
-  expect is_missed(30, :stopped, angle, (none, none))
-  expect is_missed(30, :forward, angle, (false, true))
-  expect is_missed(91, :forward, angle, (false, false))
-  expect not is_missed(90, :forward, angle, (false, false))
-}
-
-test "a change of meter misses nothing if it takes no time, or the pivot is parked" {
-  expect not is_missed(0, :forward, 500, (true, true))
-
-  angle: Angle? = each(200, 35_800, none)
-  expect not is_missed(3000, :stopped, angle, (none, none))
-  expect not is_missed(3000, each(Direction.all), angle, (false, each(false, true)))
-}
-
-// A step in a log of rates, from a pivot that's parked at north to one that's pumping.
-const parked = Reading {
-  at: 0,
-  angle: 0,
-  direction: :stopped,
-  total: 0,
-  has_meter: false,
-  is_pumping: false,
-}
-
-const watering = Reading { ..parked, at: 3600, angle: 500, direction: :forward, is_pumping: true }
-
-test "a pump that starts between two rates misses flow along any travel, however little" {
-  travel = each(1, 500, -1)
-  to = Reading {
-    ..watering,
-    at: each(1800, 5400),
-    angle: travel.floor_mod(full_turn),
-    direction: each(Direction.all),
-  }
-
-  expect find(parked, to, limits) == :started(Sweep { start: 0, travel })
-}
-
-test "a start whose path is unknown is still listed as a start" {
-  expect find(parked, Reading { ..watering, angle: 9000 }, limits) == :unknown(:pump_started)
-
-  narrow = Limits { ..limits, stops: Stops { first: 0, apart: 1000 } }
-  quick = Limits { ..limits, fastest_turn: 3600 }
-  expect find(parked, watering, each(narrow, quick)) == :unknown(:pump_started)
-}
-
-test "no other step is such a start" {
-  (from, to) = each(
-    (Reading { ..parked, has_meter: true }, Reading { ..watering, has_meter: true }),
-    (Reading { ..parked, direction: :forward }, watering),
-    (Reading { ..parked, is_pumping: true }, watering),
-    (Reading { ..parked, angle: none }, watering),
-    (parked, Reading { ..watering, angle: none }),
-    (parked, Reading { ..watering, angle: 0 }),
-    (parked, Reading { ..watering, is_pumping: false }),
-    (parked, Reading { ..watering, at: 0 }),
-    (parked, Reading { ..watering, at: 5401 }),
-  )
-
-  expect find(from, to, limits).doubt() != :pump_started
 }
