@@ -1,10 +1,10 @@
 // Works out where one field's water went, and sets each week of it against the crop's need.
 import time
-import ./arm { Arm, Inches, Span }
-import ./arm_limits { Limits, Stops }
+import ./arm { Arm, Inches }
 import ./farm { Pivot }
-import ./fields { Field }
+import ./fields { Field, own_limits }
 import ./ledger { Ledger }
+import ./patches { Patch, patches_of }
 import ./verdict { Tolerance, Verdict }
 
 pub data Account {
@@ -29,19 +29,9 @@ pub data Week {
   need: Inches,
 }
 
-// The ground below one span, within one wedge.
-pub data Patch { wedge: Int, span: Span }
-
 // How a wedge or a patch fared in a week. `water` is irrigation and rain together, and `surplus` is
 // negative if that's less than the need.
 pub data Standing { irrigation: Inches, water: Inches, surplus: Inches, verdict: Verdict }
-
-// What fields.csv and --gap say that this field's arm can do.
-pub spec fn own_limits(field: Field, gap: Duration) -> Limits {
-  free = Limits { fastest_turn: field.fastest_turn, gap_seconds: gap.seconds() }
-  arc = field.arc else return free
-  Limits { ..free, stops: Stops { first: arc.from % 360 * 100, apart: arc.degrees * 100 } }
-}
 
 pub fn Account.new(pivot: Pivot, gap: Duration, tolerance: Tolerance) -> Account {
   claim result.field == pivot.field and result.tolerance == tolerance
@@ -123,11 +113,6 @@ pub fn Account.new(pivot: Pivot, gap: Duration, tolerance: Tolerance) -> Account
     weeks,
     tolerance,
   }
-}
-
-// Clockwise, and in each wedge from the well outward.
-pub fn patches_of(field: Field, arm: Arm) -> List<Patch> {
-  field.wedges().flat_map(wedge => arm.spans.map(span => Patch { wedge, span }))
 }
 
 pub fn Account.patches(self) -> List<Patch> { patches_of(@field, @arm) }

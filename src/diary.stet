@@ -1,6 +1,5 @@
 // Works out what each patch of one field got and needed on each date of its season.
 import time
-import ./account { Patch }
 import ./arm { Arm, Inches }
 import ./calendar
 import ./checkbook { Checkbook, Day }
@@ -8,6 +7,7 @@ import ./farm { Pivot }
 import ./fields { Field, Soil }
 import ./ledger { Ledger }
 import ./need
+import ./patches { Patch }
 
 // The ledger's pages, `dates`, `rain` and `need` each have an entry for every day.
 pub data Diary {
@@ -22,7 +22,7 @@ pub data Diary {
 
 pub fn Diary.new(pivot: Pivot, soil: Soil, gap: Duration) -> Diary {
   spec readings = pivot.log.readings
-  spec limits = account.own_limits(pivot.field, gap)
+  spec limits = fields.own_limits(pivot.field, gap)
   claim result.field == pivot.field and result.soil == soil and identical(result.arm, pivot.arm)
 
   // There's a page for each day of the log, with all of its water and all of its doubts.

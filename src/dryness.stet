@@ -1,18 +1,18 @@
 // Sums up each patch's checkbook, and ranks the patches that ran dry.
-import ./account { Patch }
 import ./checkbook { Line }
 import ./diary { Diary }
+import ./patches { Patch, patches_of }
 
 // The totals of a patch's two books.
 pub data Outcome { field: Text, wedge: Text, span: Text, placed: Line, hopeful: Line }
 
 // Clockwise, and in each wedge from the well outward.
 pub fn outcomes(diary: Diary) -> List<Outcome> {
-  spec patches = account.patches_of(diary.field, diary.arm)
+  spec patches = patches_of(diary.field, diary.arm)
   claim result.size == patches.size
   claim every at, patch in patches { result[at] == outcome_of(diary, patch) }
 
-  account.patches_of(diary.field, diary.arm).map(patch => outcome_of(diary, patch))
+  patches_of(diary.field, diary.arm).map(patch => outcome_of(diary, patch))
 }
 
 fn outcome_of(diary: Diary, patch: Patch) -> Outcome {

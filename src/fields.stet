@@ -41,6 +41,14 @@ pub fn Field.limits(self, gap: Duration) -> Limits {
   }
 }
 
+// What fields.csv and --gap say that this field's arm can do. Claims use this to check
+// Field.limits, so the two are kept apart.
+pub spec fn own_limits(field: Field, gap: Duration) -> Limits {
+  free = Limits { fastest_turn: field.fastest_turn, gap_seconds: gap.seconds() }
+  arc = field.arc else return free
+  Limits { ..free, stops: Stops { first: arc.from % 360 * 100, apart: arc.degrees * 100 } }
+}
+
 // The fields by name, in the order of the file.
 pub type Fields = Map<Text, Field>
 

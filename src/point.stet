@@ -1,7 +1,7 @@
 // A point on a field's ground, as --at gives it.
-import ./account { Patch }
 import ./arm { Arm }
 import ./fields { Field }
+import ./patches { Patch }
 
 type Degrees = Int where 0 <= it <= 360
 type Feet = Int where it >= 0

@@ -1,6 +1,7 @@
 // Ranks the patches that are short, or soaked, week after week.
-import ./account { Account, Patch, Week }
+import ./account { Account, Week }
 import ./arm { Inches }
+import ./patches { Patch }
 import ./verdict { Verdict }
 
 // A patch had the verdict in `weeks` of its field's `whole_weeks`, and in those weeks it was

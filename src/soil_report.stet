@@ -1,12 +1,12 @@
 // Prints how the soil of each field's patches fared, and then ranks those that ran dry. Or else
 // prints one patch's checkbook.
 import printf
-import ./account { Patch }
 import ./checkbook { Line }
 import ./diary { Diary }
 import ./dryness { Outcome }
 import ./fields { Soil }
 import ./layout
+import ./patches { Patch }
 import ./point { Point }
 
 pub fn write(diaries: [Diary], top: Int) -> Text {

@@ -1,7 +1,8 @@
 // Prints a table for each week of each field, with the driest and most soaked patches below it.
 import time
-import ./account { Account, Patch, Standing, Week }
+import ./account { Account, Standing, Week }
 import ./layout
+import ./patches { Patch }
 
 // With a date, this has just the week that holds it, and is empty if no log reaches that week.
 pub fn write(accounts: [Account], date: time.Date?, top: Int) -> Text {

@@ -1,0 +1,11 @@
+// The pieces of ground that the reports judge.
+import ./arm { Arm, Span }
+import ./fields { Field }
+
+// The ground below one span, within one wedge.
+pub data Patch { wedge: Int, span: Span }
+
+// Clockwise, and in each wedge from the well outward.
+pub fn patches_of(field: Field, arm: Arm) -> List<Patch> {
+  field.wedges().flat_map(wedge => arm.spans.map(span => Patch { wedge, span }))
+}
