@@ -3,7 +3,7 @@ import time
 import ./arm { Arm, Inches }
 import ./farm { Pivot }
 import ./fields { Field, own_limits }
-import ./ledger { Ledger }
+import ./ledger { Ledger, Page }
 import ./patches { Patch, patches_of }
 import ./verdict { Tolerance, Verdict }
 
@@ -16,18 +16,9 @@ pub data Account {
   tolerance: Tolerance,
 }
 
-// `gallons` and `has_missed_flow` have an entry for each wedge of the whole circle. `doubtful` is
-// the most unplaced water that could have fallen in this week on a wedge with no missed flow.
-pub data Week {
-  dates: List<time.Date>,
-  is_whole: Bool,
-  gallons: List<Int>,
-  unplaced: Int,
-  doubtful: Int,
-  has_missed_flow: List<Bool>,
-  rain: Inches,
-  need: Inches,
-}
+// What the calendar, the gauge and the crop say of a week. Its water is on the ledger's page at
+// `index`.
+pub data Week { index: Int, dates: List<time.Date>, is_whole: Bool, rain: Inches, need: Inches }
 
 // How a wedge or a patch fared in a week. `water` is irrigation and rain together, and `surplus` is
 // negative if that's less than the need.
@@ -38,7 +29,7 @@ pub fn Account.new(pivot: Pivot, gap: Duration, tolerance: Tolerance) -> Account
   claim identical(result.arm, pivot.arm)
 
   // Each step is judged by the field's own speed and stops.
-  claim result.weeks.sum(week => week.unplaced)
+  claim ledger.unplaced(result.ledger.pages)
     == ledger.in_doubt(pivot.log.readings, pivot.log.readings.size, own_limits(pivot.field, gap))
 
   claim ledger.is_where_it_fell(
@@ -62,13 +53,8 @@ pub fn Account.new(pivot: Pivot, gap: Duration, tolerance: Tolerance) -> Account
     and result.ledger.season.end == pivot.log.last().at
   claim result.ledger.season.unit == :week
   claim result.weeks.size == result.ledger.pages.size
-  claim every index, week in result.ledger.pages {
-    week.placed.width == pivot.field.wedge_degrees * 100
-      and result.weeks[index].gallons == week.placed.gallons
-      and result.weeks[index].unplaced == week.unplaced
-      and result.weeks[index].doubtful == week.doubtful
-      and result.weeks[index].has_missed_flow == week.has_missed_flow
-  }
+  claim every index, week in result.weeks { week.index == index }
+  claim every page in result.ledger.pages { page.placed.width == pivot.field.wedge_degrees * 100 }
 
   // Each week has the rain and the need of its own dates.
   claim every index, week in result.weeks {
@@ -83,10 +69,8 @@ pub fn Account.new(pivot: Pivot, gap: Duration, tolerance: Tolerance) -> Account
     week.is_whole == (pivot.log.first().at <= monday and monday + 604_800 <= pivot.log.last().at)
   }
 
-  // The weeks that the reports print, and the ledger's totals, both add up to the meter.
+  // The pages that the reports print add up to the meter.
   claim result.metered == pivot.log.last().total - pivot.log.first().total
-  claim result.weeks.sum(week => week.gallons.sum()) + result.weeks.sum(week => week.unplaced)
-    == result.metered
   claim ledger.on_wedges(result.ledger.pages) + ledger.unplaced(result.ledger.pages)
     == result.metered
 
@@ -94,12 +78,9 @@ pub fn Account.new(pivot: Pivot, gap: Duration, tolerance: Tolerance) -> Account
   weeks = List.filled_by(tallied.pages.size, index => {
     dates = tallied.season.dates(index)
     Week {
+      index,
       dates,
       is_whole: tallied.season.covers(index),
-      gallons: tallied.pages[index].placed.gallons,
-      unplaced: tallied.pages[index].unplaced,
-      doubtful: tallied.pages[index].doubtful,
-      has_missed_flow: tallied.pages[index].has_missed_flow,
       rain: pivot.rain.over(dates),
       need: pivot.need.over(dates),
     }
@@ -117,11 +98,16 @@ pub fn Account.new(pivot: Pivot, gap: Duration, tolerance: Tolerance) -> Account
 
 pub fn Account.patches(self) -> List<Patch> { patches_of(@field, @arm) }
 
-pub fn Account.season_gallons(self, wedge: Int) -> Int { @weeks.sum(week => week.gallons[wedge]) }
+pub fn Account.page(self, week: Week) -> read Page { @ledger.pages[week.index] }
+
+pub fn Account.season_gallons(self, wedge: Int) -> Int {
+  @ledger.pages.sum(page => page.placed.gallons[wedge])
+}
 
 // The water that an arm put down after it overran a stop.
 pub fn Account.outside_arc(self, week: Week) -> Int {
-  week.gallons.sum() - @field.wedges().sum(wedge => week.gallons[wedge])
+  gallons = @page(week).placed.gallons
+  gallons.sum() - @field.wedges().sum(wedge => gallons[wedge])
 }
 
 // Whether a standing is right for a place that has the depth `placed`, and that would have `most`
@@ -146,24 +132,26 @@ spec fn is_fair(
 }
 
 pub fn Account.wedge_standing(self, week: Week, wedge: Int) -> Standing {
-  spec placed = @arm.depth(week.gallons[wedge], @field.wedge_degrees)
-  spec most = @arm.depth(week.gallons[wedge] + week.doubtful, @field.wedge_degrees)
-  claim is_fair(result, placed, most, week, week.has_missed_flow[wedge], @tolerance)
+  spec page = @ledger.pages[week.index]
+  spec placed = @arm.depth(page.placed.gallons[wedge], @field.wedge_degrees)
+  spec most = @arm.depth(page.placed.gallons[wedge] + page.doubtful, @field.wedge_degrees)
+  claim is_fair(result, placed, most, week, page.has_missed_flow[wedge], @tolerance)
 
   // A wedge that may have had its need isn't called short.
-  claim if most + week.rain >= week.need or week.has_missed_flow[wedge] { result.verdict != :short }
+  claim if most + week.rain >= week.need or page.has_missed_flow[wedge] { result.verdict != :short }
 
   @standing(week, wedge, gallons => @arm.depth(gallons, @field.wedge_degrees))
 }
 
 pub fn Account.patch_standing(self, week: Week, patch: Patch) -> Standing {
-  spec on_wedge = week.gallons[patch.wedge]
+  spec page = @ledger.pages[week.index]
+  spec on_wedge = page.placed.gallons[patch.wedge]
   spec placed = @arm.span_depth(patch.span, on_wedge, @field.wedge_degrees)
-  spec most = @arm.span_depth(patch.span, on_wedge + week.doubtful, @field.wedge_degrees)
-  claim is_fair(result, placed, most, week, week.has_missed_flow[patch.wedge], @tolerance)
+  spec most = @arm.span_depth(patch.span, on_wedge + page.doubtful, @field.wedge_degrees)
+  claim is_fair(result, placed, most, week, page.has_missed_flow[patch.wedge], @tolerance)
 
   // A patch that may have had its need isn't called short.
-  claim if most + week.rain >= week.need or week.has_missed_flow[patch.wedge] {
+  claim if most + week.rain >= week.need or page.has_missed_flow[patch.wedge] {
     result.verdict != :short
   }
 
@@ -175,10 +163,11 @@ pub fn Account.patch_standing(self, week: Week, patch: Patch) -> Standing {
 }
 
 fn Account.standing(self, week: Week, wedge: Int, depth_of: fn(Int) -> Inches) -> Standing {
-  irrigation = depth_of(week.gallons[wedge])
+  page = @page(week)
+  irrigation = depth_of(page.placed.gallons[wedge])
   water = irrigation + week.rain
-  with_unplaced = depth_of(week.gallons[wedge] + week.doubtful) + week.rain
-  at_most: Inches? = if week.has_missed_flow[wedge] { none } else { with_unplaced }
+  with_unplaced = depth_of(page.placed.gallons[wedge] + page.doubtful) + week.rain
+  at_most: Inches? = if page.has_missed_flow[wedge] { none } else { with_unplaced }
   Standing {
     irrigation,
     water,

@@ -33,15 +33,17 @@ fn section(account: Account, week: Week, top: Int) -> Text {
 
 fn summary(account: Account, week: Week) -> Text {
   part = if week.is_whole { "" } else { " (part of a week)" }
-  placed = week.gallons.sum()
+  page = account.page(week)
+  placed = page.placed.gallons.sum()
   layout.heading("{account.field.name}, {week.dates[0]} to {week.dates[week.dates.size - 1]}{part}")
     + "Need {week.need} in, rain {week.rain} in. "
-    + "Gallons: {placed.with_commas()} on wedges, {week.unplaced.with_commas()} unplaced.\n"
+    + "Gallons: {placed.with_commas()} on wedges, {page.unplaced.with_commas()} unplaced.\n"
 }
 
 fn wedge_table(account: Account, week: Week) -> Text {
+  gallons = account.page(week).placed.gallons
   rows = account.field.wedges().map(wedge => {
-    [account.field.wedge_label(wedge), week.gallons[wedge].with_commas()]
+    [account.field.wedge_label(wedge), gallons[wedge].with_commas()]
       + cells(account.wedge_standing(week, wedge))
   })
 
