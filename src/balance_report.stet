@@ -21,12 +21,7 @@ pub fn write(accounts: [Account]) -> Text {
     }
   }
 
-  stretches = if rows.is_empty() {
-    "None.\n"
-  } else {
-    layout.columns(["Field", "From", "To", "Why", "Gallons"], rows, 4)
-  }
-
+  stretches = layout.columns_or_none(["Field", "From", "To", "Why", "Gallons"], rows, 4)
   "{totals(accounts)}\n{layout.heading("Unplaced water")}{stretches}"
 }
 

@@ -1,10 +1,10 @@
 // Sums up each patch's checkbook, and ranks the patches that ran dry.
 import ./checkbook { Line }
 import ./diary { Diary }
-import ./patches { Patch, patches_of }
+import ./patches { Label, Patch, patches_of }
 
 // The totals of a patch's two books.
-pub data Outcome { field: Text, wedge: Text, span: Text, placed: Line, hopeful: Line }
+pub data Outcome { label: Label, placed: Line, hopeful: Line }
 
 // Clockwise, and in each wedge from the well outward.
 pub fn outcomes(diary: Diary) -> List<Outcome> {
@@ -28,9 +28,7 @@ fn outcome_of(diary: Diary, patch: Patch) -> Outcome {
 
   books = diary.checkbook(patch)
   Outcome {
-    field: diary.field.name,
-    wedge: diary.field.wedge_label(patch.wedge),
-    span: patch.span.label(),
+    label: patch.label(diary.field),
     placed: books.placed.total,
     hopeful: books.hopeful.total,
   }
@@ -71,8 +69,9 @@ pub fn driest(all: [Outcome], top: Int) -> List<Outcome> {
 
 test "the lower figure ranks a patch, and the higher one breaks a tie" {
   (empty, little) = (Line { left: 0 }, Line { unmet: 0.10, left: 0 })
-  sure = Outcome { field: "A", wedge: "", span: "", placed: little, hopeful: little }
-  twin = Outcome { ..sure, field: "B" }
+  label = Label { field: "A", wedge: "", span: "" }
+  sure = Outcome { label, placed: little, hopeful: little }
+  twin = Outcome { ..sure, label: Label { ..label, field: "B" } }
   wider = Outcome { ..sure, placed: Line { unmet: 5, left: 0 } }
   doubted = Outcome { ..wider, hopeful: empty }
   deeper = Outcome {

@@ -16,6 +16,11 @@ pub fn columns(header: [Str], rows: [List<Text>], text_columns: Int) -> Text {
   unicode.format_table(lines, alignments)
 }
 
+// The same table, or a word to say that it has no rows.
+pub fn columns_or_none(header: [Str], rows: [List<Text>], text_columns: Int) -> Text {
+  if rows.is_empty() { "None.\n" } else { columns(header, rows, text_columns) }
+}
+
 // A title may hold a field's name, which mustn't be able to control the terminal.
 pub fn heading(title: Str) -> Text { "== {printf.replace_control_chars(title)} ==\n" }
 

@@ -9,3 +9,12 @@ pub data Patch { wedge: Int, span: Span }
 pub fn patches_of(field: Field, arm: Arm) -> List<Patch> {
   field.wedges().flat_map(wedge => arm.spans.map(span => Patch { wedge, span }))
 }
+
+// How a report names a patch.
+pub data Label { field: Text, wedge: Text, span: Text }
+
+pub fn Patch.label(self, field: Field) -> Label {
+  Label { field: field.name, wedge: field.wedge_label(@wedge), span: @span.label() }
+}
+
+pub fn Label.cells(self) -> List<Text> { [@field, @wedge, @span] }

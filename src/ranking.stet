@@ -1,19 +1,12 @@
 // Ranks the patches that are short, or soaked, week after week.
 import ./account { Account, Week }
 import ./arm { Inches }
-import ./patches { Patch }
+import ./patches { Label, Patch }
 import ./verdict { Verdict }
 
 // A patch had the verdict in `weeks` of its field's `whole_weeks`, and in those weeks it was
 // `inches` from the need in all.
-pub data Record {
-  field: Text,
-  wedge: Text,
-  span: Text,
-  weeks: Int,
-  whole_weeks: Int,
-  inches: Inches,
-}
+pub data Record { label: Label, weeks: Int, whole_weeks: Int, inches: Inches }
 
 // Returns the patches that ever had the verdict, worst first. Part of a week doesn't count, since
 // an arm takes days to get round.
@@ -44,9 +37,7 @@ fn record_of(account: Account, weeks: [Week], patch: Patch, wanted: Verdict) -> 
   matching = standings.filter(standing => standing.verdict == wanted)
   if matching.is_empty() { return none }
   Record {
-    field: account.field.name,
-    wedge: account.field.wedge_label(patch.wedge),
-    span: patch.span.label(),
+    label: patch.label(account.field),
     weeks: matching.size,
     whole_weeks: weeks.size,
     inches: matching.sum(standing => standing.surplus.abs()),
@@ -89,10 +80,11 @@ pub fn weeks_in_doubt(account: Account) -> Int {
 }
 
 test "many small shortages outrank one large one, and inches break a tie" {
-  once = Record { field: "A", wedge: "", span: "", weeks: 1, whole_weeks: 9, inches: 2.00 }
+  label = Label { field: "A", wedge: "", span: "" }
+  once = Record { label, weeks: 1, whole_weeks: 9, inches: 2.00 }
   often = Record { ..once, weeks: 3, inches: 0.60 }
   deeper = Record { ..often, inches: 0.61 }
-  twin = Record { ..often, field: "B" }
+  twin = Record { ..often, label: Label { ..label, field: "B" } }
   expect leaders([once, often, twin, deeper], 9) == [deeper, often, twin, once]
   expect leaders([once, often, twin, deeper], 1) == [deeper]
 }

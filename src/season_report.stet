@@ -52,16 +52,11 @@ fn cells(irrigation: Inches, rain: Inches, need: Inches) -> List<Text> {
 }
 
 fn ranks(records: [Record], inches_title: Str) -> Text {
-  if records.is_empty() { return "None.\n" }
-  rows: List<List<Text>> = records.map(record => [
-    record.field,
-    record.wedge,
-    record.span,
-    "{record.weeks} of {record.whole_weeks}",
-    "{record.inches}",
-  ])
+  rows = records.map(record => {
+    record.label.cells() + ["{record.weeks} of {record.whole_weeks}", "{record.inches}"]
+  })
 
-  layout.columns(["Field", "Wedge", "Span", "Weeks", inches_title], rows, 3)
+  layout.columns_or_none(["Field", "Wedge", "Span", "Weeks", inches_title], rows, 3)
 }
 
 // A field that's missing from the ranking may have been well watered, or only badly logged.

@@ -42,21 +42,17 @@ fn describe(soil: Soil) -> Text { "Holds {soil.holds} in, began with {soil.start
 // A row for each wedge, and a column for each span.
 fn grid(title: Str, diary: Diary, outcomes: [Outcome], cell: fn(Outcome) -> Text) -> Text {
   spans = diary.arm.spans.map(span => span.label())
-  rows = outcomes.chunks(spans.size).map(wedge => [wedge[0].wedge] + wedge.map(cell))
+  rows = outcomes.chunks(spans.size).map(wedge => [wedge[0].label.wedge] + wedge.map(cell))
   layout.columns([title] + spans.map(span => span[..]), rows, 1)
 }
 
 fn ranks(outcomes: [Outcome]) -> Text {
-  if outcomes.is_empty() { return "None.\n" }
-  rows: List<List<Text>> = outcomes.map(outcome => [
-    outcome.field,
-    outcome.wedge,
-    outcome.span,
-    range(outcome.hopeful.dry_days, outcome.placed.dry_days),
-    unmet(outcome.placed, outcome.hopeful),
-  ])
+  rows = outcomes.map(outcome => {
+    days = range(outcome.hopeful.dry_days, outcome.placed.dry_days)
+    outcome.label.cells() + [days, unmet(outcome.placed, outcome.hopeful)]
+  })
 
-  layout.columns(["Field", "Wedge", "Span", "Days", "Inches unmet"], rows, 3)
+  layout.columns_or_none(["Field", "Wedge", "Span", "Days", "Inches unmet"], rows, 3)
 }
 
 // This is empty if no field has a patch at the point.
@@ -75,7 +71,7 @@ fn patch_section(diary: Diary, patch: Patch) -> Text {
   })
 
   rows.push(row("Total", books.placed.total, books.hopeful.total))
-  layout.heading("{diary.field.name}, {diary.field.wedge_label(patch.wedge)}, {patch.span.label()}")
+  layout.heading(patch.label(diary.field).cells().join(", "))
     + "{describe(diary.soil)}\n\n"
     + layout.columns(["Date", "Irrigation", "Rain", "Need", "Drained", "Unmet", "Left"], rows, 1)
 }
