@@ -1,6 +1,7 @@
 // Sums up each patch's checkbook, and ranks the patches that ran dry.
 import ./checkbook { Line }
 import ./diary { Diary }
+import ./leaders { Ranked }
 import ./patches { Label, Patch, patches_of }
 
 // The totals of a patch's two books.
@@ -39,32 +40,21 @@ fn Outcome.ran_dry(self) -> Bool { @hopeful.unmet > 0 }
 // Whether the patch ran dry unless it got some of the water that's in doubt.
 pub fn Outcome.is_in_doubt(self) -> Bool { @placed.unmet > 0 and not @ran_dry() }
 
-spec fn is_worse(a: Outcome, b: Outcome) -> Bool {
-  a.hopeful.unmet > b.hopeful.unmet
-    or (a.hopeful.unmet == b.hopeful.unmet and a.placed.unmet > b.placed.unmet)
+Outcome is Ranked {
+  fn sort_key(self) -> (Int, Int) { (-@hopeful.unmet.units, -@placed.unmet.units) }
+
+  spec fn is_worse(self, other: Outcome) -> Bool {
+    @hopeful.unmet > other.hopeful.unmet
+      or (@hopeful.unmet == other.hopeful.unmet and @placed.unmet > other.placed.unmet)
+  }
 }
 
-// Returns the patches that surely ran dry, worst first. Ties keep their order.
+// Returns the patches that surely ran dry, worst first.
 pub fn driest(all: [Outcome], top: Int) -> List<Outcome> {
   require top >= 0
-  claim result.size == min(top, all.count(outcome => outcome.hopeful.unmet > 0))
-  claim every outcome in result { outcome.ran_dry() and all.has(outcome) }
+  claim result == leaders.worst(all.filter(outcome => outcome.hopeful.unmet > 0), top)
 
-  // No patch is listed twice in place of another.
-  claim every outcome in result {
-    result.count(it => it == outcome) <= all.count(it => it == outcome)
-  }
-
-  // The worst come first, and none that's left out is worse than one that's listed.
-  claim every i in 1..result.size { not is_worse(result[i], result[i - 1]) }
-  claim every outcome in all {
-    result.has(outcome) or every listed in result { not is_worse(outcome, listed) }
-  }
-
-  var dry = all.filter(outcome => outcome.ran_dry())
-  dry.sort_by(outcome => (-outcome.hopeful.unmet, -outcome.placed.unmet))
-  dry.truncate(top)
-  dry
+  leaders.worst(all.filter(outcome => outcome.ran_dry()), top)
 }
 
 test "the lower figure ranks a patch, and the higher one breaks a tie" {

@@ -1,6 +1,7 @@
 // Ranks the patches that are short, or soaked, week after week.
 import ./account { Account, Week }
 import ./arm { Inches }
+import ./leaders { Ranked }
 import ./patches { Label, Patch }
 import ./verdict { Verdict }
 
@@ -8,10 +9,18 @@ import ./verdict { Verdict }
 // `inches` from the need in all.
 pub data Record { label: Label, weeks: Int, whole_weeks: Int, inches: Inches }
 
+Record is Ranked {
+  fn sort_key(self) -> (Int, Int) { (-@weeks, -@inches.units) }
+
+  spec fn is_worse(self, other: Record) -> Bool {
+    @weeks > other.weeks or (@weeks == other.weeks and @inches > other.inches)
+  }
+}
+
 // Returns the patches that ever had the verdict, worst first. Part of a week doesn't count, since
 // an arm takes days to get round.
 pub fn worst(accounts: [Account], wanted: Verdict, top: Int) -> List<Record> {
-  leaders(accounts.flat_map(account => records(account, wanted)), top)
+  leaders.worst(accounts.flat_map(account => records(account, wanted)), top)
 }
 
 fn records(account: Account, wanted: Verdict) -> List<Record> {
@@ -44,32 +53,6 @@ fn record_of(account: Account, weeks: [Week], patch: Patch, wanted: Verdict) -> 
   }
 }
 
-spec fn is_worse(a: Record, b: Record) -> Bool {
-  a.weeks > b.weeks or (a.weeks == b.weeks and a.inches > b.inches)
-}
-
-// Ties keep their order.
-fn leaders(take all: List<Record>, top: Int) -> List<Record> {
-  require top >= 0
-  claim result.size == min(top, old all.size)
-  claim every record in result { (old all).has(record) }
-
-  // No patch is listed twice in place of another.
-  claim every record in result {
-    result.count(it => it == record) <= (old all).count(it => it == record)
-  }
-
-  // The worst come first, and none that's left out is worse than one that's listed.
-  claim every i in 1..result.size { not is_worse(result[i], result[i - 1]) }
-  claim every record in old all {
-    result.has(record) or every listed in result { not is_worse(record, listed) }
-  }
-
-  all.sort_by(record => (-record.weeks, -record.inches))
-  all.truncate(top)
-  all
-}
-
 // The whole weeks in which unplaced water may have saved some patch from being short.
 pub fn weeks_in_doubt(account: Account) -> Int {
   patches = account.patches()
@@ -85,6 +68,6 @@ test "many small shortages outrank one large one, and inches break a tie" {
   often = Record { ..once, weeks: 3, inches: 0.60 }
   deeper = Record { ..often, inches: 0.61 }
   twin = Record { ..often, label: Label { ..label, field: "B" } }
-  expect leaders([once, often, twin, deeper], 9) == [deeper, often, twin, once]
-  expect leaders([once, often, twin, deeper], 1) == [deeper]
+  expect leaders.worst([once, often, twin, deeper], 9) == [deeper, often, twin, once]
+  expect leaders.worst([once, often, twin, deeper], 1) == [deeper]
 }
