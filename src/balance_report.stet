@@ -6,17 +6,12 @@ pub fn write(accounts: [Account]) -> Text {
   var rows = List<List<Text>>()
   for account in accounts {
     for stretch in account.ledger.stretches {
-      (why, gallons) = match stretch.reason {
-        :unknown(doubt) => (doubt.reason, stretch.gallons.with_commas())
-        :missed(cause) => (cause.reason, "unknown")
-      }
-
       rows.push([
         account.field.name,
         layout.clock(stretch.from),
         layout.clock(stretch.to),
-        why,
-        gallons,
+        stretch.reason.text(),
+        if stretch.reason is :missed(_) { "unknown" } else { stretch.gallons.with_commas() },
       ])
     }
   }

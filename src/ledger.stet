@@ -23,6 +23,13 @@ pub type Page {
 
 pub type Reason = unknown(Doubt) | missed(Cause)
 
+pub fn Reason.text(self) -> Str {
+  match self {
+    :unknown(doubt) => doubt.reason
+    :missed(cause) => cause.reason
+  }
+}
+
 // A stretch of time whose water couldn't be placed. `gallons` is what the log counted, so it's 0
 // for missed flow, however much really fell.
 pub data Stretch { from: Instant, to: Instant, gallons: Int, reason: Reason }
