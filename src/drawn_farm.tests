@@ -53,21 +53,17 @@ pub table Spell | hours: Int {
 // The usual time between rows, which the commands have to be given as --gap.
 pub const gap_hours = 8
 
-// A `sparse` logger leaves 12 hours between all of its rows, and a `patchy` one between some. In a
-// blackout the logger is silent for the leg and for two days of parking after or before it. One
-// that `oversleeps` logs the pump as off while it's parked, and wakes as the leg ends. In a
-// `late_start`, the pivot is still parked at the leg's first row, and sets off just after it. With
-// a `stuck_meter`, only the rows' gpm shows the leg's water.
+// How a leg is logged.
 pub type Logging =
-  | logged
-  | also_logged
-  | patchy
-  | sparse
-  | blackout_then_park
-  | park_then_blackout
-  | oversleeps
-  | late_start
-  | stuck_meter
+  | logged              // There's a row every `gap_hours`.
+  | also_logged         // The same, so that a sound leg is drawn twice as often as each fault.
+  | patchy              // Some rows are 12 hours apart.
+  | sparse              // All rows are.
+  | blackout_then_park  // There's no row in the leg, or in two days of parking after it.
+  | park_then_blackout  // The same, with the parking first.
+  | oversleeps          // The same again, but the first row has the pump off, as it really is.
+  | late_start          // The pivot is still parked at the first row, and sets off just after it.
+  | stuck_meter         // Only the rows' gpm shows the leg's water.
 
 // Whether there's a row so many hours into a leg.
 fn Logging.is_due(self, passed: Int) -> Bool {
@@ -77,6 +73,10 @@ fn Logging.is_due(self, passed: Int) -> Bool {
     :sparse => passed % 12 == 0
     :blackout_then_park | :park_then_blackout | :oversleeps => false
   }
+}
+
+pub fn Logging.is_blackout(self) -> Bool {
+  self is :blackout_then_park | :park_then_blackout | :oversleeps
 }
 
 pub data Leg { motion: Motion, pump: Pump, spell: Spell, logging: Logging }
@@ -136,25 +136,32 @@ pub fn Farm.stages(self, crop: Crop) -> List<(Int, Int)> {
   stages
 }
 
-// One hour of an arm's season. `step` numbers the silence between two rows that it's in. The log
-// counts `gallons`, and `fallen` is what was really pumped. If the step ends at a new meter,
-// `unmetered` is what its first row says.
-pub data Tick {
-  hour: Int,
-  angle: Int,
-  travel: Int,
-  gallons: Int,
-  fallen: Int,
-  step: Int,
-  is_blackout: Bool,
-  follows_parked_row: Bool,
-  is_stuck: Bool,
-  unmetered: Status?,
+// The legs as they're played. A fault that this pivot's log couldn't show is left out.
+fn Pivot.played_legs(self) -> List<Leg> {
+  @legs.map(leg => Leg {
+    ..leg,
+    logging: match leg.logging {
+      // A meter counts a leg that's slept through, and rates can't show one that ends where it
+      // began.
+      :oversleeps if @has_meter or leg.spell.hours * leg.motion.per_hour % 360 == 0 =>
+        :park_then_blackout
+
+      // Nor can they show a late start if the arm stays where it was parked.
+      :late_start if @has_meter or leg.motion == :stopped => :logged
+
+      // A stuck meter only shows once it has missed 5,000 gallons, so here it misses more each
+      // hour.
+      :stuck_meter if not @has_meter or leg.pump.gpm * 60 <= 5000 => :logged
+      else => leg.logging
+    },
+  })
 }
 
-pub data Status { motion: Motion, gpm: Int? }
+// What the arm really did in one hour. It began at `angle`, and `fallen` gallons landed around the
+// degree `ground`.
+pub data Tick { hour: Int, angle: Int, travel: Int, ground: Int, fallen: Int }
 
-pub data History { ticks: List<Tick>, rows: List<(Int, Text)> }
+fn Tick.end_angle(self) -> Int { (@angle + @travel).floor_mod(360) }
 
 // A degree that the arm waters in an hour. At the end of its arc, it stands over the crop.
 fn Shape.ground_below(self, angle: Int, travel: Int) -> Int {
@@ -162,77 +169,142 @@ fn Shape.ground_below(self, angle: Int, travel: Int) -> Int {
   (if is_at_end { angle - 1 } else { angle + travel / 2 }).floor_mod(360)
 }
 
-// The logger writes a row at both ends of each leg, and whenever one is due.
-pub fn Pivot.history(self) -> History {
-  var hour: Int = @first_hour, angle = @first_angle * 10, meter = 5_000_000, marked_hour = -1
-  var ticks = List<Tick>(), rows = List<(Int, Text)>()
-  for number, leg in @legs {
-    is_silent = leg.logging is :blackout_then_park | :park_then_blackout | :oversleeps
-    hours = leg.spell.hours + if is_silent { 48 } else { 0 }
-    sets_off = if leg.logging is :park_then_blackout | :oversleeps { 48 } else { 0 }
-
-    // No log of rates could show a leg that's slept through if it ends where it began.
-    is_missed = leg.logging == :oversleeps
-      and not @has_meter
-      and leg.spell.hours * leg.motion.per_hour % 360 != 0
-
-    // Nor could it show a late start if the arm stays where it was parked.
-    is_late = leg.logging == :late_start and not @has_meter and leg.motion != :stopped
-
-    // A stuck meter only shows once it has missed 5,000 gallons, so here it misses more each hour.
-    is_stuck = leg.logging == :stuck_meter and @has_meter and leg.pump.gpm * 60 > 5000
-
-    // Only a rate could show that the pump ran while the arm stood and no meter counted.
-    fitted = @new_meters.first_where(it => @has_meter and it.leg == number)
-    shows_pump = is_stuck
-      or fitted?.swap == :shows_pump
-      or (fitted?.swap == :in_leg and leg.motion == :stopped)
-    status = Status { motion: leg.motion, gpm: if shows_pump { leg.pump.gpm } else { none } }
-    marked_row = rows.size + if fitted?.swap == :between_legs { 0 } else { 1 }
-    for passed in 0..=hours {
-      if passed == 0 or passed == hours or leg.logging.is_due(passed) {
-        if fitted is some(new) and rows.size == marked_row {
-          // A new meter can't have the old one's reading in the same minute, or that row is
-          // refused.
-          is_copy = passed == 0 and new.reading == meter
-          (meter, marked_hour) = (new.reading + if is_copy { 1 } else { 0 }, hour)
-        }
-
-        // Each of a new meter's rows in its first minute is marked.
-        mark = if hour == marked_hour { "yes" } else { "" }
-        gpm = if (is_missed or is_late) and passed == 0 { 0 } else { leg.pump.gpm }
-        motion = if is_late and passed == 0 { Motion.stopped } else { leg.motion }
-        flow = if shows_pump { "{meter},{gpm}" } else if @has_meter { "{meter}," } else { ",{gpm}" }
-        rows.push((hour, "{clock(hour)},{angle},{motion.name},{flow},{mark}"))
-      }
-
-      if passed == hours { break }
-
-      // With no meter, a rate is all that's known, so the pump runs on while the arm is parked.
-      is_running = sets_off <= passed < sets_off + leg.spell.hours
-      fallen = if is_running or not (@has_meter or is_missed) { leg.pump.gpm * 60 } else { 0 }
-      is_unmetered = fitted is not none and rows.size == marked_row
-      follows_parked_row = is_late and passed < gap_hours
-      gallons = if is_missed or is_unmetered or follows_parked_row or is_stuck { 0 } else { fallen }
-      travel = if is_running { leg.motion.per_hour } else { 0 }
-      ticks.push(Tick {
-        hour,
-        angle: @shape.ground_below(angle, travel),
-        travel,
-        gallons,
-        fallen,
-        step: rows.size,
-        is_blackout: is_silent,
-        follows_parked_row,
-        is_stuck,
-        unmetered: if is_unmetered { status } else { none },
-      })
-
-      (hour, angle, meter) = (hour + 1, (angle + travel).floor_mod(360), meter + gallons)
-    }
+// Runs the arm through one leg, with any parking.
+fn Pivot.drive(self, leg: Leg, hour: Int, first_angle: Int) -> List<Tick> {
+  (before, after) = match leg.logging {
+    :blackout_then_park => (0, 48)
+    :park_then_blackout | :oversleeps => (48, 0)
+    else => (0, 0)
   }
 
-  History { ticks, rows }
+  // With no meter, the logged rate is all that's known, so the pump runs on while the arm is
+  // parked.
+  pumps_while_parked = not @has_meter and leg.logging != :oversleeps
+  var ticks = List<Tick>(), angle = first_angle
+  for passed in 0..before + leg.spell.hours + after {
+    is_running = before <= passed < before + leg.spell.hours
+    travel = if is_running { leg.motion.per_hour } else { 0 }
+    tick = Tick {
+      hour: hour + passed,
+      angle,
+      travel,
+      ground: @shape.ground_below(angle, travel),
+      fallen: if is_running or pumps_while_parked { leg.pump.gpm * 60 } else { 0 },
+    }
+
+    ticks.push(tick)
+    angle = tick.end_angle()
+  }
+
+  ticks
+}
+
+// What a row says of the arm and the pump.
+pub data Status { motion: Motion, gpm: Int? }
+
+// Why the log counts none of a step's water.
+pub type Fault = slept | started_late | meter_stuck | meter_changed
+
+// The hours between two rows, and the `status` in the first of them.
+pub data Step { ticks: List<Tick>, status: Status, logging: Logging, fault: Fault? }
+
+// What the log counts of one hour's water.
+pub fn Step.counted(self, tick: Tick) -> Int {
+  if @fault is none { tick.fallen } else { 0 }
+}
+
+pub fn Step.gallons(self) -> Int { @ticks.sum(tick => @counted(tick)) }
+
+// What a leg's rows say, unless a fault changes the first one.
+fn Pivot.status(self, leg: Leg, swap: Swap?) -> Status {
+  // Only a rate could show that the pump ran while the arm stood and no meter counted.
+  has_rate = not @has_meter
+    or leg.logging == :stuck_meter
+    or swap == :shows_pump
+    or (swap == :in_leg and leg.motion == :stopped)
+  Status { motion: leg.motion, gpm: if has_rate { leg.pump.gpm } else { none } }
+}
+
+table fault_of(logging: Logging, is_first_step: Bool, swap: Swap?) -> Fault? {
+  _            | true | some(:in_leg) or some(:shows_pump) => :meter_changed
+  :stuck_meter | _    | _                                  => :meter_stuck
+  :late_start  | true | _                                  => :started_late
+  :oversleeps  | _    | _                                  => :slept
+  _            | _    | _                                  => none
+}
+
+// Cuts a leg's hours wherever a row is due.
+fn steps_of(ticks: [Tick], logging: Logging, usual: Status, swap: Swap?) -> List<Step> {
+  var steps = List<Step>()
+  for passed, tick in ticks {
+    if passed == 0 or logging.is_due(passed) {
+      fault = fault_of(logging, passed == 0, swap)
+      status = match fault {
+        some(:slept) => Status { ..usual, gpm: 0 }
+        some(:started_late) => Status { motion: :stopped, gpm: 0 }
+        else => usual
+      }
+
+      steps.push(Step { ticks: [], status, logging, fault })
+    }
+
+    steps[steps.size - 1].ticks.push(tick)
+  }
+
+  steps
+}
+
+// `dial` is what the meter shows, if there is one. `rows` has each row's hour and its text.
+data Logger { dial: Int?, marked_hour: Int? = none, rows: List<(Int, Text)> = [] }
+
+fn Logger.write(edit self, hour: Int, angle: Int, status: Status) {
+  // Each of a new meter's rows in its first minute is marked.
+  mark = if @marked_hour == hour { "yes" } else { "" }
+  flow = "{cell(@dial)},{cell(status.gpm)}"
+  @rows.push((hour, "{clock(hour)},{angle},{status.motion.name},{flow},{mark}"))
+}
+
+fn cell(number: Int?) -> Text { number.map(it => "{it}") else "" }
+
+// Writes a row as each step begins, and one more as the leg ends.
+fn Logger.write_leg(edit self, steps: [Step], last_status: Status, fitted: NewMeter?) {
+  first = steps[0].ticks[0]
+  if fitted is some(new) and new.swap == :between_legs {
+    // A new meter can't have the old one's reading in the same minute, or that row is refused.
+    @dial = new.reading + if @dial == new.reading { 1 } else { 0 }
+    @marked_hour = first.hour
+  }
+
+  var hour = first.hour, angle = first.angle
+  for step in steps {
+    @write(hour, angle, step.status)
+    last = step.ticks[step.ticks.size - 1]
+    (hour, angle) = (last.hour + 1, last.end_angle())
+    @dial = @dial.map(dial => dial + step.gallons())
+    if step.fault == :meter_changed { (@dial, @marked_hour) = (fitted?.reading, hour) }
+  }
+
+  @write(hour, angle, last_status)
+}
+
+// What the arm really did is in the ticks of the `steps`, and what its logger wrote is in `rows`.
+pub data History { steps: List<Step>, rows: List<(Int, Text)> }
+
+pub fn Pivot.history(self) -> History {
+  var hour: Int = @first_hour, angle = @first_angle * 10, all_steps = List<Step>()
+  var logger = Logger { dial: if @has_meter { 5_000_000 } else { none } }
+  for number, leg in @played_legs() {
+    ticks = @drive(leg, hour, angle)
+    (hour, angle) = (hour + ticks.size, ticks[ticks.size - 1].end_angle())
+
+    fitted: NewMeter? = @new_meters.first_where(it => @has_meter and it.leg == number)
+    status = @status(leg, fitted?.swap)
+    steps = steps_of(ticks, leg.logging, status, fitted?.swap)
+    logger.write_leg(steps, status, fitted)
+    all_steps.append(steps)
+  }
+
+  History { steps: all_steps, rows: logger.rows }
 }
 
 pub fn date(day: Int) -> Text {

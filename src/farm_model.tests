@@ -8,13 +8,14 @@ import ./drawn_farm { Farm, Pivot, Tick, clock, date, gap_hours, inches, week_ho
 pub data Ground { wedge: Int, spans: List<(Int, Int, Int)> }
 
 // The hours between two rows, and why their water is unplaced, if it is.
-pub data Step { ticks: List<Tick>, doubt: Text? = none }
+pub data Step { drawn: drawn_farm.Step, doubt: Text? = none }
 
-fn Step.from(self) -> Int { @ticks[0].hour }
-fn Step.to(self) -> Int { @from() + @ticks.size }
-fn Step.gallons(self) -> Int { @ticks.sum(tick => tick.gallons) }
-fn Step.degrees(self) -> Int { @ticks.sum(tick => tick.travel).abs() }
-fn Step.is_gap(self) -> Bool { @ticks.size > gap_hours }
+fn Step.hours(self) -> Int { @drawn.ticks.size }
+fn Step.from(self) -> Int { @drawn.ticks[0].hour }
+fn Step.to(self) -> Int { @from() + @hours() }
+fn Step.gallons(self) -> Int { @drawn.gallons() }
+fn Step.degrees(self) -> Int { @drawn.ticks.sum(tick => tick.travel).abs() }
+fn Step.is_gap(self) -> Bool { @hours() > gap_hours }
 
 const no_flow = "the arm moved during a gap with no flow logged"
 const no_meter = "the meter was changed while the pivot ran"
@@ -27,7 +28,8 @@ fn is_missed(doubt: Text?) -> Bool {
 
 fn doubt_of(step: Step, all: [Step], has_meter: Bool) -> Text? {
   has_moved = 2 < step.degrees() % 360 < 358
-  if step.ticks[0].unmetered is some(status) {
+  (fault, status) = (step.drawn.fault, step.drawn.status)
+  if fault == :meter_changed {
     has_run = match status.gpm {
       none => status.motion != :stopped
       some(0) => step.is_gap() and has_moved
@@ -37,11 +39,11 @@ fn doubt_of(step: Step, all: [Step], has_meter: Bool) -> Text? {
     return if has_run { no_meter } else { none }
   }
 
-  if step.ticks[0].is_stuck { return stuck }
-  if step.ticks[0].follows_parked_row and step.ticks[0].fallen > 0 { return late_start }
+  if fault == :meter_stuck { return stuck }
+  if fault == :started_late and step.drawn.ticks[0].fallen > 0 { return late_start }
   if not has_meter and step.is_gap() and step.gallons() == 0 and has_moved { return no_flow }
   if step.gallons() == 0 or not step.is_gap() { return none }
-  if step.ticks[0].is_blackout { return "the arm had time to go round either way" }
+  if step.drawn.logging.is_blackout() { return "the arm had time to go round either way" }
   near = all.filter(other => {
     is_close = 0 <= step.from() - other.to() < 12 or 0 <= other.from() - step.to() < 12
     is_close and other.gallons() > 0 and not other.is_gap()
@@ -57,8 +59,7 @@ fn doubt_of(step: Step, all: [Step], has_meter: Bool) -> Text? {
 }
 
 fn steps_of(pivot: Pivot) -> List<Step> {
-  var steps = List<Step>()
-  for run in pivot.history().ticks.chunks_by(tick => tick.step) { steps.push(Step { ticks: run }) }
+  steps = pivot.history().steps.map(drawn => Step { drawn })
   steps.map(step => Step { ..step, doubt: doubt_of(step, steps, pivot.has_meter) })
 }
 
@@ -92,52 +93,52 @@ pub data Period {
 
 pub fn Field.weeks(self) -> List<Period> { @periods(week_hours) }
 
-fn Field.wedge_below(self, tick: Tick) -> Int { tick.angle - tick.angle % @pivot.shape.width }
+fn Field.wedge_below(self, tick: Tick) -> Int { tick.ground - tick.ground % @pivot.shape.width }
 
 // The season in periods of so many hours.
 pub fn Field.periods(self, hours: Int) -> List<Period> {
-  var weeks = Map<Int, Period>()
-  for step in @steps {
-    (run, pumped) = (step.ticks, step.gallons())
+  var periods = Map<Int, Period>()
+  for number, step in @steps {
+    (run, pumped) = (step.drawn.ticks, step.gallons())
     for passed, tick in run {
-      edit week = weeks.get_or_insert_by(tick.hour / hours, () => {
+      edit period = periods.get_or_insert_by(tick.hour / hours, () => {
         Period { placed: List.filled(360, 0), fallen: List.filled(360, 0), doubted: Map() }
       })
 
-      week.hours += 1
-      week.days.push_unique(tick.hour / 24)
+      period.hours += 1
+      period.days.push_unique(tick.hour / 24)
       wedge = @wedge_below(tick)
-      week.fallen[wedge] += tick.fallen
+      period.fallen[wedge] += tick.fallen
       if step.doubt == late_start {
-        week.missed.extend(run.map(it => @wedge_below(it)))
+        period.missed.extend(run.map(it => @wedge_below(it)))
       } else if is_missed(step.doubt) {
-        week.missed.extend(@wedges().map(ground => ground.wedge))
+        period.missed.extend(@wedges().map(ground => ground.wedge))
       }
 
       if step.doubt is not none {
-        week.unplaced += pumped * (passed + 1) / run.size - pumped * passed / run.size
-        week.doubted[tick.step] = pumped
+        period.unplaced += pumped * (passed + 1) / run.size - pumped * passed / run.size
+        period.doubted[number] = pumped
       } else {
-        week.placed[wedge] += tick.gallons
+        period.placed[wedge] += step.drawn.counted(tick)
       }
     }
   }
 
-  weeks.values()
+  periods.values()
 }
 
-pub fn Field.rain(self, week: Period) -> Int {
+pub fn Field.rain(self, period: Period) -> Int {
   @farm.showers
-    .filter(shower => @pivot.gauge == shower.gauge and week.days.has(shower.day))
+    .filter(shower => @pivot.gauge == shower.gauge and period.days.has(shower.day))
     .sum(shower => shower.hundredths)
 }
 
-pub fn Field.need_in_sevenths(self, week: Period) -> Int {
+pub fn Field.need_in_sevenths(self, period: Period) -> Int {
   stages = @farm.stages(@pivot.crop).sorted()
-  week.days.sum(day => stages.last_where(stage => stage.0 <= day)?.1 else 0)
+  period.days.sum(day => stages.last_where(stage => stage.0 <= day)?.1 else 0)
 }
 
-pub fn Field.need(self, week: Period) -> Int { (@need_in_sevenths(week) + 3) / 7 }
+pub fn Field.need(self, period: Period) -> Int { (@need_in_sevenths(period) + 3) / 7 }
 
 pub fn Field.spans(self) -> List<(Int, Int, Int)> { drawn_farm.spans_of(@pivot.spans) }
 

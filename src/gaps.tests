@@ -29,7 +29,8 @@ table Spell      | minutes: Int {
   over_a_lap     | 375
 }
 
-// How far the sensor is off when a row is logged, or that there's no row.
+// How far the sensor is off when a row is logged, or that there's no row. `still_silent` repeats
+// `silent`, so that several legs often run between two rows and a step can hide a change.
 table Logger   | error: Int? {
   exact        | 0
   ahead        | 100
