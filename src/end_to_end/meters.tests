@@ -185,3 +185,22 @@ test "a second download adds no water, and is refused just if it repeats a marke
     expect outcome.stderr.ends_with("Mark it too, or remove it\n")
   }
 }
+
+test "an unmarked copy is named before an earlier meter that goes down" with scenarios {
+  files = Files {
+    fields: "field,crop,gauge,wedge_degrees,fastest_turn_hours\nHome,cotton,,90,18",
+    log: """
+      field,time,angle,direction,meter,new_meter
+      Home,2026-06-01 00:00,0,forward,9000,
+      Home,2026-06-01 01:00,5,forward,8000,
+      Home,2026-06-01 02:00,10,stopped,56000,
+      Home,2026-06-01 03:00,10,stopped,150,yes
+      Home,2026-06-01 03:00,10,stopped,150,
+      """,
+    need: "crop,from,inches_per_week\ncotton,2026-06-01,1.12",
+  }
+
+  message = "log.csv line 6: this has the time and meter of line 5, which is marked in new_meter. "
+    + "Mark it too, or remove it"
+  expect files.run("season farm") == refused(1, message)
+}

@@ -4,6 +4,49 @@ import server/scenarios { CommandResult }
 import ../main { Files }
 import ./farms { changed_meter, cotton_circles, fields_header, moved_and_parked, spans_header }
 
+test "balance names each of the four kinds of missed flow" with scenarios {
+  files = Files {
+    fields: """
+      field,crop,gauge,wedge_degrees,fastest_turn_hours
+      Home,cotton,,90,18
+      Rates,cotton,,90,18
+      """,
+    spans: """
+      field,from_feet,to_feet,gpm
+      Home,0,1320,800
+      Rates,0,1320,800
+      """,
+    log: """
+      field,time,angle,direction,meter,gpm,new_meter
+      Home,2026-06-01 00:00,0,forward,1000,800,
+      Home,2026-06-01 01:00,,forward,1000,800,
+      Home,2026-06-01 02:00,10,forward,50,800,yes
+      Home,2026-06-01 03:00,15,forward,48050,800,
+      Rates,2026-06-01 00:00,0,stopped,,0,
+      Rates,2026-06-01 01:00,100,forward,,800,
+      Rates,2026-06-01 02:00,105,stopped,,0,
+      Rates,2026-06-01 04:00,200,forward,,800,
+      """,
+    need: "crop,from,inches_per_week\ncotton,2026-06-01,1.12",
+  }
+
+  expected = """
+    == Gallons ==
+    Field  From              To                On wedges  Unplaced  Metered
+    Home   2026-06-01 00:00  2026-06-01 03:00     48,000         0   48,000
+    Rates  2026-06-01 00:00  2026-06-01 04:00     48,000         0   48,000
+
+    == Unplaced water ==
+    Field  From              To                Why                                             Gallons
+    Home   2026-06-01 00:00  2026-06-01 01:00  the meter stood still while the pump ran        unknown
+    Home   2026-06-01 01:00  2026-06-01 02:00  the meter was changed while the pivot ran       unknown
+    Rates  2026-06-01 00:00  2026-06-01 01:00  the pump started between two readings           unknown
+    Rates  2026-06-01 02:00  2026-06-01 04:00  the arm moved during a gap with no flow logged  unknown
+
+    """
+  expect files.run("balance farm") == CommandResult { stdout: expected }
+}
+
 test "a gap in which the arm moved with no flow logged is listed, with unknown gallons"
     with scenarios {
   expected = """
@@ -192,6 +235,38 @@ test "a start past Sunday midnight doubts its wedges in both weeks, or all if it
     == "Home 2026-07-12 23:30 2026-07-13 00:30 the pump started between two readings unknown"
 }
 
+test "a pump that starts from a blank angle raises no doubt" with scenarios {
+  files = Files {
+    fields: "field,crop,gauge,wedge_degrees,fastest_turn_hours\nHome,cotton,,360,18",
+    spans: "field,from_feet,to_feet,gpm\nHome,0,300,800",
+    log: """
+      field,time,angle,direction,gpm
+      Home,2026-06-01 00:00,,stopped,0
+      Home,2026-06-01 01:00,5,forward,800
+      Home,2026-06-01 02:00,10,forward,800
+      Home,2026-06-01 03:00,15,stopped,0
+      Home,2026-06-08 00:00,15,stopped,0
+      """,
+    need: "crop,from,inches_per_week\ncotton,2026-06-01,1.12",
+  }
+
+  expected = """
+    == Home, 2026-06-01 to 2026-06-07 ==
+    Need 1.12 in, rain 0.00 in. Gallons: 96,000 on wedges, 0 unplaced.
+
+    Wedge    Gallons  Irrigation  With rain  Vs need
+    000-360   96,000        0.54       0.54    -0.58  short
+
+    Driest   Span      Irrigation  With rain  Vs need
+    000-360  0-300 ft        0.54       0.54    -0.58  short
+
+    Most soaked  Span      Irrigation  With rain  Vs need
+    000-360      0-300 ft        0.54       0.54    -0.58  short
+
+    """
+  expect files.run("weeks farm") == CommandResult { stdout: expected }
+}
+
 test "ground that was watered between two meters isn't ranked short or dry" with scenarios {
   // The arm makes one even lap, but no meter counts the third quarter of it.
   log = """
@@ -314,4 +389,46 @@ test "a stuck meter is the reason whatever else is wrong, unless the step is mar
     "Home 2026-07-06 00:00 2026-07-08 00:00 the meter stood still while the pump ran unknown",
     "Home 2026-07-08 00:00 2026-07-08 01:00 the meter was changed while the pivot ran unknown",
   ]
+}
+
+test "a stuck meter's first 5,000 gallons raise no doubt in an earlier week" with scenarios {
+  files = Files {
+    fields: "field,crop,gauge,wedge_degrees,fastest_turn_hours\nHome,cotton,,360,18",
+    spans: "field,from_feet,to_feet,gpm\nHome,0,300,400",
+    log: """
+      field,time,angle,direction,meter,gpm
+      Home,2026-06-01 00:00,0,stopped,1000,0
+      Home,2026-06-07 23:50,0,forward,1000,400
+      Home,2026-06-08 00:00,1,forward,1000,400
+      Home,2026-06-08 00:10,2,forward,1000,400
+      Home,2026-06-08 00:10,2,stopped,1000,0
+      Home,2026-06-15 00:00,2,stopped,1000,0
+      """,
+    need: "crop,from,inches_per_week\ncotton,2026-06-01,1.12",
+  }
+
+  expected = """
+    == Home, whole season ==
+    Need 2.24 in, rain 0.00 in.
+
+    Wedge    Gallons  Irrigation  With rain  Vs need
+    000-360        0        0.00       0.00    -2.24
+
+    Span      Irrigation  With rain  Vs need
+    0-300 ft        0.00       0.00    -2.24
+
+    == Gallons ==
+    Field  From              To                On wedges  Unplaced  Metered
+    Home   2026-06-01 00:00  2026-06-15 00:00          0         0        0
+
+    == Most often short ==
+    Field  Wedge    Span       Weeks  Inches short
+    Home   000-360  0-300 ft  1 of 2          1.12
+    Home may have been short in more places: unplaced water leaves 1 week in doubt.
+
+    == Most often soaked ==
+    None.
+
+    """
+  expect files.run("season farm") == CommandResult { stdout: expected }
 }

@@ -1,5 +1,5 @@
 // Fields whose arm runs between two stops.
-import server/scenarios
+import server/scenarios { CommandResult }
 import ../drawn_farm { Motion }
 import ../main { Files, gallons_in_tables }
 import ./farms { fields_header, three_weeks }
@@ -72,4 +72,51 @@ test "a part circle's own stops decide whether a gap could hide a bounce" with s
   shorter = Files { ..longer, log: "{start}Home,2026-06-01 {just_short},20,cw,700" }
   expect shorter.run("balance farm").stdout.ends_with("show the arm's pace      700\n")
   expect shorter.run("balance farm --gap 14h").stdout.ends_with("None.\n")
+}
+
+test "a stall at a stop soaks the wedge inside it, and water a degree past it is outside"
+    with scenarios {
+  files = Files {
+    fields: """
+      field,crop,gauge,wedge_degrees,fastest_turn_hours,arc_from,arc_to
+      Creek,cotton,,90,4,270,90
+      """,
+    spans: "field,from_feet,to_feet,gpm\nCreek,0,300,800",
+    log: """
+      field,time,angle,direction,meter
+      Creek,2026-06-01 00:00,270,forward,0
+      Creek,2026-06-01 01:00,0,forward,48000
+      Creek,2026-06-01 02:00,90,forward,96000
+      Creek,2026-06-01 02:30,90,stopped,120000
+      Creek,2026-06-01 02:32,91,stopped,121000
+      Creek,2026-06-08 00:00,91,stopped,121000
+      """,
+    need: "crop,from,inches_per_week\ncotton,2026-06-01,1.12",
+  }
+
+  expected = """
+    == Creek, whole season ==
+    Need 1.12 in, rain 0.00 in.
+
+    Wedge    Gallons  Irrigation  With rain  Vs need
+    270-360   48,000        1.09       1.09    -0.03
+    000-090   72,000        1.63       1.63    +0.51
+    outside    1,000
+
+    Span      Irrigation  With rain  Vs need
+    0-300 ft        1.36       1.36    +0.24
+
+    == Gallons ==
+    Field  From              To                On wedges  Unplaced  Metered
+    Creek  2026-06-01 00:00  2026-06-08 00:00    121,000         0  121,000
+
+    == Most often short ==
+    None.
+
+    == Most often soaked ==
+    Field  Wedge    Span       Weeks  Inches over
+    Creek  000-090  0-300 ft  1 of 1         0.51
+
+    """
+  expect files.run("season farm") == CommandResult { stdout: expected }
 }

@@ -214,3 +214,49 @@ test "a slow logger's water is unplaced until --gap says that it's slow" with sc
   expect files.run("balance farm") == CommandResult { stdout: expected }
   expect files.run("balance farm --gap 13h") == CommandResult { stdout: with_option }
 }
+
+test "each step is listed with its own reason for being unplaced" with scenarios {
+  files = Files {
+    fields: """
+      field,crop,gauge,wedge_degrees,fastest_turn_hours,arc_from,arc_to
+      Home,cotton,,90,18,,
+      Wiper,cotton,,90,18,0,90
+      """,
+    spans: """
+      field,from_feet,to_feet,gpm
+      Home,0,1320,800
+      Wiper,0,1320,800
+      """,
+    log: """
+      field,time,angle,direction,meter,gpm
+      Home,2026-06-01 00:00,0,forward,0,800
+      Home,2026-06-01 01:00,50,forward,48000,800
+      Home,2026-06-01 02:00,45,forward,96000,800
+      Home,2026-06-01 03:00,50,forward,144000,800
+      Home,2026-06-01 06:00,55,reverse,288000,800
+      Home,2026-06-01 09:00,40,reverse,300000,0
+      Home,2026-06-02 09:00,40,reverse,310000,0
+      Wiper,2026-06-01 00:00,10,forward,0,
+      Wiper,2026-06-01 04:24,20,forward,700,
+      """,
+    need: "crop,from,inches_per_week\ncotton,2026-06-01,1.12",
+  }
+
+  expected = """
+    == Gallons ==
+    Field  From              To                On wedges  Unplaced  Metered
+    Home   2026-06-01 00:00  2026-06-02 09:00     48,000   262,000  310,000
+    Wiper  2026-06-01 00:00  2026-06-01 04:24          0       700      700
+
+    == Unplaced water ==
+    Field  From              To                Why                                                Gallons
+    Home   2026-06-01 00:00  2026-06-01 01:00  the angle jumped farther than the arm can move      48,000
+    Home   2026-06-01 01:00  2026-06-01 02:00  the angle moved against the logged direction        48,000
+    Home   2026-06-01 03:00  2026-06-01 06:00  the arm started, stopped or reversed during a gap  144,000
+    Home   2026-06-01 06:00  2026-06-01 09:00  the pump started or stopped during a gap            12,000
+    Home   2026-06-01 09:00  2026-06-02 09:00  the arm had time to go round either way             10,000
+    Wiper  2026-06-01 00:00  2026-06-01 04:24  the arm had time to go from stop to stop               700
+
+    """
+  expect files.run("balance farm") == CommandResult { stdout: expected }
+}

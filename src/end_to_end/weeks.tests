@@ -174,3 +174,57 @@ test "a log with no whole week ranks nothing, and says why" with scenarios {
   files = Files { ..three_weeks, log: three_weeks.log.lines()[..4].join("\n") }
   expect files.run("season farm").stdout.contains("None.\nHome isn't ranked")
 }
+
+test "--week, --top and --tolerance work together, in a week whose need changes" with scenarios {
+  files = Files {
+    fields: "field,crop,gauge,wedge_degrees,fastest_turn_hours\nHome,cotton,barn,90,4",
+    spans: """
+      field,from_feet,to_feet,gpm
+      Home,0,150,100
+      Home,150,300,200
+      """,
+    log: """
+      field,time,angle,direction,meter
+      Home,2026-06-01 00:00,0,stopped,0
+      Home,2026-06-09 06:00,0,forward,0
+      Home,2026-06-09 07:00,90,forward,33000
+      Home,2026-06-09 08:00,180,forward,57000
+      Home,2026-06-09 09:00,270,forward,63000
+      Home,2026-06-09 10:00,0,forward,111000
+      Home,2026-06-09 10:30,,stopped,123000
+      Home,2026-06-15 00:00,0,stopped,123000
+      """,
+    rain: """
+      gauge,date,inches
+      barn,2026-06-07,1.00
+      barn,2026-06-14,0.20
+      """,
+    need: """
+      crop,from,inches_per_week
+      cotton,2026-06-01,0.70
+      cotton,2026-06-11,1.40
+      """,
+  }
+
+  expected = """
+    == Home, 2026-06-08 to 2026-06-14 ==
+    Need 1.10 in, rain 0.20 in. Gallons: 111,000 on wedges, 12,000 unplaced.
+
+    Wedge    Gallons  Irrigation  With rain  Vs need
+    000-090   33,000        0.75       0.95    -0.15
+    090-180   24,000        0.54       0.74    -0.36  short?
+    180-270    6,000        0.14       0.34    -0.76  short
+    270-360   48,000        1.09       1.29    +0.19
+
+    Driest   Span        Irrigation  With rain  Vs need
+    180-270  150-300 ft        0.12       0.32    -0.78  short
+    180-270  0-150 ft          0.18       0.38    -0.72  short
+
+    Most soaked  Span      Irrigation  With rain  Vs need
+    270-360      0-150 ft        1.45       1.65    +0.55  soaked
+    000-090      0-150 ft        1.00       1.20    +0.10
+
+    """
+  expect files.run("weeks farm --week 2026-06-10 --top 2 --tolerance 20")
+    == CommandResult { stdout: expected }
+}
