@@ -11,7 +11,16 @@ fn sample() -> Files {
   }))
 }
 
-test "the sample's three weeks and its dry patches are ranked, as README.md shows" with scenarios {
+const readme: Str = embed "../../README.md"
+
+test "the example in README.md prints just what's shown" with scenarios {
+  options = "--field Creek --top 3"
+  lines = sample().run("season farm {options}").stdout.lines()
+  shown = lines.map(line => if line.is_empty() { "\n" } else { "    {line}\n" }).join("")
+  expect readme.contains("    tmp/main season sample {options}\n\nIt prints:\n\n{shown}\nDepths")
+}
+
+test "the sample's three weeks and its dry patches are ranked" with scenarios {
   season = sample().printed("season farm")
   expect season.has("Home 210-240 0-330 ft 3 of 3 0.96")
   expect season.has("Creek 270-300 300-600 ft 2 of 3 0.36")
