@@ -32,7 +32,8 @@ These are the ones that neither SPEC.md nor README.md gives.
 - An arc whose two stops are at the same angle is a whole circle.
 
 ### The log
-- A field's times all have a UTC offset, or none does. It keeps its first reading's offset all season.
+- A field's times all have a UTC offset, or none does. It keeps its first reading's offset all
+  season.
 - Readings at the same time are taken in the order of their meters, and then of the file: from the
   bottom up if most of the field's rows go back in time, and otherwise from the top down. Marked
   rows go by the file alone, since their meters can't be compared.
