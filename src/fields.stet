@@ -116,7 +116,7 @@ fn read_soil(row: Row) -> Soil? {
 }
 
 fn read_depth(row: Row, column: Str) -> Inches? {
-  if row.cell(column).is_empty() { none } else { Inches.units(row.scaled(column, 0, 100, 100)) }
+  Inches.units(try row.optional_scaled(column, 0, 100, 100))
 }
 
 // The name in another file's `field` column. A misspelled one mustn't lose its row.

@@ -20,23 +20,14 @@ pub fn Entry.problem(self, message: Str) -> Problem { Problem { line: @line, mes
 pub fn read(row: Row) -> Entry {
   stamp = stamps.parse(row.cell("time"))
     else fail row.expected("time", "a date and time such as 2026-06-01 14:30")
-  angle: Angle? = if row.cell("angle").is_empty() {
-    none
-  } else {
-    row.scaled("angle", 0, 360, degree) % full_turn
-  }
+  angle = row.optional_scaled("angle", 0, 360, degree).map(it => it % full_turn)
 
   // Lowering a word copies it, and most need no lowering.
   word = row.cell("direction")
   direction = parse_direction(word)
     else parse_direction(word.lower_ascii())
     else fail row.expected("direction", "forward, reverse or stopped")
-  rate: Rate? = if row.cell("gpm").is_empty() {
-    none
-  } else {
-    row.scaled("gpm", 0, 1_000_000, rate_scale)
-  }
-
+  rate = row.optional_scaled("gpm", 0, 1_000_000, rate_scale)
   is_new_meter = is_marked(row)
   dial = read_dial(row)
   if dial is none and rate is none { fail row.problem("the row has neither a meter nor a gpm") }
@@ -55,8 +46,8 @@ fn is_marked(row: Row) -> Bool {
 }
 
 fn read_dial(row: Row) -> Gallons? {
-  if row.cell("meter").is_empty() { return none }
-  row.number("meter", 0, 999_999_999_999).floor().to_int() else panic("the range fits an Int")
+  gallons = try row.optional_number("meter", 0, 999_999_999_999)
+  gallons.floor().to_int() else panic("the range fits an Int")
 }
 
 table parse_direction(word: Str) -> Direction? {

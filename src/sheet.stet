@@ -83,13 +83,31 @@ pub fn Row.name(self, column: Str) -> Str {
 }
 
 pub fn Row.number(self, column: Str, low: F64, high: F64) -> F64 {
-  if @cell(column).to_float() is some(number) and low <= number <= high { return number }
+  @number_in(@cell(column), column, low, high)
+}
+
+// This is none for a blank cell. It looks for the column only once, which shows in a long log.
+pub fn Row.optional_number(self, column: Str, low: F64, high: F64) -> F64? {
+  cell = @cell(column)
+  if cell.is_empty() { none } else { @number_in(cell, column, low, high) }
+}
+
+fn Row.number_in(self, cell: Str, column: Str, low: F64, high: F64) -> F64 {
+  if cell.to_float() is some(number) and low <= number <= high { return number }
   fail @expected(column, "a number from {low} to {high}")
 }
 
 // Reads a number as a whole count of smaller units, such as hours as seconds.
 pub fn Row.scaled(self, column: Str, low: F64, high: F64, scale: Int) -> Int {
-  (@number(column, low, high) * F64(scale)).round().to_int() else panic("the range fits an Int")
+  in_units(@number(column, low, high), scale)
+}
+
+pub fn Row.optional_scaled(self, column: Str, low: F64, high: F64, scale: Int) -> Int? {
+  in_units(try @optional_number(column, low, high), scale)
+}
+
+fn in_units(number: F64, scale: Int) -> Int {
+  (number * F64(scale)).round().to_int() else panic("the range fits an Int")
 }
 
 pub fn Row.date(self, column: Str) -> time.Date {
